@@ -1,0 +1,70 @@
+// A bolt's forks, and the claps that they send to the porch. Times are in milliseconds.
+
+// This is the old rule of thumb: thunder takes three seconds to come a kilometer.
+pub const ms_per_meter = 3
+
+// Claps that are closer together than this are too close to play.
+pub const playable_gap = 150
+
+// A fork either repeats one of the drummer's strokes, or is the storm's own idea.
+pub type Author = drummer | storm
+
+pub data Fork { meters: u16, author: Author = :storm }
+
+// How long after the flash this fork's sound reaches the porch.
+pub fn Fork.delay(self) -> Int {
+  claim result * 1000 == @meters * 3000
+
+  Int(@meters) * ms_per_meter
+}
+
+// One thing to play. It holds its forks, nearest first.
+pub data Clap { at: Int, forks: List<Fork> }
+
+pub fn Clap.is_accent(self) -> Bool { @forks.size > 1 }
+
+// A clap sounds when its nearest fork does, and holds only forks that are too close to that to
+// play.
+spec fn is_true_to_forks(clap: Clap) -> Bool {
+  clap.forks.size > 0
+    and clap.at == clap.forks[0].delay()
+    and every fork in clap.forks { clap.at <= fork.delay() < clap.at + playable_gap }
+}
+
+spec fn are_playable(claps: [Clap]) -> Bool {
+  every later in 0..claps.size {
+    every earlier in 0..later { claps[later].at - claps[earlier].at >= playable_gap }
+  }
+}
+
+pub type Bolt { pub readonly claps: List<Clap> }
+  claim every clap in @claps { is_true_to_forks(clap) }
+  claim are_playable(@claps)
+
+// Works outward from the porch. A fork joins the latest clap if it's too close to that to play.
+pub fn Bolt.new(forks: [Fork]) -> Bolt {
+  // No fork is lost, repeated or made up.
+  claim is_permutation(result.forks(), forks)
+
+  nearest_first = forks.sorted_by(fork => fork.meters)
+  var claps = List<Clap>()
+  for i, fork in nearest_first {
+    invariant claps.flat_map(clap => clap.forks) == nearest_first[..i]
+    invariant every clap in claps { is_true_to_forks(clap) }
+    invariant are_playable(claps)
+    invariant if claps.size > 0 {
+      i > 0 and claps[claps.size - 1].at <= nearest_first[i - 1].delay()
+    }
+
+    if claps.size > 0 and fork.delay() - claps[claps.size - 1].at < playable_gap {
+      claps[claps.size - 1].forks.push(fork)
+    } else {
+      claps.push(Clap { at: fork.delay(), forks: [fork] })
+    }
+  }
+
+  Bolt { claps }
+}
+
+// All of the bolt's forks, nearest first.
+pub fn Bolt.forks(self) -> List<Fork> { @claps.flat_map(clap => clap.forks) }
