@@ -1,0 +1,116 @@
+// How the storm turns the drummer's phrase into its next bolt.
+import random { Rng }
+import ./bolt { Bolt, Fork, ms_per_meter, playable_gap }
+import ./meeting { reach }
+import ./weather { Weather, first_ring, last_ring, margin }
+
+// What the storm does with a phrase. A flam doubles one stroke, which makes it an accent.
+pub type Twist = echo | flourish | flam | mirror
+
+const fewest_claps = 3
+const flam_meters = 20
+
+// Whether the storm is listening for the whole time that this fork's clap can be met.
+spec fn is_fair(weather: Weather, fork: Fork) -> Bool {
+  weather.is_listening(fork.delay() - reach) and weather.is_listening(fork.delay() + reach)
+}
+
+// The distance whose clap comes when this stroke did. The stroke is pulled three quarters of the
+// way to the grid, which keeps some of the drummer's feel, but stops slips from piling up.
+fn tidy(weather: Weather, at: Int) -> Int {
+  require weather.is_listening(at)
+  spec step = weather.step_meters() * ms_per_meter
+  spec moved = (result * ms_per_meter - at).abs()
+  claim if first_ring * weather.beat() <= at <= last_ring * weather.beat() {
+    2 * moved < step and (at % step != 0 or moved == 0)
+  }
+
+  claim moved <= margin
+  claim first_ring * weather.ring_meters - 25 <= result <= last_ring * weather.ring_meters + 25
+
+  played = at / ms_per_meter
+  nearest = (played + weather.step_meters() / 2) / weather.step_meters() * weather.step_meters()
+  on_grid = nearest.clamp(first_ring * weather.ring_meters, last_ring * weather.ring_meters)
+  on_grid + (played - on_grid) / 4
+}
+
+// The fork that repeats one stroke. A mirror swaps near for far, so the phrase comes backward.
+fn echo_of(weather: Weather, at: Int, twist: Twist) -> Fork {
+  require weather.is_listening(at)
+  claim result.author == :drummer and is_fair(weather, result)
+  claim if twist == :mirror {
+    result.delay() + tidy(weather, at) * ms_per_meter == (first_ring + last_ring) * weather.beat()
+  } else {
+    result.meters == tidy(weather, at)
+  }
+
+  meters = tidy(weather, at)
+  mirrored = (first_ring + last_ring) * weather.ring_meters - meters
+  Fork { meters: u16(if twist == :mirror { mirrored } else { meters }), author: :drummer }
+}
+
+// `phrase` has the time of each stroke since the start of its turn. If it's empty, the storm makes
+// up a phrase of its own.
+pub fn compose(weather: Weather, phrase: [Int], twist: Twist, edit rng: Rng) -> Bolt {
+  require every at in phrase { weather.is_listening(at) }
+
+  // The drummer's forks are exactly one for each stroke.
+  claim is_permutation(
+    result.forks().filter(fork => fork.author == :drummer),
+    phrase.map(at => echo_of(weather, at, twist)),
+  )
+
+  echoes = phrase.map(at => echo_of(weather, at, twist))
+  join(echoes, improvise(weather, echoes, twist, edit rng))
+}
+
+// A bolt of the drummer's forks, and one of the storm's at each of these distances.
+fn join(echoes: [Fork], distances: [u16]) -> Bolt {
+  require every fork in echoes { fork.author == :drummer }
+  claim is_permutation(result.forks().filter(fork => fork.author == :drummer), echoes)
+
+  own = distances.map(meters => Fork { meters })
+  prove echoes.filter(fork => fork.author == :drummer) == echoes
+  prove own.filter(fork => fork.author == :drummer).is_empty()
+  forks = echoes + own
+  prove forks.filter(fork => fork.author == :drummer) == echoes
+  bolt = Bolt(forks)
+  proof permutation_filter(bolt.forks(), forks, fork => fork.author == :drummer)
+  bolt
+}
+
+// The distances of the storm's own forks, which fill out a thin phrase and then add the twist.
+fn improvise(weather: Weather, echoes: [Fork], twist: Twist, edit rng: Rng) -> List<u16> {
+  var distances = echoes.map(fork => fork.meters)
+  wanted_beats = max(0, fewest_claps - Bolt(echoes).claps.size)
+  distances.append(rng.sample(free_places(weather, distances, on_beat: true), wanted_beats))
+
+  if twist == :flourish or echoes.is_empty() {
+    distances.append(flourishes(weather, distances, edit rng))
+  }
+
+  if twist == :flam and rng.choice(distances) is some(doubled) {
+    distances.push(doubled + flam_meters)
+  }
+
+  distances[echoes.size..]
+}
+
+// A flourish falls between the beats, or on one if there's no room between them.
+fn flourishes(weather: Weather, taken: [u16], edit rng: Rng) -> List<u16> {
+  between = free_places(weather, taken, on_beat: false)
+  places = if between.is_empty() { free_places(weather, taken, on_beat: true) } else { between }
+  rng.sample(places, Size(weather.flourishes))
+}
+
+// The places on the grid where a new fork would have a clap to itself.
+fn free_places(weather: Weather, taken: [u16], on_beat: Bool = true) -> List<u16> {
+  var places = List<u16>()
+  for step in (first_ring * weather.steps)..=(last_ring * weather.steps) {
+    meters = step * weather.step_meters()
+    is_free = taken.all(other => (Int(other) - meters).abs() * ms_per_meter >= playable_gap)
+    if is_free and on_beat == (step % weather.steps == 0) { places.push(u16(meters)) }
+  }
+
+  places
+}
