@@ -1,0 +1,66 @@
+// What the drummer's taps are worth.
+import ./round { Round }
+
+pub table Grade | title: Str | points: Int {
+  perfect       | "Perfect"  | 100
+  good          | "Good"     | 70
+  loose         | "Loose"    | 40
+}
+
+pub const stray_cost = 30
+
+pub table grade_of(lateness: Int) -> Grade {
+  -45..=45 => :perfect
+  -90..=90 => :good
+  else     => :loose
+}
+
+// A bolt's points. Strays can cancel them, but can't take away what earlier bolts earned.
+pub fn points(round: Round) -> Int {
+  claim result >= 0
+
+  earned = offsets(round).sum(lateness => grade_of(lateness).points)
+  max(0, earned - stray_cost * round.meeting.stray_count()) * round.sight().multiplier
+}
+
+fn possible_points(round: Round) -> Int {
+  round.bolt().claps.size * Grade.perfect.points * round.sight().multiplier
+}
+
+// How late each tap that met a clap was.
+fn offsets(round: Round) -> List<Int> {
+  round.meeting.taps.filter_map(tap => round.meeting.lateness(tap))
+}
+
+pub data Tally {
+  points: Int,
+  // The points as a percentage of a flawless performance of the same bolts, rounded down.
+  percent: Int,
+  claps: Int,
+  met: Int,
+  strays: Int,
+  // How late the taps that met a clap were on average. It's none if there weren't any.
+  lean: Int?,
+}
+
+pub fn tally(rounds: [Round]) -> Tally {
+  all_offsets = rounds.flat_map(round => offsets(round))
+  earned = rounds.sum(round => points(round))
+  possible = rounds.sum(round => possible_points(round))
+  Tally {
+    points: earned,
+    percent: if possible == 0 { 0 } else { 100 * earned / possible },
+    claps: rounds.sum(round => Int(round.bolt().claps.size)),
+    met: all_offsets.size,
+    strays: rounds.sum(round => round.meeting.stray_count()),
+    lean: if all_offsets.is_empty() { none } else { all_offsets.sum() / all_offsets.size },
+  }
+}
+
+pub table verdict(percent: Int) -> Str {
+  90..=100 => "The storm calls you kin"
+  70..=89  => "In the pocket"
+  45..=69  => "A fine conversation"
+  15..=44  => "Finding the groove"
+  else     => "The storm played on"
+}
