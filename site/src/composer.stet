@@ -15,6 +15,17 @@ spec fn is_fair(weather: Weather, fork: Fork) -> Bool {
   weather.is_listening(fork.delay() - reach) and weather.is_listening(fork.delay() + reach)
 }
 
+// The first bolt of a night is an easy phrase that shows off its weather's feel.
+pub fn opening(weather: Weather) -> Bolt {
+  steps: List<Int> = match weather {
+    :shower => [4, 8, 12, 14]
+    :squall => [6, 11, 12, 18, 21]
+    :tempest => [8, 14, 16, 22, 23, 28]
+  }
+
+  Bolt(steps.map(step => Fork { meters: u16(step * weather.step_meters()) }))
+}
+
 // The distance whose clap comes when this stroke did. The stroke is pulled three quarters of the
 // way to the grid, which keeps some of the drummer's feel, but stops slips from piling up.
 fn tidy(weather: Weather, at: Int) -> Int {

@@ -1,8 +1,8 @@
 // A whole game. Its times are in milliseconds since the first flash.
 import random
-import ./composer { compose }
-import ./meeting { Meeting, Tap }
-import ./round { Round, RoundIndex, Source, round_count, twist_at }
+import ./composer { compose, opening }
+import ./meeting { Meeting }
+import ./round { Round, RoundIndex, round_count, twist_at }
 import ./weather { Weather }
 
 // The thunder of the last bolt gets this long to die away.
@@ -23,18 +23,8 @@ pub type Night {
 }
 
 pub fn Night.new(weather: Weather, seed: u32) -> Night {
-  Night { weather, seed, round: new_round(weather, seed, 0, :silence, []) }
-}
-
-fn new_round(
-  weather: Weather,
-  seed: u32,
-  index: RoundIndex,
-  source: Source,
-  phrase: [Int],
-) -> Round {
-  var rng = random.stream(seed, index)
-  Round { index, source, meeting: Meeting(compose(weather, phrase, twist_at(index), edit rng)) }
+  round = Round { index: 0, source: :opening, meeting: Meeting(opening(weather)) }
+  Night { weather, seed, round }
 }
 
 pub fn Night.rounds(self) -> List<Round> { @earlier + [@round] }
@@ -60,10 +50,16 @@ pub fn Night.is_over(self) -> Bool { @now >= @end_time() }
 pub fn Night.advance(edit self, to: Int) {
   @now = max(@now, to)
   while not @round.is_last() and @now >= @flash_time(@round.index + 1) {
-    (source, phrase) = @round.phrase()
-    next = new_round(@weather, @seed, @round.index + 1, source, phrase)
+    next = @next_round()
     @earlier.push(replace(edit @round, next))
   }
+}
+
+fn Night.next_round(self) -> Round {
+  index = @round.index + 1
+  (source, phrase) = @round.phrase()
+  var rng = random.stream(@seed, index)
+  Round { index, source, meeting: Meeting(compose(@weather, phrase, twist_at(index), edit rng)) }
 }
 
 // A stroke may be dated a little before `now`, since it takes time to be reported. It can only

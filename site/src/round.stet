@@ -25,8 +25,8 @@ pub type RoundIndex = Int where 0 <= it < round_count
 pub fn twist_at(index: RoundIndex) -> Twist { twists[index] }
 pub fn sight_at(index: RoundIndex) -> Sight { Sight.all[index / rounds_per_sight] }
 
-// Which of the drummer's strokes a bolt was built from.
-pub type Source = answer | taps | silence
+// What a bolt was built from.
+pub type Source = opening | answer | taps | silence
 
 pub data Round {
   index: RoundIndex,

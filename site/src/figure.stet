@@ -1,0 +1,110 @@
+// Gives a bolt its shape. Each fork's distance from the drum is fixed by the rules, and the rest is
+// free to look like lightning.
+import random { Rng }
+import ./bolt { Bolt, Clap, Fork }
+import ./point { Point, path, polar, traveled }
+
+// The trunk comes out of the clouds at this distance, which is off the top of the map.
+const cloud_radius = 1150.0
+
+// No branch leaves the trunk farther off than this, so that all of them are seen to.
+const highest_root = 820.0
+
+// The gap between the tips of an accent's forks.
+const twin_spacing = 30.0
+
+// The bright end of a fork. `clap` is the position of the clap that it's part of.
+pub data Tip { place: Point, fork: Fork, clap: Size }
+
+// The first three are SVG paths. Twigs are too faint to make a sound.
+pub data Figure { trunk: Text = "", branches: Text = "", twigs: Text = "", tips: List<Tip> = [] }
+
+// Which side of the trunk a clap comes from, as -1, 0 or 1. The nearest ends the trunk itself.
+pub fn side_of(clap: Size) -> F64 {
+  if clap == 0 { 0.0 } else if clap % 2 == 0 { -1.0 } else { 1.0 }
+}
+
+// Keeps every tip within `half_width` of the middle of the map.
+pub fn draw(bolt: Bolt, beat: Int, half_width: F64, edit rng: Rng) -> Figure {
+  nearest = bolt.claps.first() else return Figure {}
+  source = Point { x: half_width * between(-0.5, 0.5, edit rng), y: -cloud_radius }
+  foot = polar(traveled(nearest.at, beat), between(-0.25, 0.25, edit rng))
+  trunk = jagged(source, foot, 6, 0.13, edit rng)
+
+  var figure = Figure { trunk: path(trunk), twigs: twigs(trunk, 9, edit rng) }
+  for index, clap in bolt.claps {
+    limb = if index == 0 {
+      trunk
+    } else {
+      branch(trunk, traveled(clap.at, beat), side_of(index), half_width, edit rng)
+    }
+
+    if index > 0 {
+      figure.branches += path(limb)
+      figure.twigs += twigs(limb, 3, edit rng)
+    }
+
+    figure.add_tips(limb, clap, index, beat, edit rng)
+  }
+
+  figure
+}
+
+// A limb that leaves the trunk, and ends at this distance from the drum.
+fn branch(trunk: [Point], radius: F64, side: F64, half_width: F64, edit rng: Rng) -> List<Point> {
+  room = min(0.72 * radius, half_width - 2.0 * twin_spacing)
+  x = side * room * between(0.5, 1.0, edit rng)
+  root_radius = min(radius + 70.0 + 0.4 * x.abs(), highest_root)
+  root = trunk.last_where(point => point.radius() >= root_radius) else trunk[0]
+  jagged(root, polar(radius, (x / radius).asin()), 5, 0.16, edit rng)
+}
+
+// A clap's first fork ends its limb. An accent's other forks split off just before that.
+fn Figure.add_tips(edit self, limb: [Point], clap: Clap, index: Size, beat: Int, edit rng: Rng) {
+  end = limb[limb.size - 1]
+  split = limb.last_where(point => (point - end).radius() > 2.0 * twin_spacing) else limb[0]
+  for nth, fork in clap.forks {
+    radius = traveled(fork.delay(), beat)
+    place = polar(radius, end.bearing() + twin_offset(nth) / radius)
+    if nth > 0 { @branches += path(jagged(split, place, 3, 0.16, edit rng)) }
+    @tips.push(Tip { place, fork, clap: index })
+  }
+}
+
+// An accent's tips go to each side in turn, and crowd together if there are many.
+fn twin_offset(nth: Size) -> F64 {
+  if nth == 0 { return 0.0 }
+  side_of(nth) * twin_spacing * (2.0 - 1.0 / F64((nth + 1) / 2))
+}
+
+fn twigs(limb: [Point], count: Size, edit rng: Rng) -> Text {
+  var paths = ""
+  heading = (limb[limb.size - 1] - limb[0]).bearing()
+  for root in rng.sample(limb[..limb.size * 3 / 4], count) {
+    end = root + polar(between(35.0, 110.0, edit rng), heading + between(-1.1, 1.1, edit rng))
+    paths += path(jagged(root, end, 3, 0.22, edit rng))
+  }
+
+  paths
+}
+
+// Breaks a line in the middle and pushes the break aside, then does the same to each half.
+fn jagged(from: Point, to: Point, depth: Size, roughness: F64, edit rng: Rng) -> List<Point> {
+  var points: List<Point> = [from, to]
+  for level in 0..depth {
+    // The small kinks are sharper than the large bends.
+    push = roughness * (0.6 + 0.35 * F64(level))
+    var finer: List<Point> = [from]
+    for i in 1..points.size {
+      (start, end) = (points[i - 1], points[i])
+      aside = (end - start).turned_left() * between(-push, push, edit rng)
+      finer.extend([(start + end) / 2.0 + aside, end])
+    }
+
+    points = finer
+  }
+
+  points
+}
+
+fn between(low: F64, high: F64, edit rng: Rng) -> F64 { low + (high - low) * rng.float() }

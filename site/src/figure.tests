@@ -1,0 +1,18 @@
+test "every fork is drawn at its own distance, in front of the porch and on the screen" (
+  distances: List<u16>,
+  seed: u32,
+  is_narrow: Bool,
+) {
+  bolt = Bolt(distances.map(meters => Fork { meters: 475 + meters % 1320 }))
+  half_width = if is_narrow { 290.0 } else { 520.0 }
+  var rng = random.new(seed)
+  tips = draw(bolt, 750, half_width, edit rng).tips
+
+  expect tips.map(tip => tip.fork) == bolt.forks()
+  for tip in tips {
+    // With a beat of 750 ms, a ring is 250 m, and is drawn as 100 units.
+    expect tip.place.radius().is_near(F64(tip.fork.meters) * 0.4, 0.001)
+    expect tip.place.y < 0.0 and tip.place.x.abs() <= half_width + 15.0
+    expect bolt.claps[tip.clap].forks.has(tip.fork)
+  }
+}

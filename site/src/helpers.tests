@@ -1,0 +1,31 @@
+// Steps that the page tests share. They play in a shower unless they say otherwise, where a beat is
+// 750 ms, the count-in is 3 seconds, and each turn is 6.
+import test_tabs { BrowserTab, css, open_tab, wait }
+
+// Starts a night, and returns at the first flash.
+pub fn start_night() -> BrowserTab {
+  tab = open_tab("/")
+  tab.set_frame_rate(20)
+  tab.click("Play")
+  wait(3s)
+  tab
+}
+
+pub fn number_in(tab: BrowserTab, target: Str, attribute: Str) -> F64 {
+  tab.attribute(target, attribute)?.to_float() else panic("{target} has no number in {attribute}")
+}
+
+// How many rings from the drum each fork is drawn, to two places.
+pub fn fork_rings(tab: BrowserTab) -> List<F64> {
+  List.filled_by(tab.count(css(".fork")), i => {
+    fork = css(":nth-child({i + 1} of .fork)")
+    transform = tab.attribute(fork, "transform") else ""
+    place = transform
+      .replace("translate(", "")
+      .replace(")", "")
+      .words()
+      .list()
+      .filter_map(word => word.to_float())
+    (place[0].hypot(place[1]) / 100.0).round_to(2)
+  })
+}

@@ -1,0 +1,109 @@
+// The map: its distance rings, and the storm that plays across them.
+import random
+import ./bolt { Bolt }
+import ./figure
+import ./lightning { Channel, ForkTip, Front, flash_level }
+import ./point { Point, ring_spacing }
+import ./round { Round }
+import ./session
+import ./weather { Weather, first_ring, last_ring }
+
+// This much of the map is always shown. A wider window shows more to each side.
+const view_box = "-320 -830 640 970"
+
+// How far to each side a bolt may reach.
+var half_width = half_width_for(Window.size())
+
+fn half_width_for(window: (Int, Int)) -> F64 {
+  (480.0 * F64(window.0) / F64(max(window.1, 1))).clamp(290.0, 520.0)
+}
+
+task follow_window {
+  loop {
+    await Window.wait_for(["resize"])
+    @half_width = half_width_for(Window.size())
+  }
+}
+
+pub view StormMap() {
+  <svg
+    class="map"
+    viewBox={view_box}
+    preserveAspectRatio="xMidYMax meet"
+    role="img"
+    aria-label="The map"
+  >
+    <defs>
+      <Glow id="storm-glow" color="#8fd3ff"/>
+      <Glow id="lamp-glow" color="#ffbf66"/>
+    </defs>
+    <Rings weather={session.night.weather}/>
+    if session.clock >= session.night.flash_time(session.night.round.index) {
+      <Storm
+        key={session.night.round.index}
+        round={session.night.round}
+        since_flash={session.night.since_flash()}
+      />
+    }
+  </svg>
+}
+
+view Glow(id: Literal, color: Literal) {
+  <radialGradient id={id}>
+    <stop offset="0" stop-color={color} stop-opacity="0.75"/>
+    <stop offset="0.4" stop-color={color} stop-opacity="0.25"/>
+    <stop offset="1" stop-color={color} stop-opacity="0"/>
+  </radialGradient>
+}
+
+// Each ring has its count on the left, and its distance on the right.
+view Rings(weather: Weather) {
+  for ring in 1..=last_ring {
+    radius = ring_spacing * F64(ring)
+    label = label_place(radius)
+    <g class="ring" class.inner={ring < first_ring}>
+      <circle r={radius}/>
+      if ring >= first_ring {
+        <text class="count" x={-label.x} y={label.y}>"{ring}"</text>
+        <text class="distance" x={label.x} y={label.y}>
+          "{(ring * weather.ring_meters).with_commas()} m"
+        </text>
+      }
+    </g>
+  }
+}
+
+fn label_place(radius: F64) -> Point {
+  x = min(0.9 * radius, 1.4 * @half_width - 135.0)
+  Point { x, y: -(radius * radius - x * x).sqrt() }
+}
+
+view Storm(round: Round, since_flash: Int) {
+  live beat = session.night.weather.beat()
+  live bolt = round.bolt()
+  live seed = Int(session.night.seed) + round.index
+  live shape = shape_of(@bolt, @beat, @seed)
+
+  // By the flash alone, only a faint afterimage stays.
+  live afterimage = if round.sight() == :flash { 0.12 } else { 0.42 }
+  live is_past = since_flash >= session.night.weather.turn()
+
+  <g class="storm" class.past={@is_past}>
+    <Channel figure={@shape} brightness={min(1.0, @afterimage + 2.0 * flash_level(since_flash))}/>
+    for i, tip in @shape.tips key i {
+      <ForkTip
+        tip={tip}
+        fate={round.meeting.fate(tip.clap, since_flash)}
+        is_accent={@bolt.claps[tip.clap].is_accent()}
+      />
+    }
+  </g>
+  for i, tip in @shape.tips key i {
+    <Front tip={tip} sight={round.sight()} since_flash={since_flash} beat={@beat}/>
+  }
+}
+
+fn shape_of(bolt: Bolt, beat: Int, seed: Int) -> figure.Figure {
+  var rng = random.new(seed)
+  figure.draw(bolt, beat, @half_width, edit rng)
+}

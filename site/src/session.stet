@@ -1,0 +1,39 @@
+// The night that's being played, and the clock that drives it.
+import ./night { Night }
+import ./weather { Weather }
+
+const count_in_beats = 4
+
+pub type Mode = title | playing | finished
+
+pub var mode = Mode.title
+pub var night = Night(:shower, 0)
+
+// The night's time at the latest frame. During a count-in, it's behind the night's own.
+pub var clock = 0
+
+// The page's time at the night's time 0. The first frame after a start sets it.
+var origin: F64? = none
+
+pub live is_counting_in = @clock < @night.now
+
+pub fn start(weather: Weather) {
+  @night = Night(weather, u32(Random.below(1_000_000_000)))
+  @clock = -count_in_beats * weather.beat()
+  @origin = none
+  @mode = :playing
+}
+
+task keep_time {
+  run while @mode == :playing
+
+  loop { step(await Window.next_frame()) }
+}
+
+fn step(frame_time: F64) {
+  zero = @origin else (frame_time - F64(@clock))
+  @origin = zero
+  @clock = (frame_time - zero).round().to_int_clamped()
+  @night.advance(@clock)
+  if @night.is_over() { @mode = :finished }
+}
