@@ -20,6 +20,31 @@
 
 body { background: var(--night); color: var(--ink) }
 
-main { position: fixed; inset: 0; overflow: hidden; display: grid; grid-template: 1fr auto / 100% }
+main {
+  position: fixed;
+  inset: 0;
+  overflow: hidden;
+  display: grid;
+  grid-template: 1fr auto / 100%;
+  background: var(--night);
+  color: var(--ink);
+}
 
 .scene { position: relative; min-height: 0 }
+
+/* The whole map is the drum. */
+.drum-pad {
+  all: unset;
+  position: absolute;
+  inset: 0;
+  cursor: pointer;
+  touch-action: none;
+  -webkit-user-select: none;
+  user-select: none;
+  -webkit-tap-highlight-color: transparent;
+}
+
+.perfect { --tone: var(--perfect) }
+.good { --tone: var(--good) }
+.loose { --tone: var(--loose) }
+.stray, .missed { --tone: var(--miss) }

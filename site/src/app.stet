@@ -2,9 +2,32 @@
 import ./map { StormMap }
 import ./session
 
+// Space and every letter strike the drum, so that both hands can play.
+fn is_drum_key(event: KeyEvent) -> Bool {
+  if event.ctrl or event.alt or event.meta { return false }
+  event.key == " " or event.code.starts_with("Key")
+}
+
+fn press(event: KeyEvent) {
+  if session.mode != :playing or not is_drum_key(event) { return }
+  event.prevent_default()
+  if not event.repeat { session.strike(event.time_stamp) }
+}
+
 view Page() {
-  <main class="dark">
-    <div class="scene"><StormMap/></div>
+  <main class="dark" on.keydown={press(event)}>
+    <div class="scene">
+      <StormMap/>
+      if session.mode == :playing {
+        <button
+          class="drum-pad"
+          aria-label="Strike the snare"
+          autofocus
+          on.pointerdown={if event.button == 0 { session.strike(event.time_stamp) }}
+          on.keydown.enter={if not event.repeat { session.strike(event.time_stamp) }}
+        ></button>
+      }
+    </div>
     if session.mode != :playing {
       <button class="primary" on.click={session.start(:shower)}>"Play"</button>
     }

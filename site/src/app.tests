@@ -1,5 +1,5 @@
 import test_tabs { css, wait }
-import ./helpers { fork_rings, number_in, start_night }
+import ./helpers { drum, fork_rings, number_in, start_night }
 
 with test_tabs
 
@@ -34,4 +34,57 @@ test "the fronts are seen all the way at first, then part of the way, and then n
 
   wait(45_500ms)
   expect tab.count(css(".front")) == 0 and tab.count(css(".fork")) > 0
+}
+
+// The first bolt's claps come at 1500, 3000, 4500 and 5250 ms.
+test "each tap is judged against the clap that it meets" {
+  tab = start_night()
+  drum(tab, [1510])
+  expect tab.texts(css(".verdict")) == ["Perfect"]
+  drum(tab, [60])
+  expect tab.texts(css(".verdict")) == ["Stray"]
+  drum(tab, [1360])
+  expect tab.texts(css(".verdict")) == ["Good · early"]
+  drum(tab, [1690])
+  expect tab.texts(css(".verdict")) == ["Loose · late"]
+  wait(1s)
+  expect tab.count(css(".verdict")) == 0
+  expect tab.count(css(".fork.met")) == 3 and tab.count(css(".fork.missed")) == 1
+}
+
+test "a letter, Enter or a click strikes the drum once" {
+  tab = start_night()
+  wait(1500ms)
+  match each("letter", "enter", "click") {
+    "letter" => tab.press("j")
+    "enter" => tab.press("enter")
+    else => tab.click("Strike the snare")
+  }
+
+  expect tab.texts(css(".verdict")) == ["Perfect"]
+}
+
+test "a held key and a browser's shortcut don't strike the drum" {
+  tab = start_night()
+  wait(1500ms)
+  tab.press("ctrl+f")
+  expect tab.count(css(".verdict")) == 0
+  tab.key_down("space")
+  tab.key_repeat("space")
+  expect tab.texts(css(".verdict")) == ["Perfect"]
+}
+
+test "an answer leaves a mark for each stroke, and comes back as the next bolt" {
+  tab = start_night()
+  drum(tab, [7500, 375, 1125, 750])
+  expect tab.count(css(".mark")) == 4
+  expect (tab.attribute(css(":nth-child(2 of .mark)"), "d") else "").contains("A250.0 250.0")
+  wait(2300ms)
+  expect fork_rings(tab) == [2.0, 2.5, 4.0, 5.0] and tab.count(css(".fork.yours")) == 4
+}
+
+test "two forks that make one accent are met by one tap" {
+  tab = start_night()
+  drum(tab, [7500, 60, 1440, 1500, 3000])
+  expect fork_rings(tab) == [2.0, 2.02, 4.0, 6.0] and tab.count(css(".fork.met")) == 2
 }

@@ -29,3 +29,11 @@ pub fn fork_rings(tab: BrowserTab) -> List<F64> {
     (place[0].hypot(place[1]) / 100.0).round_to(2)
   })
 }
+
+// Presses Space after each of these waits, which are in milliseconds.
+pub fn drum(tab: BrowserTab, waits: [Int]) {
+  for ms in waits {
+    wait(Duration.from_ms(ms))
+    tab.press("space")
+  }
+}

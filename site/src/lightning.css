@@ -1,14 +1,14 @@
 path, circle { fill: none; stroke-linecap: round; stroke-linejoin: round }
 
 .haze { stroke: #7f8cff; stroke-width: 26; stroke-opacity: 0.1 }
-.glow { stroke: #9fb4ff; stroke-width: 10; stroke-opacity: 0.28 }
+.glow { stroke: #8a9cff; stroke-width: 10; stroke-opacity: 0.4 }
 .twigs { stroke: #b9c6ff; stroke-width: 1.1; stroke-opacity: 0.6 }
-.branches { stroke: #eef2ff; stroke-width: 2.4 }
-.trunk { stroke: white; stroke-width: 4.2 }
+.branches { stroke: #d9e1ff; stroke-width: 2.4 }
+.trunk { stroke: #eef1ff; stroke-width: 4.2 }
 
 .fork { color: var(--storm); transition: opacity 0.4s }
 .fork .halo { fill: url(#storm-glow) }
-.fork .core { fill: white; stroke: currentColor; stroke-width: 4 }
+.fork .core { fill: white; stroke: currentColor; stroke-width: 2.5 }
 .fork .burst { stroke: currentColor; stroke-width: 1.5; opacity: 0.6 }
 .fork.yours { color: var(--drummer) }
 .fork.yours .halo { fill: url(#lamp-glow) }

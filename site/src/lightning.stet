@@ -29,9 +29,9 @@ pub view ForkTip(tip: Tip, fate: Fate, is_accent: Bool) {
     class.missed={fate == :missed}
     transform="translate({tip.place.svg()})"
   >
-    <circle class="halo" r={if is_accent { 40 } else { 28 }}/>
+    <circle class="halo" r={if is_accent { 54 } else { 38 }}/>
     <circle class="burst" r="13"/>
-    <circle class="core" r="8"/>
+    <path class="core" d="M0 -19L5 -5L19 0L5 5L0 19L-5 5L-19 0L-5 -5Z"/>
   </g>
 }
 

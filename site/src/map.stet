@@ -4,8 +4,10 @@ import ./bolt { Bolt }
 import ./figure
 import ./lightning { Channel, ForkTip, Front, flash_level }
 import ./point { Point, ring_spacing }
+import ./porch { Porch, Verdict }
 import ./round { Round }
 import ./session
+import ./sweep { Marks, Sweep }
 import ./weather { Weather, first_ring, last_ring }
 
 // This much of the map is always shown. A wider window shows more to each side.
@@ -38,6 +40,9 @@ pub view StormMap() {
       <Glow id="lamp-glow" color="#ffbf66"/>
     </defs>
     <Rings weather={session.night.weather}/>
+    <Answer/>
+    <Porch/>
+    <Verdict/>
     if session.clock >= session.night.flash_time(session.night.round.index) {
       <Storm
         key={session.night.round.index}
@@ -76,6 +81,20 @@ view Rings(weather: Weather) {
 fn label_place(radius: F64) -> Point {
   x = min(0.9 * radius, 1.4 * @half_width - 135.0)
   Point { x, y: -(radius * radius - x * x).sqrt() }
+}
+
+// The marks of an answer are lit once more by the flash that it leads to.
+view Answer() {
+  live beat = session.night.weather.beat()
+
+  if session.night.turn() == :answer {
+    <Sweep weather={session.night.weather} in_turn={session.night.in_turn()}/>
+    <Marks strokes={session.night.round.answer} beat={@beat}/>
+  } else if session.night.earlier.last() is some(previous) and session.night.since_flash() < @beat {
+    <g opacity={flash_level(session.night.since_flash())}>
+      <Marks strokes={previous.answer} beat={@beat}/>
+    </g>
+  }
 }
 
 view Storm(round: Round, since_flash: Int) {

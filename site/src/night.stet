@@ -40,6 +40,8 @@ pub fn Night.turn_start(self) -> Int {
   @flash_time(@round.index) + (if @turn() == :thunder { 0 } else { @weather.turn() })
 }
 
+pub fn Night.in_turn(self) -> Int { @now - @turn_start() }
+
 pub fn Night.end_time(self) -> Int {
   @flash_time(round_count - 1) + @weather.turn() + closing_beats * @weather.beat()
 }

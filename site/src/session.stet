@@ -1,5 +1,5 @@
 // The night that's being played, and the clock that drives it.
-import ./night { Night }
+import ./night { Night, Stroke }
 import ./weather { Weather }
 
 const count_in_beats = 4
@@ -15,14 +15,29 @@ pub var clock = 0
 // The page's time at the night's time 0. The first frame after a start sets it.
 var origin: F64? = none
 
+pub var stroke_count = 0
+
+// What the latest stroke counted as, and the clock when it was played.
+pub var latest: (Stroke, Int)? = none
+
 pub live is_counting_in = @clock < @night.now
 
 pub fn start(weather: Weather) {
   @night = Night(weather, u32(Random.below(1_000_000_000)))
   @clock = -count_in_beats * weather.beat()
   @origin = none
+  @latest = none
   @mode = :playing
 }
+
+// `time_stamp` is the event's own, since a busy page may hear of a tap well after it happened.
+pub fn strike(time_stamp: F64) {
+  zero = @origin else return
+  @latest = (@night.strike(whole_ms(time_stamp - zero)), @clock)
+  @stroke_count += 1
+}
+
+fn whole_ms(time: F64) -> Int { time.round().to_int_clamped() }
 
 task keep_time {
   run while @mode == :playing
@@ -33,7 +48,7 @@ task keep_time {
 fn step(frame_time: F64) {
   zero = @origin else (frame_time - F64(@clock))
   @origin = zero
-  @clock = (frame_time - zero).round().to_int_clamped()
+  @clock = whole_ms(frame_time - zero)
   @night.advance(@clock)
   if @night.is_over() { @mode = :finished }
 }
