@@ -1,4 +1,5 @@
 // A game in which a drummer on a porch trades phrases with a thunderstorm.
+import ./hud { CountIn, Progress, Prompt }
 import ./map { StormMap }
 import ./session
 
@@ -26,9 +27,13 @@ view Page() {
           on.pointerdown={if event.button == 0 { session.strike(event.time_stamp) }}
           on.keydown.enter={if not event.repeat { session.strike(event.time_stamp) }}
         ></button>
+        <Progress/>
+        <CountIn/>
       }
     </div>
-    if session.mode != :playing {
+    if session.mode == :playing {
+      <Prompt/>
+    } else {
       <button class="primary" on.click={session.start(:shower)}>"Play"</button>
     }
   </main>

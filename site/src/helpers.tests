@@ -37,3 +37,12 @@ pub fn drum(tab: BrowserTab, waits: [Int]) {
     tab.press("space")
   }
 }
+
+// How far along the staff each of its notes of one kind is, as percentages.
+pub fn places(tab: BrowserTab, kind: Str) -> List<F64> {
+  List.filled_by(tab.count(css(".staff {kind}")), i => {
+    style = tab.attribute(css(".staff :nth-child({i + 1} of {kind})"), "style") else ""
+    (left, _) = style.replace("left:", "").trim().cut('%')
+    left.to_float() else panic("{kind} has no place in {style}")
+  })
+}

@@ -1,0 +1,36 @@
+// What the page tells the drummer at each point of a night.
+import ./night { Night }
+import ./round { Round, sight_at, twist_at }
+import ./weather { first_ring, last_ring }
+
+pub data Caption { title: Text, detail: Text }
+
+pub fn caption(night: Night) -> Caption {
+  match night.turn() {
+    :thunder => Caption { title: "Meet the thunder", detail: origin_of(night.round) }
+    :answer => Caption { title: "Your turn", detail: invitation(night.round) }
+    :passing => Caption { title: "The storm moves on", detail: "That was the last bolt." }
+  }
+}
+
+// Where a bolt's rhythm came from, and what the storm did to it.
+pub fn origin_of(round: Round) -> Text {
+  phrase = match round.source {
+    :opening => return "The storm’s opening phrase."
+    :silence => return "You were quiet, so the storm made one up."
+    :answer => "Your answer"
+    :taps => "Your last taps"
+  }
+
+  direction = if twist_at(round.index) == :mirror { "backward" } else { "echoed" }
+  added = round.bolt().forks().count(fork => fork.author == :storm)
+  extra = if added == 0 { "" } else { ", plus {added.with_noun("fork", "forks")} of the storm’s" }
+  "{phrase}, {direction}{extra}."
+}
+
+// This warns of a change of sight, so that it doesn't come as a surprise.
+fn invitation(round: Round) -> Text {
+  next = sight_at(round.index + 1)
+  if next != round.sight() { return "Play a phrase. Next up: {next.title.lower_ascii()}." }
+  "Play any rhythm from {first_ring} to {last_ring}. It becomes the next bolt."
+}

@@ -1,0 +1,59 @@
+h2, p { margin: 0 }
+h2 { font: italic 600 1.6rem / 1.15 var(--font-heading); letter-spacing: 0 }
+
+.progress {
+  position: absolute;
+  inset: 0 0 auto;
+  display: flex;
+  justify-content: space-between;
+  gap: 1rem;
+  padding: 1.1rem 1.5rem;
+  text-shadow: 0 1px 8px var(--night);
+  pointer-events: none;
+}
+.progress h2 { animation: announce 3s ease-out }
+.label { font-size: 0.75rem; letter-spacing: 0.12em; text-transform: uppercase; color: var(--faint); white-space: nowrap }
+.hint { color: var(--faint); font-size: 0.9rem }
+.points { text-align: right }
+.total { font: 600 2.2rem / 1.1 var(--font-heading); font-variant-numeric: lining-nums tabular-nums }
+
+.prompt {
+  --turn: var(--storm);
+  position: relative;
+  display: grid;
+  gap: 0.6rem;
+  padding: 0.7rem max(1rem, 50% - 22rem) 0.6rem;
+  border-top: 2px solid color-mix(in srgb, var(--turn) 45%, transparent);
+  background: color-mix(in srgb, var(--turn) 7%, #070b17);
+  transition: background 0.3s, border-color 0.3s;
+}
+.prompt.answering { --turn: var(--drummer) }
+.prompt [role=status] { display: flex; align-items: baseline; justify-content: center; gap: 0 1rem }
+.prompt h2 { color: var(--turn) }
+.prompt p { color: #c6d1ea }
+
+.count-in {
+  position: absolute;
+  inset: 0 0 15%;
+  display: grid;
+  place-items: center;
+  font: italic 600 min(9rem, 30vh) var(--font-heading);
+  text-shadow: 0 0 30px var(--storm);
+  pointer-events: none;
+}
+
+@keyframes announce { from { color: var(--drummer); text-shadow: 0 0 18px var(--drummer) } }
+
+@media (max-width: 700px) {
+  .progress { padding: 0.7rem 1rem }
+  .progress h2 { font-size: 1.25rem }
+  .total { font-size: 1.6rem }
+  .hint, .prompt p { font-size: 0.8rem }
+  .prompt [role=status] { flex-direction: column; align-items: center; text-align: center }
+}
+
+@media (max-height: 520px) {
+  .progress { padding: 0.5rem 1rem }
+  .progress h2, .prompt h2 { font-size: 1.15rem }
+  .prompt { gap: 0.1rem; padding-block: 0.2rem; font-size: 0.75rem }
+}

@@ -1,0 +1,50 @@
+import test_tabs { css, open_tab, role, wait }
+import ./helpers { drum, places, start_night }
+
+with test_tabs
+
+test "four beats count the drummer in, and taps during them cost nothing" {
+  tab = open_tab("/")
+  tab.click("Play")
+  for count in ["4", "3", "2", "1"] {
+    drum(tab, [375])
+    expect tab.texts(css(".count-in")) == [count] and tab.count(css(".fork")) == 0
+    wait(375ms)
+  }
+
+  drum(tab, [1500])
+  expect tab.count(css(".count-in")) == 0 and tab.texts(css(".total")) == ["100"]
+}
+
+test "the staff and the points follow the taps" {
+  tab = start_night()
+  expect places(tab, ".clap") == [25.0, 50.0, 75.0, 87.5]
+  drum(tab, [1500, 600, 960])
+  expect places(tab, ".tap") == [25.0, 35.0, 51.0] and places(tab, ".tap.stray") == [35.0]
+  expect tab.texts(css(".total")) == ["140"]
+  wait(1740ms)
+  expect places(tab, ".clap.perfect") == [25.0] and places(tab, ".clap.good") == [50.0]
+  expect places(tab, ".clap.missed") == [75.0] and places(tab, ".clap.coming") == [87.5]
+  expect places(tab, ".playhead") == [80.0] and tab.texts(css(".beat.current")) == ["6"]
+}
+
+test "the prompt follows the turns, and points carry over to the next bolt" {
+  tab = start_night()
+  expect tab.texts(role(:status)) == ["Meet the thunder The storm’s opening phrase."]
+  drum(tab, [1500, 6000, 750, 1500])
+  expect tab.texts(css(".prompt h2")) == ["Your turn"]
+  expect places(tab, ".note") == [25.0, 37.5, 62.5] and tab.texts(css(".total")) == ["100"]
+  drum(tab, [3750])
+  expect tab.texts(role(:status)) == ["Meet the thunder Your answer, echoed."]
+  expect tab.is_visible("Bolt 2 of 12") and tab.texts(css(".total")) == ["200"]
+}
+
+test "once the fronts fade, the staff doesn't give the claps away" {
+  tab = start_night()
+  tab.set_frame_rate(4)
+  wait(49s)
+  expect tab.is_visible("Into the rain") and tab.is_visible("Points ×2")
+  expect tab.count(css(".clap")) == 0
+  wait(4800ms)
+  expect tab.count(css(".clap.missed")) == tab.count(css(".fork"))
+}

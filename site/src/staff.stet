@@ -1,0 +1,63 @@
+// One turn as a line of music, with the claps above the line and the drummer's strokes below it.
+import ./meeting { Fate, Meeting, Tap }
+import ./score { grade_of }
+import ./weather { Weather, beats_per_turn, first_ring, last_ring }
+
+// How far along the staff a time is, as a percentage.
+fn along(weather: Weather, at: Int) -> F64 { (100.0 * F64(at) / F64(weather.turn())).round_to(2) }
+
+// Without a time, there's no playhead.
+pub view Staff(weather: Weather, now: Int?, children: view()) {
+  <div class="staff" aria-hidden="true">
+    for beat in 0..beats_per_turn {
+      <span
+        class="beat"
+        class.heard={first_ring <= beat <= last_ring}
+        class.current={now is some(time) and time / weather.beat() == beat}
+        style.left="{along(weather, beat * weather.beat())}%"
+      >
+        if beat > 0 { <b>"{beat}"</b> }
+      </span>
+    }
+    children()
+    if now is some(time) {
+      <span class="playhead" style.left="{along(weather, time)}%"></span>
+    }
+  </div>
+}
+
+// A clap that's still on its way is shown only if `shows_coming`, since it would give the bolt
+// away.
+pub view MeetingNotes(weather: Weather, meeting: Meeting, now: Int, shows_coming: Bool) {
+  for index, clap in meeting.bolt.claps key index {
+    fate = meeting.fate(index, now)
+    if shows_coming or fate != :coming {
+      <span
+        class="clap {clap_tone(fate)}"
+        class.accent={clap.is_accent()}
+        style.left="{along(weather, clap.at)}%"
+      ></span>
+    }
+  }
+  for index, tap in meeting.taps key index {
+    <span class="tap {tap_tone(meeting, tap)}" style.left="{along(weather, tap.at)}%"></span>
+  }
+}
+
+pub view AnswerNotes(weather: Weather, strokes: List<Int>) {
+  for index, at in strokes key index {
+    <span class="note" style.left="{along(weather, at)}%"></span>
+  }
+}
+
+fn clap_tone(fate: Fate) -> Literal {
+  match fate {
+    :coming => "coming"
+    :met(lateness) => grade_of(lateness).name
+    :missed => "missed"
+  }
+}
+
+fn tap_tone(meeting: Meeting, tap: Tap) -> Literal {
+  grade_of(meeting.lateness(tap) else return "stray").name
+}
