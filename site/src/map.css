@@ -15,3 +15,4 @@
 .ring .distance { font-size: 18px; fill: #8fa0c4 }
 
 .storm.past { opacity: 0.22; transition: opacity 1s }
+.unlit :global(.fork:not(.met, .missed)) { opacity: 0.3; transition-duration: 1.5s }

@@ -2,6 +2,7 @@
 import random
 import ./bolt { Bolt }
 import ./figure
+import ./landscape { Landscape }
 import ./lightning { Channel, ForkTip, Front, flash_level }
 import ./point { Point, ring_spacing }
 import ./porch { Porch, Verdict }
@@ -28,6 +29,10 @@ task follow_window {
 }
 
 pub view StormMap() {
+  live has_flashed = session.clock >= session.night.flash_time(session.night.round.index)
+  live flash = if @has_flashed { flash_level(session.night.since_flash()) } else { 0.0 }
+
+  <Landscape view_box={view_box} flash={0.75 * @flash}/>
   <svg
     class="map"
     viewBox={view_box}
@@ -43,7 +48,7 @@ pub view StormMap() {
     <Answer/>
     <Porch/>
     <Verdict/>
-    if session.clock >= session.night.flash_time(session.night.round.index) {
+    if @has_flashed {
       <Storm
         key={session.night.round.index}
         round={session.night.round}
@@ -104,10 +109,11 @@ view Storm(round: Round, since_flash: Int) {
   live shape = shape_of(@bolt, @beat, @seed)
 
   // By the flash alone, only a faint afterimage stays.
-  live afterimage = if round.sight() == :flash { 0.12 } else { 0.42 }
+  live afterimage = if round.sight() == :flash { 0.14 } else { 0.55 }
+  live is_unlit = round.sight() == :flash and since_flash > @beat
   live is_past = since_flash >= session.night.weather.turn()
 
-  <g class="storm" class.past={@is_past}>
+  <g class="storm" class.past={@is_past} class.unlit={@is_unlit}>
     <Channel figure={@shape} brightness={min(1.0, @afterimage + 2.0 * flash_level(since_flash))}/>
     for i, tip in @shape.tips key i {
       <ForkTip

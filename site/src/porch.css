@@ -23,7 +23,7 @@ path { fill: none; stroke-linecap: round; stroke-linejoin: round }
 .hand { fill: #c98e64 }
 .brim { fill: #d9a441 }
 .crown { fill: #eabb5c; stroke: #6e3a26; stroke-width: 4 }
-.stick { stroke: #8a5526; stroke-width: 4.5; transform-origin: 37px 46px; rotate: 14deg }
+.stick { stroke: #c08a48; stroke-width: 5; transform-origin: 37px 46px; rotate: 5deg }
 
 .struck .ripple { animation: ripple 0.45s ease-out }
 .struck .skin { animation: ring 0.25s ease-out }
