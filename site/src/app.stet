@@ -2,6 +2,9 @@
 import ./hud { CountIn, Progress, Prompt }
 import ./map { StormMap }
 import ./session
+import ./speaker { Speaker, WebAudio }
+
+with Speaker = WebAudio {}
 
 // Space and every letter strike the drum, so that both hands can play.
 fn is_drum_key(event: KeyEvent) -> Bool {

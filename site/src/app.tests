@@ -1,7 +1,7 @@
 import test_tabs { css, wait }
-import ./helpers { drum, fork_rings, number_in, start_night }
+import ./helpers { Silent, drum, fork_rings, number_in, start_night }
 
-with test_tabs
+with test_tabs, Speaker = Silent {}
 
 test "the rings are marked with their counts and distances" {
   tab = start_night()

@@ -1,13 +1,25 @@
 // Steps that the page tests share. They play in a shower unless they say otherwise, where a beat is
-// 750 ms, the count-in is 3 seconds, and each turn is 6.
+// 750 ms, play begins after 3.5 seconds, and each turn is 6.
 import test_tabs { BrowserTab, css, open_tab, wait }
+import ./music { Note }
+import ./speaker { Speaker }
+
+// With the real speaker, a test would have to run in Chromium.
+pub data Silent {}
+
+pub Silent is Speaker {
+  fn wake(self) {}
+  fn play(self, _note: Note, _time: F64) {}
+  fn hush(self) {}
+  fn set_volume(self, _percent: Int) {}
+}
 
 // Starts a night, and returns at the first flash.
 pub fn start_night() -> BrowserTab {
   tab = open_tab("/")
   tab.set_frame_rate(20)
   tab.click("Play")
-  wait(3s)
+  wait(3500ms)
   tab
 }
 

@@ -65,5 +65,7 @@ view TurnStaff() {
 pub view CountIn() {
   live beats_left = (session.night.now - session.clock).ceil_div(session.night.weather.beat())
 
-  if @beats_left > 0 { <p class="count-in" key={@beats_left}>"{@beats_left}"</p> }
+  if 0 < @beats_left <= session.count_in_beats {
+    <p class="count-in" key={@beats_left}>"{@beats_left}"</p>
+  }
 }

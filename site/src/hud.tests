@@ -1,11 +1,13 @@
 import test_tabs { css, open_tab, role, wait }
-import ./helpers { drum, places, start_night }
+import ./helpers { Silent, drum, places, start_night }
+import ./speaker { Speaker }
 
-with test_tabs
+with test_tabs, Speaker = Silent {}
 
 test "four beats count the drummer in, and taps during them cost nothing" {
   tab = open_tab("/")
   tab.click("Play")
+  wait(500ms)
   for count in ["4", "3", "2", "1"] {
     drum(tab, [375])
     expect tab.texts(css(".count-in")) == [count] and tab.count(css(".fork")) == 0

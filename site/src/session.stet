@@ -1,8 +1,18 @@
 // The night that's being played, and the clock that drives it.
+import ./music { Note, cues_between }
 import ./night { Night, Stroke }
+import ./score { grade_of }
+import ./speaker { Speaker }
 import ./weather { Weather }
 
-const count_in_beats = 4
+pub const count_in_beats = 4
+
+// The speaker gets this many milliseconds to wake before the count-in begins.
+const lead_in = 500
+
+// Notes are handed to the speaker this many milliseconds early, so that a slow frame or a wireless
+// headset can't make them late.
+const lookahead = 450
 
 pub type Mode = title | playing | finished
 
@@ -15,6 +25,9 @@ pub var clock = 0
 // The page's time at the night's time 0. The first frame after a start sets it.
 var origin: F64? = none
 
+// The cues before this time have been handed to the speaker.
+var cued_until = 0
+
 pub var stroke_count = 0
 
 // What the latest stroke counted as, and the clock when it was played.
@@ -24,17 +37,24 @@ pub live is_counting_in = @clock < @night.now
 
 pub fn start(weather: Weather) {
   @night = Night(weather, u32(Random.below(1_000_000_000)))
-  @clock = -count_in_beats * weather.beat()
+  @clock = -count_in_beats * weather.beat() - lead_in
+  @cued_until = @clock
   @origin = none
   @latest = none
   @mode = :playing
+  Speaker.wake()
 }
 
 // `time_stamp` is the event's own, since a busy page may hear of a tap well after it happened.
 pub fn strike(time_stamp: F64) {
   zero = @origin else return
-  @latest = (@night.strike(whole_ms(time_stamp - zero)), @clock)
+  stroke = @night.strike(whole_ms(time_stamp - zero))
+  @latest = (stroke, @clock)
   @stroke_count += 1
+  Speaker.play(Note { voice: :snare }, time_stamp)
+  if stroke is :met(lateness) and grade_of(lateness) == :perfect {
+    Speaker.play(Note { voice: :chime }, time_stamp)
+  }
 }
 
 fn whole_ms(time: F64) -> Int { time.round().to_int_clamped() }
@@ -50,5 +70,10 @@ fn step(frame_time: F64) {
   @origin = zero
   @clock = whole_ms(frame_time - zero)
   @night.advance(@clock)
+  for cue in cues_between(@night, @cued_until, @clock + lookahead) {
+    Speaker.play(cue.note, zero + F64(cue.at))
+  }
+
+  @cued_until = @clock + lookahead
   if @night.is_over() { @mode = :finished }
 }
