@@ -25,12 +25,15 @@ main {
   inset: 0;
   overflow: hidden;
   display: grid;
-  grid-template: 1fr auto / 100%;
+  grid-template: "panel scene" minmax(0, 1fr) "panel prompt" auto / auto minmax(0, 1fr);
   background: var(--night);
   color: var(--ink);
 }
 
-.scene { position: relative; min-height: 0 }
+.scene { grid-area: scene; position: relative; overflow: hidden }
+
+dialog { background: #111933; border: 1px solid var(--line); color: var(--ink) }
+dialog h2 { font: italic 600 1.6rem var(--font-heading) }
 
 /* The whole map is the drum. */
 .drum-pad {

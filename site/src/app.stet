@@ -1,8 +1,10 @@
 // A game in which a drummer on a porch trades phrases with a thunderstorm.
 import ./hud { CountIn, Progress, Prompt }
 import ./map { StormMap }
+import ./pause { Paused }
 import ./session
 import ./speaker { Speaker, WebAudio }
+import ./title { Title }
 
 with Speaker = WebAudio {}
 
@@ -13,31 +15,40 @@ fn is_drum_key(event: KeyEvent) -> Bool {
 }
 
 fn press(event: KeyEvent) {
-  if session.mode != :playing or not is_drum_key(event) { return }
-  event.prevent_default()
-  if not event.repeat { session.strike(event.time_stamp) }
+  if session.mode != :playing { return }
+  if event.key == "Escape" {
+    event.prevent_default()
+    if not event.repeat { session.pause() }
+  } else if is_drum_key(event) {
+    event.prevent_default()
+    if not event.repeat { session.strike(event.time_stamp) }
+  }
 }
 
 view Page() {
+  live is_on_porch = session.mode is :playing | :paused
+
   <main class="dark" on.keydown={press(event)}>
     <div class="scene">
       <StormMap/>
-      if session.mode == :playing {
-        <button
-          class="drum-pad"
-          aria-label="Strike the snare"
-          autofocus
-          on.pointerdown={if event.button == 0 { session.strike(event.time_stamp) }}
-          on.keydown.enter={if not event.repeat { session.strike(event.time_stamp) }}
-        ></button>
+      if @is_on_porch {
+        <DrumPad/>
         <Progress/>
         <CountIn/>
       }
     </div>
-    if session.mode == :playing {
-      <Prompt/>
-    } else {
-      <button class="primary" on.click={session.start(:shower)}>"Play"</button>
-    }
+    if @is_on_porch { <Prompt/> } else { <Title/> }
+    if session.mode == :paused { <Paused/> }
   </main>
+}
+
+// The whole map is a button. It sounds on the way down, as a drum does, and not on the click.
+view DrumPad() {
+  <button
+    class="drum-pad"
+    aria-label="Strike the snare"
+    autofocus={session.mode == :playing}
+    on.pointerdown={if event.button == 0 { session.strike(event.time_stamp) }}
+    on.keydown.enter={if not event.repeat { session.strike(event.time_stamp) }}
+  ></button>
 }

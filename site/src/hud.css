@@ -5,7 +5,7 @@ h2 { font: italic 600 1.6rem / 1.15 var(--font-heading); letter-spacing: 0 }
   position: absolute;
   inset: 0 0 auto;
   display: flex;
-  justify-content: space-between;
+  align-items: start;
   gap: 1rem;
   padding: 1.1rem 1.5rem;
   text-shadow: 0 1px 8px var(--night);
@@ -14,11 +14,13 @@ h2 { font: italic 600 1.6rem / 1.15 var(--font-heading); letter-spacing: 0 }
 .progress h2 { animation: announce 3s ease-out }
 .label { font-size: 0.75rem; letter-spacing: 0.12em; text-transform: uppercase; color: var(--faint); white-space: nowrap }
 .hint { color: var(--faint); font-size: 0.9rem }
-.points { text-align: right }
+.points { margin-left: auto; text-align: right }
+.progress button { flex: none; border: 1px solid var(--line); pointer-events: auto }
 .total { font: 600 2.2rem / 1.1 var(--font-heading); font-variant-numeric: lining-nums tabular-nums }
 
 .prompt {
   --turn: var(--storm);
+  grid-area: prompt;
   position: relative;
   display: grid;
   gap: 0.6rem;

@@ -1,4 +1,5 @@
 // The figures and prompts that surround the map during a night.
+import icons { Icon }
 import ./caption { caption }
 import ./round { round_count }
 import ./score
@@ -22,6 +23,9 @@ pub view Progress() {
       </p>
       <p class="total">{(@earlier_points + score.points(session.night.round)).with_commas()}</p>
     </div>
+    <button class="ghost icon" aria-label="Pause" on.click={session.pause()}>
+      <Icon name={icons.pause}/>
+    </button>
   </header>
 }
 

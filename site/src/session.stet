@@ -14,7 +14,7 @@ const lead_in = 500
 // headset can't make them late.
 const lookahead = 450
 
-pub type Mode = title | playing | finished
+pub type Mode = title | playing | paused | finished
 
 pub var mode = Mode.title
 pub var night = Night(:shower, 0)
@@ -37,7 +37,26 @@ pub live is_counting_in = @clock < @night.now
 
 pub fn start(weather: Weather) {
   @night = Night(weather, u32(Random.below(1_000_000_000)))
-  @clock = -count_in_beats * weather.beat() - lead_in
+  count_in()
+}
+
+pub fn pause() {
+  if @mode != :playing { return }
+  @mode = :paused
+  Speaker.hush()
+}
+
+pub fn resume() {
+  if @mode != :paused { return }
+  @night.restart_turn()
+  count_in()
+}
+
+pub fn leave() { @mode = :title }
+
+// Sets the clock a few beats before the night's own time, and lets it run.
+fn count_in() {
+  @clock = @night.now - count_in_beats * @night.weather.beat() - lead_in
   @cued_until = @clock
   @origin = none
   @latest = none
@@ -45,8 +64,17 @@ pub fn start(weather: Weather) {
   Speaker.wake()
 }
 
+// Nobody can play while they're in another tab or window.
+task pause_when_away {
+  loop {
+    await Window.wait_for(["blur", "visibilitychange"])
+    pause()
+  }
+}
+
 // `time_stamp` is the event's own, since a busy page may hear of a tap well after it happened.
 pub fn strike(time_stamp: F64) {
+  if @mode != :playing { return }
   zero = @origin else return
   stroke = @night.strike(whole_ms(time_stamp - zero))
   @latest = (stroke, @clock)

@@ -1,0 +1,51 @@
+import test_tabs { css, role, wait }
+import ./helpers { Silent, drum, fork_rings, places, start_night }
+import ./speaker { Speaker }
+
+with test_tabs, Speaker = Silent {}
+
+test "Escape, the button and hiding the tab each stop the storm and its sound" {
+  tab = start_night()
+  wait(1s)
+  match each("escape", "button", "hide") {
+    "escape" => tab.press("escape")
+    "button" => tab.click("Pause")
+    else => tab.hide()
+  }
+
+  notes = Speaker.play.calls.size
+  wait(60s)
+  tab.show()
+  expect tab.is_visible(role(:dialog)) and tab.is_visible("Bolt 1 of 12")
+  expect Speaker.hush.calls.size == 1 and Speaker.play.calls.size == notes
+}
+
+test "after a pause, the same bolt strikes again, and its points aren't counted twice" {
+  tab = start_night()
+  drum(tab, [1500])
+  tab.press("escape")
+  tab.press("j")
+  tab.click("Resume")
+  expect tab.is_visible("Get ready") and tab.texts(css(".total")) == ["0"]
+  expect tab.is_focused("Strike the snare")
+  drum(tab, [5000])
+  expect fork_rings(tab) == [2.0, 4.0, 6.0, 7.0] and tab.texts(css(".total")) == ["100"]
+}
+
+test "a pause in an answer starts the answer again, and keeps the points" {
+  tab = start_night()
+  drum(tab, [1500, 6000])
+  tab.press("escape")
+  tab.press("escape")
+  drum(tab, [2000, 4500])
+  expect places(tab, ".note") == [50.0] and tab.texts(css(".total")) == ["100"]
+}
+
+test "going inside ends the night, and the next one starts afresh" {
+  tab = start_night()
+  drum(tab, [1500])
+  tab.click("Pause")
+  tab.click("Go inside")
+  tab.click("Play")
+  expect tab.texts(css(".total")) == ["0"] and tab.count(css(".verdict")) == 0
+}

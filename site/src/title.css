@@ -1,0 +1,45 @@
+.title {
+  grid-area: panel;
+  position: relative;
+  display: grid;
+  align-content: safe center;
+  gap: 1.25rem;
+  width: min(27rem, 50vw);
+  padding: 1.75rem 2.25rem;
+  overflow-y: auto;
+  background: linear-gradient(#0d1228, #080c1a);
+  border-right: 1px solid var(--line);
+}
+
+h1 { margin: 0; font: italic 600 3.4rem / 0.95 var(--font-heading); letter-spacing: -0.01em; color: var(--drummer) }
+h1 { background: linear-gradient(var(--drummer) 45%, var(--storm) 60%) text; -webkit-text-fill-color: transparent }
+h1 small { display: block; margin: 0.45rem 0 0.15rem; font: inherit; font-size: 1.4rem; -webkit-text-fill-color: var(--faint) }
+
+ol { display: grid; gap: 0.6rem; margin: 0; padding-left: 1.3rem; color: var(--faint); font-size: 0.95rem; line-height: 1.4 }
+li { margin: 0 }
+li b { color: var(--ink) }
+li::marker { font: italic 600 1.1rem var(--font-heading); color: var(--drummer) }
+
+.storms { display: grid; gap: 0.4rem }
+.storms button {
+  display: grid;
+  grid-template-columns: 1fr auto;
+  padding: 0.5rem 0.85rem;
+  border: 1px solid var(--line);
+  border-radius: var(--radius);
+  text-align: left;
+}
+.storms button:hover { background: #ffffff0a }
+.storms [aria-pressed=true] { border-color: var(--storm); background: #8fd3ff1a }
+.storms small { grid-column: 1; color: var(--faint) }
+
+.primary { height: 3rem; font-size: 1.15rem }
+.advice { margin: 0; font-size: 0.8rem; line-height: 1.45; color: var(--faint) }
+
+@media (max-width: 700px) and (orientation: portrait) {
+  .title { grid-area: prompt; width: auto; max-height: 72dvh; gap: 0.75rem; padding: 1rem; border: 0 }
+  h1 { font-size: 1.9rem; line-height: 1.15; text-align: center; background: none; -webkit-text-fill-color: currentColor }
+  h1 small { display: inline; font-size: 1rem }
+  ol { gap: 0.3rem; font-size: 0.85rem }
+  .storms button { padding-block: 0.3rem }
+}

@@ -1,0 +1,36 @@
+// The first screen, which explains the game and offers a choice of storms.
+import ./session
+import ./weather { Weather }
+
+pub view Title() {
+  var weather = session.night.weather
+
+  <section class="title">
+    <h1>"Drumming " <small>"With the"</small> " Thunder"</h1>
+    <ol>
+      <li>
+        <b>"Read the bolt."</b>
+        " Each bright fork sends a clap your way. Its sound crosses one ring a beat."
+      </li>
+      <li><b>"Meet the thunder."</b> " Strike your snare just as each clap reaches the porch."</li>
+      <li><b>"Answer back."</b> " Play any rhythm, and the storm makes it the next bolt."</li>
+    </ol>
+    <div class="storms" role="group" aria-label="Storm">
+      for choice in Weather.all {
+        <button
+          class="plain"
+          aria-label={choice.title}
+          aria-pressed={@weather == choice}
+          on.click={@weather = choice}
+        >
+          <b>{choice.title}</b>
+          <small>"{choice.feel}, {choice.beats_per_minute()} bpm"</small>
+        </button>
+      }
+    </div>
+    <button class="primary" autofocus on.click={session.start(@weather)}>"Play"</button>
+    <p class="advice">
+      "Turn your sound on. Drum with Space, any letter, or a tap on the map. The screen flashes once for each of twelve bolts."
+    </p>
+  </section>
+}
