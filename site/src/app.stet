@@ -4,6 +4,7 @@ import ./map { StormMap }
 import ./pause { Paused }
 import ./session
 import ./speaker { Speaker, WebAudio }
+import ./summary { Summary }
 import ./title { Title }
 
 with Speaker = WebAudio {}
@@ -37,7 +38,11 @@ view Page() {
         <CountIn/>
       }
     </div>
-    if @is_on_porch { <Prompt/> } else { <Title/> }
+    match session.mode {
+      :title => <Title/>
+      :playing | :paused => <Prompt/>
+      :finished => <Summary night={session.night}/>
+    }
     if session.mode == :paused { <Paused/> }
   </main>
 }

@@ -3,6 +3,8 @@
 import random { Rng }
 import ./bolt { Bolt, Clap, Fork }
 import ./point { Point, path, polar, traveled }
+import ./round { RoundIndex }
+import ./weather { Weather }
 
 // The trunk comes out of the clouds at this distance, which is off the top of the map.
 const cloud_radius = 1150.0
@@ -24,8 +26,14 @@ pub fn side_of(clap: Size) -> F64 {
   if clap == 0 { 0.0 } else if clap % 2 == 0 { -1.0 } else { 1.0 }
 }
 
+// A round's bolt has the same shape whenever it's drawn at the same width.
+pub fn of(weather: Weather, seed: u32, index: RoundIndex, bolt: Bolt, half_width: F64) -> Figure {
+  var rng = random.new(Int(seed) + index)
+  draw(bolt, weather.beat(), half_width, edit rng)
+}
+
 // Keeps every tip within `half_width` of the middle of the map.
-pub fn draw(bolt: Bolt, beat: Int, half_width: F64, edit rng: Rng) -> Figure {
+fn draw(bolt: Bolt, beat: Int, half_width: F64, edit rng: Rng) -> Figure {
   nearest = bolt.claps.first() else return Figure {}
   source = Point { x: half_width * between(-0.5, 0.5, edit rng), y: -cloud_radius }
   foot = polar(traveled(nearest.at, beat), between(-0.25, 0.25, edit rng))

@@ -1,6 +1,6 @@
 // Steps that the page tests share. They play in a shower unless they say otherwise, where a beat is
 // 750 ms, play begins after 3.5 seconds, and each turn is 6.
-import test_tabs { BrowserTab, css, open_tab, wait }
+import test_tabs { BrowserTab, becomes_true, css, open_tab, wait }
 import ./music { Note }
 import ./speaker { Speaker }
 
@@ -57,4 +57,10 @@ pub fn places(tab: BrowserTab, kind: Str) -> List<F64> {
     (left, _) = style.replace("left:", "").trim().cut('%')
     left.to_float() else panic("{kind} has no place in {style}")
   })
+}
+
+// Sits out the rest of the night.
+pub fn finish(tab: BrowserTab) {
+  tab.set_frame_rate(2)
+  expect becomes_true(150s, () => tab.count(css(".summary")) == 1)
 }

@@ -1,6 +1,4 @@
 // The map: its distance rings, and the storm that plays across them.
-import random
-import ./bolt { Bolt }
 import ./figure
 import ./landscape { Landscape }
 import ./lightning { Channel, ForkTip, Front, flash_level }
@@ -103,15 +101,18 @@ view Answer() {
 }
 
 view Storm(round: Round, since_flash: Int) {
-  live beat = session.night.weather.beat()
+  // Naming these first means that the shape is worked out once, and not for every frame.
+  live weather = session.night.weather
+  live seed = session.night.seed
+  live index = round.index
   live bolt = round.bolt()
-  live seed = Int(session.night.seed) + round.index
-  live shape = shape_of(@bolt, @beat, @seed)
+  live shape = figure.of(@weather, @seed, @index, @bolt, @half_width)
+  live beat = @weather.beat()
 
   // By the flash alone, only a faint afterimage stays.
   live afterimage = if round.sight() == :flash { 0.14 } else { 0.55 }
   live is_unlit = round.sight() == :flash and since_flash > @beat
-  live is_past = since_flash >= session.night.weather.turn()
+  live is_past = since_flash >= @weather.turn()
 
   <g class="storm" class.past={@is_past} class.unlit={@is_unlit}>
     <Channel figure={@shape} brightness={min(1.0, @afterimage + 2.0 * flash_level(since_flash))}/>
@@ -126,9 +127,4 @@ view Storm(round: Round, since_flash: Int) {
   for i, tip in @shape.tips key i {
     <Front tip={tip} sight={round.sight()} since_flash={since_flash} beat={@beat}/>
   }
-}
-
-fn shape_of(bolt: Bolt, beat: Int, seed: Int) -> figure.Figure {
-  var rng = random.new(seed)
-  figure.draw(bolt, beat, @half_width, edit rng)
 }

@@ -1,7 +1,8 @@
 // The night that's being played, and the clock that drives it.
+import ./bests
 import ./music { Note, cues_between }
 import ./night { Night, Stroke }
-import ./score { grade_of }
+import ./score { grade_of, tally }
 import ./speaker { Speaker }
 import ./weather { Weather }
 
@@ -32,6 +33,8 @@ pub var stroke_count = 0
 
 // What the latest stroke counted as, and the clock when it was played.
 pub var latest: (Stroke, Int)? = none
+
+pub var is_new_best = false
 
 pub live is_counting_in = @clock < @night.now
 
@@ -103,5 +106,10 @@ fn step(frame_time: F64) {
   }
 
   @cued_until = @clock + lookahead
-  if @night.is_over() { @mode = :finished }
+  if @night.is_over() { finish() }
+}
+
+fn finish() {
+  @is_new_best = bests.record(@night.weather, tally(@night.rounds()).points)
+  @mode = :finished
 }

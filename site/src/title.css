@@ -32,6 +32,7 @@ li::marker { font: italic 600 1.1rem var(--font-heading); color: var(--drummer) 
 .storms button:hover { background: #ffffff0a }
 .storms [aria-pressed=true] { border-color: var(--storm); background: #8fd3ff1a }
 .storms small { grid-column: 1; color: var(--faint) }
+.best { grid-area: 1 / 2 / 3; align-self: center; font-size: 0.85rem; color: var(--drummer) }
 
 .primary { height: 3rem; font-size: 1.15rem }
 .advice { margin: 0; font-size: 0.8rem; line-height: 1.45; color: var(--faint) }

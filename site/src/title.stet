@@ -1,4 +1,5 @@
 // The first screen, which explains the game and offers a choice of storms.
+import ./bests
 import ./session
 import ./weather { Weather }
 
@@ -25,6 +26,9 @@ pub view Title() {
         >
           <b>{choice.title}</b>
           <small>"{choice.feel}, {choice.beats_per_minute()} bpm"</small>
+          if bests.best(choice) is some(points) {
+            <span class="best">"Best {points.with_commas()}"</span>
+          }
         </button>
       }
     </div>

@@ -1,0 +1,78 @@
+// The last screen: how the night went, and each of its bolts with the taps that met it.
+import ./caption { origin_of }
+import ./figure
+import ./night { Night }
+import ./point { ring_spacing }
+import ./round { Round }
+import ./score
+import ./session
+import ./staff { MeetingNotes, Staff }
+import ./weather { first_ring, last_ring }
+
+// The focus goes to the heading and not to a button, since the drummer may still be pressing Space.
+pub view Summary(night: Night) {
+  live tally = score.tally(night.rounds())
+
+  <section class="summary">
+    <header>
+      <p class="label">{night.weather.title}</p>
+      <h1 tabindex="-1" autofocus>{score.verdict(@tally.percent)}</h1>
+    </header>
+    <dl>
+      <Stat label={if session.is_new_best { "Points, a new best" } else { "Points" }}>
+        {@tally.points.with_commas()}
+      </Stat>
+      <Stat label="In step">"{@tally.percent}%"</Stat>
+      <Stat label="Claps met">"{@tally.met} of {@tally.claps}"</Stat>
+      <Stat label="Strays">"{@tally.strays}"</Stat>
+      if @tally.lean is some(lean) { <Stat label="On average">{lean_words(lean)}</Stat> }
+    </dl>
+    <div class="actions">
+      <button class="primary" on.click={session.start(night.weather)}>"Play again"</button>
+      <button on.click={session.leave()}>"Choose a storm"</button>
+    </div>
+    <ol>
+      for round in night.rounds() key round.index { <BoltCard night={night} round={round}/> }
+    </ol>
+  </section>
+}
+
+view Stat(label: Str, children: view()) {
+  <div><dt class="label">{label}</dt><dd>children()</dd></div>
+}
+
+fn lean_words(lean: Int) -> Text {
+  if lean == 0 { return "On time" }
+  "{lean.abs()} ms {if lean < 0 { "early" } else { "late" }}"
+}
+
+view BoltCard(night: Night, round: Round) {
+  live shape = figure.of(night.weather, night.seed, round.index, round.bolt(), 520.0)
+  live tally = score.tally([round])
+
+  <li>
+    <p class="heading">
+      <b>"Bolt {round.index + 1}"</b>
+      <span>"{@tally.met} of {@tally.claps} met · {@tally.points.with_commas()}"</span>
+    </p>
+    <svg viewBox="-760 -880 1520 800" aria-hidden="true">
+      for ring in first_ring..=last_ring { <circle class="ring" r={ring_spacing * F64(ring)}/> }
+      <path class="twigs" d={@shape.twigs}/>
+      <path d={@shape.trunk + @shape.branches}/>
+      for i, tip in @shape.tips key i {
+        <circle class="tip {tip.fork.author.name}" cx={tip.place.x} cy={tip.place.y} r="19"/>
+      }
+    </svg>
+    <div class="notes">
+      <Staff weather={night.weather} now={none}>
+        <MeetingNotes
+          weather={night.weather}
+          meeting={round.meeting}
+          now={night.weather.turn()}
+          shows_coming={false}
+        />
+      </Staff>
+    </div>
+    <small>{origin_of(round)}</small>
+  </li>
+}

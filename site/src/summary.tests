@@ -1,0 +1,56 @@
+import test_tabs { BrowserTab, becomes_true, css }
+import ./helpers { Silent, drum, finish, start_night }
+import ./speaker { Speaker }
+
+with test_tabs, Speaker = Silent {}
+
+fn figures(tab: BrowserTab) -> List<Text> { tab.texts(css("dl > div")) }
+
+test "the summary adds up the night, and has a card for each bolt" {
+  set_time_limit(120s)
+  tab = start_night()
+  drum(tab, [1520, 680, 860, 1540, 2900, 750, 750, 4500])
+  finish(tab)
+
+  // The taps that met a clap were 20, 60, 100 and 0 ms late.
+  early = tab.count(css("li:nth-child(-n+4) .clap"))
+  middle = tab.count(css("li:nth-child(-n+8) .clap")) - early
+  late = tab.count(css("li:nth-child(n+9) .clap"))
+  expect figures(tab) == [
+    "Points, a new best 280",
+    "In step {280 / (early + 2 * middle + 3 * late)}%",
+    "Claps met 4 of {early + middle + late}",
+    "Strays 1",
+    "On average 45 ms late",
+  ]
+  expect tab.count(css("li")) == 12
+  expect tab.texts(css("li .heading span"))[..2] == ["3 of 4 met · 180", "1 of 3 met · 100"]
+  expect tab.texts(css("li small"))[1] == "Your answer, echoed."
+  expect tab.count(css("li:nth-child(2) .tip.drummer")) == 3
+}
+
+test "a best is kept for its own storm, and a worse night doesn't replace it" {
+  set_time_limit(120s)
+  tab = start_night()
+  drum(tab, [1500, 1500])
+  finish(tab)
+  tab.click("Play again")
+  expect becomes_true(5s, () => tab.count(css(".fork")) == 4)
+  drum(tab, [1500])
+  finish(tab)
+  expect figures(tab)[0] == "Points 100"
+  tab.reload()
+  expect tab.texts(css(".storms .best")) == ["Best 200"]
+  expect tab.has_text("Summer shower", "Best 200")
+}
+
+test "a night of silence has a summary, which a late Space doesn't dismiss" {
+  set_time_limit(120s)
+  tab = start_night()
+  finish(tab)
+  tab.press("space")
+  expect tab.texts(css("h1")) == ["The storm played on"]
+  expect figures(tab).size == 4 and figures(tab)[..2] == ["Points 0", "In step 0%"]
+  tab.click("Choose a storm")
+  expect tab.is_visible("Play") and tab.count(css(".best")) == 0
+}
