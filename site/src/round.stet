@@ -18,7 +18,7 @@ const twists: List<Twist> = [
 ]
 
 pub const round_count = 12
-const rounds_per_sight = 4
+pub const rounds_per_sight = 4
 
 pub type RoundIndex = Int where 0 <= it < round_count
 

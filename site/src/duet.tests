@@ -1,0 +1,49 @@
+import ./score
+
+fn played(duet: Duet) -> Night {
+  var night = Night(duet.weather, duet.seed)
+  for at in duet.strokes { night.strike(at) }
+  night.advance(night.end_time())
+  night
+}
+
+test "a night comes back from its link with the same bolts and the same taps" (
+  weather: Weather,
+  seed: u32,
+  gaps: List<u16>,
+) {
+  // Now and then a stroke is dated before the one ahead of it, as one from another device may be.
+  var strokes = List<Int>(), at = 0
+  for gap in gaps {
+    at = min(at + Int(gap) % 4000 - 20, 170_000)
+    strokes.push(at)
+  }
+
+  night = played(Duet { weather, seed, strokes })
+  shared = parse(of(night).write()) else panic("the link can't be read")
+  expect played(shared).rounds() == night.rounds()
+}
+
+test "a link has the weather, the seed and the gaps between the strokes" {
+  expect parse("squall.7.1500.375") == Duet { weather: :squall, seed: 7, strokes: [1500, 1875] }
+}
+
+test "a damaged link is refused" {
+  text = each(
+    "",
+    "shower",
+    "fog.7",
+    "shower.-1",
+    "shower.7.",
+    "shower.7.x",
+    "shower.7.-5",
+    "shower.7.200001",
+    "shower.7.1.9223372036854775807",
+  )
+  expect parse(text) is none
+  expect parse("shower.7" + ".1".repeat(5001)) is none
+}
+
+test "the demonstration is flawless" (weather: Weather, seed: u32) {
+  expect score.tally(played(demonstration(weather, seed)).rounds()[..4]).percent == 100
+}
