@@ -20,7 +20,7 @@ fn press(event: KeyEvent) {
   if event.key == "Escape" {
     event.prevent_default()
     if not event.repeat { session.pause() }
-  } else if is_drum_key(event) {
+  } else if is_drum_key(event) and not session.is_playback {
     event.prevent_default()
     if not event.repeat { session.strike(event.time_stamp) }
   }
@@ -33,7 +33,7 @@ view Page() {
     <div class="scene">
       <StormMap/>
       if @is_on_porch {
-        <DrumPad/>
+        if not session.is_playback { <DrumPad/> }
         <Progress/>
         <CountIn/>
       }

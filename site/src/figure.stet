@@ -40,18 +40,12 @@ fn draw(bolt: Bolt, beat: Int, half_width: F64, edit rng: Rng) -> Figure {
   trunk = jagged(source, foot, 6, 0.13, edit rng)
 
   var figure = Figure { trunk: path(trunk), twigs: twigs(trunk, 9, edit rng) }
+  figure.add_tips(trunk, nearest, 0, beat, edit rng)
   for index, clap in bolt.claps {
-    limb = if index == 0 {
-      trunk
-    } else {
-      branch(trunk, traveled(clap.at, beat), side_of(index), half_width, edit rng)
-    }
-
-    if index > 0 {
-      figure.branches += path(limb)
-      figure.twigs += twigs(limb, 3, edit rng)
-    }
-
+    if index == 0 { continue }
+    limb = branch(trunk, traveled(clap.at, beat), side_of(index), half_width, edit rng)
+    figure.branches += path(limb)
+    figure.twigs += twigs(limb, 3, edit rng)
     figure.add_tips(limb, clap, index, beat, edit rng)
   }
 

@@ -15,7 +15,7 @@ pub view Progress() {
     <div>
       <p class="label">"Bolt {@index + 1} of {round_count}"</p>
       <h2 key={@sight.name}>{@sight.title}</h2>
-      <p class="hint">{@sight.hint}</p>
+      if not session.is_playback { <p class="hint">{@sight.hint}</p> }
     </div>
     <div class="points">
       <p class="label">
@@ -35,7 +35,12 @@ pub view Prompt() {
 
   <footer class="prompt" class.answering={@turn == :answer}>
     <div role="status">
-      if session.is_counting_in {
+      if session.is_playback {
+        <h2>
+          if @turn == :answer { "The drummer answers" } else { "The storm calls" }
+        </h2>
+        <p>"This is a recording."</p>
+      } else if session.is_counting_in {
         <h2>"Get ready"</h2>
         <p>"Press Space or any letter, or tap the map."</p>
       } else {

@@ -48,7 +48,7 @@ pub view StormMap() {
     <Verdict/>
     if @has_flashed {
       <Storm
-        key={session.night.round.index}
+        key="{session.night.seed} {session.night.round.index}"
         round={session.night.round}
         since_flash={session.night.since_flash()}
       />

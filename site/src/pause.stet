@@ -5,10 +5,15 @@ pub view Paused() {
   <dialog.Dialog aria-label="Paused" on.close={session.resume()}>
     <div class="stack">
       <h2>"The storm holds its breath"</h2>
-      <p class="muted">"You’ll be counted in, and this turn will start again."</p>
+      <p class="muted">"This turn will start again after a count-in."</p>
       <div class="row">
         <button class="primary" autofocus on.click={session.resume()}>"Resume"</button>
-        <button class="ghost" on.click={session.leave()}>"Go inside"</button>
+        if session.is_playback {
+          <button on.click={session.skip_to_end()}>"Skip to the end"</button>
+        }
+        <button class="ghost" on.click={session.show_title(session.night.weather)}>
+          "Go inside"
+        </button>
       </div>
     </div>
   </dialog.Dialog>

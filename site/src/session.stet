@@ -1,7 +1,9 @@
 // The night that's being played, and the clock that drives it.
 import ./bests
+import ./duet { Duet }
 import ./music { Note, cues_between }
 import ./night { Night, Stroke }
+import ./round { rounds_per_sight }
 import ./score { grade_of, tally }
 import ./speaker { Speaker }
 import ./weather { Weather }
@@ -15,10 +17,15 @@ const lead_in = 500
 // headset can't make them late.
 const lookahead = 450
 
+// Behind the title, a demonstration plays in silence.
 pub type Mode = title | playing | paused | finished
 
 pub var mode = Mode.title
 pub var night = Night(:shower, 0)
+
+// The duet that's being played back, if there is one, and its strokes that are still to come.
+var recording: Duet? = none
+var script: List<Int> = []
 
 // The night's time at the latest frame. During a count-in, it's behind the night's own.
 pub var clock = 0
@@ -31,16 +38,34 @@ var cued_until = 0
 
 pub var stroke_count = 0
 
-// What the latest stroke counted as, and the clock when it was played.
+// What the latest stroke counted as, and when it was played.
 pub var latest: (Stroke, Int)? = none
 
 pub var is_new_best = false
 
 pub live is_counting_in = @clock < @night.now
+pub live is_playback = @recording is not none
+
+fn new_seed() -> u32 { u32(Random.below(1_000_000_000)) }
 
 pub fn start(weather: Weather) {
-  @night = Night(weather, u32(Random.below(1_000_000_000)))
+  @night = Night(weather, new_seed())
+  @recording = none
   count_in()
+}
+
+pub fn listen_to(performance: Duet) {
+  @night = Night(performance.weather, performance.seed)
+  @recording = performance
+  count_in()
+}
+
+pub fn show_title(weather: Weather) {
+  demonstration = duet.demonstration(weather, new_seed())
+  @night = Night(weather, demonstration.seed)
+  @recording = demonstration
+  @mode = :title
+  set_clock(0)
 }
 
 pub fn pause() {
@@ -55,16 +80,28 @@ pub fn resume() {
   count_in()
 }
 
-pub fn leave() { @mode = :title }
+pub fn skip_to_end() {
+  play_until(@night.end_time())
+  end_night()
+}
 
 // Sets the clock a few beats before the night's own time, and lets it run.
 fn count_in() {
-  @clock = @night.now - count_in_beats * @night.weather.beat() - lead_in
-  @cued_until = @clock
-  @origin = none
-  @latest = none
+  set_clock(@night.now - count_in_beats * @night.weather.beat() - lead_in)
   @mode = :playing
   Speaker.wake()
+}
+
+fn set_clock(time: Int) {
+  @clock = time
+  @cued_until = time
+  @origin = none
+  @latest = none
+  @script = if @recording is some(recording) {
+    recording.strokes.filter(at => at >= @night.now)
+  } else {
+    []
+  }
 }
 
 // Nobody can play while they're in another tab or window.
@@ -77,21 +114,28 @@ task pause_when_away {
 
 // `time_stamp` is the event's own, since a busy page may hear of a tap well after it happened.
 pub fn strike(time_stamp: F64) {
-  if @mode != :playing { return }
+  if @mode != :playing or @is_playback { return }
   zero = @origin else return
-  stroke = @night.strike(whole_ms(time_stamp - zero))
-  @latest = (stroke, @clock)
-  @stroke_count += 1
+  stroke = land(whole_ms(time_stamp - zero))
   Speaker.play(Note { voice: :snare }, time_stamp)
   if stroke is :met(lateness) and grade_of(lateness) == :perfect {
     Speaker.play(Note { voice: :chime }, time_stamp)
   }
 }
 
+fn land(at: Int) -> ignorable Stroke {
+  stroke = @night.strike(at)
+  @latest = (stroke, at)
+  @stroke_count += 1
+  stroke
+}
+
 fn whole_ms(time: F64) -> Int { time.round().to_int_clamped() }
 
+task open_page { show_title(:shower) }
+
 task keep_time {
-  run while @mode == :playing
+  run while @mode is :title | :playing
 
   loop { step(await Window.next_frame()) }
 }
@@ -100,16 +144,32 @@ fn step(frame_time: F64) {
   zero = @origin else (frame_time - F64(@clock))
   @origin = zero
   @clock = whole_ms(frame_time - zero)
-  @night.advance(@clock)
-  for cue in cues_between(@night, @cued_until, @clock + lookahead) {
-    Speaker.play(cue.note, zero + F64(cue.at))
+  play_until(@clock)
+  if @mode == :title {
+    if @night.round.index >= rounds_per_sight { show_title(@night.weather) }
+  } else if @night.is_over() {
+    end_night()
+  } else {
+    cue_ahead(zero)
   }
-
-  @cued_until = @clock + lookahead
-  if @night.is_over() { finish() }
 }
 
-fn finish() {
-  @is_new_best = bests.record(@night.weather, tally(@night.rounds()).points)
+fn play_until(time: Int) {
+  while @script.first() is some(at) and at <= time { land(@script.remove(0)) }
+  @night.advance(time)
+}
+
+fn cue_ahead(zero: F64) {
+  // If the page has stalled, the notes that it slept through are dropped.
+  from = max(@cued_until, @clock)
+  @cued_until = @clock + lookahead
+  for cue in cues_between(@night, from, @cued_until) { Speaker.play(cue.note, zero + F64(cue.at)) }
+  for at in @script.filter(at => from <= at < @cued_until) {
+    Speaker.play(Note { voice: :snare }, zero + F64(at))
+  }
+}
+
+fn end_night() {
+  @is_new_best = not @is_playback and bests.record(@night.weather, tally(@night.rounds()).points)
   @mode = :finished
 }

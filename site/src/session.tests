@@ -1,13 +1,13 @@
-import test_tabs { wait }
-import ./helpers { Silent, drum, start_night }
+import test_tabs { css, wait }
+import ./helpers { Silent, drum, finish, start_night }
 import ./synth { Voice }
 
 with test_tabs, Speaker = Silent {}
 
 // When each note of this voice was to be heard, in milliseconds since the first flash. The bass
-// plays its first note with that flash.
-fn heard(voice: Voice) -> List<Int> {
-  notes = Speaker.play.calls.map(call => (call.args.note.voice, call.args.time))
+// plays its first note with that flash. `skipped` leaves out an earlier night's notes.
+fn heard(voice: Voice, skipped: Size = 0) -> List<Int> {
+  notes = Speaker.play.calls[skipped..].map(call => (call.args.note.voice, call.args.time))
   (_, flash) = notes.first_where(note => note.0 == :bass) else panic("there was no flash")
   notes.filter(note => note.0 == voice).map(note => (note.1 - flash).round().to_int_clamped())
 }
@@ -32,4 +32,25 @@ test "the thunder plays back what the drummer played" {
   drum(tab, [7875, 375, 2250])
   wait(7s)
   expect heard(:thunder)[4..] == [13_875, 14_250, 16_500]
+}
+
+test "listening back plays the same strokes and claps, whatever the listener presses" {
+  set_time_limit(120s)
+  tab = start_night()
+  drum(tab, [1520, 6355, 375, 2250])
+  finish(tab)
+  totals = tab.texts(css("dd"))
+  (strokes, claps) = (heard(:snare), heard(:thunder))
+
+  skipped = Speaker.play.calls.size
+  tab.click("Listen back")
+  tab.set_frame_rate(20)
+  drum(tab, [7000])
+  wait(14s)
+  expect strokes == [1520, 7875, 8250, 10_500] and heard(:snare, skipped: skipped) == strokes
+  expect heard(:thunder, skipped: skipped) == claps[..7]
+
+  tab.click("Pause")
+  tab.click("Skip to the end")
+  expect tab.texts(css("dd")) == totals
 }

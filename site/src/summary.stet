@@ -1,5 +1,6 @@
 // The last screen: how the night went, and each of its bolts with the taps that met it.
 import ./caption { origin_of }
+import ./duet
 import ./figure
 import ./night { Night }
 import ./point { ring_spacing }
@@ -28,8 +29,11 @@ pub view Summary(night: Night) {
       if @tally.lean is some(lean) { <Stat label="On average">{lean_words(lean)}</Stat> }
     </dl>
     <div class="actions">
-      <button class="primary" on.click={session.start(night.weather)}>"Play again"</button>
-      <button on.click={session.leave()}>"Choose a storm"</button>
+      <button class="primary" on.click={session.start(night.weather)}>
+        if session.is_playback { "Play this storm" } else { "Play again" }
+      </button>
+      <button on.click={session.listen_to(duet.of(night))}>"Listen back"</button>
+      <button on.click={session.show_title(night.weather)}>"Choose a storm"</button>
     </div>
     <ol>
       for round in night.rounds() key round.index { <BoltCard night={night} round={round}/> }

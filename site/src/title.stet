@@ -4,7 +4,7 @@ import ./session
 import ./weather { Weather }
 
 pub view Title() {
-  var weather = session.night.weather
+  live weather = session.night.weather
 
   <section class="title">
     <h1>"Drumming " <small>"With the"</small> " Thunder"</h1>
@@ -22,7 +22,7 @@ pub view Title() {
           class="plain"
           aria-label={choice.title}
           aria-pressed={@weather == choice}
-          on.click={@weather = choice}
+          on.click={session.show_title(choice)}
         >
           <b>{choice.title}</b>
           <small>"{choice.feel}, {choice.beats_per_minute()} bpm"</small>

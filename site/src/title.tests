@@ -26,3 +26,15 @@ test "Space starts a night, and isn't taken for a stroke" {
   expect tab.is_visible("Get ready")
   expect Speaker.play.calls.all(call => call.args.note.voice != :snare)
 }
+
+test "a silent demonstration plays behind the title, in the storm that's chosen, over and over" {
+  tab = open_tab("/")
+  tab.set_frame_rate(4)
+  wait(2s)
+  expect tab.texts(css(".verdict")) == ["Perfect"] and fork_rings(tab) == [2.0, 4.0, 6.0, 7.0]
+  tab.click("Tempest")
+  opening = [2.0, 3.5, 4.0, 5.5, 5.75, 7.0]
+  expect fork_rings(tab) == opening
+  wait(48s)
+  expect fork_rings(tab) == opening and Speaker.play.calls.is_empty()
+}
