@@ -7,6 +7,7 @@ import ./point { ring_spacing }
 import ./round { Round }
 import ./score
 import ./session
+import ./sharing { ShareButton }
 import ./staff { MeetingNotes, Staff }
 import ./weather { first_ring, last_ring }
 
@@ -33,6 +34,7 @@ pub view Summary(night: Night) {
         if session.is_playback { "Play this storm" } else { "Play again" }
       </button>
       <button on.click={session.listen_to(duet.of(night))}>"Listen back"</button>
+      <ShareButton performance={duet.of(night)}/>
       <button on.click={session.show_title(night.weather)}>"Choose a storm"</button>
     </div>
     <ol>

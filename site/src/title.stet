@@ -1,6 +1,7 @@
 // The first screen, which explains the game and offers a choice of storms.
 import ./bests
 import ./session
+import ./sharing { Invitation }
 import ./weather { Weather }
 
 pub view Title() {
@@ -8,6 +9,7 @@ pub view Title() {
 
   <section class="title">
     <h1>"Drumming " <small>"With the"</small> " Thunder"</h1>
+    <Invitation/>
     <ol>
       <li>
         <b>"Read the bolt."</b>

@@ -1,0 +1,43 @@
+import test_tabs { css, open_tab, wait }
+import ./helpers { Silent, drum, finish, fork_rings, start_night }
+import ./speaker { Speaker }
+
+with test_tabs, Speaker = Silent {}
+
+test "a friend who opens the link gets the same night, and not its points as their best" {
+  set_time_limit(120s)
+  tab = start_night()
+  drum(tab, [1520, 6355, 375, 2250])
+  finish(tab)
+  tab.click("Copy a link")
+  expect tab.is_visible("Link copied")
+  (_, query) = (tab.copied() else "").cut('?')
+
+  friend = open_tab("/?{query else ""}", browser: "friend")
+  friend.set_frame_rate(4)
+  friend.click("Hear the duet you were sent")
+  wait(16s)
+  expect fork_rings(friend) == [2.5, 3.0, 6.0]
+  friend.click("Pause")
+  friend.click("Skip to the end")
+  expect friend.texts(css("li")) == tab.texts(css("li"))
+  expect friend.texts(css("dd")) == tab.texts(css("dd"))
+  friend.click("Choose a storm")
+  expect friend.count(css(".best")) == 0
+}
+
+test "a recording that's paused picks up its strokes again" {
+  tab = open_tab("/?duet=shower.7.1500.1500")
+  tab.set_frame_rate(4)
+  tab.click("Hear the duet you were sent")
+  wait(5500ms)
+  tab.press("escape")
+  tab.click("Resume")
+  wait(7s)
+  expect tab.texts(css(".total")) == ["200"] and tab.count(css(".tap")) == 2
+}
+
+test "a damaged link is explained, and the game can still be played" {
+  tab = open_tab("/?duet=shower.7.15x")
+  expect tab.has_text(css(".alert"), "damaged") and tab.is_enabled("Play")
+}
