@@ -63,7 +63,7 @@ view TurnStaff() {
       <MeetingNotes
         weather={@weather}
         meeting={session.night.round.meeting}
-        now={session.night.since_flash()}
+        now={session.judged_since_flash}
         shows_coming={@is_running and session.night.round.sight() == :fronts}
       />
     }
@@ -72,7 +72,7 @@ view TurnStaff() {
 
 // The beats that are left before play begins.
 pub view CountIn() {
-  live beats_left = (session.night.now - session.clock).ceil_div(session.night.weather.beat())
+  live beats_left = (session.plays_from - session.clock).ceil_div(session.night.weather.beat())
 
   if 0 < @beats_left <= session.count_in_beats {
     <p class="count-in" key={@beats_left}>"{@beats_left}"</p>

@@ -119,7 +119,7 @@ view Storm(round: Round, since_flash: Int) {
     for i, tip in @shape.tips key i {
       <ForkTip
         tip={tip}
-        fate={round.meeting.fate(tip.clap, since_flash)}
+        fate={round.meeting.fate(tip.clap, session.judged_since_flash)}
         is_accent={@bolt.claps[tip.clap].is_accent()}
       />
     }

@@ -64,10 +64,10 @@ fn Night.next_round(self) -> Round {
   Round { index, source, meeting: Meeting(compose(@weather, phrase, twist_at(index), edit rng)) }
 }
 
-// A stroke may be dated a little before `now`, since it takes time to be reported. It can only
-// count toward the turn that's being played.
+// A stroke may be dated a little before or after `now`. It moves the time on only if it's in a
+// later turn, and it can't count toward an earlier one.
 pub fn Night.strike(edit self, at: Int) -> ignorable Stroke {
-  @advance(at)
+  @advance(at - at % @weather.turn())
   in_turn = at - @turn_start()
   if not @weather.is_listening(in_turn) { return :free }
 

@@ -1,4 +1,5 @@
 import widgets/dialog
+import ./preferences { Sliders }
 import ./session
 
 pub view Paused() {
@@ -6,6 +7,7 @@ pub view Paused() {
     <div class="stack">
       <h2>"The storm holds its breath"</h2>
       <p class="muted">"This turn will start again after a count-in."</p>
+      <Sliders/>
       <div class="row">
         <button class="primary" autofocus on.click={session.resume()}>"Resume"</button>
         if session.is_playback {

@@ -3,6 +3,7 @@ import ./bests
 import ./duet { Duet }
 import ./music { Note, cues_between }
 import ./night { Night, Stroke }
+import ./preferences
 import ./round { rounds_per_sight }
 import ./score { grade_of, tally }
 import ./speaker { Speaker }
@@ -30,6 +31,9 @@ var script: List<Int> = []
 // The night's time at the latest frame. During a count-in, it's behind the night's own.
 pub var clock = 0
 
+// The time when the latest count-in ends.
+pub var plays_from = 0
+
 // The page's time at the night's time 0. The first frame after a start sets it.
 var origin: F64? = none
 
@@ -43,8 +47,12 @@ pub var latest: (Stroke, Int)? = none
 
 pub var is_new_best = false
 
-pub live is_counting_in = @clock < @night.now
+pub live is_counting_in = @clock < @plays_from
 pub live is_playback = @recording is not none
+
+// Taps that arrive late may still meet a clap, so it's called missed by this slower clock.
+pub live judged_since_flash =
+  @night.since_flash() - (if @is_playback { 0 } else { preferences.lag })
 
 fn new_seed() -> u32 { u32(Random.below(1_000_000_000)) }
 
@@ -90,10 +98,12 @@ fn count_in() {
   set_clock(@night.now - count_in_beats * @night.weather.beat() - lead_in)
   @mode = :playing
   Speaker.wake()
+  Speaker.set_volume(preferences.volume)
 }
 
 fn set_clock(time: Int) {
   @clock = time
+  @plays_from = @night.now
   @cued_until = time
   @origin = none
   @latest = none
@@ -116,7 +126,7 @@ task pause_when_away {
 pub fn strike(time_stamp: F64) {
   if @mode != :playing or @is_playback { return }
   zero = @origin else return
-  stroke = land(whole_ms(time_stamp - zero))
+  stroke = land(whole_ms(time_stamp - zero) - preferences.lag)
   Speaker.play(Note { voice: :snare }, time_stamp)
   if stroke is :met(lateness) and grade_of(lateness) == :perfect {
     Speaker.play(Note { voice: :chime }, time_stamp)

@@ -4,12 +4,16 @@ import ./duet
 import ./figure
 import ./night { Night }
 import ./point { ring_spacing }
+import ./preferences
 import ./round { Round }
 import ./score
 import ./session
 import ./sharing { ShareButton }
 import ./staff { MeetingNotes, Staff }
 import ./weather { first_ring, last_ring }
+
+// A lean of this many milliseconds is more likely to come from the device than from the drummer.
+const noticeable_lean = 25
 
 // The focus goes to the heading and not to a button, since the drummer may still be pressing Space.
 pub view Summary(night: Night) {
@@ -36,11 +40,28 @@ pub view Summary(night: Night) {
       <button on.click={session.listen_to(duet.of(night))}>"Listen back"</button>
       <ShareButton performance={duet.of(night)}/>
       <button on.click={session.show_title(night.weather)}>"Choose a storm"</button>
+      if @tally.lean is some(lean) and lean.abs() >= noticeable_lean and not session.is_playback {
+        <CorrectionButton lean={lean}/>
+      }
     </div>
     <ol>
       for round in night.rounds() key round.index { <BoltCard night={night} round={round}/> }
     </ol>
   </section>
+}
+
+view CorrectionButton(lean: Int) {
+  var is_done = false
+
+  <button
+    disabled={@is_done}
+    on.click={
+      preferences.set_lag(preferences.lag + lean)
+      @is_done = true
+    }
+  >
+    if @is_done { "Timing corrected" } else { "Correct for my timing" }
+  </button>
 }
 
 view Stat(label: Str, children: view()) {

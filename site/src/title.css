@@ -34,7 +34,8 @@ li::marker { font: italic 600 1.1rem var(--font-heading); color: var(--drummer) 
 .storms small { grid-column: 1; color: var(--faint) }
 .best { grid-area: 1 / 2 / 3; align-self: center; font-size: 0.85rem; color: var(--drummer) }
 
-.primary { height: 3rem; font-size: 1.15rem }
+.start { display: flex; align-items: center; gap: 0.5rem }
+.primary { flex: 1; height: 3rem; font-size: 1.15rem }
 .advice { margin: 0; font-size: 0.8rem; line-height: 1.45; color: var(--faint) }
 
 @media (max-width: 700px) and (orientation: portrait) {

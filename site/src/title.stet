@@ -1,5 +1,6 @@
 // The first screen, which explains the game and offers a choice of storms.
 import ./bests
+import ./preferences { PreferencesButton }
 import ./session
 import ./sharing { Invitation }
 import ./weather { Weather }
@@ -34,7 +35,10 @@ pub view Title() {
         </button>
       }
     </div>
-    <button class="primary" autofocus on.click={session.start(@weather)}>"Play"</button>
+    <div class="start">
+      <button class="primary" autofocus on.click={session.start(@weather)}>"Play"</button>
+      <PreferencesButton/>
+    </div>
     <p class="advice">
       "Turn your sound on. Drum with Space, any letter, or a tap on the map. The screen flashes once for each of twelve bolts."
     </p>

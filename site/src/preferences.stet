@@ -1,0 +1,87 @@
+// The volume and the timing correction, which are kept in this browser.
+import icons { Icon }
+import json { Json }
+import storage
+import widgets/dialog
+import ./music { Note }
+import ./speaker { Speaker }
+
+const longest_lag = 200
+
+type Volume = Int where 0 <= it <= 100
+
+// How many milliseconds late this person's taps arrive, which is taken off each one.
+type Lag = Int where -longest_lag <= it <= longest_lag
+
+data Preferences { volume: Volume = 85, lag: Lag = 0 }
+Preferences is Json
+
+live saved = storage.slot("preferences", Preferences {})
+
+pub live volume: Int = @saved.value.volume
+pub live lag: Int = @saved.value.lag
+
+pub fn set_lag(ms: Int) {
+  @saved.change(it => it.lag = ms.clamp(-longest_lag, longest_lag))
+}
+
+fn set_volume(percent: Int) { @saved.change(it => it.volume = percent.clamp(0, 100)) }
+
+fn try_volume() {
+  Speaker.wake()
+  Speaker.set_volume(@volume)
+  Speaker.play(Note { voice: :snare }, 0.0)
+}
+
+pub view Sliders() {
+  <label>
+    "Volume"
+    <input
+      type="range"
+      min="0"
+      max="100"
+      step="5"
+      value={@volume}
+      on.input={set_volume(value)}
+      on.change={try_volume()}
+    />
+  </label>
+  <label>
+    "Timing correction"
+    <input
+      type="range"
+      min={-longest_lag}
+      max={longest_lag}
+      aria-describedby="correction"
+      value={@lag}
+      on.input={set_lag(value)}
+    />
+  </label>
+  <small id="correction" class="correction muted">{correction_words(@lag)}</small>
+}
+
+fn correction_words(ms: Int) -> Text {
+  if ms == 0 {
+    return "None. Slide right if you’re always marked late, as with wireless headphones."
+  }
+
+  "Your taps count as {ms.abs()} ms {if ms > 0 { "earlier" } else { "later" }} than they arrive."
+}
+
+pub view PreferencesButton() {
+  var is_open = false
+
+  <button class="ghost" on.click={@is_open = true}>
+    <Icon name={icons.sliders_horizontal}/>
+    "Sound and timing"
+  </button>
+  if @is_open {
+    <dialog.Dialog aria-label="Sound and timing" on.close={@is_open = false}>
+      <div class="stack">
+        <h2>"Sound and timing"</h2>
+        <Sliders/>
+        <button class="primary" on.click={@is_open = false}>"Done"</button>
+      </div>
+    </dialog.Dialog>
+  }
+}

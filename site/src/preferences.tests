@@ -1,0 +1,54 @@
+import test_tabs { BrowserTab, css, open_tab, wait }
+import ./helpers { Silent, drum, finish, start_night }
+
+with test_tabs, Speaker = Silent {}
+
+// Sets a slider, reloads the page to show that it's kept, and returns at the first flash.
+fn start_with(slider: Str, value: Str) -> BrowserTab {
+  tab = open_tab("/")
+  tab.click("Sound and timing")
+  tab.type(slider, value)
+  tab.click("Done")
+  tab.reload()
+  tab.set_frame_rate(20)
+  tab.click("Play")
+  wait(3500ms)
+  tab
+}
+
+test "the volume is kept, and can be changed in a pause" {
+  tab = start_with("Volume", "30")
+  expect Speaker.set_volume.calls.last()?.args.percent == 30
+  tab.press("escape")
+  tab.type("Volume", "0")
+  tab.click("Resume")
+  expect Speaker.set_volume.calls.last()?.args.percent == 0
+}
+
+test "with a correction, a late tap is on time, and its clap waits for it" {
+  tab = start_with("Timing correction", "200")
+  wait(1700ms)
+  expect tab.count(css(".missed")) == 0
+  tab.press("space")
+  expect tab.texts(css(".verdict")) == ["Perfect"]
+}
+
+test "a tap that's dated ahead of the clock doesn't bring back the count-in" {
+  tab = start_with("Timing correction", "-200")
+  drum(tab, [1300])
+  expect tab.texts(css(".verdict")) == ["Perfect"] and tab.texts(css(".beat.current")) == ["1"]
+  drum(tab, [4600])
+  expect tab.texts(css(".prompt h2")) != ["Get ready"] and tab.count(css(".count-in")) == 0
+}
+
+test "the summary offers to correct a steady lean, once" {
+  set_time_limit(120s)
+  tab = start_night()
+  drum(tab, [1560, 1500, 1500, 750])
+  finish(tab)
+  tab.click("Correct for my timing")
+  expect tab.is_disabled("Timing corrected")
+  tab.click("Choose a storm")
+  tab.click("Sound and timing")
+  expect tab.texts(css(".correction")) == ["Your taps count as 60 ms earlier than they arrive."]
+}
