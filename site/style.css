@@ -32,6 +32,9 @@ main {
 
 .scene { grid-area: scene; position: relative; overflow: hidden }
 
+button:not(.primary, .ghost, .plain, .drum-pad) { background: #1e2a4e }
+button:not(.primary, .ghost, .plain, .drum-pad):hover { background: #2a3968 }
+
 dialog { background: #111933; border: 1px solid var(--line); color: var(--ink) }
 dialog h2 { font: italic 600 1.6rem var(--font-heading) }
 

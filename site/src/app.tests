@@ -1,4 +1,4 @@
-import test_tabs { css, wait }
+import test_tabs { css, open_tab, wait }
 import ./helpers { Silent, drum, fork_rings, number_in, start_night }
 
 with test_tabs, Speaker = Silent {}
@@ -87,4 +87,28 @@ test "two forks that make one accent are met by one tap" {
   tab = start_night()
   drum(tab, [7500, 60, 1440, 1500, 3000])
   expect fork_rings(tab) == [2.0, 2.02, 4.0, 6.0] and tab.count(css(".fork.met")) == 2
+}
+
+test "a phone shows every fork and label, and two fingers can take turns on the drum" {
+  set_time_limit(120s)
+  tab = open_tab("/")
+  tab.resize(360, 700)
+  expect not tab.overflows_horizontally(css(".title"))
+  tab.set_frame_rate(20)
+  tab.click("Play")
+  wait(5s)
+  tab.finger_down("Strike the snare", 100.0, 400.0)
+  wait(1500ms)
+  tab.finger_down("Strike the snare", 260.0, 400.0, finger: 2)
+  expect tab.texts(css(".total")) == ["200"]
+  for box in tab.bounding_boxes(css(".fork .core, .ring text, .prompt p")) {
+    expect box.x >= 0.0 and box.x + box.width <= 360.0
+  }
+}
+
+test "no run of clicks and keys breaks the page" {
+  set_time_limit(120s)
+  tab = open_tab("/")
+  tab.set_frame_rate(10)
+  tab.run_random_steps(40)
 }

@@ -50,7 +50,10 @@ h2 { font: italic 600 1.6rem / 1.15 var(--font-heading); letter-spacing: 0 }
   .progress { padding: 0.7rem 1rem }
   .progress h2 { font-size: 1.25rem }
   .total { font-size: 1.6rem }
-  .hint, .prompt p { font-size: 0.8rem }
+  .hint { font-size: 0.8rem }
+
+  /* A caption that wrapped would move the map in the middle of a phrase. */
+  .prompt p { font-size: min(0.8rem, 3.3vw); white-space: nowrap }
   .prompt [role=status] { flex-direction: column; align-items: center; text-align: center }
 }
 

@@ -12,17 +12,25 @@ import ./weather { Weather, first_ring, last_ring }
 // This much of the map is always shown. A wider window shows more to each side.
 const view_box = "-320 -830 640 970"
 
-// How far to each side a bolt may reach.
-var half_width = half_width_for(Window.size())
+// In a wide window, the title's panel takes this many pixels from the map.
+const panel_width = 432
 
-fn half_width_for(window: (Int, Int)) -> F64 {
-  (480.0 * F64(window.0) / F64(max(window.1, 1))).clamp(290.0, 520.0)
+var window_size = Window.size()
+
+// How far the map can be seen to each side of the drum, at least.
+live room = {
+  (width, height) = @window_size
+  taken = if session.mode == :title and width > 700 { panel_width } else { 0 }
+  max(485.0 * F64(width - taken) / F64(max(height, 1)), 320.0)
 }
+
+// How far to each side a bolt may reach.
+live half_width = min(@room - 30.0, 520.0)
 
 task follow_window {
   loop {
     await Window.wait_for(["resize"])
-    @half_width = half_width_for(Window.size())
+    @window_size = Window.size()
   }
 }
 
@@ -82,7 +90,7 @@ view Rings(weather: Weather) {
 }
 
 fn label_place(radius: F64) -> Point {
-  x = min(0.9 * radius, 1.4 * @half_width - 135.0)
+  x = min(0.9 * radius, @room - 48.0)
   Point { x, y: -(radius * radius - x * x).sqrt() }
 }
 

@@ -7,11 +7,11 @@
   gap: 1.25rem;
   padding: 1.5rem max(1rem, 50% - 38rem);
   overflow-y: auto;
-  background: #080c1aec;
+  background: #080c1ad8;
 }
 
 header { text-align: center }
-h1 { margin: 0; font: italic 600 clamp(1.9rem, 6vw, 3rem) / 1.15 var(--font-heading); color: var(--drummer); outline: none }
+h1 { margin: 0; font: italic 600 clamp(1.9rem, 6vw, 3rem) / 1.15 var(--font-heading); letter-spacing: 0; color: var(--drummer); outline: none }
 p { margin: 0 }
 .label { font-size: 0.72rem; letter-spacing: 0.12em; text-transform: uppercase; color: var(--faint) }
 

@@ -13,7 +13,7 @@
 
 h1 { margin: 0; font: italic 600 3.4rem / 0.95 var(--font-heading); letter-spacing: -0.01em; color: var(--drummer) }
 h1 { background: linear-gradient(var(--drummer) 45%, var(--storm) 60%) text; -webkit-text-fill-color: transparent }
-h1 small { display: block; margin: 0.45rem 0 0.15rem; font: inherit; font-size: 1.4rem; -webkit-text-fill-color: var(--faint) }
+h1 small { display: block; margin: 0.45rem 0 0.15rem; font: inherit; font-size: 1.4rem; letter-spacing: 0.01em; -webkit-text-fill-color: var(--faint) }
 
 ol { display: grid; gap: 0.6rem; margin: 0; padding-left: 1.3rem; color: var(--faint); font-size: 0.95rem; line-height: 1.4 }
 li { margin: 0 }
@@ -24,6 +24,7 @@ li::marker { font: italic 600 1.1rem var(--font-heading); color: var(--drummer) 
 .storms button {
   display: grid;
   grid-template-columns: 1fr auto;
+  gap: 0;
   padding: 0.5rem 0.85rem;
   border: 1px solid var(--line);
   border-radius: var(--radius);
@@ -40,8 +41,15 @@ li::marker { font: italic 600 1.1rem var(--font-heading); color: var(--drummer) 
 
 @media (max-width: 700px) and (orientation: portrait) {
   .title { grid-area: prompt; width: auto; max-height: 72dvh; gap: 0.75rem; padding: 1rem; border: 0 }
-  h1 { font-size: 1.9rem; line-height: 1.15; text-align: center; background: none; -webkit-text-fill-color: currentColor }
+  h1 { line-height: 1.15; font-size: min(1.9rem, 7.6vw); text-align: center; background: none; -webkit-text-fill-color: currentColor }
   h1 small { display: inline; font-size: 1rem }
   ol { gap: 0.3rem; font-size: 0.85rem }
   .storms button { padding-block: 0.3rem }
+}
+
+@media (max-height: 700px) and (orientation: landscape) {
+  .title { gap: 0.7rem; padding: 1rem 1.5rem }
+  h1 { font-size: 1.9rem; line-height: 1.15; background: none; -webkit-text-fill-color: currentColor }
+  h1 small { display: inline; font-size: 1rem }
+  ol { gap: 0.3rem; font-size: 0.85rem }
 }
