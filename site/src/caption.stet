@@ -13,6 +13,13 @@ pub fn caption(night: Night) -> Caption {
   }
 }
 
+// Accents are explained while there's still a front to show what's meant.
+pub fn hint(round: Round) -> Text {
+  has_accent = round.bolt().claps.any(clap => clap.is_accent())
+  if has_accent and round.sight() == :fronts { return "Circled forks are one accent. Strike once." }
+  round.sight().hint
+}
+
 // Where a bolt's rhythm came from, and what the storm did to it.
 pub fn origin_of(round: Round) -> Text {
   phrase = match round.source {

@@ -15,8 +15,9 @@ const highest_root = 820.0
 // The gap between the tips of an accent's forks.
 const twin_spacing = 30.0
 
-// The bright end of a fork. `clap` is the position of the clap that it's part of.
-pub data Tip { place: Point, fork: Fork, clap: Size }
+// The bright end of a fork. `clap` is the position of the clap that it's part of, and the nearest
+// of a clap's forks leads it.
+pub data Tip { place: Point, fork: Fork, clap: Size, is_lead: Bool }
 
 // The first three are SVG paths. Twigs are too faint to make a sound.
 pub data Figure { trunk: Text = "", branches: Text = "", twigs: Text = "", tips: List<Tip> = [] }
@@ -69,7 +70,7 @@ fn Figure.add_tips(edit self, limb: [Point], clap: Clap, index: Size, beat: Int,
     radius = traveled(fork.delay(), beat)
     place = polar(radius, end.bearing() + twin_offset(nth) / radius)
     if nth > 0 { @branches += path(jagged(split, place, 3, 0.16, edit rng)) }
-    @tips.push(Tip { place, fork, clap: index })
+    @tips.push(Tip { place, fork, clap: index, is_lead: nth == 0 })
   }
 }
 

@@ -1,6 +1,6 @@
 // The figures and prompts that surround the map during a night.
 import icons { Icon }
-import ./caption { caption }
+import ./caption { caption, hint }
 import ./round { round_count }
 import ./score
 import ./session
@@ -15,7 +15,7 @@ pub view Progress() {
     <div>
       <p class="label">"Bolt {@index + 1} of {round_count}"</p>
       <h2 key={@sight.name}>{@sight.title}</h2>
-      if not session.is_playback { <p class="hint">{@sight.hint}</p> }
+      if not session.is_playback { <p class="hint">{hint(session.night.round)}</p> }
     </div>
     <div class="points">
       <p class="label">

@@ -10,6 +10,7 @@ path, circle { fill: none; stroke-linecap: round; stroke-linejoin: round }
 .fork .halo { fill: url(#storm-glow) }
 .fork .core { fill: white; stroke: currentColor; stroke-width: 2.5 }
 .fork .burst { stroke: currentColor; stroke-width: 1.5; opacity: 0.6 }
+.fork .tie { stroke: currentColor; stroke-width: 2.5; stroke-dasharray: 2 7 }
 .fork.yours { color: var(--drummer) }
 .fork.yours .halo { fill: url(#lamp-glow) }
 .fork.met { color: var(--perfect) }

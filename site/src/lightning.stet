@@ -30,13 +30,14 @@ pub view ForkTip(tip: Tip, fate: Fate, is_accent: Bool) {
     transform="translate({tip.place.svg()})"
   >
     <circle class="halo" r={if is_accent { 54 } else { 38 }}/>
+    if is_accent and tip.is_lead { <circle class="tie" r="54"/> }
     <circle class="burst" r="13"/>
     <path class="core" d="M0 -19L5 -5L19 0L5 5L0 19L-5 5L-19 0L-5 -5Z"/>
   </g>
 }
 
 // A fork's sound spreads in a circle. The spark is the part of it that's heading for the drum.
-pub view Front(tip: Tip, sight: Sight, since_flash: Int, beat: Int) {
+pub view Front(tip: Tip, is_accent: Bool, sight: Sight, since_flash: Int, beat: Int) {
   live radius = traveled(since_flash, beat)
   live left = tip.place.radius() - @radius
   live opacity = front_opacity(sight, @radius, @left)
@@ -48,7 +49,7 @@ pub view Front(tip: Tip, sight: Sight, since_flash: Int, beat: Int) {
       <circle class="wave" cx={tip.place.x} cy={tip.place.y} r={@radius}/>
       <path class="wake" d={arc(tip.place, @radius, @heading, min(1.2, 120.0 / (@radius + 1.0)))}/>
       <path class="crest" d={arc(tip.place, @radius, @heading, min(0.7, 48.0 / (@radius + 1.0)))}/>
-      <circle class="spark" cx={@spark.x} cy={@spark.y} r="8"/>
+      <circle class="spark" cx={@spark.x} cy={@spark.y} r={if is_accent { 14 } else { 8 }}/>
       // Over the last beat, a ring closes on the drum's rim.
       if sight == :fronts and 0.0 < @left < 100.0 {
         <circle class="approach" r={31.0 + @left} opacity={1.0 - @left / 100.0}/>

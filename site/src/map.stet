@@ -132,7 +132,15 @@ view Storm(round: Round, since_flash: Int) {
       />
     }
   </g>
-  for i, tip in @shape.tips key i {
-    <Front tip={tip} sight={round.sight()} since_flash={since_flash} beat={@beat}/>
+
+  // An accent has a single front, since it takes a single tap.
+  for tip in @shape.tips.filter(tip => tip.is_lead) key tip.clap {
+    <Front
+      tip={tip}
+      is_accent={@bolt.claps[tip.clap].is_accent()}
+      sight={round.sight()}
+      since_flash={since_flash}
+      beat={@beat}
+    />
   }
 }
