@@ -23,8 +23,7 @@ pub data Clap { at: Int, forks: List<Fork> }
 
 pub fn Clap.is_accent(self) -> Bool { @forks.size > 1 }
 
-// A clap sounds when its nearest fork does, and holds only forks that are too close to that to
-// play.
+// A clap sounds when its nearest fork does. Its other forks are too close behind that to play.
 spec fn is_true_to_forks(clap: Clap) -> Bool {
   clap.forks.size > 0
     and clap.at == clap.forks[0].delay()

@@ -80,14 +80,8 @@ fn join(echoes: [Fork], distances: [u16]) -> Bolt {
   require every fork in echoes { fork.author == :drummer }
   claim is_permutation(result.forks().filter(fork => fork.author == :drummer), echoes)
 
-  own = distances.map(meters => Fork { meters })
   prove echoes.filter(fork => fork.author == :drummer) == echoes
-  prove own.filter(fork => fork.author == :drummer).is_empty()
-  forks = echoes + own
-  prove forks.filter(fork => fork.author == :drummer) == echoes
-  bolt = Bolt(forks)
-  proof permutation_filter(bolt.forks(), forks, fork => fork.author == :drummer)
-  bolt
+  Bolt(echoes + distances.map(meters => Fork { meters }))
 }
 
 // The distances of the storm's own forks, which fill out a thin phrase and then add the twist.

@@ -6,8 +6,7 @@ import ./night { Night }
 import ./round { rounds_per_sight }
 import ./weather { Weather }
 
-// No night is as long as this many milliseconds, and nobody can play as many strokes as this in
-// one.
+// No real night has this many milliseconds or this many strokes.
 const longest_night = 200_000
 const most_strokes = 5000
 

@@ -6,8 +6,7 @@ pub const ring_spacing = 100.0
 pub data Point { x: F64 = 0.0, y: F64 = 0.0 }
 pub Point is vector
 
-// The point that's this far from the drum. Its bearing is in radians, clockwise from straight
-// ahead.
+// The bearing is in radians, clockwise from straight ahead of the drum.
 pub fn polar(radius: F64, bearing: F64) -> Point {
   Point { x: radius * bearing.sin(), y: -radius * bearing.cos() }
 }

@@ -26,8 +26,7 @@ pub view Staff(weather: Weather, now: Int?, children: view()) {
   </div>
 }
 
-// A clap that's still on its way is shown only if `shows_coming`, since it would give the bolt
-// away.
+// Showing the claps that are still on their way gives the bolt away, so it's the caller's choice.
 pub view MeetingNotes(weather: Weather, meeting: Meeting, now: Int, shows_coming: Bool) {
   for index, clap in meeting.bolt.claps key index {
     fate = meeting.fate(index, now)
