@@ -1,4 +1,4 @@
-import test_tabs { css, open_tab, wait }
+import test_tabs { BrowserTab, css, open_tab, wait }
 import ./helpers { Silent, drum, fork_rings, number_in, start_night }
 
 with test_tabs, Speaker = Silent {}
@@ -10,13 +10,21 @@ test "the rings are marked with their counts and distances" {
     == ["500 m", "750 m", "1,000 m", "1,250 m", "1,500 m", "1,750 m"]
 }
 
-test "sound crosses one ring in each beat" {
+// How many rings from the drum each spark is, to two places.
+fn spark_rings(tab: BrowserTab) -> List<F64> {
+  List.filled_by(tab.count(css(".spark")), i => {
+    spark = css(":nth-child({i + 1} of .front) > .spark")
+    (number_in(tab, spark, "cx").hypot(number_in(tab, spark, "cy")) / 100.0).round_to(2)
+  })
+}
+
+test "sound crosses one ring in each beat, and lands on the drum when its clap is due" {
   tab = start_night()
   expect fork_rings(tab) == [2.0, 4.0, 6.0, 7.0]
   wait(750ms)
-  spark = css(":nth-child(1 of .front) > .spark")
-  left = number_in(tab, spark, "cx").hypot(number_in(tab, spark, "cy")) / 100.0
-  expect left.is_near(1.0, 0.01)
+  expect spark_rings(tab) == [1.0, 3.0, 5.0, 6.0]
+  wait(750ms)
+  expect spark_rings(tab) == [0.0, 2.0, 4.0, 5.0]
 }
 
 test "the fronts are seen all the way at first, then part of the way, and then not at all" {
@@ -77,6 +85,7 @@ test "a held key and a browser's shortcut don't strike the drum" {
 test "an answer leaves a mark for each stroke, and comes back as the next bolt" {
   tab = start_night()
   drum(tab, [7500, 375, 1125, 750])
+  expect number_in(tab, css(".sweep .wash"), "r") == 500.0
   expect tab.count(css(".mark")) == 4
   expect (tab.attribute(css(":nth-child(2 of .mark)"), "d") else "").contains("A250.0 250.0")
   wait(2300ms)

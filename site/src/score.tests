@@ -36,3 +36,13 @@ test "someone who met no clap has no lean" {
   expect tally([played(0, [2000])]).lean is none
   expect tally([]).percent == 0
 }
+
+test "each verdict starts where the one below it ends" {
+  (percent, words) = each(
+    (15, "Finding the groove"),
+    (45, "A fine conversation"),
+    (70, "In the pocket"),
+    (90, "The storm calls you kin"),
+  )
+  expect verdict(percent) == words and verdict(percent - 1) != words
+}
