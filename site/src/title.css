@@ -52,4 +52,7 @@ li::marker { font: italic 600 1.1rem var(--font-heading); color: var(--drummer) 
   h1 { font-size: 1.9rem; line-height: 1.15; background: none; -webkit-text-fill-color: currentColor }
   h1 small { display: inline; font-size: 1rem }
   ol { gap: 0.3rem; font-size: 0.85rem }
+  .storms { grid-template-columns: repeat(3, 1fr) }
+  .storms button { display: block; padding: 0.3rem 0.5rem; font-size: 0.8rem; line-height: 1.25; white-space: normal }
+  .storms small, .best { display: block; font-size: 0.7rem }
 }
