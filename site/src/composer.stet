@@ -26,10 +26,25 @@ pub fn opening(weather: Weather) -> Bolt {
   Bolt(steps.map(step => Fork { meters: u16(step * weather.step_meters()) }))
 }
 
+// Whether a stroke that was played at `from` and comes back at `to` has gone three quarters of the
+// way to the nearest place on the grid. Distances are whole meters, so it may be up to 3 ms short
+// of that or past it, and two places that are within 1 ms of a tie both count as nearest.
+spec fn is_pulled(weather: Weather, from: Int, to: Int) -> Bool {
+  step = weather.beat() / weather.steps
+  (first, last) = (2 * weather.steps, 7 * weather.steps)
+  any place in first..=last {
+    (4 * (to - place * step) - (from - place * step)).abs() < 4 * 3
+      and every other in first..=last {
+        (from - place * step).abs() <= (from - other * step).abs() + 1
+      }
+  }
+}
+
 // The distance whose clap comes when this stroke did. The stroke is pulled three quarters of the
 // way to the grid, which keeps some of the drummer's feel, but stops slips from piling up.
 fn tidy(weather: Weather, at: Int) -> Int {
   require weather.is_listening(at)
+  claim is_pulled(weather, at, result * 3)
   spec step = weather.step_meters() * ms_per_meter
   spec moved = (result * ms_per_meter - at).abs()
   claim if first_ring * weather.beat() <= at <= last_ring * weather.beat() {
@@ -43,6 +58,12 @@ fn tidy(weather: Weather, at: Int) -> Int {
   nearest = (played + weather.step_meters() / 2) / weather.step_meters() * weather.step_meters()
   on_grid = nearest.clamp(first_ring * weather.ring_meters, last_ring * weather.ring_meters)
   on_grid + (played - on_grid) / 4
+}
+
+// However the strokes are pulled, two of them never come back in the wrong order.
+pub proof fn strokes_keep_their_order(weather: Weather, earlier: Int, later: Int) {
+  require weather.is_listening(earlier) and weather.is_listening(later) and earlier <= later
+  claim tidy(weather, earlier) <= tidy(weather, later)
 }
 
 // The fork that repeats one stroke. A mirror swaps near for far, so the phrase comes backward.

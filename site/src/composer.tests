@@ -14,6 +14,36 @@ test "an echo keeps a quarter of how early or late each stroke was" {
   expect times(reply([1560, 2880, 5550], :echo)) == [1515, 2970, 5325]
 }
 
+test "a squall and a tempest keep a quarter too, on their own grids" {
+  var rng = random.new(1)
+  expect times(compose(:squall, [1500, 2220, 3240, 6600], :echo, edit rng))
+    == [1725, 2130, 3285, 6375]
+  expect times(compose(:tempest, [1140, 2220, 2640, 5340], :echo, edit rng))
+    == [1365, 2175, 2685, 5115]
+}
+
+test "every stroke that's heard is pulled three quarters of the way to the nearest place" {
+  // These are the first and last places on the grid, and the step between places.
+  (weather, first, last, step) = each(
+    (Weather.shower, 1500, 5250, 375),
+    (Weather.squall, 1800, 6300, 300),
+    (Weather.tempest, 1440, 5040, 180),
+  )
+  for at in (first - 300)..=(last + 300) {
+    // A stroke that's halfway between two places may go to either.
+    var wanted = List<F64>()
+    for place in first..=last by step {
+      if 2 * (at.clamp(first, last) - place).abs() <= step + 1 {
+        wanted.push(F64(at) + 0.75 * F64(place - at))
+      }
+    }
+
+    heard = F64(echo_of(weather, at, :echo).delay())
+    expect wanted.any(time => (time - heard).abs() < 3.0)
+    expect F64(echo_of(weather, at, :mirror).delay()) == F64(first + last) - heard
+  }
+}
+
 test "two strokes that are too close to play come back as one accent" {
   bolt = reply([1500, 3000, 3090, 4500], :echo)
   expect times(bolt) == [1500, 3000, 4500]
