@@ -44,6 +44,9 @@ pub type Bolt { pub readonly claps: List<Clap> }
 pub fn Bolt.new(forks: [Fork]) -> Bolt {
   // No fork is lost, repeated or made up.
   claim is_permutation(result.forks(), forks)
+  claim every clap in result.claps {
+    any fork in forks { clap.at == fork.delay() }
+  }
 
   nearest_first = forks.sorted_by(fork => fork.meters)
   var claps = List<Clap>()

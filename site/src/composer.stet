@@ -10,13 +10,24 @@ pub type Twist = echo | flourish | flam | mirror
 const fewest_claps = 3
 const flam_meters = 20
 
-// Whether the storm is listening for the whole time that this fork's clap can be met.
-spec fn is_fair(weather: Weather, fork: Fork) -> Bool {
-  weather.is_listening(fork.delay() - reach) and weather.is_listening(fork.delay() + reach)
+// Whether the storm is listening for the whole time that a clap which comes then can be met.
+spec fn is_fair(weather: Weather, at: Int) -> Bool {
+  weather.is_listening(at - reach) and weather.is_listening(at + reach)
+}
+
+pub spec fn can_be_met(weather: Weather, bolt: Bolt) -> Bool {
+  every clap in bolt.claps { is_fair(weather, clap.at) }
+}
+
+// Whether a distance is no more than `slack` meters outside the rings that a phrase lies between.
+spec fn is_in_rings(weather: Weather, meters: Int, slack: Int) -> Bool {
+  first_ring * weather.ring_meters - slack <= meters <= last_ring * weather.ring_meters + slack
 }
 
 // The first bolt of a night is an easy phrase that shows off its weather's feel.
 pub fn opening(weather: Weather) -> Bolt {
+  claim can_be_met(weather, result)
+
   steps: List<Int> = match weather {
     :shower => [4, 8, 12, 14]
     :squall => [6, 11, 12, 18, 21]
@@ -52,7 +63,7 @@ fn tidy(weather: Weather, at: Int) -> Int {
   }
 
   claim moved <= margin
-  claim first_ring * weather.ring_meters - 25 <= result <= last_ring * weather.ring_meters + 25
+  claim is_in_rings(weather, result, 25)
 
   played = at / ms_per_meter
   nearest = (played + weather.step_meters() / 2) / weather.step_meters() * weather.step_meters()
@@ -69,7 +80,8 @@ pub proof fn strokes_keep_their_order(weather: Weather, earlier: Int, later: Int
 // The fork that repeats one stroke. A mirror swaps near for far, so the phrase comes backward.
 fn echo_of(weather: Weather, at: Int, twist: Twist) -> Fork {
   require weather.is_listening(at)
-  claim result.author == :drummer and is_fair(weather, result)
+  claim result.author == :drummer and is_fair(weather, result.delay())
+  claim is_in_rings(weather, result.meters, 25)
   claim if twist == :mirror {
     result.delay() + tidy(weather, at) * ms_per_meter == (first_ring + last_ring) * weather.beat()
   } else {
@@ -81,25 +93,40 @@ fn echo_of(weather: Weather, at: Int, twist: Twist) -> Fork {
   Fork { meters: u16(if twist == :mirror { mirrored } else { meters }), author: :drummer }
 }
 
+spec fn echoes_of(weather: Weather, phrase: [Int], twist: Twist) -> [Fork] {
+  phrase.map(at => echo_of(weather, at, twist))
+}
+
+// Whether the drummer's forks in this bolt are exactly one for each stroke of the phrase.
+pub spec fn is_reply(weather: Weather, phrase: [Int], twist: Twist, bolt: Bolt) -> Bool {
+  is_permutation(
+    bolt.forks().filter(fork => fork.author == :drummer),
+    echoes_of(weather, phrase, twist),
+  )
+}
+
 // `phrase` has the time of each stroke since the start of its turn. If it's empty, the storm makes
 // up a phrase of its own.
 pub fn compose(weather: Weather, phrase: [Int], twist: Twist, edit rng: Rng) -> Bolt {
   require every at in phrase { weather.is_listening(at) }
-
-  // The drummer's forks are exactly one for each stroke.
-  claim is_permutation(
-    result.forks().filter(fork => fork.author == :drummer),
-    phrase.map(at => echo_of(weather, at, twist)),
-  )
+  claim is_reply(weather, phrase, twist, result)
+  claim can_be_met(weather, result)
 
   echoes = phrase.map(at => echo_of(weather, at, twist))
-  join(echoes, improvise(weather, echoes, twist, edit rng))
+  bolt = join(echoes, improvise(weather, echoes, twist, edit rng))
+  prove is_permutation(bolt.forks().filter(fork => fork.author == :drummer), echoes)
+  prove echoes == echoes_of(weather, phrase, twist)
+  bolt
 }
 
 // A bolt of the drummer's forks, and one of the storm's at each of these distances.
 fn join(echoes: [Fork], distances: [u16]) -> Bolt {
   require every fork in echoes { fork.author == :drummer }
   claim is_permutation(result.forks().filter(fork => fork.author == :drummer), echoes)
+  claim every clap in result.claps {
+    (any fork in echoes { clap.at == fork.delay() })
+      or (any meters in distances { clap.at == meters * ms_per_meter })
+  }
 
   prove echoes.filter(fork => fork.author == :drummer) == echoes
   Bolt(echoes + distances.map(meters => Fork { meters }))
@@ -107,6 +134,9 @@ fn join(echoes: [Fork], distances: [u16]) -> Bolt {
 
 // The distances of the storm's own forks, which fill out a thin phrase and then add the twist.
 fn improvise(weather: Weather, echoes: [Fork], twist: Twist, edit rng: Rng) -> List<u16> {
+  proved require every fork in echoes { is_in_rings(weather, fork.meters, 25) }
+  claim every meters in result { is_in_rings(weather, meters, 25 + flam_meters) }
+
   var distances = echoes.map(fork => fork.meters)
   wanted_beats = max(0, fewest_claps - Bolt(echoes).claps.size)
   distances.append(rng.sample(free_places(weather, distances, on_beat: true), wanted_beats))
@@ -124,6 +154,8 @@ fn improvise(weather: Weather, echoes: [Fork], twist: Twist, edit rng: Rng) -> L
 
 // A flourish falls between the beats, or on one if there's no room between them.
 fn flourishes(weather: Weather, taken: [u16], edit rng: Rng) -> List<u16> {
+  claim every meters in result { is_in_rings(weather, meters, 0) }
+
   between = free_places(weather, taken, on_beat: false)
   places = if between.is_empty() { free_places(weather, taken, on_beat: true) } else { between }
   rng.sample(places, Size(weather.flourishes))
@@ -131,6 +163,8 @@ fn flourishes(weather: Weather, taken: [u16], edit rng: Rng) -> List<u16> {
 
 // The places on the grid where a new fork would have a clap to itself.
 fn free_places(weather: Weather, taken: [u16], on_beat: Bool = true) -> List<u16> {
+  claim every meters in result { is_in_rings(weather, meters, 0) }
+
   var places = List<u16>()
   for step in (first_ring * weather.steps)..=(last_ring * weather.steps) {
     meters = step * weather.step_meters()
