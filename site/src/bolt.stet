@@ -40,10 +40,13 @@ pub type Bolt { pub readonly claps: List<Clap> }
   claim every clap in @claps { is_true_to_forks(clap) }
   claim are_playable(@claps)
 
+// Unlike `Bolt.forks`, this can't run out of memory, so a type's claim can rest on it.
+pub spec fn forks_of(bolt: Bolt) -> [Fork] { bolt.claps.flat_map(clap => clap.forks) }
+
 // Works outward from the porch. A fork joins the latest clap if it's too close to that to play.
 pub fn Bolt.new(forks: [Fork]) -> Bolt {
   // No fork is lost, repeated or made up.
-  claim is_permutation(result.forks(), forks)
+  claim is_permutation(forks_of(result), forks)
   claim every clap in result.claps {
     any fork in forks { clap.at == fork.delay() }
   }
@@ -69,4 +72,8 @@ pub fn Bolt.new(forks: [Fork]) -> Bolt {
 }
 
 // All of the bolt's forks, nearest first.
-pub fn Bolt.forks(self) -> List<Fork> { @claps.flat_map(clap => clap.forks) }
+pub fn Bolt.forks(self) -> List<Fork> {
+  claim result == forks_of(self)
+
+  @claps.flat_map(clap => clap.forks)
+}

@@ -1,6 +1,6 @@
 // How the storm turns the drummer's phrase into its next bolt.
 import random { Rng }
-import ./bolt { Bolt, Fork, ms_per_meter, playable_gap }
+import ./bolt { Bolt, Fork, forks_of, ms_per_meter, playable_gap }
 import ./meeting { reach }
 import ./weather { Weather, first_ring, last_ring, margin }
 
@@ -100,7 +100,7 @@ spec fn echoes_of(weather: Weather, phrase: [Int], twist: Twist) -> [Fork] {
 // Whether the drummer's forks in this bolt are exactly one for each stroke of the phrase.
 pub spec fn is_reply(weather: Weather, phrase: [Int], twist: Twist, bolt: Bolt) -> Bool {
   is_permutation(
-    bolt.forks().filter(fork => fork.author == :drummer),
+    forks_of(bolt).filter(fork => fork.author == :drummer),
     echoes_of(weather, phrase, twist),
   )
 }
@@ -114,7 +114,7 @@ pub fn compose(weather: Weather, phrase: [Int], twist: Twist, edit rng: Rng) -> 
 
   echoes = phrase.map(at => echo_of(weather, at, twist))
   bolt = join(echoes, improvise(weather, echoes, twist, edit rng))
-  prove is_permutation(bolt.forks().filter(fork => fork.author == :drummer), echoes)
+  prove is_permutation(forks_of(bolt).filter(fork => fork.author == :drummer), echoes)
   prove echoes == echoes_of(weather, phrase, twist)
   bolt
 }
@@ -122,7 +122,7 @@ pub fn compose(weather: Weather, phrase: [Int], twist: Twist, edit rng: Rng) -> 
 // A bolt of the drummer's forks, and one of the storm's at each of these distances.
 fn join(echoes: [Fork], distances: [u16]) -> Bolt {
   require every fork in echoes { fork.author == :drummer }
-  claim is_permutation(result.forks().filter(fork => fork.author == :drummer), echoes)
+  claim is_permutation(forks_of(result).filter(fork => fork.author == :drummer), echoes)
   claim every clap in result.claps {
     (any fork in echoes { clap.at == fork.delay() })
       or (any meters in distances { clap.at == meters * ms_per_meter })

@@ -21,6 +21,45 @@ test "without an answer, it's built from the taps as they were played, and not a
   expect clap_times(night) == [1875, 2625, 3375, 4875]
 }
 
+test "every bolt of a night is built from the round before it, in every storm" {
+  weather = each(Weather.all)
+  is_answered = each(true, false)
+  (beat, step) = (weather.beat(), weather.beat() / weather.steps)
+
+  // No two rounds have the same phrase, and none is its own mirror image.
+  var night = Night(weather, 7)
+  for index in 1..12 {
+    phrase = [2 * beat, 3 * beat + index % 4 * step, 5 * beat + index / 4 * step]
+    before = (index - 1) * 16 * beat
+    if is_answered { night.strike(before + 7 * beat) }
+    for at in phrase {
+      night.strike(before + (if is_answered { 8 * beat } else { 0 }) + at)
+    }
+
+    night.advance(index * 16 * beat)
+
+    yours = night.round.bolt().forks().filter(fork => fork.author == :drummer)
+    is_backward = index is 7 | 10
+    expect night.round.index == index
+    expect night.round.source == if is_answered { :answer } else { :taps }
+    expect yours.map(fork => fork.delay())
+      == phrase.map(at => if is_backward { 9 * beat - at } else { at }).sorted()
+  }
+}
+
+test "the storm adds a clap to four bolts, and an accent to two" {
+  var night = Night(:shower, 7), claps = List<Int>(), accents = List<Int>()
+  for index in 1..12 {
+    for at in [1500, 3000, 4500] { night.strike(index * 12_000 - 6000 + at) }
+    night.advance(index * 12_000)
+    claps.push(night.round.bolt().claps.size)
+    accents.push(night.round.bolt().claps.count(clap => clap.is_accent()))
+  }
+
+  expect claps == [3, 4, 3, 3, 4, 3, 3, 3, 4, 3, 4]
+  expect accents == [0, 0, 1, 0, 0, 1, 0, 0, 0, 0, 0]
+}
+
 test "after silence, the storm makes up a phrase" {
   night = played([], 12_000)
   expect night.round.source == :silence and clap_times(night).size == 4
