@@ -24,15 +24,16 @@ pub data Clap { at: Int, forks: List<Fork> }
 pub fn Clap.is_accent(self) -> Bool { @forks.size > 1 }
 
 // A clap sounds when its nearest fork does. Its other forks are too close behind that to play.
+// The claims have their own copy of the gap, so that a slip in the constant is caught.
 spec fn is_true_to_forks(clap: Clap) -> Bool {
   clap.forks.size > 0
     and clap.at == clap.forks[0].delay()
-    and every fork in clap.forks { clap.at <= fork.delay() < clap.at + playable_gap }
+    and every fork in clap.forks { clap.at <= fork.delay() < clap.at + 150 }
 }
 
 spec fn are_playable(claps: [Clap]) -> Bool {
   every later in 0..claps.size {
-    every earlier in 0..later { claps[later].at - claps[earlier].at >= playable_gap }
+    every earlier in 0..later { claps[later].at - claps[earlier].at >= 150 }
   }
 }
 

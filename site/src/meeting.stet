@@ -1,9 +1,10 @@
 // Matches the drummer's taps to one bolt's claps. Times are in milliseconds since the flash.
-import ./bolt { Bolt }
+import ./bolt { Bolt, playable_gap }
 
 // A tap can meet a clap that's up to this far from it. That's less than the gap between claps, so a
 // tap that's right on one clap can't be taken for a late try at the one before.
 pub const reach = 140
+claim reach == 140 and reach < playable_gap
 
 // A tap has room for only one clap, which it names by its position. A stray has none.
 pub data Tap { at: Int, clap: Size? }
@@ -22,6 +23,7 @@ pub type Meeting {
   pub readonly first_open: Size = 0,
 }
   claim @first_open <= @bolt.claps.size
+  claim @taps.count(tap => tap.clap is not none) <= @first_open
   // Later taps meet later claps, so no clap is met twice.
   claim every later in 0..@taps.size {
     every earlier in 0..later { is_in_order(@taps[earlier], @taps[later]) }
@@ -76,6 +78,16 @@ pub fn Meeting.lateness(self, tap: Tap) -> Int? { tap.at - @bolt.claps[try tap.c
 pub type Fate = coming | met(lateness: Int) | missed
 
 pub fn Meeting.fate(self, clap: Size, now: Int) -> Fate {
+  claim match result {
+    :met(lateness) => any tap in @taps {
+      tap.clap == clap and lateness == tap.at - @bolt.claps[clap].at
+    }
+    else => every tap in @taps { tap.clap != clap }
+  }
+
+  // A clap is never called missed while a tap could still meet it, or coming once none could.
+  claim (result == :coming) == @can_meet(clap, max(now, @bolt.claps[clap].at))
+
   due = @bolt.claps[clap].at
   if @taps.first_where(tap => tap.clap == clap) is some(tap) { return :met(tap.at - due) }
   if clap < @first_open or now > due + reach { :missed } else { :coming }

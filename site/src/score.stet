@@ -1,4 +1,5 @@
 // What the drummer's taps are worth.
+import ./meeting { Meeting, Tap }
 import ./round { Round }
 
 pub table Grade | title: Str | points: Int {
@@ -15,12 +16,31 @@ pub table grade_of(lateness: Int) -> Grade {
   else     => :loose
 }
 
+// What one tap is worth, in the README's own numbers.
+spec fn worth(meeting: Meeting, tap: Tap) -> Int {
+  clap = tap.clap else return -30
+  off = (tap.at - meeting.bolt.claps[clap].at).abs()
+  if off <= 45 { 100 } else if off <= 90 { 70 } else { 40 }
+}
+
+spec fn multiplier(round: Round) -> Int {
+  if round.index < 4 { 1 } else if round.index < 8 { 2 } else { 3 }
+}
+
 // A bolt's points. Strays can cancel them, but can't take away what earlier bolts earned.
 pub fn points(round: Round) -> Int {
+  claim result
+    == max(0, round.meeting.taps.sum(tap => worth(round.meeting, tap))) * multiplier(round)
   claim result >= 0
 
-  earned = offsets(round).sum(lateness => grade_of(lateness).points)
-  max(0, earned - stray_cost * round.meeting.stray_count()) * round.sight().multiplier
+  // No amount of tapping beats playing each clap once.
+  claim result <= 100 * round.meeting.bolt.claps.size * multiplier(round)
+
+  max(0, round.meeting.taps.sum(tap => tap_points(round.meeting, tap))) * round.sight().multiplier
+}
+
+fn tap_points(meeting: Meeting, tap: Tap) -> Int {
+  grade_of(meeting.lateness(tap) else return -stray_cost).points
 }
 
 fn possible_points(round: Round) -> Int {
@@ -29,6 +49,8 @@ fn possible_points(round: Round) -> Int {
 
 // How late each tap that met a clap was.
 fn offsets(round: Round) -> List<Int> {
+  claim result.size <= round.meeting.bolt.claps.size
+
   round.meeting.taps.filter_map(tap => round.meeting.lateness(tap))
 }
 
@@ -44,7 +66,11 @@ pub data Tally {
 }
 
 pub fn tally(rounds: [Round]) -> Tally {
+  claim result.points == rounds.sum(round => points(round))
+  claim 0 <= result.percent <= 100 and result.met <= result.claps
+
   all_offsets = rounds.flat_map(round => offsets(round))
+  prove all_offsets.size == rounds.sum(round => Int(offsets(round).size))
   earned = rounds.sum(round => points(round))
   possible = rounds.sum(round => possible_points(round))
   Tally {
