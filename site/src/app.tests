@@ -1,5 +1,5 @@
-import test_tabs { BrowserTab, css, open_tab, wait }
-import ./helpers { Silent, drum, fork_rings, number_in, start_night }
+import test_tabs { css, open_tab, wait }
+import ./helpers { Silent, drum, fork_rings, front_rings, number_in, start_night }
 
 with test_tabs, Speaker = Silent {}
 
@@ -10,21 +10,13 @@ test "the rings are marked with their counts and distances" {
     == ["500 m", "750 m", "1,000 m", "1,250 m", "1,500 m", "1,750 m"]
 }
 
-// How many rings from the drum each spark is, to two places.
-fn spark_rings(tab: BrowserTab) -> List<F64> {
-  List.filled_by(tab.count(css(".spark")), i => {
-    spark = css(":nth-child({i + 1} of .front) > .spark")
-    (number_in(tab, spark, "cx").hypot(number_in(tab, spark, "cy")) / 100.0).round_to(2)
-  })
-}
-
 test "sound crosses one ring in each beat, and lands on the drum when its clap is due" {
   tab = start_night()
   expect fork_rings(tab) == [2.0, 4.0, 6.0, 7.0]
   wait(750ms)
-  expect spark_rings(tab) == [1.0, 3.0, 5.0, 6.0]
+  expect front_rings(tab, ".spark") == [1.0, 3.0, 5.0, 6.0]
   wait(750ms)
-  expect spark_rings(tab) == [0.0, 2.0, 4.0, 5.0]
+  expect front_rings(tab, ".spark") == [0.0, 2.0, 4.0, 5.0]
 }
 
 test "the fronts are seen all the way at first, then part of the way, and then not at all" {

@@ -3,6 +3,7 @@
 import test_tabs { BrowserTab, becomes_true, css, open_tab, wait }
 import ./music { Note }
 import ./speaker { Speaker }
+import ./synth { Voice }
 
 // With the real speaker, a test would have to run in Chromium.
 pub data Silent {}
@@ -23,6 +24,33 @@ pub fn start_night() -> BrowserTab {
   tab
 }
 
+// What a storm should be like, worked out by hand. `opening` has its first bolt's distances.
+pub data Storm { title: Text, beat: Int, ring_meters: Int, opening: List<Int> }
+
+pub const storms: List<Storm> = [
+  Storm { title: "Summer shower", beat: 750, ring_meters: 250, opening: [500, 1000, 1500, 1750] },
+  Storm { title: "Rolling squall", beat: 900, ring_meters: 300, opening: [600, 1100, 1200, 1800, 2100] },
+  Storm { title: "Tempest", beat: 720, ring_meters: 240, opening: [480, 840, 960, 1320, 1380, 1680] },
+]
+
+// Starts a night in any storm, and returns at the first flash.
+pub fn start_storm(storm: Storm, frame_rate: Int) -> BrowserTab {
+  tab = open_tab("/")
+  tab.click(storm.title)
+  tab.set_frame_rate(frame_rate)
+  tab.click("Play")
+  wait(Duration.from_ms(500 + 4 * storm.beat))
+  tab
+}
+
+// When each note of this voice was to be heard, in milliseconds since the first flash. The bass
+// plays its first note with that flash. `skipped` leaves out an earlier night's notes.
+pub fn heard(voice: Voice, skipped: Size = 0) -> List<Int> {
+  notes = Speaker.play.calls[skipped..].map(call => (call.args.note.voice, call.args.time))
+  (_, flash) = notes.first_where(note => note.0 == :bass) else panic("there was no flash")
+  notes.filter(note => note.0 == voice).map(note => (note.1 - flash).round().to_int_clamped())
+}
+
 pub fn number_in(tab: BrowserTab, target: Str, attribute: Str) -> F64 {
   tab.attribute(target, attribute)?.to_float() else panic("{target} has no number in {attribute}")
 }
@@ -39,6 +67,14 @@ pub fn fork_rings(tab: BrowserTab) -> List<F64> {
       .list()
       .filter_map(word => word.to_float())
     (place[0].hypot(place[1]) / 100.0).round_to(2)
+  })
+}
+
+// How far each of a front's parts is from the drum, in rings.
+pub fn front_rings(tab: BrowserTab, part: Str) -> List<F64> {
+  List.filled_by(tab.count(css(part)), i => {
+    circle = css(":nth-child({i + 1} of .front) > {part}")
+    (number_in(tab, circle, "cx").hypot(number_in(tab, circle, "cy")) / 100.0).round_to(2)
   })
 }
 

@@ -1,16 +1,8 @@
 import test_tabs { css, wait }
-import ./helpers { Silent, drum, finish, start_night }
-import ./synth { Voice }
+import ./helpers { Silent, drum, finish, heard, start_night }
+import ./speaker { Speaker }
 
 with test_tabs, Speaker = Silent {}
-
-// When each note of this voice was to be heard, in milliseconds since the first flash. The bass
-// plays its first note with that flash. `skipped` leaves out an earlier night's notes.
-fn heard(voice: Voice, skipped: Size = 0) -> List<Int> {
-  notes = Speaker.play.calls[skipped..].map(call => (call.args.note.voice, call.args.time))
-  (_, flash) = notes.first_where(note => note.0 == :bass) else panic("there was no flash")
-  notes.filter(note => note.0 == voice).map(note => (note.1 - flash).round().to_int_clamped())
-}
 
 test "each clap is heard three seconds a kilometer after the flash" {
   _ = start_night()

@@ -1,0 +1,72 @@
+import test_tabs { css, wait }
+import ./helpers {
+  Silent, drum, fork_rings, front_rings, heard, number_in, places, start_storm, storms,
+}
+import ./speaker { Speaker }
+
+with test_tabs, Speaker = Silent {}
+
+test "in every storm, a fork's ring, its sound front and its clap agree with its distance" {
+  storm = each(storms)
+  (beat, ring_meters, distances) = (storm.beat, storm.ring_meters, storm.opening)
+  tab = start_storm(storm, 100)
+  rings = distances.map(meters => (F64(meters) / F64(ring_meters)).round_to(2))
+  expect fork_rings(tab) == rings
+  for ring in 2..=7 {
+    expect number_in(tab, css(":nth-child({ring} of .ring) > circle"), "r") == 100.0 * F64(ring)
+    expect tab.texts(css(":nth-child({ring} of .ring) > text"))
+      == ["{ring}", "{(ring * ring_meters).with_commas()} m"]
+  }
+
+  // After two beats, each front has spread two rings from its fork, and the nearest has arrived.
+  wait(Duration.from_ms(2 * beat))
+  expect front_rings(tab, ".wave") == rings
+  expect number_in(tab, css(":nth-child(1 of .front) > .wave"), "r") == 200.0
+  expect front_rings(tab, ".spark") == rings.map(ring => (ring - 2.0).round_to(2))
+  expect places(tab, ".playhead") == [25.0]
+
+  tab.set_frame_rate(4)
+  wait(Duration.from_ms(6 * beat))
+  expect heard(:thunder) == distances.map(meters => 3 * meters)
+}
+
+test "in every storm, an answer is marked on the rings where its forks then come" {
+  storm = each(storms)
+  beat = storm.beat
+  tab = start_storm(storm, 10)
+  drum(tab, [10 * beat, 3 * beat, 2 * beat])
+  for i, radius in ["200.0", "500.0", "700.0"] {
+    expect (tab.attribute(css(":nth-child({i + 1} of .mark)"), "d") else "").contains("A{radius} ")
+  }
+
+  expect number_in(tab, css(".sweep .wash"), "r").is_near(700.0, 15.0)
+  expect places(tab, ".note") == [25.0, 62.5, 87.5]
+  wait(Duration.from_ms(beat + 100))
+  expect fork_rings(tab) == [2.0, 5.0, 7.0]
+}
+
+// The first clap is never before 1425 ms, and the last is never after 5385.
+test "four bolts show their sound all the way, four lose it on the way, and four never show it" {
+  set_time_limit(120s)
+  tab = start_storm(storms[0], 4)
+  for bolt in 1..=12 {
+    wait(250ms)
+    forks = tab.count(css(".fork"))
+    claps = forks - tab.count(css(".tie"))
+    expect tab.is_visible("Bolt {bolt} of 12") and claps >= 3
+    expect tab.count(css(".front")) == if bolt <= 8 { claps } else { 0 }
+    expect tab.count(css(".staff .clap")) == if bolt <= 4 { claps } else { 0 }
+
+    for quarter in 2..=23 {
+      wait(250ms)
+      expect tab.count(css(".unlit")) == if bolt > 8 and quarter > 3 { 1 } else { 0 }
+      if bolt <= 4 { continue }
+      expect tab.count(css(".approach, .clap.coming")) == 0
+      if bolt > 8 { expect tab.count(css(".front")) == 0 }
+      expect front_rings(tab, ".spark").all(ring => ring >= 1.0)
+    }
+
+    expect tab.count(css(".staff .clap.missed")) == claps
+    if bolt < 12 { wait(6250ms) }
+  }
+}
