@@ -1,15 +1,17 @@
-import test_tabs { css, role, wait }
-import ./helpers { Silent, drum, fork_rings, places, start_night }
+import test_tabs { css, open_tab, role, wait }
+import ./helpers { Silent, drum, fork_rings, heard, places, start_night }
 import ./speaker { Speaker }
 
 with test_tabs, Speaker = Silent {}
 
-test "Escape, the button and hiding the tab each stop the storm and its sound" {
+test "Escape, the button, hiding the tab and leaving the window each stop the storm and its sound" {
   tab = start_night()
   wait(1s)
-  match each("escape", "button", "hide") {
+  match each("escape", "button", "leave", "hide") {
     "escape" => tab.press("escape")
     "button" => tab.click("Pause")
+    // Tabbing past the last control takes the focus out of a page that's still on show.
+    "leave" => for _ in 0..2 { tab.press("tab") }
     else => tab.hide()
   }
 
@@ -30,6 +32,33 @@ test "after a pause, the same bolt strikes again, and its points aren't counted 
   expect tab.is_focused("Strike the snare")
   drum(tab, [5000])
   expect fork_rings(tab) == [2.0, 4.0, 6.0, 7.0] and tab.texts(css(".total")) == ["100"]
+}
+
+test "after a pause, the bolt's claps are all heard again, at their times from the new flash" {
+  tab = start_night()
+  wait(3200ms)
+  tab.press("escape")
+  wait(10s)
+  skipped = Speaker.play.calls.size
+  tab.click("Resume")
+  wait(9500ms)
+  expect heard(:thunder, skipped: skipped) == [1500, 3000, 4500, 5250]
+}
+
+test "leaving the window pauses the night every time, and the title never" {
+  tab = open_tab("/")
+  tab.set_frame_rate(4)
+  tab.hide()
+  tab.show()
+  expect not tab.is_visible(role(:dialog))
+  tab.click("Play")
+  for _ in 0..2 {
+    wait(1s)
+    tab.hide()
+    tab.show()
+    expect tab.is_visible(role(:dialog))
+    tab.click("Resume")
+  }
 }
 
 test "a pause in an answer starts the answer again, and keeps the points" {

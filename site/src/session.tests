@@ -1,5 +1,5 @@
 import test_tabs { css, wait }
-import ./helpers { Silent, drum, finish, heard, start_night }
+import ./helpers { Silent, drum, finish, fork_rings, heard, start_night, start_storm, storms }
 import ./speaker { Speaker }
 
 with test_tabs, Speaker = Silent {}
@@ -17,6 +17,65 @@ test "every tap sounds the snare, and a perfect one rings a chime" {
   tab = start_night()
   drum(tab, [200, 1300, 1600])
   expect heard(:snare) == [200, 1500, 3100] and heard(:chime) == [1500]
+}
+
+test "a tap is judged by its own time, and not by the latest frame's" {
+  set_time_limit(120s)
+
+  // The frames come every 250 ms, so the latest is 230 ms old for the first tap, which is 20 early.
+  tab = start_storm(storms[0], 4)
+  way = each("space", "enter", "finger")
+  for (delay, verdict) in [(1480, "Perfect"), (1580, "Good · late"), (1560, "Loose · late")] {
+    wait(Duration.from_ms(delay))
+    if way == "finger" {
+      tab.point_at("Strike the snare", 10.0, 10.0)
+      tab.pointer_down()
+      tab.pointer_up()
+    } else {
+      tab.press(way)
+    }
+
+    expect tab.texts(css(".verdict")) == [verdict]
+  }
+
+  expect heard(:snare) == [1480, 3060, 4620]
+}
+
+// The drummer knows only what's on the map, and answers each bolt with another rhythm.
+test "striking a beat after the flash for each ring meets every clap of a night, as it's heard" {
+  set_time_limit(120s)
+  storm = each(storms)
+  tab = start_storm(storm, 4)
+  var now = 0, struck = List<Int>()
+  for index in 0..12 {
+    flash = index * 16 * storm.beat
+    wait(Duration.from_ms(flash + 300 - now))
+    now = flash + 300
+
+    var due = List<Int>()
+    for ring in fork_rings(tab) {
+      at = flash + (ring * F64(storm.beat)).round().to_int_clamped()
+      if due.last() is some(previous) and at - previous < 150 { continue }
+      due.push(at)
+    }
+
+    struck.extend(due)
+    if index < 11 {
+      due.extend([10, 11 + index % 3, 14 + index % 2].map(beat => flash + beat * storm.beat))
+    }
+
+    for at in due {
+      drum(tab, [at - now])
+      now = at
+    }
+  }
+
+  finish(tab)
+  claps = heard(:thunder)
+  expect claps.size == struck.size and heard(:chime) == struck
+  for i, at in claps { expect (at - struck[i]).abs() <= 5 }
+  expect tab.texts(css("h1")) == ["The storm calls you kin"]
+  expect tab.texts(css("dd"))[1..4] == ["100%", "{claps.size} of {claps.size}", "0"]
 }
 
 test "the thunder plays back what the drummer played" {

@@ -1,5 +1,5 @@
 import test_tabs { css, open_tab, wait }
-import ./helpers { Silent, drum, finish, fork_rings, start_night }
+import ./helpers { Silent, drum, finish, fork_rings, heard, places, start_night }
 import ./speaker { Speaker }
 
 with test_tabs, Speaker = Silent {}
@@ -35,6 +35,29 @@ test "a recording that's paused picks up its strokes again" {
   tab.click("Resume")
   wait(7s)
   expect tab.texts(css(".total")) == ["200"] and tab.count(css(".tap")) == 2
+}
+
+// The strokes are at 1500 and 5250 ms in the thunder, and then 7500, 9000 and 10,500 in the answer.
+test "after a pause, a recording plays the restarted turn's strokes once, and no earlier ones" {
+  tab = open_tab("/?duet=shower.7.1500.3750.2250.1500.1500")
+  tab.set_frame_rate(4)
+  tab.click("Hear the duet you were sent")
+  wait(13s)
+  expect heard(:snare) == [1500, 5250, 7500, 9000]
+  tab.press("escape")
+  skipped = Speaker.play.calls.size
+  tab.click("Resume")
+
+  // The count-in goes back over the time of the second stroke.
+  for _ in 0..14 {
+    wait(250ms)
+    expect tab.count(css(".verdict")) == 0
+  }
+
+  // These times are from the start of the answer, where the bass comes in.
+  wait(5500ms)
+  expect heard(:snare, skipped: skipped) == [1500, 3000, 4500]
+  expect places(tab, ".note") == [25.0, 50.0, 75.0] and tab.texts(css(".total")) == ["200"]
 }
 
 test "a damaged link is explained, and the game can still be played" {
