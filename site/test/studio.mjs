@@ -1,0 +1,86 @@
+// This runs inside the page. It stops the page's clock, so that a slow machine changes nothing, and
+// gives it a sound card that records in place of playing. The rest of Web Audio is the browser's.
+export function buildStudio() {
+  const rate = 24_000, longestTake = 10, frameGap = 20
+  let now = 1000, frames = new Map(), lastFrameId = 0, card, flash
+
+  performance.now = () => now
+  window.requestAnimationFrame = callback => (frames.set(++lastFrameId, callback), lastFrameId)
+  window.cancelAnimationFrame = id => frames.delete(id)
+
+  // As in a real browser, it's suspended and its clock is stopped until the page resumes it.
+  window.AudioContext = class extends OfflineAudioContext {
+    constructor() {
+      super(2, rate * longestTake, rate)
+      card = this
+    }
+
+    async resume() { this.wokeAt ??= now }
+    get state() { return this.wokeAt === undefined ? "suspended" : "running" }
+    get currentTime() { return (now - (this.wokeAt ?? now)) / 1000 }
+    get baseLatency() { return studio.baseLatency / 1000 }
+    get outputLatency() { return studio.outputLatency / 1000 }
+  }
+
+  const settle = () => new Promise(resolve => setTimeout(resolve))
+
+  async function frame() {
+    now += frameGap
+    const due = frames
+    frames = new Map()
+    for (const callback of due.values()) callback(now)
+    await settle()
+  }
+
+  async function find(selector, text = "") {
+    const deadline = Date.now() + 60_000
+    while (Date.now() < deadline) {
+      const match = [...document.querySelectorAll(selector)].find(it => it.textContent.includes(text))
+      if (match) return match
+      await frame()
+    }
+    throw new Error(`The page never showed ${selector} ${text}`)
+  }
+
+  // All of its times are in milliseconds since the latest flash that `start` saw.
+  window.studio = {
+    baseLatency: 0,
+    outputLatency: 0,
+    find,
+
+    async click(text) {
+      (await find("button", text)).click()
+      await settle()
+    },
+
+    // Presses a button that starts a count-in, and returns at the frame that shows the bolt.
+    async start(button) {
+      await studio.click(button)
+      await find(".count-in")
+      await find(".fork")
+      flash = now
+    },
+
+    async until(time) {
+      while (now < flash + time) await frame()
+    },
+
+    // Tells the page now of an event that happened at `time`.
+    async send(selector, event, time) {
+      Object.defineProperty(event, "timeStamp", { value: flash + time })
+      document.querySelector(selector).dispatchEvent(event)
+      await settle()
+    },
+
+    // The highest level that reaches the ear in each millisecond, from the flash until `end`.
+    async levels(end) {
+      const take = await card.startRendering()
+      const channels = [take.getChannelData(0), take.getChannelData(1)]
+      const first = flash - card.wokeAt - studio.baseLatency - studio.outputLatency
+      return Array.from({ length: end }, (_, ms) => {
+        const from = (first + ms) * rate / 1000
+        return Math.max(...channels.flatMap(it => [...it.subarray(from, from + rate / 1000)]).map(Math.abs))
+      })
+    },
+  }
+}
