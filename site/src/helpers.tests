@@ -29,8 +29,18 @@ pub data Storm { title: Text, beat: Int, ring_meters: Int, opening: List<Int> }
 
 pub const storms: List<Storm> = [
   Storm { title: "Summer shower", beat: 750, ring_meters: 250, opening: [500, 1000, 1500, 1750] },
-  Storm { title: "Rolling squall", beat: 900, ring_meters: 300, opening: [600, 1100, 1200, 1800, 2100] },
-  Storm { title: "Tempest", beat: 720, ring_meters: 240, opening: [480, 840, 960, 1320, 1380, 1680] },
+  Storm {
+    title: "Rolling squall",
+    beat: 900,
+    ring_meters: 300,
+    opening: [600, 1100, 1200, 1800, 2100],
+  },
+  Storm {
+    title: "Tempest",
+    beat: 720,
+    ring_meters: 240,
+    opening: [480, 840, 960, 1320, 1380, 1680],
+  },
 ]
 
 // Starts a night in any storm, and returns at the first flash.

@@ -124,6 +124,11 @@ task pause_when_away {
 
 // `time_stamp` is the event's own, since a busy page may hear of a tap well after it happened.
 pub fn strike(time_stamp: F64) {
+  // A test's tab draws a frame before every key, so no page test could tell this from `@clock`.
+  claim before land(at) {
+    @origin is some(start) and at == whole_ms(time_stamp - start) - preferences.lag
+  }
+
   if @mode != :playing or @is_playback { return }
   zero = @origin else return
   stroke = land(whole_ms(time_stamp - zero) - preferences.lag)

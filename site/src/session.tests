@@ -19,28 +19,6 @@ test "every tap sounds the snare, and a perfect one rings a chime" {
   expect heard(:snare) == [200, 1500, 3100] and heard(:chime) == [1500]
 }
 
-test "a tap is judged by its own time, and not by the latest frame's" {
-  set_time_limit(120s)
-
-  // The frames come every 250 ms, so the latest is 230 ms old for the first tap, which is 20 early.
-  tab = start_storm(storms[0], 4)
-  way = each("space", "enter", "finger")
-  for (delay, verdict) in [(1480, "Perfect"), (1580, "Good · late"), (1560, "Loose · late")] {
-    wait(Duration.from_ms(delay))
-    if way == "finger" {
-      tab.point_at("Strike the snare", 10.0, 10.0)
-      tab.pointer_down()
-      tab.pointer_up()
-    } else {
-      tab.press(way)
-    }
-
-    expect tab.texts(css(".verdict")) == [verdict]
-  }
-
-  expect heard(:snare) == [1480, 3060, 4620]
-}
-
 // The drummer knows only what's on the map, and answers each bolt with another rhythm.
 test "striking a beat after the flash for each ring meets every clap of a night, as it's heard" {
   set_time_limit(120s)
