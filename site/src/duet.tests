@@ -47,3 +47,10 @@ test "a damaged link is refused" {
 test "the demonstration is flawless" (weather: Weather, seed: u32) {
   expect score.tally(played(demonstration(weather, seed)).rounds()[..4]).percent == 100
 }
+
+test "the longest night fits in a link, even at forty strokes a second" {
+  var night = Night(:squall, u32.max_value())
+  for at in 0..night.end_time() by 25 { night.strike(at) }
+  expect of(night).strokes.size == 23 * 205
+  expect parse(of(night).write()) == of(night)
+}

@@ -1,5 +1,5 @@
-import test_tabs { BrowserTab, css, open_tab, wait }
-import ./helpers { Silent, drum, finish, start_night }
+import test_tabs { BrowserTab, css, open_blank_tab, open_tab, wait }
+import ./helpers { Silent, drum, finish, heard, places, start_night }
 
 with test_tabs, Speaker = Silent {}
 
@@ -51,4 +51,44 @@ test "the summary offers to correct a steady lean, once" {
   tab.click("Choose a storm")
   tab.click("Sound and timing")
   expect tab.texts(css(".correction")) == ["Your taps count as 60 ms earlier than they arrive."]
+}
+
+test "a correction moves how a tap is judged, and not when it or the thunder is heard" {
+  ms = each(-200, 200)
+  tab = start_with("Timing correction", "{ms}")
+  drum(tab, [1500 + ms])
+  wait(4500ms)
+  expect tab.texts(css(".total")) == ["100"] and heard(:snare) == [1500 + ms]
+  expect heard(:drip)[4..7] == [0, 750, 1500] and heard(:thunder) == [1500, 3000, 4500, 5250]
+}
+
+test "a listener's correction doesn't change someone else's recording" {
+  tab = start_with("Timing correction", "200")
+  tab.click("Pause")
+  tab.visit("/?duet=shower.7.1500")
+  tab.click("Hear the duet you were sent")
+  wait(6700ms)
+  expect tab.texts(css(".total")) == ["100"] and places(tab, ".clap.missed") == [50.0]
+}
+
+test "an early lean is added to the correction that's already there, up to its limit" {
+  set_time_limit(120s)
+  (ms, corrected) = each((-30, 90), (-180, 200))
+  tab = start_with("Timing correction", "{ms}")
+  drum(tab, [1440 + ms, 1500])
+  finish(tab)
+  expect tab.texts(css("dd")).last() == "60 ms early"
+  tab.click("Correct for my timing")
+  tab.click("Choose a storm")
+  tab.click("Sound and timing")
+  expect tab.texts(css(".correction"))
+    == ["Your taps count as {corrected} ms later than they arrive."]
+}
+
+test "saved settings that are damaged or out of range give way to the usual ones" {
+  tab = open_blank_tab()
+  tab.store(:local, "preferences", each("\{", `{"volume":900,"lag":0}`, `{"volume":50,"lag":9000}`))
+  tab.visit("/")
+  tab.click("Sound and timing")
+  expect tab.value("Volume") == "85" and tab.value("Timing correction") == "0"
 }

@@ -83,3 +83,28 @@ test "listening back plays the same strokes and claps, whatever the listener pre
   tab.click("Skip to the end")
   expect tab.texts(css("dd")) == totals
 }
+
+test "every tap sounds the snare, even a stray" {
+  tab = start_night()
+  drum(tab, [2200])
+  expect tab.texts(css(".verdict")) == ["Stray"] and heard(:snare) == [2200]
+}
+
+test "a page that stalls drops the notes that it slept through, and keeps time" {
+  tab = start_night()
+  tab.set_frame_rate(1)
+  wait(4500ms)
+
+  // The frames come at 500, 1500, 2500 ms and so on. Each looks 450 ahead, so none reaches 3000.
+  expect heard(:thunder) == [1500, 4500]
+}
+
+test "two nights in the same storm aren't the same" {
+  tab = start_night()
+  first = tab.attribute(css(".trunk"), "d")
+  tab.click("Pause")
+  tab.click("Go inside")
+  tab.click("Play")
+  wait(3500ms)
+  expect first is not none and tab.attribute(css(".trunk"), "d") != first
+}

@@ -64,3 +64,20 @@ test "a damaged link is explained, and the game can still be played" {
   tab = open_tab("/?duet=shower.7.15x")
   expect tab.has_text(css(".alert"), "damaged") and tab.is_enabled("Play")
 }
+
+test "a link is played in its own storm, and skipping ahead plays the rest of its strokes" {
+  // The squall's first claps come at 1800 and 3300 ms, and both of these strokes are 60 late.
+  tab = open_tab("/?duet=squall.7.1860.1500")
+  tab.click("Hear the duet you were sent")
+  tab.click("Pause")
+  tab.click("Skip to the end")
+  expect tab.is_visible("Rolling squall")
+  expect tab.texts(css("dd"))[0] == "140" and tab.texts(css("dd")).last() == "60 ms late"
+
+  // That lean is the sender's, so it's no reason to correct the listener's timing.
+  expect tab.count(css("button", showing: "Correct")) == 0
+  tab.click("Play this storm")
+  tab.set_frame_rate(4)
+  drum(tab, [4100 + 1800])
+  expect fork_rings(tab) == [2.0, 3.67, 4.0, 6.0, 7.0] and tab.texts(css(".total")) == ["100"]
+}
