@@ -44,7 +44,7 @@ test "each tap is judged against the clap that it meets" {
   drum(tab, [60])
   expect tab.texts(css(".verdict")) == ["Stray"]
   drum(tab, [1360])
-  expect tab.texts(css(".verdict")) == ["Good · early"]
+  expect tab.texts(css(".verdict")) == ["Good · early"] and tab.count(css(".verdict.good")) == 1
   drum(tab, [1690])
   expect tab.texts(css(".verdict")) == ["Loose · late"]
   wait(1s)
@@ -67,11 +67,20 @@ test "a letter, Enter or a click strikes the drum once" {
 test "a held key and a browser's shortcut don't strike the drum" {
   tab = start_night()
   wait(1500ms)
-  tab.press("ctrl+f")
+  for shortcut in ["ctrl+f", "alt+d", "meta+l"] { tab.press(shortcut) }
   expect tab.count(css(".verdict")) == 0
-  tab.key_down("space")
-  tab.key_repeat("space")
+  key = each("space", "enter")
+  tab.key_down(key)
+  tab.key_repeat(key)
   expect tab.texts(css(".verdict")) == ["Perfect"]
+}
+
+test "a right click doesn't strike the drum" {
+  set_time_limit(120s)
+  tab = start_night()
+  wait(1500ms)
+  tab.right_click("Strike the snare")
+  expect tab.count(css(".verdict")) == 0
 }
 
 test "an answer leaves a mark for each stroke, and comes back as the next bolt" {

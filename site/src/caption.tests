@@ -19,6 +19,8 @@ test "the turn before a new sight warns of it" {
   var night = Night(:shower, 3)
   night.advance(30_000)
   expect caption(night).detail == "Play any rhythm from 2 to 7. It becomes the next bolt."
+  night.advance(42_000)
+  expect caption(night).detail == "Play a phrase. Next up: into the rain."
   night.advance(90_000)
   expect caption(night).detail == "Play a phrase. Next up: by the flash alone."
 }

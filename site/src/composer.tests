@@ -60,6 +60,19 @@ test "a flourish adds a clap between the beats" (seed: u8) {
   expect added.size == 1 and added[0] % 750 == 375
 }
 
+test "a rougher storm adds more flourishes" (seed: u8) {
+  (weather, added) = each((Weather.shower, 1), (Weather.squall, 2), (Weather.tempest, 3))
+  var rng = random.new(seed)
+  phrase = [2, 4, 6].map(beat => beat * weather.beat())
+  expect compose(weather, phrase, :flourish, edit rng).claps.size == 3 + added
+}
+
+test "the storm puts a fork of its own only where it's 150 ms clear of the others" {
+  // A tempest's first places between the beats are at 540, 600 and 660 m.
+  expect free_places(:tempest, [490], on_beat: false)[..2] == [540, 600]
+  expect free_places(:tempest, [491], on_beat: false)[..2] == [600, 660]
+}
+
 test "a flam turns one clap into an accent, and leaves the rhythm alone" (seed: u8) {
   bolt = reply([1500, 1875, 3000], :flam, seed: seed)
   expect times(bolt) == [1500, 1875, 3000]

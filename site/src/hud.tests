@@ -1,5 +1,5 @@
 import test_tabs { css, open_tab, role, wait }
-import ./helpers { Silent, drum, places, start_night }
+import ./helpers { Silent, drum, places, start_night, storms }
 import ./speaker { Speaker }
 
 with test_tabs, Speaker = Silent {}
@@ -16,6 +16,23 @@ test "four beats count the drummer in, and taps during them cost nothing" {
 
   drum(tab, [1500])
   expect tab.count(css(".count-in")) == 0 and tab.texts(css(".total")) == ["100"]
+}
+
+test "the count-in keeps its own storm's time" {
+  storm = each(storms)
+  tab = open_tab("/")
+  tab.set_frame_rate(4)
+  tab.click(storm.title)
+  tab.click("Play")
+  wait(500ms)
+  for count in ["4", "3", "2", "1"] {
+    expect tab.texts(css(".count-in")) == [count]
+    wait(Duration.from_ms(storm.beat - 1))
+    expect tab.texts(css(".count-in")) == [count]
+    wait(1ms)
+  }
+
+  expect tab.count(css(".count-in")) == 0 and tab.count(css(".fork")) == storm.opening.size
 }
 
 test "the staff and the points follow the taps" {

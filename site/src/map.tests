@@ -1,6 +1,6 @@
-import test_tabs { css, wait }
+import test_tabs { BrowserTab, css, wait }
 import ./helpers {
-  Silent, drum, fork_rings, front_rings, heard, number_in, places, start_storm, storms,
+  Silent, drum, fork_rings, front_rings, heard, number_in, places, start_night, start_storm, storms,
 }
 import ./speaker { Speaker }
 
@@ -23,11 +23,20 @@ test "in every storm, a fork's ring, its sound front and its clap agree with its
   expect front_rings(tab, ".wave") == rings
   expect number_in(tab, css(":nth-child(1 of .front) > .wave"), "r") == 200.0
   expect front_rings(tab, ".spark") == rings.map(ring => (ring - 2.0).round_to(2))
-  expect places(tab, ".playhead") == [25.0]
+  expect places(tab, ".playhead") == [25.0] and tab.texts(css(".beat.current")) == ["2"]
 
   tab.set_frame_rate(4)
   wait(Duration.from_ms(6 * beat))
+  expect heard(:drip)[..12] == List.filled_by(12, i => (Int(i) - 4) * beat)
   expect heard(:thunder) == distances.map(meters => 3 * meters)
+}
+
+// Each mark is an arc, whose radius comes after the A in its path.
+fn mark_radii(tab: BrowserTab) -> List<Text> {
+  List.filled_by(tab.count(css(".mark")), i => {
+    path = tab.attribute(css(":nth-child({i + 1} of .mark)"), "d") else ""
+    Text((path.cut('A').1 else "").cut(' ').0)
+  })
 }
 
 test "in every storm, an answer is marked on the rings where its forks then come" {
@@ -35,14 +44,51 @@ test "in every storm, an answer is marked on the rings where its forks then come
   beat = storm.beat
   tab = start_storm(storm, 10)
   drum(tab, [10 * beat, 3 * beat, 2 * beat])
-  for i, radius in ["200.0", "500.0", "700.0"] {
-    expect (tab.attribute(css(":nth-child({i + 1} of .mark)"), "d") else "").contains("A{radius} ")
-  }
-
-  expect number_in(tab, css(".sweep .wash"), "r").is_near(700.0, 15.0)
+  expect mark_radii(tab) == ["200.0", "500.0", "700.0"]
+  expect number_in(tab, css(".sweep .wash"), "r") == 700.0
   expect places(tab, ".note") == [25.0, 62.5, 87.5]
   wait(Duration.from_ms(beat + 100))
-  expect fork_rings(tab) == [2.0, 5.0, 7.0]
+  expect fork_rings(tab) == [2.0, 5.0, 7.0] and mark_radii(tab) == ["200.0", "500.0", "700.0"]
+}
+
+test "the sweep is bright only while the storm is listening" {
+  tab = start_night()
+  wait(7199ms)
+  for (ms, count) in [(0, 0), (1, 1), (4350, 1), (1, 0)] {
+    wait(Duration.from_ms(ms))
+    expect tab.count(css(".sweep.heard")) == count
+  }
+}
+
+test "only the drummer's own forks are amber, and only an accent is drawn larger" {
+  tab = start_night()
+  expect tab.count(css(".fork.yours")) == 0
+  drum(tab, [7500, 60])
+  wait(4500ms)
+  expect tab.count(css(".fork")) == 4 and tab.count(css(".fork.yours")) == 2
+  expect tab.count(css(`.spark[r="14"]`)) == 1 and tab.count(css(`.spark[r="8"]`)) == 2
+  expect places(tab, ".clap.accent") == [25.0] and tab.count(css(".clap")) == 3
+}
+
+test "the valley lights up with the flash, and a ring closes on the drum as a clap comes" {
+  tab = start_night()
+  expect tab.attribute(css(".light"), "style") == "opacity: 0.75;"
+
+  // The drum's rim is 31 from its center, and the first clap is a tenth of a ring away.
+  wait(1425ms)
+  expect number_in(tab, css(".approach"), "r").is_near(41.0, 0.01)
+  wait(3s)
+  expect tab.attribute(css(".light"), "style") == "opacity: 0;"
+}
+
+test "the count-in after a pause shows nothing of the bolt that's about to strike again" {
+  tab = start_night()
+  wait(13s)
+  expect tab.count(css(".fork")) > 0 and tab.count(css(".clap")) > 0
+  tab.press("escape")
+  tab.click("Resume")
+  wait(3450ms)
+  expect tab.count(css(".fork, .front, .clap")) == 0
 }
 
 // The first clap is never before 1425 ms, and the last is never after 5385.
@@ -66,6 +112,7 @@ test "four bolts show their sound all the way, four lose it on the way, and four
       expect front_rings(tab, ".spark").all(ring => ring >= 1.0)
     }
 
+    expect number_in(tab, css(".channel"), "opacity") == if bolt <= 8 { 0.55 } else { 0.14 }
     expect tab.count(css(".staff .clap.missed")) == claps
     if bolt < 12 { wait(6250ms) }
   }

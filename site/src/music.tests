@@ -37,3 +37,9 @@ test "the count-in to a restarted answer has drips and no thunder" {
   cues = cues_between(night, 3000, 6000)
   expect times(cues, :drip) == [3000, 3750, 4500, 5250] and times(cues, :thunder).is_empty()
 }
+
+test "the band stops when the night does" {
+  var night = Night(:shower, 1)
+  night.advance(139_000)
+  expect times(cues_between(night, 139_000, 142_000), :drip) == [139_500]
+}
