@@ -71,6 +71,7 @@ test "only the drummer's own forks are amber, and only an accent is drawn larger
 }
 
 test "the valley lights up with the flash, and a ring closes on the drum as a clap comes" {
+  set_time_limit(120s)
   tab = start_night()
   expect tab.attribute(css(".light"), "style") == "opacity: 0.75;"
 

@@ -78,3 +78,12 @@ test "going inside ends the night, and the next one starts afresh" {
   tab.click("Play")
   expect tab.texts(css(".total")) == ["0"] and tab.count(css(".verdict")) == 0
 }
+
+test "holding Escape down pauses the night, and leaves it paused" {
+  tab = start_night()
+  tab.key_down("escape")
+  for _ in 0..3 {
+    expect tab.is_visible(role(:dialog))
+    tab.key_repeat("escape")
+  }
+}
