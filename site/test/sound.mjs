@@ -66,6 +66,18 @@ test("a tap that a busy page hears of late is judged as it was made, and sounds 
   expectAttacks(levels, [1500, 1900, 3000, 3400, 4500, 4900])
 })
 
+test("a sound card that wakes late doesn't play the claps that it slept through", async () => {
+  const levels = await site.run(async () => {
+    studio.isSlowToWake = true
+    await studio.start("Play")
+    await studio.until(2000)
+    studio.wake()
+    await studio.until(3100)
+    return studio.levels(3100)
+  })
+  expectAttacks(levels, [3000])
+})
+
 test("leaving the window silences a clap that's already with the speaker", async () => {
   const levels = await site.run(async () => {
     await studio.start("Play")

@@ -15,7 +15,7 @@ export function buildStudio() {
       card = this
     }
 
-    async resume() { this.wokeAt ??= now }
+    async resume() { if (!studio.isSlowToWake) studio.wake() }
     get state() { return this.wokeAt === undefined ? "suspended" : "running" }
     get currentTime() { return (now - (this.wokeAt ?? now)) / 1000 }
     get baseLatency() { return studio.baseLatency / 1000 }
@@ -46,7 +46,9 @@ export function buildStudio() {
   window.studio = {
     baseLatency: 0,
     outputLatency: 0,
+    isSlowToWake: false,
     find,
+    wake() { card.wokeAt ??= now },
 
     async click(text) {
       (await find("button", text)).click()
@@ -79,6 +81,7 @@ export function buildStudio() {
       const first = flash - card.wokeAt - studio.baseLatency - studio.outputLatency
       return Array.from({ length: end }, (_, ms) => {
         const from = (first + ms) * rate / 1000
+        if (from < 0) return 0
         return Math.max(...channels.flatMap(it => [...it.subarray(from, from + rate / 1000)]).map(Math.abs))
       })
     },
