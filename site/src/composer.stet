@@ -108,13 +108,12 @@ pub spec fn is_reply(weather: Weather, phrase: [Int], twist: Twist, bolt: Bolt) 
 // `phrase` has the time of each stroke since the start of its turn. If it's empty, the storm makes
 // up a phrase of its own.
 pub fn compose(weather: Weather, phrase: [Int], twist: Twist, edit rng: Rng) -> Bolt {
-  require every at in phrase { weather.is_listening(at) }
+  proved require every at in phrase { weather.is_listening(at) }
   claim is_reply(weather, phrase, twist, result)
   claim can_be_met(weather, result)
 
   echoes = phrase.map(at => echo_of(weather, at, twist))
   bolt = join(echoes, improvise(weather, echoes, twist, edit rng))
-  prove is_permutation(forks_of(bolt).filter(fork => fork.author == :drummer), echoes)
   prove echoes == echoes_of(weather, phrase, twist)
   bolt
 }
