@@ -2,10 +2,10 @@
 
 A rhythm game in which a drummer on a porch trades phrases with a storm. It synthesizes all of its sound. It's written in Stet, whose pages are experimental, and it has only been tried in Chromium.
 
-    stet run --watch    # serves it at http://127.0.0.1:8080
-    stet test           # runs the tests
-    stet prove          # proves the claims
-    stet release        # writes the site to site/dist
+    stet run --watch       # serves it at http://127.0.0.1:8080
+    stet test --scripts    # runs the tests, and the script that listens to the built page
+    stet prove             # proves the claims
+    stet release           # writes the site to site/dist
 
 ## How to play
 
@@ -24,21 +24,41 @@ A night has twelve bolts. For four you can see the sound coming, for four it fad
 - A tap within 45 ms of its clap earns 100 points, within 90 ms 70, and within 140 ms 40. A stray costs 30, but a bolt never scores below zero. The second four bolts count double, and the last four triple.
 - A tap more than 300 ms before beat 2 or after beat 7 sounds, but doesn't count for anything.
 - A pause, or leaving the window, starts the turn again with the same bolt.
+- A link holds up to 5,000 strokes, which is over forty a second for a whole night. One with more is refused as damaged.
 
 ## The rules, and how they're checked
 
-These are proved for every input:
+### Proved
+
+These hold for every input. A proof says nothing of a call that panics, as one would on a time too large for 64 bits.
 
 - **A clap's delay is set by its fork's distance,** at three seconds a kilometer (bolt.stet).
 - **Forks that are too close to play are merged.** A clap sounds when its nearest fork does, and its other forks are less than 150 ms behind that. Any two claps are at least 150 ms apart, and no fork is lost, repeated or made up (bolt.stet).
-- **Each tap matches at most one clap, in order.** Later taps meet later claps, so none is met twice. A tap gets the earliest open clap within 140 ms, and is a stray only if there's none. A tap that's exactly on an open clap always gets that one (meeting.stet).
-- **A phrase comes back with one of your forks for each stroke.** A stroke from beat 2 to beat 7 moves by less than half a step of the grid, and not at all if it was on the grid, before any mirroring. The storm is listening for the whole time that such a fork's sound is in reach (composer.stet).
+- **Each tap matches at most one clap, in order.** Later taps meet later claps, so none is met twice. A tap gets the earliest open clap within 140 ms, and is a stray only if there's none. A tap that's exactly on an open clap always gets that one. A clap is called met only if a tap met it, and missed only once no later tap could (meeting.stet).
+- **Every bolt but the first is built from what was played.** It has exactly one of your forks for each stroke of the answer before it, or if there was none, for each tap at the bolt before it (night.stet, composer.stet). Which bolts are mirrored or decorated is only tested.
+- **A stroke is pulled three quarters of the way to the nearest place on the grid,** to within 3 ms, in every storm. One that's on the grid doesn't move, and two never swap places, before any mirroring (composer.stet).
+- **Every clap of a night can be met.** The storm is listening for the whole time that it's in reach, whoever's fork it is (night.stet).
+- **A stroke counts from 300 ms before beat 2 to 300 ms after beat 7,** and at no other time. Nor does it count if its turn is over, or after the last bolt. One that counts is kept once, at its own time, as a tap in the storm's turn or as part of the answer in yours. The passing of time changes no stroke or bolt that's already there (night.stet).
+- **Starting a turn again forgets that turn's strokes and no others,** and keeps the bolt (night.stet). That a pause leads to this is only tested.
+- **A bolt scores just what's given above,** which is never below zero, or above one perfect tap for each clap. A night's points are the sum of its bolts' (score.stet). The percentage is only proved to lie from 0 to 100.
+- **A tap is judged at its event's time stamp,** less the timing correction (session.stet). This rests on Stet's experimental model of a page. That the handlers pass the right stamp, and that the night's clock starts at the right moment, are only tested.
 
-The rest is only tested. That includes choosing which strokes make up the phrase, the storm's own forks, taking turns, the points, links, and all that's drawn or heard. The page tests read back the places of the forks, the sound fronts and the notes on the staff, the figures, and the time that each clap is given to the speaker. The synthesized sounds are checked by their levels and attacks, and haven't been judged by ear.
+No proof covers what's drawn or heard, or what the page hands to these rules, apart from that last one.
+
+### Only tested
+
+- **The storm's own ideas:** its openings and tempos, filling a phrase out to three claps, flourishes and flams.
+- **What's drawn.** In all three storms, page tests read back the rings, forks, fronts, marks and count-in, and play a whole night from the map alone. In a shower, they check that each of the twelve bolts shows no more than its sight allows. Styles aren't checked, so how dim an afterimage looks isn't either.
+- **What's heard.** The page tests check the time that each clap and stroke is given to the speaker. site/test/sound.mjs goes on from there, and only runs with `--scripts`. It records the built page's mix in Chromium, and finds the claps and the snare in the samples, within 12 ms of their times. Its clock and sound card are stand-ins, so a real device's delay is taken on trust. It also tries the volume, a pause, and a tap that the page hears of late. Nobody has judged the sound by ear, and the tune and the stereo placing aren't checked.
+- **Pauses, recordings, links, bests and settings,** including three tabs that save at once. Showing a link when the browser won't copy it isn't tested.
+
+### Checked as it runs
+
+A link is refused if it's damaged, and saved settings that are out of range give way to the usual ones. Any index or sum that the compiler couldn't prove safe keeps a guard.
 
 ## The code
 
-It's all in site/src, and a file's tests and styles are beside it.
+It's all in site/src, and a file's tests and styles are beside it. The sound script and its two helpers are in site/test.
 
 | Part | Files |
 |-|-|
