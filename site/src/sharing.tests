@@ -81,3 +81,15 @@ test "a link is played in its own storm, and skipping ahead plays the rest of it
   drum(tab, [4100 + 1800])
   expect fork_rings(tab) == [2.0, 3.67, 4.0, 6.0, 7.0] and tab.texts(css(".total")) == ["100"]
 }
+
+test "a link that was cut short on its way is called damaged, and isn't played as another duet" {
+  tab = open_tab("/?duet=shower.7.1500.1500.1500")
+  tab.click("Hear the duet you were sent")
+  tab.click("Pause")
+  tab.click("Skip to the end")
+  tab.click("Copy a link")
+  query = (tab.copied() else "").cut('?').1 else ""
+  tab.visit("/?{query.first_bytes(query.size - 2)}")
+  expect tab.count(css("button", showing: "Hear the duet")) == 0
+  expect tab.has_text(css(".alert"), "damaged")
+}
