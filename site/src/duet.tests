@@ -54,3 +54,17 @@ test "the longest night fits in a link, even at forty strokes a second" {
   expect of(night).strokes.size == 23 * 205
   expect parse(of(night).write()) == of(night)
 }
+
+test "a link that's been cut, or has lost or changed a character, never plays another duet" (
+  weather: Weather,
+  seed: u32,
+  place: u16,
+) {
+  sent = demonstration(weather, seed)
+  link = sent.write()
+  at = Int(place) % link.size
+  (before, after) = (link.first_bytes(at), link.strip_prefix(link.first_bytes(at + 1)) else "")
+  for arrived in [before, "{before}{after}", "{before}1{after}", "{before}.{after}", "{link}1"] {
+    expect parse(arrived) == if arrived == link { some(sent) } else { none }
+  }
+}
