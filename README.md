@@ -54,7 +54,7 @@ No proof covers what's drawn or heard, or what the page hands to these rules, ap
 
 ### Checked as it runs
 
-A link is refused if it's damaged, and saved settings that are out of range give way to the usual ones. Any index or sum that the compiler couldn't prove safe keeps a guard.
+A link has a checksum, and is refused if it's been cut or changed. One that was made before links had checksums still plays, and is only refused if it's malformed. Saved settings that are out of range give way to the usual ones. Any index or sum that the compiler couldn't prove safe keeps a guard.
 
 ## The code
 

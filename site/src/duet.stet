@@ -1,5 +1,6 @@
 // A night can be played again from its weather, its seed and the drummer's strokes, since the storm
 // does the rest in reply.
+import crc
 import random
 import ./composer { compose }
 import ./night { Night }
@@ -39,7 +40,8 @@ pub fn demonstration(weather: Weather, seed: u32) -> Duet {
   of(night)
 }
 
-// The form for a link, such as "shower.7.1500.375". Each stroke is timed from the one before.
+// The form for a link is a checksum, a "_", and then such as "shower.7.1500.375". Each stroke is
+// timed from the one before. The checksum comes first, so that it can't be cut off.
 pub fn Duet.write(self) -> Text {
   var text = "{@weather.name}.{@seed}", previous = 0
   for at in @strokes {
@@ -47,10 +49,19 @@ pub fn Duet.write(self) -> Text {
     previous = at
   }
 
-  text
+  "{checksum(text)}_{text}"
 }
 
-pub fn parse(text: Str) -> Duet? {
+fn checksum(text: Str) -> Text { Int(crc.crc32(0, text)).hex(8) }
+
+// The earliest links have no checksum, and people may still hold them.
+pub fn parse(link: Str) -> Duet? {
+  (first, rest) = link.cut('_')
+  text = rest else return parse_unchecked(link)
+  if first == checksum(text) { parse_unchecked(text) } else { none }
+}
+
+fn parse_unchecked(text: Str) -> Duet? {
   parts = text.split('.').list()
   if not (2 <= parts.size <= 2 + most_strokes) { return none }
 

@@ -24,8 +24,9 @@ test "a night comes back from its link with the same bolts and the same taps" (
   expect played(shared).rounds() == night.rounds()
 }
 
-test "a link has the weather, the seed and the gaps between the strokes" {
-  expect parse("squall.7.1500.375") == Duet { weather: :squall, seed: 7, strokes: [1500, 1875] }
+test "a link has the weather, the seed and the gaps between the strokes, and may have a checksum" {
+  link = each("b032ebd9_squall.7.1500.375", "squall.7.1500.375")
+  expect parse(link) == Duet { weather: :squall, seed: 7, strokes: [1500, 1875] }
 }
 
 test "a damaged link is refused" {
