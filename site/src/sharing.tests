@@ -93,3 +93,20 @@ test "a link that was cut short on its way is called damaged, and isn't played a
   expect tab.count(css("button", showing: "Hear the duet")) == 0
   expect tab.has_text(css(".alert"), "damaged")
 }
+
+// Each bolt gets 416 taps at once, and a stroke in answer, which makes 5,003.
+test "a night with too many strokes for a link says so, and offers none" {
+  set_time_limit(240s)
+  tab = start_night()
+  tab.set_frame_rate(2)
+  for _ in 0..12 {
+    wait(2s)
+    for _ in 0..416 { tab.press("space") }
+    drum(tab, [6000])
+    wait(4s)
+  }
+
+  finish(tab)
+  expect tab.count(css("button", showing: "Copy a link")) == 0
+  expect tab.is_disabled("Too long for a link") and tab.is_enabled("Listen back")
+}
