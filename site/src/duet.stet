@@ -43,6 +43,8 @@ pub fn demonstration(weather: Weather, seed: u32) -> Duet {
 // The form for a link is a checksum, a "_", and then such as "shower.7.1500.375". Each stroke is
 // timed from the one before. The checksum comes first, so that it can't be cut off.
 pub fn Duet.write(self) -> Text {
+  proved require @strokes.size <= most_strokes
+
   var text = "{@weather.name}.{@seed}", previous = 0
   for at in @strokes {
     text += ".{at - previous}"
