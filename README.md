@@ -24,7 +24,7 @@ A night has twelve bolts. For four you can see the sound coming, for four it fad
 - A tap within 45 ms of its clap earns 100 points, within 90 ms 70, and within 140 ms 40. A stray costs 30, but a bolt never scores below zero. The second four bolts count double, and the last four triple.
 - A tap more than 300 ms before beat 2 or after beat 7 sounds, but doesn't count for anything.
 - A pause, or leaving the window, starts the turn again with the same bolt.
-- A link holds up to 5,000 strokes, which is over forty a second for a whole night. One with more is refused as damaged.
+- A link holds up to 5,000 strokes, which is over forty a second for a whole night. For a night with more, the page says so and offers no link.
 
 ## The rules, and how they're checked
 

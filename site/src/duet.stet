@@ -7,8 +7,10 @@ import ./night { Night }
 import ./round { rounds_per_sight }
 import ./weather { Weather }
 
-// No real night has this many milliseconds or this many strokes.
+// No night has this many milliseconds.
 const longest_night = 200_000
+
+// A link with more would be slow to play, and too long for most servers.
 const most_strokes = 5000
 
 // The strokes are in the order that they were played, in milliseconds since the first flash.
@@ -40,10 +42,12 @@ pub fn demonstration(weather: Weather, seed: u32) -> Duet {
   of(night)
 }
 
+pub fn Duet.fits_in_link(self) -> Bool { @strokes.size <= most_strokes }
+
 // The form for a link is a checksum, a "_", and then such as "shower.7.1500.375". Each stroke is
 // timed from the one before. The checksum comes first, so that it can't be cut off.
 pub fn Duet.write(self) -> Text {
-  proved require @strokes.size <= most_strokes
+  proved require @fits_in_link()
 
   var text = "{@weather.name}.{@seed}", previous = 0
   for at in @strokes {

@@ -69,3 +69,10 @@ test "a link that's been cut, or has lost or changed a character, never plays an
     expect parse(arrived) == if arrived == link { some(sent) } else { none }
   }
 }
+
+test "a duet fits in a link just when that link would be read" {
+  size = each(5000, 5001)
+  duet = Duet { weather: :shower, seed: 7, strokes: List.filled(size, 0) }
+  expect duet.fits_in_link() == (size == 5000)
+  expect duet.fits_in_link() == (parse("shower.7" + ".0".repeat(size)) == duet)
+}

@@ -10,6 +10,11 @@ pub view ShareButton(performance: Duet) {
   // If the browser won't copy the link, it's shown to be copied by hand.
   var shown_link: Text? = none
 
+  if not performance.fits_in_link() {
+    <button disabled>"Too long for a link"</button>
+    return
+  }
+
   <button
     on.click={
       link = "{window.location.origin}{window.location.pathname}?duet={performance.write()}"
