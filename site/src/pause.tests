@@ -87,3 +87,15 @@ test "holding Escape down pauses the night, and leaves it paused" {
     tab.key_repeat("escape")
   }
 }
+
+// The last bolt's turn is over 138 seconds after the first flash, and the night 2.25 after that.
+test "Escape after the last bolt shows the summary, and doesn't offer to leave without it" {
+  set_time_limit(120s)
+  tab = start_night()
+  drum(tab, [1500, 1500])
+  tab.set_frame_rate(2)
+  wait(136s)
+  expect tab.is_visible("That was the last bolt.")
+  tab.press("escape")
+  expect tab.count(role(:dialog)) == 0 and tab.texts(css("dd")).first() == "200"
+}
