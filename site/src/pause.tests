@@ -99,3 +99,22 @@ test "Escape after the last bolt shows the summary, and doesn't offer to leave w
   tab.press("escape")
   expect tab.count(role(:dialog)) == 0 and tab.texts(css("dd")).first() == "200"
 }
+
+test "however a night is left, its points are a best just when all twelve bolts were played" {
+  set_time_limit(120s)
+  tab = start_night()
+  drum(tab, [1500, 1500])
+  tab.set_frame_rate(2)
+  (ms, bests) = each((137_999, 0), (138_500, 1), (140_000, 1))
+  wait(Duration.from_ms(ms - 3000))
+  match each("escape", "button", "leave", "hide") {
+    "escape" => tab.press("escape")
+    "button" => tab.click("Pause")
+    "leave" => for _ in 0..2 { tab.press("tab") }
+    else => tab.hide()
+  }
+
+  expect Speaker.hush.calls.size == 1
+  tab.close()
+  expect open_tab("/").count(css(".best", text: "Best 200")) == bests
+}
