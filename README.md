@@ -23,7 +23,7 @@ A night has twelve bolts. For four you can see the sound coming, for four it fad
 - The storm pulls each stroke three quarters of the way to its grid. It fills a thin phrase out to three claps, and on some bolts it adds forks or plays the phrase backward. A caption says what it did.
 - A tap within 45 ms of its clap earns 100 points, within 90 ms 70, and within 140 ms 40. A stray costs 30, but a bolt never scores below zero. The second four bolts count double, and the last four triple.
 - A tap more than 300 ms before beat 2 or after beat 7 sounds, but doesn't count for anything.
-- A pause, or leaving the window, starts the turn again with the same bolt.
+- A pause, or leaving the window, starts the turn again with the same bolt. After the last bolt's turn, it ends the night and keeps its points.
 - A link holds up to 5,000 strokes, which is over forty a second for a whole night. For a night with more, the page says so and offers no link.
 
 ## The rules, and how they're checked

@@ -76,9 +76,10 @@ pub fn show_title(weather: Weather) {
   set_clock(0)
 }
 
+// After the last bolt there's nothing to come back to, so the night ends and its points are kept.
 pub fn pause() {
   if @mode != :playing { return }
-  @mode = :paused
+  if @night.turn() == :passing { skip_to_end() } else { @mode = :paused }
   Speaker.hush()
 }
 
