@@ -92,3 +92,16 @@ test "saved settings that are damaged or out of range give way to the usual ones
   tab.click("Sound and timing")
   expect tab.value("Volume") == "85" and tab.value("Timing correction") == "0"
 }
+
+test "a correction that was made in a pause isn't made again by the summary" {
+  set_time_limit(120s)
+  tab = start_night()
+  drum(tab, [1560, 1500, 1500, 750])
+  wait(2s)
+  tab.press("escape")
+  tab.type("Timing correction", "60")
+  tab.click("Resume")
+  finish(tab)
+  expect tab.texts(css("dd")).last() == "60 ms late"
+  expect tab.count(css("button", showing: "Correct")) == 0
+}
