@@ -105,3 +105,36 @@ test "a correction that was made in a pause isn't made again by the summary" {
   expect tab.texts(css("dd")).last() == "60 ms late"
   expect tab.count(css("button", showing: "Correct")) == 0
 }
+
+// The drummer is `late` for each clap of two bolts. The slider is at `first` for one, at `second`
+// for the other, and another tab may move it to `third` before the summary's offer is taken.
+test "the summary's correction is just how late the taps arrived, whatever the slider was at" {
+  set_time_limit(120s)
+  (late, first, second, third) = each(
+    (60, 0, 0, 0),
+    (60, 0, 0, 60),
+    (60, 0, 30, 30),
+    (90, 0, 150, 150),
+    (-80, 40, -20, 100),
+    (0, 0, 0, 100),
+  )
+  tab = start_with("Timing correction", "{first}")
+  drum(tab, [1500 + late, 1500, 1500, 750])
+
+  // This answer is judged to be right on beat 2, so the next bolt's first clap is too.
+  drum(tab, [2250 - late + first])
+  wait(5s)
+  tab.press("escape")
+  tab.type("Timing correction", "{second}")
+  tab.click("Resume")
+  drum(tab, [3500 + 1500 + late])
+  finish(tab)
+  expect tab.texts(css("dd"))[2].starts_with("5 of")
+
+  tab.store(:local, "preferences", "\{\"volume\":85,\"lag\":{third}\}")
+  expect tab.count(css("button", showing: "Correct")) == if third == late { 0 } else { 1 }
+  if third != late { tab.click("Correct for my timing") }
+  tab.click("Choose a storm")
+  tab.click("Sound and timing")
+  expect tab.value("Timing correction") == "{late}"
+}
