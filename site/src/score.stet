@@ -79,9 +79,17 @@ pub fn tally(rounds: [Round]) -> Tally {
     claps: rounds.sum(round => Int(round.bolt().claps.size)),
     met: all_offsets.size,
     strays: rounds.sum(round => round.meeting.stray_count()),
-    lean: if all_offsets.is_empty() { none } else { all_offsets.sum() / all_offsets.size },
+    lean: mean(all_offsets),
   }
 }
+
+// How late the taps that met a clap arrived on average, before any correction. `corrections` has
+// what was taken off each round's taps. It's none if no tap met a clap.
+pub fn uncorrected_lean(rounds: [Round], corrections: [Int]) -> Int? {
+  mean(rounds.flat_map(round => offsets(round).map(offset => offset + corrections[round.index])))
+}
+
+fn mean(times: [Int]) -> Int? { if times.is_empty() { none } else { times.sum() / times.size } }
 
 pub table verdict(percent: Int) -> Str {
   90..=100 => "The storm calls you kin"

@@ -4,7 +4,7 @@ import ./duet { Duet }
 import ./music { Note, cues_between }
 import ./night { Night, Stroke }
 import ./preferences
-import ./round { rounds_per_sight }
+import ./round { round_count, rounds_per_sight }
 import ./score { grade_of, tally }
 import ./speaker { Speaker }
 import ./weather { Weather }
@@ -46,6 +46,10 @@ pub var stroke_count = 0
 pub var latest: (Stroke, Int)? = none
 
 pub var is_new_best = false
+
+// The timing correction under which each bolt's claps were met. A turn has only one, since changing
+// it takes a pause, which starts the turn again.
+pub var corrections = List.filled(round_count, 0)
 
 pub live is_counting_in = @clock < @plays_from
 pub live is_playback = @recording is not none
@@ -133,6 +137,7 @@ pub fn strike(time_stamp: F64) {
   if @mode != :playing or @is_playback { return }
   zero = @origin else return
   stroke = land(whole_ms(time_stamp - zero) - preferences.lag)
+  if stroke is :met(_) { @corrections[@night.round.index] = preferences.lag }
   Speaker.play(Note { voice: :snare }, time_stamp)
   if stroke is :met(lateness) and grade_of(lateness) == :perfect {
     Speaker.play(Note { voice: :chime }, time_stamp)

@@ -18,6 +18,7 @@ const noticeable_lean = 25
 // The focus goes to the heading and not to a button, since the drummer may still be pressing Space.
 pub view Summary(night: Night) {
   live tally = score.tally(night.rounds())
+  live wanted_lag = score.uncorrected_lean(night.rounds(), session.corrections)
 
   <section class="summary">
     <header>
@@ -40,9 +41,7 @@ pub view Summary(night: Night) {
       <button on.click={session.listen_to(duet.of(night))}>"Listen back"</button>
       <ShareButton performance={duet.of(night)}/>
       <button on.click={session.show_title(night.weather)}>"Choose a storm"</button>
-      if @tally.lean is some(lean) and lean.abs() >= noticeable_lean and not session.is_playback {
-        <CorrectionButton lean={lean}/>
-      }
+      if not session.is_playback and @wanted_lag is some(lag) { <CorrectionButton lag={lag}/> }
     </div>
     <ol>
       for round in night.rounds() key round.index { <BoltCard night={night} round={round}/> }
@@ -50,13 +49,15 @@ pub view Summary(night: Night) {
   </section>
 }
 
-view CorrectionButton(lean: Int) {
+// This draws nothing if the correction is already about right.
+view CorrectionButton(lag: Int) {
   var is_done = false
 
+  if not @is_done and (lag - preferences.lag).abs() < noticeable_lean { return }
   <button
     disabled={@is_done}
     on.click={
-      preferences.set_lag(preferences.lag + lean)
+      preferences.set_lag(lag)
       @is_done = true
     }
   >
