@@ -64,6 +64,10 @@ test "a letter, Enter or a click strikes the drum once" {
   expect tab.texts(css(".verdict")) == ["Perfect"]
 }
 
+test "M strikes the drum on a French keyboard" {
+  expect is_drum_key(KeyEvent { key: "m", code: "Semicolon" })
+}
+
 test "a held key and a browser's shortcut don't strike the drum" {
   tab = start_night()
   wait(1500ms)
