@@ -68,6 +68,18 @@ test "M strikes the drum on a French keyboard" {
   expect is_drum_key(KeyEvent { key: "m", code: "Semicolon" })
 }
 
+test "a letter of any alphabet strikes the drum wherever its key is, and a command key never does" {
+  code = each("KeyA", "Semicolon", "Quote", "Comma", "Slash", "BracketLeft", "Digit2", "")
+  for key in ["s", "S", "é", "ö", "ñ", "ě", "б", "ת", "ง", "ि", "𞤢"] {
+    expect is_drum_key(KeyEvent { key, code })
+    expect not is_drum_key(KeyEvent { key, code, ctrl: true })
+  }
+
+  for key in ["Tab", "Enter", "Escape", "Shift", "F5", "ArrowLeft"] {
+    expect not is_drum_key(KeyEvent { key, code: key })
+  }
+}
+
 test "a held key and a browser's shortcut don't strike the drum" {
   tab = start_night()
   wait(1500ms)
