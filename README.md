@@ -9,7 +9,7 @@ A rhythm game in which a drummer on a porch trades phrases with a storm. It synt
 
 ## How to play
 
-Strike the snare with Space, any letter, or a tap on the map. Escape pauses.
+Strike the snare with Space, any letter or other character, or a tap on the map. Escape pauses.
 
 1. **Read the bolt.** Each bright fork sends out a clap, and sound crosses one ring in a beat.
 2. **Meet the thunder.** Strike as each clap reaches the porch. Circled forks are one accent, and take one tap.

@@ -9,10 +9,11 @@ import ./title { Title }
 
 with Speaker = WebAudio {}
 
-// Space and every letter strike the drum, so that both hands can play.
+// Every key that types a character strikes the drum, so that both hands can play on any layout. So
+// does one in a letter's place, which may be a dead key or type two characters.
 fn is_drum_key(event: KeyEvent) -> Bool {
   if event.ctrl or event.alt or event.meta { return false }
-  event.key == " " or event.code.starts_with("Key")
+  event.key.char_count() == 1 or event.code.starts_with("Key")
 }
 
 fn press(event: KeyEvent) {
