@@ -1,4 +1,4 @@
-import test_tabs { css, open_tab, wait }
+import test_tabs { css, open_blank_tab, open_tab, wait }
 import ./helpers { Silent, drum, finish, fork_rings, heard, places, start_night }
 import ./speaker { Speaker }
 
@@ -109,4 +109,12 @@ test "a night with too many strokes for a link says so, and offers none" {
   finish(tab)
   expect tab.count(css("button", showing: "Copy a link")) == 0
   expect tab.is_disabled("Too long for a link") and tab.is_enabled("Listen back")
+}
+
+test "a friend who opens the link on a small phone sees the button that plays it" {
+  set_time_limit(120s)
+  tab = open_blank_tab()
+  tab.resize(375, 553)
+  tab.visit("/?duet=shower.7.1500")
+  expect tab.bounding_box("Hear the duet you were sent").y >= tab.bounding_box(css(".title")).y
 }
