@@ -118,3 +118,18 @@ test "a friend who opens the link on a small phone sees the button that plays it
   tab.visit("/?duet=shower.7.1500")
   expect tab.bounding_box("Hear the duet you were sent").y >= tab.bounding_box(css(".title")).y
 }
+
+test "at any size of window, Play and what the page says of a link are both in view" {
+  set_time_limit(120s)
+  (width, height) = each((320, 480), (375, 629), (412, 780), (568, 260), (740, 300), (1280, 400))
+  tab = open_blank_tab()
+  tab.resize(width, height)
+  for (link, notice) in [("shower.7.1500", "Hear the duet you were sent"), ("x", css(".alert"))] {
+    tab.visit("/?duet={link}")
+    top = tab.bounding_box(css(".title")).y
+    for box in [tab.bounding_box(notice), tab.bounding_box("Play")] {
+      // A panel only scrolls by whole pixels.
+      expect top <= box.y and box.y + box.height < F64(height + 1)
+    }
+  }
+}
