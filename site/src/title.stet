@@ -10,7 +10,6 @@ pub view Title() {
 
   <section class="title">
     <h1>"Drumming " <small>"With the"</small> " Thunder"</h1>
-    <Invitation/>
     <ol>
       <li>
         <b>"Read the bolt."</b>
@@ -35,6 +34,8 @@ pub view Title() {
         </button>
       }
     </div>
+    // A small window scrolls to Play, so this has to be next to that to be seen.
+    <Invitation/>
     <div class="start">
       <button class="primary" autofocus on.click={session.start(@weather)}>"Play"</button>
       <PreferencesButton/>
