@@ -92,6 +92,17 @@ test "the count-in after a pause shows nothing of the bolt that's about to strik
   expect tab.count(css(".fork, .front, .clap")) == 0
 }
 
+test "the count-in after a pause doesn't light the answer that the bolt was built from" {
+  tab = start_night()
+  drum(tab, [7500, 750, 1500])
+  expect tab.count(css(".mark")) == 3
+  wait(4s)
+  tab.press("escape")
+  tab.click("Resume")
+  wait(2s)
+  expect tab.count(css(".mark")) == 0
+}
+
 // The first clap is never before 1425 ms, and the last is never after 5385.
 test "four bolts show their sound all the way, four lose it on the way, and four never show it" {
   set_time_limit(120s)
