@@ -1,4 +1,4 @@
-import test_tabs { BrowserTab, css, wait }
+import test_tabs { BrowserTab, css, open_tab, wait }
 import ./helpers {
   Silent, drum, fork_rings, front_rings, heard, number_in, places, start_night, start_storm, storms,
 }
@@ -101,6 +101,28 @@ test "the count-in after a pause doesn't light the answer that the bolt was buil
   tab.click("Resume")
   wait(2s)
   expect tab.count(css(".mark")) == 0
+}
+
+test "before a bolt strikes again, the map and the staff are as bare as before the first" {
+  set_time_limit(120s)
+  tab = open_tab("/")
+  tab.set_frame_rate(4)
+  tab.click("Play")
+  bare = tab.count(css(".map *, .staff *"))
+  wait(3500ms)
+
+  // Each bolt is met, answered, and then interrupted in the next one.
+  for _ in 1..12 {
+    drum(tab, [1500, 6000, 750, 1500])
+    wait(4s)
+    expect tab.count(css(".map *, .staff *")) > bare
+    tab.press("escape")
+    tab.click("Resume")
+    for _ in 0..14 {
+      expect tab.count(css(".map *, .staff *")) == bare
+      wait(250ms)
+    }
+  }
 }
 
 // The first clap is never before 1425 ms, and the last is never after 5385.
