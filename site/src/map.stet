@@ -51,7 +51,7 @@ pub view StormMap() {
       <Glow id="lamp-glow" color="#ffbf66"/>
     </defs>
     <Rings weather={session.night.weather}/>
-    <Answer/>
+    if @has_flashed { <Answer/> }
     <Porch/>
     <Verdict/>
     if @has_flashed {
