@@ -78,6 +78,15 @@ test("a sound card that wakes late doesn't play the claps that it slept through"
   expectAttacks(levels, [3000])
 })
 
+test("a phone that takes two seconds to make the sounds still counts in from four", async () => {
+  const first = await site.run(async () => {
+    studio.setupTime = 2000
+    await studio.click("Play")
+    return (await studio.find(".count-in")).textContent
+  })
+  assert.equal(first, "4")
+})
+
 test("leaving the window silences a clap that's already with the speaker", async () => {
   const levels = await site.run(async () => {
     await studio.start("Play")

@@ -2,7 +2,7 @@
 // gives it a sound card that records in place of playing. The rest of Web Audio is the browser's.
 export function buildStudio() {
   const rate = 24_000, longestTake = 10, frameGap = 20
-  let now = 1000, frames = new Map(), lastFrameId = 0, card, flash
+  let now = 1000, frames = new Map(), lastFrameId = 0, heldFrame, card, flash
 
   performance.now = () => now
   window.requestAnimationFrame = callback => (frames.set(++lastFrameId, callback), lastFrameId)
@@ -13,6 +13,7 @@ export function buildStudio() {
     constructor() {
       super(2, rate * longestTake, rate)
       card = this
+      if (studio.setupTime > 0) studio.stall(studio.setupTime)
     }
 
     async resume() { if (!studio.isSlowToWake) studio.wake() }
@@ -28,7 +29,9 @@ export function buildStudio() {
     now += frameGap
     const due = frames
     frames = new Map()
-    for (const callback of due.values()) callback(now)
+    const time = heldFrame ?? now
+    heldFrame = undefined
+    for (const callback of due.values()) callback(time)
     await settle()
   }
 
@@ -47,8 +50,15 @@ export function buildStudio() {
     baseLatency: 0,
     outputLatency: 0,
     isSlowToWake: false,
+    setupTime: 0,
     find,
     wake() { card.wokeAt ??= now },
+
+    // Keeps the page busy. As in Chromium, the frame that this holds up keeps its old time.
+    stall(time) {
+      heldFrame = now + frameGap
+      now += time
+    },
 
     async click(text) {
       (await find("button", text)).click()
