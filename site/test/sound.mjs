@@ -87,6 +87,24 @@ test("a phone that takes two seconds to make the sounds still counts in from fou
   assert.equal(first, "4")
 })
 
+test("however long Play or Resume keeps the page busy, the whole count-in follows", async () => {
+  const counts = await site.run(async () => {
+    const counts = []
+    for (const [button, busy] of [["Play", 9000], ["Resume", 600], ["Resume", 3000]]) {
+      await studio.click(button)
+      studio.stall(busy)
+      const start = performance.now()
+      await studio.find(".fork")
+      counts.push(performance.now() - start)
+      window.dispatchEvent(new Event("blur"))
+    }
+    return counts
+  })
+
+  // That's half a second and four beats, from the first frame.
+  assert.deepEqual(counts, [3520, 3520, 3520])
+})
+
 test("leaving the window silences a clap that's already with the speaker", async () => {
   const levels = await site.run(async () => {
     await studio.start("Play")
