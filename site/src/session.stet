@@ -1,4 +1,5 @@
 // The night that's being played, and the clock that drives it.
+import browser
 import ./bests
 import ./duet { Duet }
 import ./music { Note, cues_between }
@@ -162,9 +163,10 @@ task keep_time {
 }
 
 fn step(frame_time: F64) {
-  zero = @origin else (frame_time - F64(@clock))
+  // A frame that was held up, as it is while the sounds are first made, still has its old time.
+  zero = @origin else (window.performance.now() - F64(@clock))
   @origin = zero
-  @clock = whole_ms(frame_time - zero)
+  @clock = max(@clock, whole_ms(frame_time - zero))
   play_until(@clock)
   if @mode == :title {
     if @night.round.index >= rounds_per_sight { show_title(@night.weather) }
