@@ -16,3 +16,11 @@ test "every fork is drawn at its own distance, in front of the porch and on the 
     expect bolt.claps[tip.clap].forks.has(tip.fork)
   }
 }
+
+// These are sixteenths in a tempest. The second and third forks are an accent, whose circle is 54.
+test "an accent's circle doesn't take in a fork that comes an eighth later" {
+  bolt = Bolt([480, 540, 543, 600, 660].map(meters => Fork { meters: u16(meters) }))
+  tips = of(:tempest, 6, 1, bolt, 520.0).tips
+  expect tips.map(tip => tip.clap) == [0, 1, 1, 2, 3]
+  expect (tips[4].place - tips[1].place).radius() > 54.0
+}
