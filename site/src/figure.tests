@@ -1,3 +1,5 @@
+import ./composer { Twist, compose }
+
 test "every fork is drawn at its own distance, in front of the porch and on the screen" (
   distances: List<u16>,
   seed: u32,
@@ -23,4 +25,27 @@ test "an accent's circle doesn't take in a fork that comes an eighth later" {
   tips = of(:tempest, 6, 1, bolt, 520.0).tips
   expect tips.map(tip => tip.clap) == [0, 1, 1, 2, 3]
   expect (tips[4].place - tips[1].place).radius() > 54.0
+}
+
+test "whatever is played, each accent's circle holds all of its own forks and no others" (
+  weather: Weather,
+  twist: Twist,
+  gaps: List<u8>,
+  seed: u32,
+  is_narrow: Bool,
+) {
+  // The gaps go round until the turn is over, so short ones make a roll that fills it.
+  var phrase = List<Int>(), at = 2 * weather.beat() - 300, rng = random.new(seed)
+  while weather.is_listening(at) and not gaps.is_empty() {
+    phrase.push(at)
+    at += 10 + 2 * Int(gaps[phrase.size % gaps.size])
+  }
+
+  bolt = compose(weather, phrase, twist, edit rng)
+  tips = of(weather, seed, 1, bolt, if is_narrow { 290.0 } else { 520.0 }).tips
+  for lead in tips.filter(tip => tip.is_lead and bolt.claps[tip.clap].is_accent()) {
+    for tip in tips {
+      expect ((tip.place - lead.place).radius() < 54.0) == (tip.clap == lead.clap)
+    }
+  }
 }
