@@ -15,9 +15,15 @@ const highest_root = 820.0
 // The gap between the tips of an accent's forks.
 const twin_spacing = 30.0
 
+// The circle around an accent, which has to hold all of its forks and no others.
+pub const circle_radius = 54.0
+
+// Other forks keep this far from the middle of a circle where there's room, to be clearly outside.
+const elbow_room = 72.0
+
 // The bright end of a fork. `clap` is the position of the clap that it's part of, and the nearest
-// of a clap's forks leads it.
-pub data Tip { place: Point, fork: Fork, clap: Size, is_lead: Bool }
+// of a clap's forks leads it. An accent's circle is drawn around its lead.
+pub data Tip { place: Point, fork: Fork, clap: Size, is_lead: Bool, has_circle: Bool }
 
 // The first three are SVG paths. Twigs are too faint to make a sound.
 pub data Figure { trunk: Text = "", branches: Text = "", twigs: Text = "", tips: List<Tip> = [] }
@@ -44,7 +50,7 @@ fn draw(bolt: Bolt, beat: Int, half_width: F64, edit rng: Rng) -> Figure {
   figure.add_tips(trunk, nearest, 0, beat, edit rng)
   for index, clap in bolt.claps {
     if index == 0 { continue }
-    limb = branch(trunk, traveled(clap.at, beat), side_of(index), half_width, edit rng)
+    limb = branch(trunk, figure.find_place(clap, index, beat, half_width, edit rng), edit rng)
     figure.branches += path(limb)
     figure.twigs += twigs(limb, 3, edit rng)
     figure.add_tips(limb, clap, index, beat, edit rng)
@@ -53,31 +59,81 @@ fn draw(bolt: Bolt, beat: Int, half_width: F64, edit rng: Rng) -> Figure {
   figure
 }
 
-// A limb that leaves the trunk, and ends at this distance from the drum.
-fn branch(trunk: [Point], radius: F64, side: F64, half_width: F64, edit rng: Rng) -> List<Point> {
-  room = min(0.72 * radius, half_width - 2.0 * twin_spacing)
-  x = side * room * between(0.5, 1.0, edit rng)
-  root_radius = min(radius + 70.0 + 0.4 * x.abs(), highest_root)
+// Where a clap's limb ends. That's anywhere well out on its own side of the trunk, unless it would
+// crowd a circle there. Then it's the nearest place on that side that doesn't, or else the
+// roomiest.
+fn Figure.find_place(
+  self,
+  clap: Clap,
+  index: Size,
+  beat: Int,
+  half_width: F64,
+  edit rng: Rng,
+) -> Point {
+  radius = traveled(clap.at, beat)
+  widest = min(0.92 * radius, half_width - 2.0 * twin_spacing)
+  wanted = min(0.72 * radius, widest) * between(0.5, 1.0, edit rng)
+  others = List.filled_by(17, step => widest * F64(step) / 16.0).sorted_by(x => (x - wanted).abs())
+
+  var best = Point {}, most_room = -1.0
+  for x in [wanted] + others {
+    place = polar(radius, side_of(index) * (x / radius).asin())
+    room = room_between(@tips, tips_at(place, clap, index, beat))
+    if room >= elbow_room { return place }
+    if room > most_room { (best, most_room) = (place, room) }
+  }
+
+  best
+}
+
+// How close the tips of either group come to the middle of a circle in the other.
+fn room_between(first: [Tip], second: [Tip]) -> F64 {
+  min(room_around(first, second), room_around(second, first))
+}
+
+fn room_around(circled: [Tip], others: [Tip]) -> F64 {
+  var room = elbow_room
+  for lead in circled.filter(tip => tip.has_circle) {
+    for other in others { room = min(room, (other.place - lead.place).radius()) }
+  }
+
+  room
+}
+
+// A limb that leaves the trunk, and ends at this place.
+fn branch(trunk: [Point], end: Point, edit rng: Rng) -> List<Point> {
+  root_radius = min(end.radius() + 70.0 + 0.4 * end.x.abs(), highest_root)
   root = trunk.last_where(point => point.radius() >= root_radius) else trunk[0]
-  jagged(root, polar(radius, (x / radius).asin()), 5, 0.16, edit rng)
+  jagged(root, end, 5, 0.16, edit rng)
 }
 
 // A clap's first fork ends its limb. An accent's other forks split off just before that.
 fn Figure.add_tips(edit self, limb: [Point], clap: Clap, index: Size, beat: Int, edit rng: Rng) {
   end = limb[limb.size - 1]
   split = limb.last_where(point => (point - end).radius() > 2.0 * twin_spacing) else limb[0]
-  for nth, fork in clap.forks {
-    radius = traveled(fork.delay(), beat)
-    place = polar(radius, end.bearing() + twin_offset(nth) / radius)
-    if nth > 0 { @branches += path(jagged(split, place, 3, 0.16, edit rng)) }
-    @tips.push(Tip { place, fork, clap: index, is_lead: nth == 0 })
+  for tip in tips_at(end, clap, index, beat) {
+    if not tip.is_lead {
+      @branches += path(jagged(split, tip.place, 3, 0.16, edit rng))
+    }
+
+    @tips.push(tip)
   }
 }
 
-// An accent's tips go to each side in turn, and crowd together if there are many.
+// The tips of a clap whose limb ends at this place.
+fn tips_at(end: Point, clap: Clap, index: Size, beat: Int) -> List<Tip> {
+  List.filled_by(clap.forks.size, nth => {
+    fork = clap.forks[nth]
+    radius = traveled(fork.delay(), beat)
+    place = polar(radius, end.bearing() + twin_offset(nth) / radius)
+    Tip { place, fork, clap: index, is_lead: nth == 0, has_circle: nth == 0 and clap.is_accent() }
+  })
+}
+
+// An accent's tips go to each side in turn, and crowd together to stay in their circle.
 fn twin_offset(nth: Size) -> F64 {
   if nth == 0 { return 0.0 }
-  side_of(nth) * twin_spacing * (2.0 - 1.0 / F64((nth + 1) / 2))
+  side_of(nth) * twin_spacing * (1.5 - 0.5 / F64((nth + 1) / 2))
 }
 
 fn twigs(limb: [Point], count: Size, edit rng: Rng) -> Text {

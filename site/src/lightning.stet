@@ -1,5 +1,5 @@
 // Draws a bolt, and the sound that it sends toward the porch.
-import ./figure { Figure, Tip }
+import ./figure { Figure, Tip, circle_radius }
 import ./meeting { Fate }
 import ./point { arc, traveled }
 import ./round { Sight }
@@ -30,7 +30,7 @@ pub view ForkTip(tip: Tip, fate: Fate, is_accent: Bool) {
     transform="translate({tip.place.svg()})"
   >
     <circle class="halo" r={if is_accent { 54 } else { 38 }}/>
-    if is_accent and tip.is_lead { <circle class="tie" r="54"/> }
+    if tip.has_circle { <circle class="tie" r={circle_radius}/> }
     <circle class="burst" r="13"/>
     <path class="core" d="M0 -19L5 -5L19 0L5 5L0 19L-5 5L-19 0L-5 -5Z"/>
   </g>
