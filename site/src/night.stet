@@ -70,7 +70,13 @@ pub fn Night.new(weather: Weather, seed: u32) -> Night {
   Night { weather, seed, round }
 }
 
-pub fn Night.rounds(self) -> List<Round> { @earlier + [@round] }
+pub fn Night.rounds(self) -> List<Round> {
+  claim result.size == @round.index + 1
+  claim every i in 0..result.size { result[i] == round_at(self, i) }
+
+  @earlier + [@round]
+}
+
 pub fn Night.flash_time(self, index: RoundIndex) -> Int { index * 2 * @weather.turn() }
 pub fn Night.since_flash(self) -> Int { @now - @flash_time(@round.index) }
 

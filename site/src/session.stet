@@ -146,6 +146,8 @@ pub fn strike(time_stamp: F64) {
 }
 
 fn land(at: Int) -> ignorable Stroke {
+  claim before Night.strike(_, time) { time == at }
+
   stroke = @night.strike(at)
   @latest = (stroke, at)
   @stroke_count += 1
