@@ -89,7 +89,9 @@ pub fn uncorrected_lean(rounds: [Round], corrections: [Int]) -> Int? {
   mean(rounds.flat_map(round => offsets(round).map(offset => offset + corrections[round.index])))
 }
 
-fn mean(times: [Int]) -> Int? { if times.is_empty() { none } else { times.sum() / times.size } }
+fn mean(times: [Int]) -> Int? {
+  if times.is_empty() { none } else { times.sum() / times.size }
+}
 
 pub table verdict(percent: Int) -> Str {
   90..=100 => "The storm calls you kin"
