@@ -44,6 +44,20 @@ test("it does so through slow headphones too, and claps 180 ms apart are told ap
   expectAttacks(levels, [480, 840, 960, 1320, 1380, 1680].map(meters => 3 * meters))
 })
 
+test("a fork to one side of the trunk is louder in that ear", async () => {
+  const { sides, left, right } = await site.run(async () => {
+    await studio.start("Play")
+    const forks = [...document.querySelectorAll(".fork")]
+    const sides = forks.map(fork => Math.sign(fork.transform.baseVal[0].matrix.e))
+    await studio.until(5400)
+    return { sides, left: await studio.levels(5400, [0]), right: await studio.levels(5400, [1]) }
+  })
+  const loudness = (ear, at) => ear.slice(at, at + 100).reduce((sum, level) => sum + level)
+  const louder = [3000, 4500, 5250].map(at => Math.sign(loudness(right, at) - loudness(left, at)))
+  assert.deepEqual(louder, [1, -1, 1])
+  assert.deepEqual(sides.slice(1), louder)
+})
+
 test("a tap that a busy page hears of late is judged as it was made, and sounds at once", async () => {
   const { verdicts, levels } = await site.run(async () => {
     const key = (key, code) => new KeyboardEvent("keydown", { key, code, bubbles: true })
@@ -134,4 +148,19 @@ test("the sound comes back after a pause, at the volume that was chosen in it", 
   assert.ok(Math.max(...loud) < 1)
   assert.ok(0.05 < Math.max(...soft) && Math.max(...soft) < Math.max(...loud) / 2)
   assert.equal(Math.max(...await site.run(resumeAt, 0)), 0)
+})
+
+// This isn't about sound, but a page test can't make the clipboard refuse.
+test("a link that the browser won't copy is shown, to be copied by hand", async () => {
+  const { link, buttons } = await site.run(async () => {
+    navigator.clipboard.writeText = navigator.clipboard.write = () => Promise.reject(new Error("no"))
+    document.execCommand = () => false
+    await studio.start("Play")
+    studio.stall(150_000)
+    await studio.click("Copy a link")
+    const link = (await studio.find(".actions input")).value
+    return { link, buttons: (await studio.find(".actions")).textContent }
+  })
+  assert.match(link, /\/\?duet=[0-9a-f]{8}_shower\.\d+$/)
+  assert.doesNotMatch(buttons, /Link copied/)
 })

@@ -2,7 +2,7 @@
 // gives it a sound card that records in place of playing. The rest of Web Audio is the browser's.
 export function buildStudio() {
   const rate = 24_000, longestTake = 10, frameGap = 20
-  let now = 1000, frames = new Map(), lastFrameId = 0, heldFrame, card, flash
+  let now = 1000, frames = new Map(), lastFrameId = 0, heldFrame, card, take, flash
 
   performance.now = () => now
   window.requestAnimationFrame = callback => (frames.set(++lastFrameId, callback), lastFrameId)
@@ -84,10 +84,11 @@ export function buildStudio() {
       await settle()
     },
 
-    // The highest level that reaches the ear in each millisecond, from the flash until `end`.
-    async levels(end) {
-      const take = await card.startRendering()
-      const channels = [take.getChannelData(0), take.getChannelData(1)]
+    // The highest level that reaches the ear in each millisecond, from the flash until `end`. The
+    // left ear is 0.
+    async levels(end, ears = [0, 1]) {
+      take ??= await card.startRendering()
+      const channels = ears.map(ear => take.getChannelData(ear))
       const first = flash - card.wokeAt - studio.baseLatency - studio.outputLatency
       return Array.from({ length: end }, (_, ms) => {
         const from = (first + ms) * rate / 1000
