@@ -7,6 +7,14 @@ A rhythm game in which a drummer on a porch trades phrases with a storm. It synt
     stet prove             # proves the claims
     stet release           # writes the site to site/dist
 
+## Questions for the owner
+
+- **Should a tap go to the nearest clap?** It goes to the earliest in reach, which is kind to someone who's always late. But in a tempest, if you skip a clap and are 40 ms early for one that's a sixteenth after it, you get 40 points for the first, and not 100 for the second.
+- **Should the last duet be kept?** Only best points are saved. A reload, or leaving the summary for the title or a new night, loses a duet whose link wasn't copied.
+- **May a best include replayed bolts?** Pausing before a turn ends lets you play its bolt again, as often as you like.
+- **Is the afterimage too kind?** In the last four bolts, the forks stay dimly visible for the whole turn. The brief says "from the flash alone".
+- **Will your host take long addresses?** A link needs about 3 bytes a stroke, so the longest is 15 KB. A host that stops at 8 KB would refuse a night of over about 2,500 strokes. Moving the duet after a `#` would avoid that.
+
 ## How to play
 
 Strike the snare with Space, any letter or other character, or a tap on the map. Escape pauses.
@@ -21,6 +29,7 @@ A night has twelve bolts. For four you can see the sound coming, for four it fad
 
 - The next bolt is built from your answer. If you give none, it's built from the taps that you made during the thunder, strays included. If you played nothing, the storm makes up a phrase.
 - The storm pulls each stroke three quarters of the way to its grid. It fills a thin phrase out to three claps, and on some bolts it adds forks or plays the phrase backward. A caption says what it did.
+- The timing correction goes up to 200 ms either way. The summary offers one only from taps that met a clap, so a delay of over 140 ms has to be set by hand.
 - A tap within 45 ms of its clap earns 100 points, within 90 ms 70, and within 140 ms 40. A stray costs 30, but a bolt never scores below zero. The second four bolts count double, and the last four triple.
 - A tap more than 300 ms before beat 2 or after beat 7 sounds, but doesn't count for anything.
 - A pause, or leaving the window, starts the turn again with the same bolt. After the last bolt's turn, it ends the night and keeps its points.
@@ -33,24 +42,25 @@ A night has twelve bolts. For four you can see the sound coming, for four it fad
 These hold for every input. A proof says nothing of a call that panics, as one would on a time too large for 64 bits.
 
 - **A clap's delay is set by its fork's distance,** at three seconds a kilometer (bolt.stet).
-- **Forks that are too close to play are merged.** A clap sounds when its nearest fork does, and its other forks are less than 150 ms behind that. Any two claps are at least 150 ms apart, and no fork is lost, repeated or made up (bolt.stet).
-- **Each tap matches at most one clap, in order.** Later taps meet later claps, so none is met twice. A tap gets the earliest open clap within 140 ms, and is a stray only if there's none. A tap that's exactly on an open clap always gets that one. A clap is called met only if a tap met it, and missed only once no later tap could (meeting.stet).
+- **Forks that are too close to play are merged.** A clap sounds when its nearest fork does, and its other forks are less than 150 ms behind that. Any two claps are at least 150 ms apart, and no fork is lost, repeated or made up (bolt.stet). So a long roll becomes several accents, and not one.
+- **Each tap matches at most one clap, in order.** Later taps meet later claps, so none is met twice. A clap is open until it or a later one is met. A tap gets the earliest open clap within 140 ms, and is a stray only if there's none. A tap that's exactly on an open clap always gets that one. A clap is called met only if a tap met it, and missed only once no later tap could (meeting.stet).
 - **Every bolt but the first is built from what was played.** It has exactly one of your forks for each stroke of the answer before it, or if there was none, for each tap at the bolt before it (night.stet, composer.stet). Which bolts are mirrored or decorated is only tested.
-- **A stroke is pulled three quarters of the way to the nearest place on the grid,** to within 3 ms, in every storm. One that's on the grid doesn't move, and two never swap places, before any mirroring (composer.stet).
+- **A stroke is pulled three quarters of the way to the nearest place on the grid,** to within 3 ms, in every storm. The grid runs from beat 2 to beat 7. A stroke that's on it doesn't move, and two never swap places, before any mirroring (composer.stet).
 - **Every clap of a night can be met.** The storm is listening for the whole time that it's in reach, whoever's fork it is (night.stet).
 - **A stroke counts from 300 ms before beat 2 to 300 ms after beat 7,** and at no other time. Nor does it count if its turn is over, or after the last bolt. One that counts is kept once, at its own time, as a tap in the storm's turn or as part of the answer in yours. The passing of time changes no stroke or bolt that's already there (night.stet).
 - **Starting a turn again forgets that turn's strokes and no others,** and keeps the bolt (night.stet). That a pause leads to this is only tested.
-- **A bolt scores just what's given above,** which is never below zero, or above one perfect tap for each clap. A night's points are the sum of its bolts' (score.stet). The percentage is only proved to lie from 0 to 100.
-- **A tap is judged at its event's time stamp,** less the timing correction (session.stet). This rests on Stet's experimental model of a page. That the handlers pass the right stamp, and that the night's clock starts at the right moment, are only tested.
+- **A bolt scores just what's given above,** which is never below zero, or above one perfect tap for each clap. A night's points are the sum of its bolts' (score.stet). The percentage is only proved to lie from 0 to 100. The summary's other figures are only tested.
+- **No link is written for a night of over 5,000 strokes** (duet.stet). That a link plays the same night is only tested.
+- **A tap is judged at its event's time stamp,** less the timing correction (session.stet). This rests on Stet's experimental model of a page. That each key or tap gets there with the right stamp, and that the night's clock starts at the right moment, are only tested.
 
-No proof covers what's drawn or heard, or what the page hands to these rules, apart from that last one.
+No proof covers what's drawn or heard, or what the page hands to these rules, apart from those last two.
 
 ### Only tested
 
 - **The storm's own ideas:** its openings and tempos, filling a phrase out to three claps, flourishes and flams.
-- **What's drawn.** In all three storms, page tests read back the rings, forks, fronts, marks and count-in, and play a whole night from the map alone. In a shower, they check that each of the twelve bolts shows no more than its sight allows. Styles aren't checked, so how dim an afterimage looks isn't either.
-- **What's heard.** The page tests check the time that each clap and stroke is given to the speaker. site/test/sound.mjs goes on from there, and only runs with `--scripts`. It records the built page's mix in Chromium, and finds the claps and the snare in the samples, within 12 ms of their times. Its clock and sound card are stand-ins, so a real device's delay is taken on trust. It also tries the volume, a pause, and a tap that the page hears of late. Nobody has judged the sound by ear, and the tune and the stereo placing aren't checked.
-- **Pauses, recordings, links, bests and settings,** including three tabs that save at once. Showing a link when the browser won't copy it isn't tested.
+- **What's drawn.** In all three storms, page tests read back the rings, forks, fronts, marks and count-in, and play a whole night from the map alone. In a shower, they check that each of the twelve bolts shows no more than its sight allows, and that a count-in shows nothing of it. On generated rhythms, each circle holds its own accent's forks and no others. Styles aren't checked, so how dim an afterimage looks isn't either.
+- **What's heard.** The page tests check the time that each clap and stroke is given to the speaker. site/test/sound.mjs goes on from there, and only runs with `--scripts`. It records the built page's mix in Chromium, and finds the claps and the snare in the samples, within 12 ms of their times. Its clock and sound card are stand-ins, so a real device's delay is taken on trust. It also tries the volume, the stereo placing, a pause, a slow start, and a tap that the page hears of late. Nobody has judged the sound by ear, and the tune isn't checked.
+- **Pauses, recordings, links, bests and settings,** including three tabs that save at once, links that are cut or changed, and a browser that won't copy one.
 
 ### Checked as it runs
 
