@@ -7,14 +7,6 @@ A rhythm game in which a drummer on a porch trades phrases with a storm. It synt
     stet prove             # proves the claims
     stet release           # writes the site to site/dist
 
-## Questions for the owner
-
-- **Should a tap go to the nearest clap?** It goes to the earliest in reach, which is kind to someone who's always late. But in a tempest, if you skip a clap and are 40 ms early for one that's a sixteenth after it, you get 40 points for the first, and not 100 for the second.
-- **Should the last duet be kept?** Only best points are saved. A reload, or leaving the summary for the title or a new night, loses a duet whose link wasn't copied.
-- **May a best include replayed bolts?** Pausing before a turn ends lets you play its bolt again, as often as you like.
-- **Is the afterimage too kind?** In the last four bolts, the forks stay dimly visible for the whole turn. The brief says "from the flash alone".
-- **Will your host take long addresses?** A link needs about 3 bytes a stroke, so the longest is 15 KB. A host that stops at 8 KB would refuse a night of over about 2,500 strokes. Moving the duet after a `#` would avoid that.
-
 ## How to play
 
 Strike the snare with Space, any letter or other character, or a tap on the map. Escape pauses.
@@ -29,11 +21,24 @@ A night has twelve bolts. For four you can see the sound coming, for four it fad
 
 - The next bolt is built from your answer. If you give none, it's built from the taps that you made during the thunder, strays included. If you played nothing, the storm makes up a phrase.
 - The storm pulls each stroke three quarters of the way to its grid. It fills a thin phrase out to three claps, and on some bolts it adds forks or plays the phrase backward. A caption says what it did.
-- The timing correction goes up to 200 ms either way. The summary offers one only from taps that met a clap, so a delay of over 140 ms has to be set by hand.
+- The timing correction goes up to 200 ms either way. The summary offers one only from taps that met a clap, so a delay of over 140 ms has to be set by hand. It offers one when those taps arrived 25 ms or more from the correction on average, and never when taking it would change nothing. When they arrived 25 ms or more beyond the limit, it says that this is more than the page can correct. A recording's summary does neither.
+- A tap goes to the earliest open clap in reach. Taking the nearest would hurt more people, since many devices add delay. So after a skipped clap in a quick run, an early tap may count as a late one for the skipped clap.
 - A tap within 45 ms of its clap earns 100 points, within 90 ms 70, and within 140 ms 40. A stray costs 30, but a bolt never scores below zero. The second four bolts count double, and the last four triple.
 - A tap more than 300 ms before beat 2 or after beat 7 sounds, but doesn't count for anything.
 - A pause, or leaving the window, starts the turn again with the same bolt. After the last bolt's turn, it ends the night and keeps its points.
+- A best may include bolts that were replayed after a pause. An interruption mustn't cost someone their night.
+- "From the flash alone" means that no sound is shown on its way. The afterimage stays: in the last four bolts, a fork whose clap is still to come is dim once the flash has gone, but can be seen.
+- The hint on how to meet the thunder shows only in the storm's turn and its count-in.
+- The rings' labels are in type of at least 12 pixels. A small map leaves out the distances that don't fit.
 - A link holds up to 5,000 strokes, which is over forty a second for a whole night. For a night with more, the page says so and offers no link.
+- A link has the whole duet in its address, at about 3 bytes a stroke, so the longest is about 15 KB. A host may refuse a very long one.
+
+## The last duet
+
+- This browser keeps one duet, whatever its storm, and the title offers it as "Hear your last duet". It plays as "Listen back" does, with the same bolts, strokes and points, and ends at its summary, where its link can be copied. Listening never changes a best.
+- A night is kept when it ends, which includes a pause after the last bolt's turn. It replaces the one before, even if it scored less.
+- These replace nothing: a night that's left unfinished, a night with no stroke that counted, a night too long for a link, any recording, and the demonstration behind the title. A stray counts as a stroke, and so does one in an answer.
+- If what's saved can't be read, the title offers no duet, and the bests and settings are unharmed.
 
 ## The rules, and how they're checked
 
