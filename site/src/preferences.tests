@@ -138,3 +138,26 @@ test "the summary's correction is just how late the taps arrived, whatever the s
   tab.click("Sound and timing")
   expect tab.value("Timing correction") == "{late}"
 }
+
+test "a correction that's already at its limit isn't offered again" {
+  set_time_limit(120s)
+  (limit, first_tap, lean) = each((200, 1760, "60 ms late"), (-200, 1240, "60 ms early"))
+  tab = start_with("Timing correction", "{limit}")
+  drum(tab, [first_tap, 1500, 1500, 750])
+  finish(tab)
+  expect tab.texts(css("dd"))[0] == "280" and tab.texts(css("dd")).last() == lean
+  expect tab.texts(css(".actions button"))
+    == ["Play again", "Listen back", "Copy a link", "Choose a storm"]
+}
+
+// A tab that's frozen in the background doesn't hear what another one saves.
+test "a summary doesn't take the credit for a correction that another tab has made" {
+  set_time_limit(120s)
+  tab = start_night()
+  drum(tab, [1560])
+  finish(tab)
+  tab.store(:local, "preferences", `{"volume":85,"lag":60}`, is_heard: false)
+  tab.click("Correct for my timing")
+  expect tab.texts(css(".actions button"))
+    == ["Play again", "Listen back", "Copy a link", "Choose a storm"]
+}
