@@ -5,13 +5,9 @@ import storage
 import widgets/dialog
 import ./music { Note }
 import ./speaker { Speaker }
-
-const longest_lag = 200
+import ./timing { Lag, longest_lag }
 
 type Volume = Int where 0 <= it <= 100
-
-// How many milliseconds late this person's taps arrive, which is taken off each one.
-type Lag = Int where -longest_lag <= it <= longest_lag
 
 data Preferences { volume: Volume = 85, lag: Lag = 0 }
 Preferences is Json
@@ -19,7 +15,7 @@ Preferences is Json
 live saved = storage.slot("preferences", Preferences {})
 
 pub live volume: Int = @saved.value.volume
-pub live lag: Int = @saved.value.lag
+pub live lag: Lag = @saved.value.lag
 
 pub fn set_lag(ms: Int) {
   @saved.change(it => it.lag = ms.clamp(-longest_lag, longest_lag))

@@ -10,15 +10,13 @@ import ./score
 import ./session
 import ./sharing { ShareButton }
 import ./staff { MeetingNotes, Staff }
+import ./timing
 import ./weather { first_ring, last_ring }
-
-// A lean of this many milliseconds is more likely to come from the device than from the drummer.
-const noticeable_lean = 25
 
 // The focus goes to the heading and not to a button, since the drummer may still be pressing Space.
 pub view Summary(night: Night) {
   live tally = score.tally(night.rounds())
-  live wanted_lag = score.uncorrected_lean(night.rounds(), session.corrections)
+  live uncorrected_lean = score.uncorrected_lean(night.rounds(), session.corrections)
 
   <section class="summary">
     <header>
@@ -41,7 +39,9 @@ pub view Summary(night: Night) {
       <button on.click={session.listen_to(duet.of(night))}>"Listen back"</button>
       <ShareButton performance={duet.of(night)}/>
       <button on.click={session.show_title(night.weather)}>"Choose a storm"</button>
-      if not session.is_playback and @wanted_lag is some(lag) { <CorrectionButton lag={lag}/> }
+      if not session.is_playback and @uncorrected_lean is some(lean) {
+        <CorrectionButton lean={lean}/>
+      }
     </div>
     <ol>
       for round in night.rounds() key round.index { <BoltCard night={night} round={round}/> }
@@ -50,14 +50,15 @@ pub view Summary(night: Night) {
 }
 
 // This draws nothing if the correction is already about right.
-view CorrectionButton(lag: Int) {
+view CorrectionButton(lean: Int) {
   var is_done = false
+  live offer = timing.offer(lean, preferences.lag)
 
-  if not @is_done and (lag - preferences.lag).abs() < noticeable_lean { return }
+  if not @is_done and @offer is none { return }
   <button
     disabled={@is_done}
     on.click={
-      preferences.set_lag(lag)
+      preferences.set_lag(@offer else return)
       @is_done = true
     }
   >
