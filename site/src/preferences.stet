@@ -17,8 +17,10 @@ live saved = storage.slot("preferences", Preferences {})
 pub live volume: Int = @saved.value.volume
 pub live lag: Lag = @saved.value.lag
 
-pub fn set_lag(ms: Int) {
-  @saved.change(it => it.lag = ms.clamp(-longest_lag, longest_lag))
+// Returns false if that changed nothing. Another tab may have set it, without this one hearing.
+pub fn set_lag(ms: Int) -> ignorable Bool {
+  wanted: Lag = ms.clamp(-longest_lag, longest_lag)
+  @saved.change(it => replace(edit it.lag, wanted) != wanted)
 }
 
 fn set_volume(percent: Int) { @saved.change(it => it.volume = percent.clamp(0, 100)) }

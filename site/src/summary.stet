@@ -49,19 +49,13 @@ pub view Summary(night: Night) {
   </section>
 }
 
-// This draws nothing if the correction is already about right.
+// This draws nothing if the correction is already about right, or can go no further.
 view CorrectionButton(lean: Int) {
   var is_done = false
   live offer = timing.offer(lean, preferences.lag)
 
   if not @is_done and @offer is none { return }
-  <button
-    disabled={@is_done}
-    on.click={
-      preferences.set_lag(@offer else return)
-      @is_done = true
-    }
-  >
+  <button disabled={@is_done} on.click={@is_done = preferences.set_lag(@offer else return)}>
     if @is_done { "Timing corrected" } else { "Correct for my timing" }
   </button>
 }

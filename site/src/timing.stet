@@ -24,6 +24,7 @@ pub fn offer(lean: Int, lag: Lag) -> Lag? {
   claim (result is not none)
     == ((lean >= lag + 25 and lag < 200) or (lean <= lag - 25 and lag > -200))
 
-  if (lean - lag).abs() < noticeable_lean { return none }
-  lean.clamp(-longest_lag, longest_lag)
+  nearest = lean.clamp(-longest_lag, longest_lag)
+  if (lean - lag).abs() < noticeable_lean or nearest == lag { return none }
+  nearest
 }
