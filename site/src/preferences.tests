@@ -139,15 +139,41 @@ test "the summary's correction is just how late the taps arrived, whatever the s
   expect tab.value("Timing correction") == "{late}"
 }
 
-test "a correction that's already at its limit isn't offered again" {
+fn limit_sentence(lean: Str) -> Text {
+  "Your taps arrived {lean} on average, which is more than the page can correct: its limit is 200 ms."
+}
+
+test "a correction that's already at its limit isn't offered again, and the summary says why" {
   set_time_limit(120s)
-  (limit, first_tap, lean) = each((200, 1760, "60 ms late"), (-200, 1240, "60 ms early"))
+  (limit, first_tap, side) = each((200, 1760, "late"), (-200, 1240, "early"))
   tab = start_with("Timing correction", "{limit}")
   drum(tab, [first_tap, 1500, 1500, 750])
   finish(tab)
-  expect tab.texts(css("dd"))[0] == "280" and tab.texts(css("dd")).last() == lean
+  expect tab.texts(css("dd"))[0] == "280" and tab.texts(css("dd")).last() == "60 ms {side}"
   expect tab.texts(css(".actions button"))
     == ["Play again", "Listen back", "Copy a link", "Choose a storm"]
+  expect tab.texts(css(".limit")) == [limit_sentence("260 ms {side}")]
+
+  tab.click("Listen back")
+  tab.click("Pause")
+  tab.click("Skip to the end")
+  expect tab.count(css(".limit")) == 0
+}
+
+test "taps that are beyond the limit are corrected up to it, and from 25 ms beyond, it's explained" {
+  set_time_limit(120s)
+  (late, points, is_explained) = each((260, "160", true), (225, "280", true), (224, "280", false))
+  tab = start_with("Timing correction", "150")
+  drum(tab, [1500 + late, 1500, 1500, 750])
+  finish(tab)
+  expect tab.texts(css("dd"))[0] == points
+  expect tab.texts(css(".limit"))
+    == if is_explained { [limit_sentence("{late} ms late")] } else { [] }
+  tab.click("Correct for my timing")
+  expect tab.is_disabled("Timing corrected")
+  tab.click("Choose a storm")
+  tab.click("Sound and timing")
+  expect tab.value("Timing correction") == "200"
 }
 
 // A tab that's frozen in the background doesn't hear what another one saves.

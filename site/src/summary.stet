@@ -16,7 +16,10 @@ import ./weather { first_ring, last_ring }
 // The focus goes to the heading and not to a button, since the drummer may still be pressing Space.
 pub view Summary(night: Night) {
   live tally = score.tally(night.rounds())
-  live uncorrected_lean = score.uncorrected_lean(night.rounds(), session.corrections)
+
+  // A recording says nothing of how late the listener's own taps arrive.
+  live own_lean =
+    if session.is_playback { none } else { score.uncorrected_lean(night.rounds(), session.corrections) }
 
   <section class="summary">
     <header>
@@ -39,10 +42,13 @@ pub view Summary(night: Night) {
       <button on.click={session.listen_to(duet.of(night))}>"Listen back"</button>
       <ShareButton performance={duet.of(night)}/>
       <button on.click={session.show_title(night.weather)}>"Choose a storm"</button>
-      if not session.is_playback and @uncorrected_lean is some(lean) {
-        <CorrectionButton lean={lean}/>
-      }
+      if @own_lean is some(lean) { <CorrectionButton lean={lean}/> }
     </div>
+    if @own_lean is some(lean) and timing.is_beyond_correction(lean) {
+      <p class="limit">
+        "Your taps arrived {lean_words(lean)} on average, which is more than the page can correct: its limit is {timing.longest_lag} ms."
+      </p>
+    }
     <ol>
       for round in night.rounds() key round.index { <BoltCard night={night} round={round}/> }
     </ol>

@@ -28,3 +28,9 @@ pub fn offer(lean: Int, lag: Lag) -> Lag? {
   if (lean - lag).abs() < noticeable_lean or nearest == lag { return none }
   nearest
 }
+
+pub fn is_beyond_correction(lean: Int) -> Bool {
+  claim result == every lag in -200..=200 { (lean - lag).abs() >= 25 }
+
+  lean.abs() >= longest_lag + noticeable_lean
+}
