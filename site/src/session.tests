@@ -1,5 +1,7 @@
 import test_tabs { css, wait }
-import ./helpers { Silent, drum, finish, fork_rings, heard, start_night, start_storm, storms }
+import ./helpers {
+  Silent, drum, finish, fork_rings, heard, places, start_night, start_storm, storms,
+}
 import ./speaker { Speaker }
 
 with test_tabs, Speaker = Silent {}
@@ -107,4 +109,14 @@ test "two nights in the same storm aren't the same" {
   tab.click("Play")
   wait(3500ms)
   expect first is not none and tab.attribute(css(".trunk"), "d") != first
+}
+
+// A tempest's first bolt has claps at 3960 and 4140 ms, which are 68.75% and 71.88% along the
+// staff.
+test "after a skipped clap, an early tap counts as a late one for it while that's in reach" {
+  (at, place, points) = each((4100, 68.75, "40"), (4101, 71.88, "100"))
+  tab = start_storm(storms[2], 4)
+  drum(tab, [at])
+  expect places(tab, ".clap:not(.missed, .coming)") == [place]
+    and tab.texts(css(".total")) == [points]
 }
