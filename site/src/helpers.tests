@@ -110,3 +110,8 @@ pub fn finish(tab: BrowserTab) {
   tab.set_frame_rate(2)
   expect becomes_true(150s, () => tab.count(css(".summary")) == 1)
 }
+
+// It's a squall with a stray and a good tap, for 40 points.
+pub fn store_last_duet(tab: BrowserTab) {
+  tab.store(:local, "last-duet", `{"written":"b032ebd9_squall.7.1500.375"}`)
+}

@@ -2,6 +2,7 @@
 import browser
 import ./bests
 import ./duet { Duet }
+import ./last_duet
 import ./music { Note, cues_between }
 import ./night { Night, Stroke }
 import ./preferences
@@ -196,5 +197,6 @@ fn cue_ahead(zero: F64) {
 
 fn end_night() {
   @is_new_best = not @is_playback and bests.record(@night.weather, tally(@night.rounds()).points)
+  if not @is_playback { last_duet.keep(duet.of(@night)) }
   @mode = :finished
 }

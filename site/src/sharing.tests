@@ -1,5 +1,5 @@
 import test_tabs { css, open_blank_tab, open_tab, wait }
-import ./helpers { Silent, drum, finish, fork_rings, heard, places, start_night }
+import ./helpers { Silent, drum, finish, fork_rings, heard, places, start_night, store_last_duet }
 import ./speaker { Speaker }
 
 with test_tabs, Speaker = Silent {}
@@ -95,9 +95,11 @@ test "a link that was cut short on its way is called damaged, and isn't played a
 }
 
 // Each bolt gets 416 taps at once, and a stroke in answer, which makes 5,003.
-test "a night with too many strokes for a link says so, and offers none" {
+test "a night with too many strokes for a link says so, offers none, and isn't kept" {
   set_time_limit(240s)
   tab = start_night()
+  store_last_duet(tab)
+  kept = tab.stored(:local, "last-duet")
   tab.set_frame_rate(2)
   for _ in 0..12 {
     wait(2s)
@@ -109,6 +111,7 @@ test "a night with too many strokes for a link says so, and offers none" {
   finish(tab)
   expect tab.count(css("button", showing: "Copy a link")) == 0
   expect tab.is_disabled("Too long for a link") and tab.is_enabled("Listen back")
+  expect tab.stored(:local, "last-duet") == kept
 }
 
 test "a friend who opens the link on a small phone sees the button that plays it" {
@@ -124,8 +127,11 @@ test "at any size of window, Play and what the page says of a link are both in v
   (width, height) = each((320, 480), (375, 629), (412, 780), (568, 260), (740, 300), (1280, 400))
   tab = open_blank_tab()
   tab.resize(width, height)
+  has_last_duet = each(false, true)
+  if has_last_duet { store_last_duet(tab) }
   for (link, notice) in [("shower.7.1500", "Hear the duet you were sent"), ("x", css(".alert"))] {
     tab.visit("/?duet={link}")
+    expect tab.is_visible("Hear your last duet") == has_last_duet
     top = tab.bounding_box(css(".title")).y
     for box in [tab.bounding_box(notice), tab.bounding_box("Play")] {
       // A panel only scrolls by whole pixels.

@@ -1,5 +1,6 @@
 // The first screen, which explains the game and offers a choice of storms.
 import ./bests
+import ./last_duet
 import ./preferences { PreferencesButton }
 import ./session
 import ./sharing { Invitation }
@@ -34,6 +35,9 @@ pub view Title() {
         </button>
       }
     </div>
+    if last_duet.performance is some(performance) {
+      <button on.click={session.listen_to(performance)}>"Hear your last duet"</button>
+    }
     // A small window scrolls to Play, so this has to be next to that to be seen.
     <Invitation/>
     <div class="start">
