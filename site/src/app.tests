@@ -111,8 +111,8 @@ test "an answer leaves a mark for each stroke, and comes back as the next bolt" 
 
 test "two forks that make one accent are met by one tap" {
   tab = start_night()
-  drum(tab, [7500, 60, 1440, 1500])
   expect tab.texts(css(".hint")) == ["Strike as each spark lands on your drum."]
+  drum(tab, [7500, 60, 1440, 1500])
   wait(2s)
   expect tab.count(css(".front")) == 3 and tab.count(css(".tie")) == 1
   expect tab.texts(css(".hint")) == ["Circled forks are one accent. Strike once."]

@@ -15,7 +15,9 @@ pub view Progress() {
     <div>
       <p class="label">"Bolt {@index + 1} of {round_count}"</p>
       <h2 key={@sight.name}>{@sight.title}</h2>
-      if not session.is_playback { <p class="hint">{hint(session.night.round)}</p> }
+      if not session.is_playback and session.night.turn() == :thunder {
+        <p class="hint">{hint(session.night.round)}</p>
+      }
     </div>
     <div class="points">
       <p class="label">

@@ -67,3 +67,22 @@ test "once the fronts fade, the staff doesn't give the claps away" {
   wait(4800ms)
   expect tab.count(css(".clap.missed")) == tab.count(css(".fork"))
 }
+
+test "the hint shows in each of the storm's turns and its count-in, and at no other time" {
+  set_time_limit(120s)
+  tab = start_night()
+  tab.set_frame_rate(4)
+  for turn in 0..23 {
+    hints = if turn % 2 == 0 { 1 } else { 0 }
+    expect tab.count(css(".hint")) == hints
+    tab.press("escape")
+    tab.click("Resume")
+    wait(1s)
+    expect tab.is_visible("Get ready") and tab.count(css(".hint")) == hints
+    wait(2500ms + 5999ms)
+    expect tab.count(css(".hint")) == hints
+    wait(1ms)
+  }
+
+  expect tab.is_visible("That was the last bolt.") and tab.count(css(".hint")) == 0
+}
