@@ -39,5 +39,5 @@ pub fn origin_of(round: Round) -> Text {
 fn invitation(round: Round) -> Text {
   next = sight_at(round.index + 1)
   if next != round.sight() { return "Play a phrase. Next up: {next.title.lower_ascii()}." }
-  "Play any rhythm from {first_ring} to {last_ring}. It becomes the next bolt."
+  "Play any rhythm from beat {first_ring} to beat {last_ring}. It becomes the next bolt."
 }

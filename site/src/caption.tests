@@ -18,7 +18,7 @@ test "a bolt's caption says where it came from and what was done to it" {
 test "the turn before a new sight warns of it" {
   var night = Night(:shower, 3)
   night.advance(30_000)
-  expect caption(night).detail == "Play any rhythm from 2 to 7. It becomes the next bolt."
+  expect caption(night).detail == "Play any rhythm from beat 2 to beat 7. It becomes the next bolt."
   night.advance(42_000)
   expect caption(night).detail == "Play a phrase. Next up: into the rain."
   night.advance(90_000)

@@ -54,7 +54,7 @@ h2 { font: italic 600 1.6rem / 1.15 var(--font-heading); letter-spacing: 0 }
 
   /* A caption that wrapped would move the map in the middle of a phrase. */
   .prompt p { font-size: min(0.8rem, 3.3vw); white-space: nowrap }
-  .prompt [role=status] { flex-direction: column; align-items: center; text-align: center }
+  .prompt [role=status] { flex-direction: column; align-items: center; margin-inline: -1rem; text-align: center }
 }
 
 @media (max-height: 520px) {

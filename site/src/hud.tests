@@ -86,3 +86,19 @@ test "the hint shows in each of the storm's turns and its count-in, and at no ot
 
   expect tab.is_visible("That was the last bolt.") and tab.count(css(".hint")) == 0
 }
+
+test "the first answer's prompt names its beats, and fits a phone without moving the staff" {
+  set_time_limit(120s)
+  (width, height) = each((320, 480), (390, 700), (740, 340))
+  tab = open_tab("/")
+  tab.resize(width, height)
+  tab.set_frame_rate(2)
+  tab.click("Play")
+  staff = tab.bounding_box(css(".staff"))
+  wait(10s)
+  expect tab.texts(role(:status))
+    == ["Your turn Play any rhythm from beat 2 to beat 7. It becomes the next bolt."]
+  words = tab.bounding_box(css(".prompt p"))
+  expect words.x >= 0.0 and words.x + words.width <= F64(width)
+  expect tab.bounding_box(css(".staff")) == staff
+}
