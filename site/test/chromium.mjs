@@ -60,28 +60,45 @@ export async function openSite(folder, prepare) {
   })
   const { send, next, ended } = connect(chromium)
 
-  return {
-    // Gives what `steps` returns in a new page, which has its own storage.
-    async run(steps, ...args) {
-      const { browserContextId } = await send("Target.createBrowserContext")
-      const { targetId } = await send("Target.createTarget", { url: "about:blank", browserContextId })
-      const { sessionId } = await send("Target.attachToTarget", { targetId, flatten: true })
-      const tell = (method, params) => send(method, params, sessionId)
-      await tell("Page.enable")
-      await tell("Page.addScriptToEvaluateOnNewDocument", { source: `(${prepare})()` })
-      await Promise.all([
-        next(`${sessionId} Page.loadEventFired`),
-        tell("Page.navigate", { url: `http://127.0.0.1:${server.address().port}/` }),
-      ])
+  // Gives what `use` makes of a new page, which has its own storage.
+  async function visit({ width, height }, use) {
+    const { browserContextId } = await send("Target.createBrowserContext")
+    const { targetId } = await send("Target.createTarget", { url: "about:blank", browserContextId })
+    const { sessionId } = await send("Target.attachToTarget", { targetId, flatten: true })
+    const tell = (method, params) => send(method, params, sessionId)
+    await tell("Page.enable")
+    await tell("Emulation.setDeviceMetricsOverride", { width, height, deviceScaleFactor: 1, mobile: false })
+    await tell("Page.addScriptToEvaluateOnNewDocument", { source: `(${prepare})()` })
+    await Promise.all([
+      next(`${sessionId} Page.loadEventFired`),
+      tell("Page.navigate", { url: `http://127.0.0.1:${server.address().port}/` }),
+    ])
+
+    async function run(steps, ...args) {
       const { result, exceptionDetails } = await tell("Runtime.evaluate", {
         expression: `(${steps})(...${JSON.stringify(args)})`,
         awaitPromise: true,
         returnByValue: true,
       })
-      await send("Target.disposeBrowserContext", { browserContextId })
       if (exceptionDetails) throw new Error(result.description)
       return result.value
-    },
+    }
+
+    // A PNG of the window, in base 64.
+    const picture = async () => (await tell("Page.captureScreenshot")).data
+
+    try {
+      return await use({ run, picture })
+    } finally {
+      await send("Target.disposeBrowserContext", { browserContextId })
+    }
+  }
+
+  return {
+    visit,
+
+    // Gives what `steps` returns inside a new page.
+    run: (steps, ...args) => visit({ width: 800, height: 600 }, page => page.run(steps, ...args)),
 
     async close() {
       chromium.kill()

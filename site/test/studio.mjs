@@ -77,6 +77,23 @@ export function buildStudio() {
       while (now < flash + time) await frame()
     },
 
+    // Gets there without the frames in between.
+    async skipTo(time) {
+      now = Math.max(now, flash + time - frameGap)
+      await studio.until(time)
+    },
+
+    // Makes the styles' transitions and animations keep to this clock too, and leaves them still.
+    async animateUntil(time) {
+      while (now < flash + time) {
+        await frame()
+        for (const animation of document.getAnimations()) {
+          animation.pause()
+          animation.currentTime += frameGap
+        }
+      }
+    },
+
     // Tells the page now of an event that happened at `time`.
     async send(selector, event, time) {
       Object.defineProperty(event, "timeStamp", { value: flash + time })

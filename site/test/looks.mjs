@@ -1,0 +1,61 @@
+#!/usr/bin/env node
+// Looks at the built page in Chromium, for what its styles decide and a page test can't read.
+import assert from "node:assert/strict"
+import { after, test } from "node:test"
+import { openSite } from "./chromium.mjs"
+import { buildStudio } from "./studio.mjs"
+
+const site = await openSite(process.env.SITE, buildStudio)
+after(() => site.close())
+
+// Sits through a shower until 2.6 seconds after this bolt's flash. It gives the box of each fork
+// whose clap is still to come, going by its distance: a ring is 100 from the next, and takes 750 ms.
+async function comingForks(bolt) {
+  const flash = 12_000 * (bolt - 1)
+  await studio.skipTo(flash)
+  await studio.animateUntil(flash + 2600)
+  return [...document.querySelectorAll(".fork")]
+    .filter(fork => {
+      const { e: x, f: y } = fork.transform.baseVal[0].matrix
+      return 7.5 * Math.hypot(x, y) > 2600
+    })
+    .map(fork => fork.querySelector(".core").getBoundingClientRect().toJSON())
+}
+
+function hideForks() {
+  for (const fork of document.querySelectorAll(".fork")) fork.style.display = "none"
+}
+
+// The most that the first picture is lighter than the second in each box, from 0 to 255.
+async function contrasts(pictures, boxes) {
+  const [shown, hidden] = await Promise.all(pictures.map(async picture => {
+    const bitmap = await createImageBitmap(new Blob([Uint8Array.from(atob(picture), it => it.charCodeAt(0))]))
+    const pen = new OffscreenCanvas(bitmap.width, bitmap.height).getContext("2d")
+    pen.filter = "grayscale(1)"
+    pen.drawImage(bitmap, 0, 0)
+    return boxes.map(({ x, y, width, height }) => pen.getImageData(x, y, width, height).data)
+  }))
+  return shown.map((levels, box) => levels.reduce((most, level, i) => Math.max(most, level - hidden[box][i]), 0))
+}
+
+// How much each fork that's still to come stands out from whatever is behind it.
+async function forkBrightness(page, bolt) {
+  const boxes = await page.run(comingForks, bolt)
+  assert.ok(boxes.length > 0, `Bolt ${bolt} has no fork still to come`)
+  const shown = await page.picture()
+  await page.run(hideForks)
+  return page.run(contrasts, [shown, await page.picture()], boxes)
+}
+
+test("in the last four bolts, a fork that's still to come can be seen, and is dim", async () => {
+  await site.visit({ width: 1000, height: 700 }, async page => {
+    await page.run(() => studio.start("Play"))
+    const full = Math.min(...await forkBrightness(page, 1))
+    for (const bolt of [9, 10, 11, 12]) {
+      for (const level of await forkBrightness(page, bolt)) {
+        assert.ok(level >= 40, `A fork of bolt ${bolt} can't be seen, at ${level} of 255`)
+        assert.ok(level <= full / 2, `A fork of bolt ${bolt} isn't dim, at ${level} to the first bolt's ${full}`)
+      }
+    }
+  })
+})
