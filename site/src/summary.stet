@@ -18,8 +18,11 @@ pub view Summary(night: Night) {
   live tally = score.tally(night.rounds())
 
   // A recording says nothing of how late the listener's own taps arrive.
-  live own_lean =
-    if session.is_playback { none } else { score.uncorrected_lean(night.rounds(), session.corrections) }
+  live own_lean = if session.is_playback {
+    none
+  } else {
+    score.uncorrected_lean(night.rounds(), session.corrections)
+  }
 
   <section class="summary">
     <header>
