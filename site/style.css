@@ -30,7 +30,7 @@ main {
   color: var(--ink);
 }
 
-.scene { grid-area: scene; position: relative; overflow: hidden }
+.scene { grid-area: scene; position: relative; overflow: hidden; container-type: size }
 
 button:not(.primary, .ghost, .plain, .drum-pad) { background: #1e2a4e }
 button:not(.primary, .ghost, .plain, .drum-pad):hover { background: #2a3968 }

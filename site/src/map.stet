@@ -12,20 +12,27 @@ import ./weather { Weather, first_ring, last_ring }
 // This much of the map is always shown. A wider window shows more to each side.
 const view_box = "-320 -830 640 970"
 
-// In a wide window, the title's panel takes this many pixels from the map.
+// In a wide window, the title's panel takes this many pixels from the map, or half if that's less.
 const panel_width = 432
+
+// In its smallest type, the widest label reaches less than this many pixels to each side.
+const label_reach = 24.0
 
 var window_size = Window.size()
 
 // How far the map can be seen to each side of the drum, at least.
 live room = {
   (width, height) = @window_size
-  taken = if session.mode == :title and width > 700 { panel_width } else { 0 }
+  has_panel = session.mode == :title and width > min(700, height)
+  taken = if has_panel { min(panel_width, width / 2) } else { 0 }
   max(485.0 * F64(width - taken) / F64(max(height, 1)), 320.0)
 }
 
 // How far to each side a bolt may reach.
 live half_width = min(@room - 30.0, 520.0)
+
+// How far to each side a label's middle may be. On a small map, its type takes more of the room.
+live farthest_label = @room - max(48.0, label_reach * 970.0 / F64(max(@window_size.1, 1)))
 
 task follow_window {
   loop {
@@ -77,7 +84,7 @@ view Rings(weather: Weather) {
   for ring in 1..=last_ring {
     radius = ring_spacing * F64(ring)
     label = label_place(radius)
-    <g class="ring" class.inner={ring < first_ring}>
+    <g class="ring" class.inner={ring < first_ring} class.by-title={session.mode == :title}>
       <circle r={radius}/>
       if ring >= first_ring {
         <text class="count" x={-label.x} y={label.y}>"{ring}"</text>
@@ -90,7 +97,7 @@ view Rings(weather: Weather) {
 }
 
 fn label_place(radius: F64) -> Point {
-  x = min(0.9 * radius, @room - 48.0)
+  x = @farthest_label.clamp(0.0, 0.9 * radius)
   Point { x, y: -(radius * radius - x * x).sqrt() }
 }
 

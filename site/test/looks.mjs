@@ -59,3 +59,47 @@ test("in the last four bolts, a fork that's still to come can be seen, and is di
     }
   })
 })
+
+// The rings' labels that show. A label's size is its type's on the screen, after the map's scaling.
+function readLabels() {
+  const labels = [...document.querySelectorAll(".ring text")]
+    .filter(label => label.checkVisibility({ opacityProperty: true, visibilityProperty: true }))
+    .map(label => ({
+      text: label.textContent,
+      size: parseFloat(getComputedStyle(label).fontSize) * label.getScreenCTM().a,
+      ...label.getBoundingClientRect().toJSON(),
+    }))
+  return { labels, map: document.querySelector(".map").getBoundingClientRect().toJSON() }
+}
+
+const overlaps = (a, b) => a.left < b.right && b.left < a.right && a.top < b.bottom && b.top < a.bottom
+const isInside = (a, b) => b.left <= a.left && a.right <= b.right && b.top <= a.top && a.bottom <= b.bottom
+
+function expectReadable({ labels, map }) {
+  assert.deepEqual(labels.map(it => it.text).filter(text => !text.endsWith(" m")), [..."234567"])
+  for (const [i, label] of labels.entries()) {
+    assert.ok(label.size >= 12, `${label.text} is in type of ${label.size} pixels`)
+    assert.ok(isInside(label, map), `${label.text} is cut off`)
+    for (const other of labels.slice(0, i)) assert.ok(!overlaps(label, other), `${label.text} overlaps ${other.text}`)
+  }
+}
+
+// Each window, and how many distances it has room for during a night.
+const windows = [
+  [740, 340, 3], [568, 230, 0], [568, 261, 3], [667, 375, 3], [700, 421, 6], [932, 430, 6],
+  [320, 480, 6], [320, 700, 6], [390, 750, 6], [1280, 800, 6],
+]
+
+for (const [width, height, distances] of windows) {
+  test(`at ${width} by ${height}, the rings' labels are 12 pixels or more, whole and apart`, async () => {
+    await site.visit({ width, height }, async page => {
+      await page.run(() => studio.find(".ring text"))
+      const onTitle = await page.run(readLabels)
+      await page.run(() => studio.click("Play"))
+      const inPlay = await page.run(readLabels)
+      expectReadable(inPlay)
+      assert.equal(inPlay.labels.length, 6 + distances)
+      expectReadable(onTitle)
+    })
+  })
+}
