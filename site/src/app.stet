@@ -1,5 +1,7 @@
 // A game in which a drummer on a porch trades phrases with a thunderstorm.
+import ./bests
 import ./hud { CountIn, Progress, Prompt }
+import ./last_duet
 import ./map { StormMap }
 import ./pause { Paused }
 import ./session
@@ -8,6 +10,10 @@ import ./summary { Summary }
 import ./title { Title }
 
 with Speaker = WebAudio {}
+
+// Only a finished night of the drummer's own changes a best or the last duet.
+claim never uses bests.record except [session.save_night]
+claim never uses last_duet.keep except [session.save_night]
 
 // Every key that types a character strikes the drum, so that both hands can play on any layout. So
 // does one in a letter's place, which may be a dead key or type two characters.

@@ -181,6 +181,8 @@ fn step(frame_time: F64) {
 }
 
 fn play_until(time: Int) {
+  claim @night.now >= time and @night.weather == old @night.weather
+
   while @script.first() is some(at) and at <= time { land(@script.remove(0)) }
   @night.advance(time)
 }
@@ -196,7 +198,16 @@ fn cue_ahead(zero: F64) {
 }
 
 fn end_night() {
-  @is_new_best = not @is_playback and bests.record(@night.weather, tally(@night.rounds()).points)
-  if not @is_playback { last_duet.keep(duet.of(@night)) }
+  proved require @night.is_over()
+
+  if @is_playback { @is_new_best = false } else { save_night() }
   @mode = :finished
+}
+
+fn save_night() {
+  // The demonstration is a recording too.
+  proved require @night.is_over() and @recording is none
+
+  @is_new_best = bests.record(@night.weather, tally(@night.rounds()).points)
+  last_duet.keep(duet.of(@night))
 }
