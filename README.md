@@ -3,7 +3,7 @@
 A rhythm game in which a drummer on a porch trades phrases with a storm. It synthesizes all of its sound. It's written in Stet, whose pages are experimental, and it has only been tried in Chromium.
 
     stet run --watch       # serves it at http://127.0.0.1:8080
-    stet test --scripts    # runs the tests, and the script that listens to the built page
+    stet test --scripts    # runs the tests, and the scripts that listen to and look at the built page
     stet prove             # proves the claims
     stet release           # writes the site to site/dist
 
@@ -15,7 +15,7 @@ Strike the snare with Space, any letter or other character, or a tap on the map.
 2. **Meet the thunder.** Strike as each clap reaches the porch. Circled forks are one accent, and take one tap.
 3. **Answer back.** On your turn, play any rhythm from beat 2 to beat 7. It becomes the next bolt, and the forks that came from you are amber.
 
-A night has twelve bolts. For four you can see the sound coming, for four it fades on the way, and the last four you read from the flash and its afterimage. There are three storms, which play in eighths, triplets and sixteenths. Afterward you can listen back, or copy a link that plays your duet to a friend. If you're always marked late or early, set the timing correction under "Sound and timing".
+A night has twelve bolts. For four you can see the sound coming, for four it fades on the way, and the last four you read from the flash and its afterimage. There are three storms, which play in eighths, triplets and sixteenths. Afterward you can listen back, or copy a link that plays your duet to a friend. Your last duet stays on the title. If you're always marked late or early, set the timing correction under "Sound and timing".
 
 ## What the brief left open
 
@@ -56,6 +56,8 @@ These hold for every input. A proof says nothing of a call that panics, as one w
 - **Starting a turn again forgets that turn's strokes and no others,** and keeps the bolt (night.stet). That a pause leads to this is only tested.
 - **A bolt scores just what's given above,** which is never below zero, or above one perfect tap for each clap. A night's points are the sum of its bolts' (score.stet). The percentage is only proved to lie from 0 to 100. The summary's other figures are only tested.
 - **No link is written for a night of over 5,000 strokes** (duet.stet). That a link plays the same night is only tested.
+- **A timing correction that's offered always changes the one you have,** and leaves you less far off. It's the best that the slider can do, and is offered just when you're 25 ms or more off and the slider can move that way. Taps are called more than the page can correct just when every correction would leave them 25 ms or more off (timing.stet). Working out the average, and what the summary shows and saves, are only tested.
+- **A best or the last duet is only saved from a night that's over, and never from a recording** or the demonstration (app.stet, session.stet). This rests on Stet's experimental model of a page. That a finished night is saved, and that one which you leave isn't run on to its end, are only tested.
 - **A tap is judged at its event's time stamp,** less the timing correction (session.stet). This rests on Stet's experimental model of a page. That each key or tap gets there with the right stamp, and that the night's clock starts at the right moment, are only tested.
 
 No proof covers what's drawn or heard, or what the page hands to these rules, apart from those last two.
@@ -63,22 +65,23 @@ No proof covers what's drawn or heard, or what the page hands to these rules, ap
 ### Only tested
 
 - **The storm's own ideas:** its openings and tempos, filling a phrase out to three claps, flourishes and flams.
-- **What's drawn.** In all three storms, page tests read back the rings, forks, fronts, marks and count-in, and play a whole night from the map alone. In a shower, they check that each of the twelve bolts shows no more than its sight allows, and that a count-in shows nothing of it. On generated rhythms, each circle holds its own accent's forks and no others. Styles aren't checked, so how dim an afterimage looks isn't either.
+- **What's drawn.** In all three storms, page tests read back the rings, forks, fronts, marks and count-in, and play a whole night from the map alone. In a shower, they check that each of the twelve bolts shows no more than its sight allows, and that a count-in shows nothing of it. On generated rhythms, each circle holds its own accent's forks and no others. site/test/looks.mjs, which only runs with `--scripts`, checks in Chromium's pixels that the last four bolts' coming forks can be seen, and are at most half as bright as the first's. It also measures the rings' labels in ten sizes of window. Other colors and styles are only checked by eye.
 - **What's heard.** The page tests check the time that each clap and stroke is given to the speaker. site/test/sound.mjs goes on from there, and only runs with `--scripts`. It records the built page's mix in Chromium, and finds the claps and the snare in the samples, within 12 ms of their times. Its clock and sound card are stand-ins, so a real device's delay is taken on trust. It also tries the volume, the stereo placing, a pause, a slow start, and a tap that the page hears of late. Nobody has judged the sound by ear, and the tune isn't checked.
 - **Pauses, recordings, links, bests and settings,** including three tabs that save at once, links that are cut or changed, and a browser that won't copy one.
+- **The last duet:** that it plays back the same, which nights replace it, two tabs that play at once, and storage that's damaged or full.
 
 ### Checked as it runs
 
-A link has a checksum, and is refused if it's been cut or changed. One that was made before links had checksums still plays, and is only refused if it's malformed. Saved settings that are out of range give way to the usual ones. Any index or sum that the compiler couldn't prove safe keeps a guard.
+A link has a checksum, and is refused if it's been cut or changed. One that was made before links had checksums still plays, and is only refused if it's malformed. The last duet is saved in a link's form, and checked in the same way. Saved settings that are out of range give way to the usual ones. Any index or sum that the compiler couldn't prove safe keeps a guard.
 
 ## The code
 
-It's all in site/src, and a file's tests and styles are beside it. The sound script and its two helpers are in site/test.
+It's all in site/src, and a file's tests and styles are beside it. The two scripts and their two helpers are in site/test.
 
 | Part | Files |
 |-|-|
-| The rules | bolt, meeting, weather, composer, round, night, score, duet |
-| The state | session, bests, preferences |
+| The rules | bolt, meeting, weather, composer, round, night, score, timing, duet |
+| The state | session, bests, last_duet, preferences |
 | The sound | synth makes the samples, music says when they play, and speaker plays them |
 | The map | map, lightning, figure, sweep, porch, landscape, point |
 | The rest of the page | app, title, hud, caption, staff, pause, summary, sharing |
