@@ -40,6 +40,32 @@ A night has twelve bolts. For four you can see the sound coming, for four it fad
 - These replace nothing: a night that's left unfinished, a night with no stroke that counted, a night too long for a link, any recording, and the demonstration behind the title. A stray counts as a stroke, and so does one in an answer.
 - If what's saved can't be read, the title offers no duet, and the bests and settings are unharmed.
 
+## Practice
+
+"Practice", on the title, gives six bolts of the chosen storm: its opening, and five that it makes up. On any summary, "Practice this bolt" takes one, and "Practice missed bolts" takes each that had a missed clap or a stray. Those keep their forks, shapes and numbers. First you choose a sight and a speed, which this browser remembers.
+
+- A try is a count-in of four beats and the storm's turn of eight, with no answer and no points. The next count-in follows at once. It shows how the last try went, and says what comes next.
+- A try is clean if every clap was met with no stray. If no stroke counted, it was only listening, and changes no count or run. Any other try is failed.
+- Each bolt starts at your chosen speed, and a clean try at that speed makes it learned. Two failed tries in a row at one speed make the next one slower, down to half. A clean try below your chosen speed makes the next one faster.
+- Slower is further off. At two thirds, the rings and each clap's nearest fork are 1.5 times as far away, rounded down to a meter, and at half speed twice as far. An accent's other forks stay as many meters behind its nearest. The 300 ms margins become 450 and 600, and a soft tick marks the storm's grid between the beats.
+- Taps are matched, graded and corrected by a night's milliseconds at every speed, and each sight shows what it does in a night.
+- A pause, or leaving the window, starts the unfinished try again without counting it. After a change of speed there, the next try is at that speed, and a run of failures starts afresh.
+- After the last bolt, or "Finish", a report gives each bolt's tries, and calls it learned, skipped or unfinished. "Back" returns to the title or summary that you came from.
+- Play, Practice and a link's invitation stay in view on the title in a small window, also after it's turned.
+
+These must always hold:
+
+- Practice never changes a best, the last duet, or the summary that you came from.
+- Slowing a bolt never adds, loses or splits a clap, and every clap can still be met.
+- A bolt is called learned only after a clean try at your chosen speed.
+
+What the ticket left open:
+
+- The ticks sound in a slow try's count-in too.
+- The pause marks your chosen speed, and says which the next try is at. If failures have slowed you, pressing your chosen speed again counts as a change, and brings you back to it. Otherwise it changes nothing.
+- "Skip this bolt" goes straight on to the next bolt's count-in, which shows no last try. The count-in after "Resume" shows the last try that was finished.
+- Choices that are made in another tab apply to the next practice, and not to one that's under way.
+
 ## The rules, and how they're checked
 
 ### Proved
