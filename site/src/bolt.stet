@@ -1,4 +1,5 @@
 // A bolt's forks, and the claps that they send to the porch. Times are in milliseconds.
+import ./speed { Speed }
 
 // This is the old rule of thumb: thunder takes three seconds to come a kilometer.
 pub const ms_per_meter = 3
@@ -77,4 +78,38 @@ pub fn Bolt.forks(self) -> List<Fork> {
   claim result == forks_of(self)
 
   @claps.flat_map(clap => clap.forks)
+}
+
+// The same clap from further off. Its forks move together, so that an accent stays one.
+pub fn Clap.slowed(self, speed: Speed) -> Clap {
+  nearest = Int(@forks[0].meters)
+  added = speed.stretch(nearest) - nearest
+  Clap {
+    at: @at + added * ms_per_meter,
+    forks: @forks.map(fork => Fork { ..fork, meters: u16(fork.meters + added) }),
+  }
+}
+
+// Whether `slow` has just the forks of `clap`, with the nearest 1, 1.5 or 2 times as far away and
+// the others as many meters behind that as they were.
+spec fn is_further_off(clap: Clap, speed: Speed, slow: Clap) -> Bool {
+  nearest = clap.forks[0].meters
+  moved = match speed {
+    :full => nearest
+    :two_thirds => nearest + nearest / 2
+    :half => 2 * nearest
+  }
+
+  slow.forks.size == clap.forks.size and every i in 0..clap.forks.size {
+    slow.forks[i].meters - moved == clap.forks[i].meters - nearest
+      and slow.forks[i].author == clap.forks[i].author
+  }
+}
+
+pub fn Bolt.slowed(self, speed: Speed) -> Bolt {
+  // No clap is added, lost or split.
+  claim result.claps.size == @claps.size
+  claim every i in 0..@claps.size { is_further_off(@claps[i], speed, result.claps[i]) }
+
+  Bolt { claps: @claps.map(clap => clap.slowed(speed)) }
 }
