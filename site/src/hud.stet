@@ -1,7 +1,7 @@
 // The figures and prompts that surround the map during a night.
 import icons { Icon }
 import ./caption { caption, hint }
-import ./round { round_count }
+import ./round { count_in_beats, round_count }
 import ./score
 import ./session
 import ./staff { AnswerNotes, MeetingNotes, Staff }
@@ -76,7 +76,7 @@ view TurnStaff() {
 pub view CountIn() {
   live beats_left = (session.plays_from - session.clock).ceil_div(session.night.weather.beat())
 
-  if 0 < @beats_left <= session.count_in_beats {
+  if 0 < @beats_left <= count_in_beats {
     <p class="count-in" key={@beats_left}>"{@beats_left}"</p>
   }
 }

@@ -94,3 +94,17 @@ pub fn Meeting.fate(self, clap: Size, now: Int) -> Fate {
 }
 
 pub fn Meeting.stray_count(self) -> Int { @taps.count(tap => tap.clap is none) }
+
+// Whether every clap was met, with no stray.
+pub fn Meeting.is_clean(self) -> Bool {
+  claim result == is_flawless(self)
+
+  @taps.all(tap => tap.clap is not none)
+    and every clap in 0..@bolt.claps.size { @taps.any(tap => tap.clap == clap) }
+}
+
+pub spec fn is_flawless(meeting: Meeting) -> Bool {
+  (every clap in 0..meeting.bolt.claps.size {
+    any tap in meeting.taps { tap.clap == clap }
+  }) and meeting.stray_count() == 0
+}

@@ -19,6 +19,7 @@ const twists: List<Twist> = [
 
 pub const round_count = 12
 pub const rounds_per_sight = 4
+pub const count_in_beats = 4
 
 pub type RoundIndex = Int where 0 <= it < round_count
 

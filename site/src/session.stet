@@ -6,12 +6,10 @@ import ./last_duet
 import ./music { Note, cues_between }
 import ./night { Night, Stroke }
 import ./preferences
-import ./round { round_count, rounds_per_sight }
+import ./round { count_in_beats, round_count, rounds_per_sight }
 import ./score { grade_of, tally }
 import ./speaker { Speaker }
 import ./weather { Weather }
-
-pub const count_in_beats = 4
 
 // The speaker gets this many milliseconds to wake before the count-in begins.
 const lead_in = 500
