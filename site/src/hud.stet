@@ -74,7 +74,8 @@ view TurnStaff() {
 
 // The beats that are left before play begins.
 pub view CountIn() {
-  live beats_left = (session.plays_from - session.clock).ceil_div(session.night.weather.beat())
+  live beats_left =
+    (session.plays_from - session.stage.clock).ceil_div(session.night.weather.beat())
 
   if 0 < @beats_left <= count_in_beats {
     <p class="count-in" key={@beats_left}>"{@beats_left}"</p>

@@ -42,7 +42,7 @@ task follow_window {
 }
 
 pub view StormMap() {
-  live has_flashed = session.clock >= session.night.flash_time(session.night.round.index)
+  live has_flashed = session.stage.clock >= session.night.flash_time(session.night.round.index)
   live flash = if @has_flashed { flash_level(session.night.since_flash()) } else { 0.0 }
 
   <Landscape view_box={view_box} flash={0.75 * @flash}/>
@@ -59,8 +59,8 @@ pub view StormMap() {
     </defs>
     <Rings weather={session.night.weather}/>
     if @has_flashed { <Answer/> }
-    <Porch/>
-    <Verdict/>
+    <Porch strokes={session.stage.stroke_count}/>
+    <Verdict stage={session.stage}/>
     if @has_flashed {
       <Storm
         key="{session.night.seed} {session.night.round.index}"

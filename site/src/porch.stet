@@ -1,22 +1,20 @@
 // The porch from above, with the drummer's snare at the center of the rings.
 import ./night { Stroke }
 import ./score { grade_of }
-import ./session
+import ./stage { Stage }
 
 // What a stroke counted as stays on show for this many milliseconds.
 const verdict_time = 900
 
-pub view Porch() {
-  live strokes = session.stroke_count
-
+pub view Porch(strokes: Int) {
   <g class="porch">
     <circle class="lamplight" cx="-112" cy="10" r="260"/>
     <Deck/>
     <Cat/>
-    <g key={@strokes} class.struck={@strokes > 0}>
+    <g key={strokes} class.struck={strokes > 0}>
       <Snare/>
-      <Arm side={-1} is_striking={@strokes % 2 == 0}/>
-      <Arm side={1} is_striking={@strokes % 2 == 1}/>
+      <Arm side={-1} is_striking={strokes % 2 == 0}/>
+      <Arm side={1} is_striking={strokes % 2 == 1}/>
     </g>
     <ellipse class="coat" cy="88" rx="47" ry="22"/>
     <circle class="brim" cy="84" r="27"/>
@@ -62,9 +60,9 @@ view Arm(side: Int, is_striking: Bool) {
 }
 
 // Says how the latest stroke went.
-pub view Verdict() {
-  if session.latest is some((stroke, at)) and session.clock - at < verdict_time {
-    <text key={session.stroke_count} class="verdict {tone(stroke)}" y="-92">{words(stroke)}</text>
+pub view Verdict(stage: Stage) {
+  if stage.latest is some((stroke, at)) and stage.clock - at < verdict_time {
+    <text key={stage.stroke_count} class="verdict {tone(stroke)}" y="-92">{words(stroke)}</text>
   }
 }
 

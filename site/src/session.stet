@@ -1,5 +1,4 @@
 // The night that's being played, and the clock that drives it.
-import browser
 import ./bests
 import ./duet { Duet }
 import ./last_duet
@@ -7,16 +6,10 @@ import ./music { Note, cues_between }
 import ./night { Night, Stroke }
 import ./preferences
 import ./round { count_in_beats, round_count, rounds_per_sight }
-import ./score { grade_of, tally }
+import ./score { tally }
 import ./speaker { Speaker }
+import ./stage { Stage, lead_in, sound_stroke, wake_speaker, whole_ms }
 import ./weather { Weather }
-
-// The speaker gets this many milliseconds to wake before the count-in begins.
-const lead_in = 500
-
-// Notes are handed to the speaker this many milliseconds early, so that a slow frame or a wireless
-// headset can't make them late.
-const lookahead = 450
 
 // Behind the title, a demonstration plays in silence.
 pub type Mode = title | playing | paused | finished
@@ -28,22 +21,11 @@ pub var night = Night(:shower, 0)
 var recording: Duet? = none
 var script: List<Int> = []
 
-// The night's time at the latest frame. During a count-in, it's behind the night's own.
-pub var clock = 0
+// During a count-in, its clock is behind the night's own time.
+pub var stage = Stage()
 
 // The time when the latest count-in ends.
 pub var plays_from = 0
-
-// The page's time at the night's time 0. The first frame after a start sets it.
-var origin: F64? = none
-
-// The cues before this time have been handed to the speaker.
-var cued_until = 0
-
-pub var stroke_count = 0
-
-// What the latest stroke counted as, and when it was played.
-pub var latest: (Stroke, Int)? = none
 
 pub var is_new_best = false
 
@@ -51,7 +33,7 @@ pub var is_new_best = false
 // it takes a pause, which starts the turn again.
 pub var corrections = List.filled(round_count, 0)
 
-pub live is_counting_in = @clock < @plays_from
+pub live is_counting_in = @stage.clock < @plays_from
 pub live is_playback = @recording is not none
 
 // Taps that arrive late may still meet a clap, so it's called missed by this slower clock.
@@ -102,16 +84,12 @@ pub fn skip_to_end() {
 fn count_in() {
   set_clock(@night.now - count_in_beats * @night.weather.beat() - lead_in)
   @mode = :playing
-  Speaker.wake()
-  Speaker.set_volume(preferences.volume)
+  wake_speaker()
 }
 
 fn set_clock(time: Int) {
-  @clock = time
+  @stage.set_clock(time)
   @plays_from = @night.now
-  @cued_until = time
-  @origin = none
-  @latest = none
   @script = if @recording is some(recording) {
     recording.strokes.filter(at => at >= @night.now)
   } else {
@@ -129,31 +107,25 @@ task pause_when_away {
 
 // `time_stamp` is the event's own, since a busy page may hear of a tap well after it happened.
 pub fn strike(time_stamp: F64) {
-  // A test's tab draws a frame before every key, so no page test could tell this from `@clock`.
+  // A test's tab draws a frame before every key, so no page test could tell this from the clock.
   claim before land(at) {
-    @origin is some(start) and at == whole_ms(time_stamp - start) - preferences.lag
+    @stage.origin is some(start) and at == whole_ms(time_stamp - start) - preferences.lag
   }
 
   if @mode != :playing or @is_playback { return }
-  zero = @origin else return
+  zero = @stage.origin else return
   stroke = land(whole_ms(time_stamp - zero) - preferences.lag)
   if stroke is :met(_) { @corrections[@night.round.index] = preferences.lag }
-  Speaker.play(Note { voice: :snare }, time_stamp)
-  if stroke is :met(lateness) and grade_of(lateness) == :perfect {
-    Speaker.play(Note { voice: :chime }, time_stamp)
-  }
+  sound_stroke(stroke, time_stamp)
 }
 
 fn land(at: Int) -> ignorable Stroke {
   claim before Night.strike(_, time) { time == at }
 
   stroke = @night.strike(at)
-  @latest = (stroke, at)
-  @stroke_count += 1
+  @stage.show(stroke, at)
   stroke
 }
-
-fn whole_ms(time: F64) -> Int { time.round().to_int_clamped() }
 
 task open_page { show_title(:shower) }
 
@@ -164,11 +136,8 @@ task keep_time {
 }
 
 fn step(frame_time: F64) {
-  // A frame that was held up, as it is while the sounds are first made, still has its old time.
-  zero = @origin else (window.performance.now() - F64(@clock))
-  @origin = zero
-  @clock = max(@clock, whole_ms(frame_time - zero))
-  play_until(@clock)
+  zero = @stage.follow(frame_time)
+  play_until(@stage.clock)
   if @mode == :title {
     if @night.round.index >= rounds_per_sight { show_title(@night.weather) }
   } else if @night.is_over() {
@@ -186,11 +155,9 @@ fn play_until(time: Int) {
 }
 
 fn cue_ahead(zero: F64) {
-  // If the page has stalled, the notes that it slept through are dropped.
-  from = max(@cued_until, @clock)
-  @cued_until = @clock + lookahead
-  for cue in cues_between(@night, from, @cued_until) { Speaker.play(cue.note, zero + F64(cue.at)) }
-  for at in @script.filter(at => from <= at < @cued_until) {
+  (from, to) = @stage.cue_ahead()
+  for cue in cues_between(@night, from, to) { Speaker.play(cue.note, zero + F64(cue.at)) }
+  for at in @script.filter(at => from <= at < to) {
     Speaker.play(Note { voice: :snare }, zero + F64(at))
   }
 }
