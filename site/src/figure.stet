@@ -4,6 +4,7 @@ import random { Rng }
 import ./bolt { Bolt, Clap, Fork }
 import ./point { Point, path, polar, traveled }
 import ./round { RoundIndex }
+import ./speed { Speed }
 import ./weather { Weather }
 
 // The trunk comes out of the clouds at this distance, which is off the top of the map.
@@ -33,27 +34,39 @@ pub fn side_of(clap: Size) -> F64 {
   if clap == 0 { 0.0 } else if clap % 2 == 0 { -1.0 } else { 1.0 }
 }
 
-// A round's bolt has the same shape whenever it's drawn at the same width.
-pub fn of(weather: Weather, seed: u32, index: RoundIndex, bolt: Bolt, half_width: F64) -> Figure {
+// A round's bolt has the same shape whenever it's drawn at the same width, whatever the speed.
+pub fn of(
+  weather: Weather,
+  seed: u32,
+  index: RoundIndex,
+  bolt: Bolt,
+  half_width: F64,
+  speed: Speed = :full,
+) -> Figure {
   var rng = random.new(Int(seed) + index)
-  draw(bolt, weather.beat(), half_width, edit rng)
+  draw(bolt, weather.beat(), half_width, edit rng, speed: speed)
 }
 
-// Keeps every tip within `half_width` of the middle of the map.
-fn draw(bolt: Bolt, beat: Int, half_width: F64, edit rng: Rng) -> Figure {
+// Keeps every tip within `half_width` of the middle of the map. The limbs are always laid out for
+// full speed, and only the tips go by the slowed bolt.
+fn draw(bolt: Bolt, beat: Int, half_width: F64, edit rng: Rng, speed: Speed = :full) -> Figure {
   nearest = bolt.claps.first() else return Figure {}
   source = Point { x: half_width * between(-0.5, 0.5, edit rng), y: -cloud_radius }
   foot = polar(traveled(nearest.at, beat), between(-0.25, 0.25, edit rng))
   trunk = jagged(source, foot, 6, 0.13, edit rng)
 
   var figure = Figure { trunk: path(trunk), twigs: twigs(trunk, 9, edit rng) }
-  figure.add_tips(trunk, nearest, 0, beat, edit rng)
+  var laid_out = List<Tip>()
   for index, clap in bolt.claps {
-    if index == 0 { continue }
-    limb = branch(trunk, figure.find_place(clap, index, beat, half_width, edit rng), edit rng)
-    figure.branches += path(limb)
-    figure.twigs += twigs(limb, 3, edit rng)
-    figure.add_tips(limb, clap, index, beat, edit rng)
+    var limb = trunk
+    if index > 0 {
+      limb = branch(trunk, find_place(laid_out, clap, index, beat, half_width, edit rng), edit rng)
+      figure.branches += path(limb)
+      figure.twigs += twigs(limb, 3, edit rng)
+    }
+
+    laid_out.append(tips_at(limb[limb.size - 1], clap, index, beat))
+    figure.add_tips(limb, clap.slowed(speed), index, speed.stretch(beat), edit rng)
   }
 
   figure
@@ -62,8 +75,8 @@ fn draw(bolt: Bolt, beat: Int, half_width: F64, edit rng: Rng) -> Figure {
 // Where a clap's limb ends. That's anywhere well out on its own side of the trunk, unless it would
 // crowd a circle there. Then it's the nearest place on that side that doesn't, or else the
 // roomiest.
-fn Figure.find_place(
-  self,
+fn find_place(
+  tips: [Tip],
   clap: Clap,
   index: Size,
   beat: Int,
@@ -78,7 +91,7 @@ fn Figure.find_place(
   var best = Point {}, most_room = -1.0
   for x in [wanted] + others {
     place = polar(radius, side_of(index) * (x / radius).asin())
-    room = room_between(@tips, tips_at(place, clap, index, beat))
+    room = room_between(tips, tips_at(place, clap, index, beat))
     if room >= elbow_room { return place }
     if room > most_room { (best, most_room) = (place, room) }
   }

@@ -27,6 +27,25 @@ test "an accent's circle doesn't take in a fork that comes an eighth later" {
   expect (tips[4].place - tips[1].place).radius() > 54.0
 }
 
+// The gaps go round until the turn is over, so short ones make a roll that fills it.
+fn roll(weather: Weather, gaps: [u8]) -> List<Int> {
+  var phrase = List<Int>(), at = 2 * weather.beat() - 300
+  while weather.is_listening(at) and not gaps.is_empty() {
+    phrase.push(at)
+    at += 10 + 2 * Int(gaps[phrase.size % gaps.size])
+  }
+
+  phrase
+}
+
+fn expect_own_circles(bolt: Bolt, tips: [Tip]) {
+  for lead in tips.filter(tip => tip.is_lead and bolt.claps[tip.clap].is_accent()) {
+    for tip in tips {
+      expect ((tip.place - lead.place).radius() < 54.0) == (tip.clap == lead.clap)
+    }
+  }
+}
+
 test "whatever is played, each accent's circle holds all of its own forks and no others" (
   weather: Weather,
   twist: Twist,
@@ -34,18 +53,32 @@ test "whatever is played, each accent's circle holds all of its own forks and no
   seed: u32,
   is_narrow: Bool,
 ) {
-  // The gaps go round until the turn is over, so short ones make a roll that fills it.
-  var phrase = List<Int>(), at = 2 * weather.beat() - 300, rng = random.new(seed)
-  while weather.is_listening(at) and not gaps.is_empty() {
-    phrase.push(at)
-    at += 10 + 2 * Int(gaps[phrase.size % gaps.size])
+  var rng = random.new(seed)
+  bolt = compose(weather, roll(weather, gaps), twist, edit rng)
+  tips = of(weather, seed, 1, bolt, if is_narrow { 290.0 } else { 520.0 }).tips
+  expect_own_circles(bolt, tips)
+}
+
+test "a slowed bolt keeps its limbs, with each fork at its new distance and in just its own circle" (
+  weather: Weather,
+  speed: Speed,
+  gaps: List<u8>,
+  seed: u32,
+  is_narrow: Bool,
+) {
+  var rng = random.new(seed)
+  bolt = compose(weather, roll(weather, gaps), :flam, edit rng)
+  half_width = if is_narrow { 290.0 } else { 520.0 }
+  usual = of(weather, seed, 1, bolt, half_width)
+  slow = of(weather, seed, 1, bolt, half_width, speed: speed)
+  expect (slow.trunk, slow.twigs) == (usual.trunk, usual.twigs)
+  expect slow.tips.map(tip => tip.fork) == bolt.slowed(speed).forks()
+
+  ring_meters = F64(weather.ring_meters) * [1.0, 1.5, 2.0][Int(speed)]
+  for i, tip in slow.tips {
+    expect tip.place.radius().is_near(100.0 * F64(tip.fork.meters) / ring_meters, 0.001)
+    if tip.is_lead { expect (tip.place - usual.tips[i].place).radius() < 0.2 }
   }
 
-  bolt = compose(weather, phrase, twist, edit rng)
-  tips = of(weather, seed, 1, bolt, if is_narrow { 290.0 } else { 520.0 }).tips
-  for lead in tips.filter(tip => tip.is_lead and bolt.claps[tip.clap].is_accent()) {
-    for tip in tips {
-      expect ((tip.place - lead.place).radius() < 54.0) == (tip.clap == lead.clap)
-    }
-  }
+  expect_own_circles(bolt, slow.tips)
 }
