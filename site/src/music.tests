@@ -1,3 +1,6 @@
+import ./speed { Speed }
+import ./weather { Weather }
+
 fn times(cues: [Cue], voice: Voice) -> List<Int> {
   cues.filter(cue => cue.note.voice == voice).map(cue => cue.at)
 }
@@ -42,4 +45,57 @@ test "the band stops when the night does" {
   var night = Night(:shower, 1)
   night.advance(139_000)
   expect times(cues_between(night, 139_000, 142_000), :drip) == [139_500]
+}
+
+// Cues a practice as the page does, with a frame after each of these gaps in turn.
+fn cue_practice(edit practice: Practice, gaps: [Int], until: Int) -> List<Cue> {
+  var cues = List<Cue>(), clock = practice.current.start() - 500, from = clock, frame = 0
+  while clock < until and not practice.is_over {
+    cues.append(practice_cues_between(practice, from, clock + 450))
+    from = clock + 450
+    clock += gaps[frame % gaps.size]
+    frame += 1
+    practice.advance(clock)
+  }
+
+  cues
+}
+
+test "each beat and tick sounds once as a practice slows down, however the time is divided" (
+  gaps: List<u8>,
+) {
+  var practice = Practice(Night(:tempest, 1), [0], :full)
+  practice.strike(2000)
+  practice.advance(5760)
+
+  // The second failure's flash is at 8640. Then a beat is 1080 ms, from 14,400.
+  practice.strike(8640 + 2000)
+  cues = cue_practice(edit practice, gaps.map(gap => gap + 20) + [50], 27_500)
+    .filter(cue => cue.at < 27_360)
+  expect times(cues, :drip)
+    == List.filled_by(12, i => 5760 + 720 * i) + List.filled_by(12, i => 14_400 + 1080 * i)
+  expect times(cues, :tick)
+    == List.filled_by(48, i => 14_400 + 270 * i).filter(at => at % 1080 != 360)
+  expect times(cues, :thunder)[6..].map(at => at - 18_720) == [2160, 3780, 4320, 5940, 6210, 7560]
+}
+
+test "ticks divide a slow beat as its storm does, and full speed has none" {
+  cases: List<(Weather, Speed, List<Int>)> = [
+    (:shower, :full, []),
+    (:shower, :two_thirds, [562]),
+    (:shower, :half, [750]),
+    (:squall, :two_thirds, [450, 900]),
+    (:squall, :half, [600, 1200]),
+    (:tempest, :half, [360, 720, 1080]),
+  ]
+  (weather, speed, ticks) = each(cases)
+  practice = Practice(Night(weather, 1), [0], speed)
+  expect times(practice_cues_between(practice, 0, practice.current.tempo.beat()), :tick) == ticks
+}
+
+test "after the last bolt is learned, one drip closes its turn and nothing is counted in" {
+  var practice = Practice(Night(:tempest, 1), [0], :half)
+  for at in [2880, 5040, 5760, 7920, 8280, 10_080] { practice.strike(at) }
+  cues = practice_cues_between(practice, 11_500, 11_950)
+  expect cues.map(cue => (cue.at, cue.note.voice)) == [(11_520, :drip)]
 }

@@ -9,6 +9,7 @@ pub table Voice | seconds: F64 | level: F64 | wetness: F64 {
   handpan       | 2.0          | 0.26       | 0.5
   chime         | 1.2          | 0.07       | 0.7
   drip          | 0.12         | 0.2        | 0.15
+  tick          | 0.05         | 0.07       | 0.05
   bass          | 2.8          | 0.2        | 0.0
   pad           | 7.5          | 0.04       | 0.6
   rain          | 6.0          | 0.045      | 0.0
@@ -102,6 +103,7 @@ pub fn render(voice: Voice, rate: F64) -> List<F32> {
       :handpan => handpan(time)
       :chime => chime(time)
       :drip => glide(750.0, 1500.0, 0.02, time) * decay(time, 0.02)
+      :tick => sine(24.0 * d2, time) * decay(time, 0.008)
       :bass => bass(time)
       :pad => pad(time) * swell
       :rain => rain(noise.next(), edit first, edit second) * swell
