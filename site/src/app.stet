@@ -1,9 +1,11 @@
 // A game in which a drummer on a porch trades phrases with a thunderstorm.
 import ./bests
-import ./hud { CountIn, Progress, Prompt }
+import ./choices { BeforePractice }
+import ./hud { CountIn, PracticeProgress, PracticePrompt, Progress, Prompt }
 import ./last_duet
 import ./map { StormMap }
-import ./pause { Paused }
+import ./pause { Paused, PracticePaused }
+import ./rehearsal
 import ./session
 import ./speaker { Speaker, WebAudio }
 import ./summary { Summary }
@@ -22,35 +24,58 @@ fn is_drum_key(event: KeyEvent) -> Bool {
   event.key.char_count() == 1 or event.code.starts_with("Key")
 }
 
+// A practice starts from the title or a summary, so at most one of the two is ever playing.
+live is_playing = session.mode == :playing or rehearsal.mode == :playing
+live has_drum = rehearsal.has_screen or not session.is_playback
+
+fn pause() {
+  if rehearsal.has_screen { rehearsal.pause() } else { session.pause() }
+}
+
+fn strike(time_stamp: F64) {
+  if rehearsal.has_screen { rehearsal.strike(time_stamp) } else { session.strike(time_stamp) }
+}
+
 fn press(event: KeyEvent) {
-  if session.mode != :playing { return }
+  if not @is_playing { return }
   if event.key == "Escape" {
     event.prevent_default()
-    if not event.repeat { session.pause() }
-  } else if is_drum_key(event) and not session.is_playback {
+    if not event.repeat { pause() }
+  } else if is_drum_key(event) and @has_drum {
     event.prevent_default()
-    if not event.repeat { session.strike(event.time_stamp) }
+    if not event.repeat { strike(event.time_stamp) }
   }
 }
 
 view Page() {
-  live is_on_porch = session.mode is :playing | :paused
-
   <main class="dark" on.keydown={press(event)}>
     <div class="scene">
       <StormMap/>
-      if @is_on_porch {
-        if not session.is_playback { <DrumPad/> }
+      if rehearsal.mode is :playing | :paused {
+        <DrumPad/>
+        <PracticeProgress/>
+        <CountIn time_left={-rehearsal.since_flash} beat={rehearsal.practice.current.tempo.beat()}/>
+      } else if session.mode is :playing | :paused {
+        if @has_drum { <DrumPad/> }
         <Progress/>
-        <CountIn/>
+        <CountIn
+          time_left={session.plays_from - session.stage.clock}
+          beat={session.night.weather.beat()}
+        />
       }
     </div>
-    match session.mode {
-      :title => <Title/>
-      :playing | :paused => <Prompt/>
-      :finished => <Summary night={session.night}/>
+    if rehearsal.has_screen {
+      <PracticePrompt/>
+    } else {
+      match session.mode {
+        :title => <Title/>
+        :playing | :paused => <Prompt/>
+        :finished => <Summary night={session.night}/>
+      }
     }
     if session.mode == :paused { <Paused/> }
+    if rehearsal.mode == :choosing { <BeforePractice/> }
+    if rehearsal.mode == :paused { <PracticePaused/> }
   </main>
 }
 
@@ -59,8 +84,8 @@ view DrumPad() {
   <button
     class="drum-pad"
     aria-label="Strike the snare"
-    autofocus={session.mode == :playing}
-    on.pointerdown={if event.button == 0 { session.strike(event.time_stamp) }}
-    on.keydown.enter={if not event.repeat { session.strike(event.time_stamp) }}
+    autofocus={@is_playing}
+    on.pointerdown={if event.button == 0 { strike(event.time_stamp) }}
+    on.keydown.enter={if not event.repeat { strike(event.time_stamp) }}
   ></button>
 }

@@ -1,6 +1,8 @@
-// What the page tells the drummer at each point of a night.
+// What the page tells the drummer at each point of a night or a practice.
+import ./bolt { Bolt }
 import ./night { Night }
-import ./round { Round, sight_at, twist_at }
+import ./practice { Attempt, Practice }
+import ./round { Round, Sight, sight_at, twist_at }
 import ./weather { first_ring, last_ring }
 
 pub data Caption { title: Text, detail: Text }
@@ -14,10 +16,10 @@ pub fn caption(night: Night) -> Caption {
 }
 
 // Accents are explained while there's still a front to show what's meant.
-pub fn hint(round: Round) -> Text {
-  has_accent = round.bolt().claps.any(clap => clap.is_accent())
-  if has_accent and round.sight() == :fronts { return "Circled forks are one accent. Strike once." }
-  round.sight().hint
+pub fn hint(bolt: Bolt, sight: Sight) -> Text {
+  has_accent = bolt.claps.any(clap => clap.is_accent())
+  if has_accent and sight == :fronts { return "Circled forks are one accent. Strike once." }
+  sight.hint
 }
 
 // Where a bolt's rhythm came from, and what the storm did to it.
@@ -40,4 +42,22 @@ fn invitation(round: Round) -> Text {
   next = sight_at(round.index + 1)
   if next != round.sight() { return "Play a phrase. Next up: {next.title.lower_ascii()}." }
   "Play any rhythm from beat {first_ring} to beat {last_ring}. It becomes the next bolt."
+}
+
+// How the last try went, and what comes next.
+pub fn between_tries(practice: Practice, last: Attempt) -> Caption {
+  (claps, strays) = (last.meeting.bolt.claps.size, last.meeting.stray_count())
+  met = last.meeting.taps.size - strays
+  is_same_bolt = last.position == practice.current.position
+  verdict = match last.showing() {
+    :listening => "You listened."
+    :failed => "Not yet."
+    :clean => if is_same_bolt { "Clean." } else { "Learned!" }
+  }
+
+  bolt = if is_same_bolt { "the same bolt" } else { "bolt {practice.lesson().index + 1}" }
+  Caption {
+    title: "{met} of {claps} met · {strays.with_noun("stray", "strays")}",
+    detail: "{verdict} Next is {bolt}, at {practice.current.tempo.speed.phrase}.",
+  }
 }

@@ -115,3 +115,29 @@ pub fn finish(tab: BrowserTab) {
 pub fn store_last_duet(tab: BrowserTab) {
   tab.store(:local, "last-duet", `{"written":"b032ebd9_squall.7.1500.375"}`)
 }
+
+// The waits between taps that meet a shower's opening at full speed, from its flash.
+pub const clean_opening = [1500, 1500, 1500, 750]
+
+// Opens the choices with this button, makes these, and returns at the first flash.
+pub fn start_practice(tab: BrowserTab, button: Str, choices: [Str], beat: Int) {
+  tab.set_frame_rate(4)
+  tab.click(button)
+  for choice in choices { tab.click(choice) }
+  tab.click("Start")
+  wait(Duration.from_ms(500 + 4 * beat))
+}
+
+// Practices a shower from the title, with the choices as they are in a new browser.
+pub fn practice_shower() -> BrowserTab {
+  tab = open_tab("/")
+  start_practice(tab, "Practice", [], 750)
+  tab
+}
+
+// The bolt's number, the sight and the speed.
+pub fn heading(tab: BrowserTab) -> List<Text> {
+  tab.texts(css(".progress > :first-child .label, .progress h2"))
+}
+
+pub fn prompt(tab: BrowserTab) -> Text { tab.texts(css(".prompt [role=status]"))[0] }

@@ -15,6 +15,7 @@ h2 { font: italic 600 1.6rem / 1.15 var(--font-heading); letter-spacing: 0 }
 .label { font-size: 0.75rem; letter-spacing: 0.12em; text-transform: uppercase; color: var(--faint); white-space: nowrap }
 .hint { color: var(--faint); font-size: 0.9rem }
 .points { margin-left: auto; text-align: right }
+.speed { white-space: nowrap }
 .progress button { flex: none; border: 1px solid var(--line); pointer-events: auto }
 .total { font: 600 2.2rem / 1.1 var(--font-heading); font-variant-numeric: lining-nums tabular-nums }
 

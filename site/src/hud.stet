@@ -1,10 +1,16 @@
-// The figures and prompts that surround the map during a night.
+// The figures and prompts that surround the map during a night or a practice.
 import icons { Icon }
-import ./caption { caption, hint }
+import ./caption { Caption, between_tries, caption, hint }
+import ./rehearsal
 import ./round { count_in_beats, round_count }
 import ./score
 import ./session
 import ./staff { AnswerNotes, MeetingNotes, Staff }
+
+const get_ready = Caption {
+  title: "Get ready",
+  detail: "Press Space or any letter, or tap the map.",
+}
 
 pub view Progress() {
   live index = session.night.round.index
@@ -16,7 +22,7 @@ pub view Progress() {
       <p class="label">"Bolt {@index + 1} of {round_count}"</p>
       <h2 key={@sight.name}>{@sight.title}</h2>
       if not session.is_playback and session.night.turn() == :thunder {
-        <p class="hint">{hint(session.night.round)}</p>
+        <p class="hint">{hint(session.night.round.bolt(), @sight)}</p>
       }
     </div>
     <div class="points">
@@ -25,15 +31,37 @@ pub view Progress() {
       </p>
       <p class="total">{(@earlier_points + score.points(session.night.round)).with_commas()}</p>
     </div>
-    <button class="ghost icon" aria-label="Pause" on.click={session.pause()}>
-      <Icon name={icons.pause}/>
-    </button>
+    <PauseButton on.press={session.pause()}/>
   </header>
+}
+
+pub view PracticeProgress() {
+  live lesson = rehearsal.practice.lesson()
+  live speed = rehearsal.practice.current.tempo.speed
+
+  <header class="progress">
+    <div>
+      <p class="label">"Bolt {@lesson.index + 1}"</p>
+      <h2>{rehearsal.sight.title}</h2>
+      <p class="hint">{hint(@lesson.bolt, rehearsal.sight)}</p>
+    </div>
+    <div class="points">
+      <p class="label">"Practice"</p>
+      <h2 class="speed" key={@speed.name}>{@speed.title}</h2>
+    </div>
+    <PauseButton on.press={rehearsal.pause()}/>
+  </header>
+}
+
+view PauseButton(on.press) {
+  <button class="ghost icon" aria-label="Pause" on.click={on.press()}>
+    <Icon name={icons.pause}/>
+  </button>
 }
 
 pub view Prompt() {
   live turn = session.night.turn()
-  live words = caption(session.night)
+  live words = if session.is_counting_in { get_ready } else { caption(session.night) }
 
   <footer class="prompt" class.answering={@turn == :answer}>
     <div role="status">
@@ -42,9 +70,6 @@ pub view Prompt() {
           if @turn == :answer { "The drummer answers" } else { "The storm calls" }
         </h2>
         <p>"This is a recording."</p>
-      } else if session.is_counting_in {
-        <h2>"Get ready"</h2>
-        <p>"Press Space or any letter, or tap the map."</p>
       } else {
         <h2>{@words.title}</h2>
         <p>{@words.detail}</p>
@@ -55,15 +80,15 @@ pub view Prompt() {
 }
 
 view TurnStaff() {
-  live weather = session.night.weather
+  live beat = session.night.weather.beat()
   live is_running = not session.is_counting_in and session.night.turn() != :passing
 
-  <Staff weather={@weather} now={if @is_running { session.night.in_turn() } else { none }}>
+  <Staff beat={@beat} now={if @is_running { session.night.in_turn() } else { none }}>
     if session.night.turn() == :answer {
-      <AnswerNotes weather={@weather} strokes={session.night.round.answer}/>
+      <AnswerNotes beat={@beat} strokes={session.night.round.answer}/>
     } else {
       <MeetingNotes
-        weather={@weather}
+        beat={@beat}
         meeting={session.night.round.meeting}
         now={session.judged_since_flash}
         shows_coming={@is_running and session.night.round.sight() == :fronts}
@@ -72,10 +97,39 @@ view TurnStaff() {
   </Staff>
 }
 
+// A count-in looks back at the last try, if there was one.
+pub view PracticePrompt() {
+  live is_running = rehearsal.since_flash >= 0
+  live last = if @is_running { none } else { rehearsal.practice.last }
+  live shown = @last else rehearsal.practice.current
+  live beat = @shown.tempo.beat()
+  live words = if @is_running {
+    Caption { title: "Meet the thunder", detail: "Meet every clap with no stray, or just listen." }
+  } else if @last is some(last) {
+    between_tries(rehearsal.practice, last)
+  } else {
+    get_ready
+  }
+
+  <footer class="prompt">
+    <div role="status">
+      <h2>{@words.title}</h2>
+      <p>{@words.detail}</p>
+    </div>
+    <Staff beat={@beat} now={if @is_running { rehearsal.since_flash } else { none }}>
+      <MeetingNotes
+        beat={@beat}
+        meeting={@shown.meeting}
+        now={if @last is none { rehearsal.judged_since_flash } else { @shown.tempo.turn() }}
+        shows_coming={@is_running and rehearsal.sight == :fronts}
+      />
+    </Staff>
+  </footer>
+}
+
 // The beats that are left before play begins.
-pub view CountIn() {
-  live beats_left =
-    (session.plays_from - session.stage.clock).ceil_div(session.night.weather.beat())
+pub view CountIn(time_left: Int, beat: Int) {
+  live beats_left = time_left.ceil_div(beat)
 
   if 0 < @beats_left <= count_in_beats {
     <p class="count-in" key={@beats_left}>"{@beats_left}"</p>

@@ -1,13 +1,17 @@
 // The map: its distance rings, and the storm that plays across them.
+import ./bolt { Bolt }
 import ./figure
 import ./landscape { Landscape }
 import ./lightning { Channel, ForkTip, Front, flash_level }
+import ./meeting { Meeting }
 import ./point { Point, ring_spacing }
 import ./porch { Porch, Verdict }
-import ./round { Round }
+import ./rehearsal
+import ./round { RoundIndex, Sight }
 import ./session
 import ./sweep { Marks, Sweep }
-import ./weather { Weather, first_ring, last_ring }
+import ./tempo { Tempo }
+import ./weather { first_ring, last_ring }
 
 // This much of the map is always shown. A wider window shows more to each side.
 const view_box = "-320 -830 640 970"
@@ -20,10 +24,12 @@ const label_reach = 24.0
 
 var window_size = Window.size()
 
+live is_by_title = session.mode == :title and not rehearsal.has_screen
+
 // How far the map can be seen to each side of the drum, at least.
 live room = {
   (width, height) = @window_size
-  has_panel = session.mode == :title and width > min(700, height)
+  has_panel = @is_by_title and width > min(700, height)
   taken = if has_panel { min(panel_width, width / 2) } else { 0 }
   max(485.0 * F64(width - taken) / F64(max(height, 1)), 320.0)
 }
@@ -42,8 +48,23 @@ task follow_window {
 }
 
 pub view StormMap() {
-  live has_flashed = session.stage.clock >= session.night.flash_time(session.night.round.index)
-  live flash = if @has_flashed { flash_level(session.night.since_flash()) } else { 0.0 }
+  live is_practice = rehearsal.has_screen
+  live stage = if @is_practice { rehearsal.stage } else { session.stage }
+  live tempo = if @is_practice {
+    rehearsal.practice.current.tempo
+  } else {
+    Tempo { weather: session.night.weather }
+  }
+
+  live flash_time = if @is_practice {
+    rehearsal.practice.current.flash
+  } else {
+    session.night.flash_time(session.night.round.index)
+  }
+
+  live has_flashed = @stage.clock >= @flash_time
+  live since_flash = if @is_practice { rehearsal.since_flash } else { session.night.since_flash() }
+  live flash = if @has_flashed { flash_level(@since_flash) } else { 0.0 }
 
   <Landscape view_box={view_box} flash={0.75 * @flash}/>
   <svg
@@ -57,15 +78,33 @@ pub view StormMap() {
       <Glow id="storm-glow" color="#8fd3ff"/>
       <Glow id="lamp-glow" color="#ffbf66"/>
     </defs>
-    <Rings weather={session.night.weather}/>
-    if @has_flashed { <Answer/> }
-    <Porch strokes={session.stage.stroke_count}/>
-    <Verdict stage={session.stage}/>
-    if @has_flashed {
+    <Rings ring_meters={@tempo.ring_meters()}/>
+    if @has_flashed and not @is_practice { <Answer/> }
+    <Porch strokes={@stage.stroke_count}/>
+    <Verdict stage={@stage}/>
+    if @has_flashed and @is_practice {
+      <Storm
+        key={@flash_time}
+        tempo={@tempo}
+        seed={rehearsal.practice.seed}
+        index={rehearsal.practice.lesson().index}
+        bolt={rehearsal.practice.lesson().bolt}
+        meeting={rehearsal.practice.current.meeting}
+        sight={rehearsal.sight}
+        since_flash={@since_flash}
+        judged_since_flash={rehearsal.judged_since_flash}
+      />
+    } else if @has_flashed {
       <Storm
         key="{session.night.seed} {session.night.round.index}"
-        round={session.night.round}
-        since_flash={session.night.since_flash()}
+        tempo={@tempo}
+        seed={session.night.seed}
+        index={session.night.round.index}
+        bolt={session.night.round.bolt()}
+        meeting={session.night.round.meeting}
+        sight={session.night.round.sight()}
+        since_flash={@since_flash}
+        judged_since_flash={session.judged_since_flash}
       />
     }
   </svg>
@@ -80,16 +119,16 @@ view Glow(id: Literal, color: Literal) {
 }
 
 // Each ring has its count on the left, and its distance on the right.
-view Rings(weather: Weather) {
+view Rings(ring_meters: Int) {
   for ring in 1..=last_ring {
     radius = ring_spacing * F64(ring)
     label = label_place(radius)
-    <g class="ring" class.inner={ring < first_ring} class.by-title={session.mode == :title}>
+    <g class="ring" class.inner={ring < first_ring} class.by-title={@is_by_title}>
       <circle r={radius}/>
       if ring >= first_ring {
         <text class="count" x={-label.x} y={label.y}>"{ring}"</text>
         <text class="distance" x={label.x} y={label.y}>
-          "{(ring * weather.ring_meters).with_commas()} m"
+          "{(ring * ring_meters).with_commas()} m"
         </text>
       }
     </g>
@@ -115,27 +154,32 @@ view Answer() {
   }
 }
 
-view Storm(round: Round, since_flash: Int) {
-  // Naming these first means that the shape is worked out once, and not for every frame.
-  live weather = session.night.weather
-  live seed = session.night.seed
-  live index = round.index
-  live bolt = round.bolt()
-  live shape = figure.of(@weather, @seed, @index, @bolt, @half_width)
-  live beat = @weather.beat()
+// `bolt` is as it is at full speed, and the meeting has it as it's heard.
+view Storm(
+  tempo: Tempo,
+  seed: u32,
+  index: RoundIndex,
+  bolt: Bolt,
+  meeting: Meeting,
+  sight: Sight,
+  since_flash: Int,
+  judged_since_flash: Int,
+) {
+  live shape = figure.of(tempo.weather, seed, index, bolt, @half_width, speed: tempo.speed)
+  live beat = tempo.beat()
 
   // By the flash alone, only a faint afterimage stays.
-  live afterimage = if round.sight() == :flash { 0.14 } else { 0.55 }
-  live is_unlit = round.sight() == :flash and since_flash > @beat
-  live is_past = since_flash >= @weather.turn()
+  live afterimage = if sight == :flash { 0.14 } else { 0.55 }
+  live is_unlit = sight == :flash and since_flash > @beat
+  live is_past = since_flash >= tempo.turn()
 
   <g class="storm" class.past={@is_past} class.unlit={@is_unlit}>
     <Channel figure={@shape} brightness={min(1.0, @afterimage + 2.0 * flash_level(since_flash))}/>
     for i, tip in @shape.tips key i {
       <ForkTip
         tip={tip}
-        fate={round.meeting.fate(tip.clap, session.judged_since_flash)}
-        is_accent={@bolt.claps[tip.clap].is_accent()}
+        fate={meeting.fate(tip.clap, judged_since_flash)}
+        is_accent={bolt.claps[tip.clap].is_accent()}
       />
     }
   </g>
@@ -144,8 +188,8 @@ view Storm(round: Round, since_flash: Int) {
   for tip in @shape.tips.filter(tip => tip.is_lead) key tip.clap {
     <Front
       tip={tip}
-      is_accent={@bolt.claps[tip.clap].is_accent()}
-      sight={round.sight()}
+      is_accent={bolt.claps[tip.clap].is_accent()}
+      sight={sight}
       since_flash={since_flash}
       beat={@beat}
     />

@@ -1,21 +1,28 @@
-// The volume and the timing correction, which are kept in this browser.
+// The volume, the timing correction and the choices for practice, which are kept in this browser.
 import icons { Icon }
 import json { Json }
 import storage
 import widgets/dialog
 import ./music { Note }
+import ./round { Sight }
 import ./speaker { Speaker }
+import ./speed { Speed }
 import ./timing { Lag, longest_lag }
 
 type Volume = Int where 0 <= it <= 100
 
-data Preferences { volume: Volume = 85, lag: Lag = 0 }
+data Preferences { volume: Volume = 85, lag: Lag = 0, sight: Sight = :fronts, speed: Speed = :full }
 Preferences is Json
 
 live saved = storage.slot("preferences", Preferences {})
 
 pub live volume: Int = @saved.value.volume
 pub live lag: Lag = @saved.value.lag
+pub live sight: Sight = @saved.value.sight
+pub live speed: Speed = @saved.value.speed
+
+pub fn set_sight(choice: Sight) { @saved.change(it => it.sight = choice) }
+pub fn set_speed(choice: Speed) { @saved.change(it => it.speed = choice) }
 
 // Returns false if that changed nothing. Another tab may have set it, without this one hearing.
 pub fn set_lag(ms: Int) -> ignorable Bool {

@@ -1,4 +1,5 @@
 // One exchange: the storm's bolt, the taps that met it, and the drummer's answer.
+import json { Json }
 import ./bolt { Bolt }
 import ./composer { Twist }
 import ./meeting { Meeting }
@@ -9,6 +10,8 @@ pub table Sight | title: Str           | hint: Str                              
   fading        | "Into the rain"      | "The sound fades from view. Follow it in."    | 2
   flash         | "By the flash alone" | "One ring is one beat. Count from the flash." | 3
 }
+
+pub Sight is Json
 
 // What the storm does with each bolt of a night. Each new sight starts with a plain echo.
 const twists: List<Twist> = [

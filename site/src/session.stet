@@ -8,7 +8,7 @@ import ./preferences
 import ./round { count_in_beats, round_count, rounds_per_sight }
 import ./score { tally }
 import ./speaker { Speaker }
-import ./stage { Stage, lead_in, sound_stroke, wake_speaker, whole_ms }
+import ./stage { Stage, lead_in, new_seed, sound_stroke, wake_speaker, whole_ms }
 import ./weather { Weather }
 
 // Behind the title, a demonstration plays in silence.
@@ -39,8 +39,6 @@ pub live is_playback = @recording is not none
 // Taps that arrive late may still meet a clap, so it's called missed by this slower clock.
 pub live judged_since_flash =
   @night.since_flash() - (if @is_playback { 0 } else { preferences.lag })
-
-fn new_seed() -> u32 { u32(Random.below(1_000_000_000)) }
 
 pub fn start(weather: Weather) {
   @night = Night(weather, new_seed())

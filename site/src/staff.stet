@@ -1,51 +1,51 @@
 // One turn as a line of music, with the claps above the line and the drummer's strokes below it.
 import ./meeting { Fate, Meeting, Tap }
 import ./score { grade_of }
-import ./weather { Weather, beats_per_turn, first_ring, last_ring }
+import ./weather { beats_per_turn, first_ring, last_ring }
 
 // How far along the staff a time is, as a percentage.
-fn along(weather: Weather, at: Int) -> F64 { (100.0 * F64(at) / F64(weather.turn())).round_to(2) }
+fn along(beat: Int, at: Int) -> F64 { (100.0 * F64(at) / F64(beat * beats_per_turn)).round_to(2) }
 
 // Without a time, there's no playhead.
-pub view Staff(weather: Weather, now: Int?, children: view()) {
+pub view Staff(beat: Int, now: Int?, children: view()) {
   <div class="staff" aria-hidden="true">
-    for beat in 0..beats_per_turn {
+    for count in 0..beats_per_turn {
       <span
         class="beat"
-        class.heard={first_ring <= beat <= last_ring}
-        class.current={now is some(time) and time / weather.beat() == beat}
-        style.left="{along(weather, beat * weather.beat())}%"
+        class.heard={first_ring <= count <= last_ring}
+        class.current={now is some(time) and time / beat == count}
+        style.left="{along(beat, count * beat)}%"
       >
-        if beat > 0 { <b>"{beat}"</b> }
+        if count > 0 { <b>"{count}"</b> }
       </span>
     }
     children()
     if now is some(time) {
-      <span class="playhead" style.left="{along(weather, time)}%"></span>
+      <span class="playhead" style.left="{along(beat, time)}%"></span>
     }
   </div>
 }
 
 // Showing the claps that are still on their way gives the bolt away, so it's the caller's choice.
-pub view MeetingNotes(weather: Weather, meeting: Meeting, now: Int, shows_coming: Bool) {
+pub view MeetingNotes(beat: Int, meeting: Meeting, now: Int, shows_coming: Bool) {
   for index, clap in meeting.bolt.claps key index {
     fate = meeting.fate(index, now)
     if shows_coming or fate != :coming {
       <span
         class="clap {clap_tone(fate)}"
         class.accent={clap.is_accent()}
-        style.left="{along(weather, clap.at)}%"
+        style.left="{along(beat, clap.at)}%"
       ></span>
     }
   }
   for index, tap in meeting.taps key index {
-    <span class="tap {tap_tone(meeting, tap)}" style.left="{along(weather, tap.at)}%"></span>
+    <span class="tap {tap_tone(meeting, tap)}" style.left="{along(beat, tap.at)}%"></span>
   }
 }
 
-pub view AnswerNotes(weather: Weather, strokes: List<Int>) {
+pub view AnswerNotes(beat: Int, strokes: List<Int>) {
   for index, at in strokes key index {
-    <span class="note" style.left="{along(weather, at)}%"></span>
+    <span class="note" style.left="{along(beat, at)}%"></span>
   }
 }
 

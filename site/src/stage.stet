@@ -54,6 +54,8 @@ pub fn Stage.show(edit self, stroke: Stroke, at: Int) {
   @stroke_count += 1
 }
 
+pub fn new_seed() -> u32 { u32(Random.below(1_000_000_000)) }
+
 pub fn whole_ms(time: F64) -> Int { time.round().to_int_clamped() }
 
 pub fn wake_speaker() {

@@ -96,9 +96,9 @@ view BoltCard(night: Night, round: Round) {
       }
     </svg>
     <div class="notes">
-      <Staff weather={night.weather} now={none}>
+      <Staff beat={night.weather.beat()} now={none}>
         <MeetingNotes
-          weather={night.weather}
+          beat={night.weather.beat()}
           meeting={round.meeting}
           now={night.weather.turn()}
           shows_coming={false}

@@ -2,6 +2,7 @@
 import ./bests
 import ./last_duet
 import ./preferences { PreferencesButton }
+import ./rehearsal
 import ./session
 import ./sharing { Invitation }
 import ./weather { Weather }
@@ -42,6 +43,7 @@ pub view Title() {
     <Invitation/>
     <div class="start">
       <button class="primary" autofocus on.click={session.start(@weather)}>"Play"</button>
+      <button on.click={rehearsal.offer_storm(@weather)}>"Practice"</button>
       <PreferencesButton/>
     </div>
     <p class="advice">

@@ -1,0 +1,115 @@
+import test_tabs { css, open_tab, wait }
+import ./helpers {
+  Silent, clean_opening, drum, fork_rings, front_rings, heading, heard, places, practice_shower,
+  prompt, start_practice, storms,
+}
+
+with test_tabs, Speaker = Silent {}
+
+test "a clean try makes a bolt learned, and the next is counted in at once, with no answer" {
+  tab = practice_shower()
+  expect heading(tab) == ["Bolt 1", "Sound in sight", "Full speed"]
+  expect tab.is_focused("Strike the snare") and tab.count(css(".total")) == 0
+  drum(tab, clean_opening)
+  expect heard(:snare) == [1500, 3000, 4500, 5250] and heard(:chime) == heard(:snare)
+  wait(750ms)
+  for count in ["4", "3", "2", "1"] {
+    expect prompt(tab) == "4 of 4 met · 0 strays Learned! Next is bolt 2, at full speed."
+    expect tab.texts(css(".count-in")) == [count] and heading(tab)[0] == "Bolt 2"
+    wait(749ms)
+    expect tab.count(css(".fork, .front, .sweep")) == 0
+    wait(1ms)
+  }
+
+  expect tab.count(css(".fork")) >= 3 and tab.count(css(".tap, .count-in")) == 0
+  expect heard(:thunder) == [1500, 3000, 4500, 5250] and heard(:tick).is_empty()
+}
+
+test "two failures slow a bolt, whatever listening is between, and it's learned back at full speed" {
+  tab = practice_shower()
+  drum(tab, [1500, 1500, 1500])
+  wait(1500ms)
+  expect prompt(tab) == "3 of 4 met · 0 strays Not yet. Next is the same bolt, at full speed."
+  expect places(tab, ".tap") == [25.0, 50.0, 75.0] and places(tab, ".clap.missed") == [87.5]
+  wait(9s)
+  expect prompt(tab) == "0 of 4 met · 0 strays You listened. Next is the same bolt, at full speed."
+
+  drum(tab, [3000 + 1500, 700, 800, 1500, 750])
+  wait(750ms)
+  expect prompt(tab) == "4 of 4 met · 1 stray Not yet. Next is the same bolt, at two thirds."
+  expect places(tab, ".tap.stray") == [36.67] and places(tab, ".clap") == [25.0, 50.0, 75.0, 87.5]
+  wait(4499ms)
+  expect tab.count(css(".fork")) == 0
+  wait(1ms)
+  expect fork_rings(tab) == [2.0, 4.0, 6.0, 7.0] and heading(tab)[2] == "Two thirds"
+  expect tab.texts(css(".ring .distance"))
+    == ["750 m", "1,125 m", "1,500 m", "1,875 m", "2,250 m", "2,625 m"]
+
+  drum(tab, [2250, 2250, 2250, 1125])
+  wait(1125ms)
+  expect prompt(tab) == "4 of 4 met · 0 strays Clean. Next is the same bolt, at full speed."
+  expect heard(:thunder)[12..].map(at => at - 28_500) == [2250, 4500, 6750, 7875]
+  wait(3s)
+  drum(tab, clean_opening)
+  wait(750ms)
+  expect prompt(tab) == "4 of 4 met · 0 strays Learned! Next is bolt 2, at full speed."
+}
+
+test "at half speed the margin is 600 ms, and a tap is corrected and matched as in a night" {
+  tab = open_tab("/")
+  tab.click("Sound and timing")
+  tab.type("Timing correction", "60")
+  tab.click("Done")
+  tab.click("Tempest")
+  start_practice(tab, "Practice", ["Half speed"], 1440)
+  for (at, figures) in [
+    (2339, "0 of 6 met · 0 strays You listened."),
+    (2340, "0 of 6 met · 1 stray Not yet."),
+    (3080, "1 of 6 met · 0 strays Not yet."),
+    (3081, "0 of 6 met · 1 stray Not yet."),
+  ] {
+    drum(tab, [at])
+    wait(Duration.from_ms(11_520 - at))
+    expect prompt(tab) == "{figures} Next is the same bolt, at half speed."
+    wait(5760ms)
+  }
+
+  expect heard(:thunder)[..6] == [2880, 5040, 5760, 7920, 8280, 10_080]
+  pulse = (heard(:drip) + heard(:tick)).sorted()
+  expect pulse == List.filled_by(pulse.size, i => 360 * Int(i) - 5760) and pulse.size > 4 * 48
+}
+
+test "in every storm and at every speed, sound crosses one ring in a beat" {
+  storm = each(storms)
+  (speed, halves) = each(("Full speed", 2), ("Two thirds", 3), ("Half speed", 4))
+  (beat, ring_meters) = (storm.beat * halves / 2, storm.ring_meters * halves / 2)
+  tab = open_tab("/")
+  tab.click(storm.title)
+  start_practice(tab, "Practice", [speed], beat)
+  rings = storm.opening.map(meters => (F64(meters) / F64(storm.ring_meters)).round_to(2))
+  expect fork_rings(tab) == rings
+  expect tab.texts(css(".ring .distance")).last() == "{(7 * ring_meters).with_commas()} m"
+  wait(Duration.from_ms(2 * beat))
+  expect front_rings(tab, ".spark") == rings.map(ring => (ring - 2.0).round_to(2))
+  expect places(tab, ".playhead") == [25.0]
+  wait(Duration.from_ms(6 * beat))
+  expect heard(:thunder) == storm.opening.map(meters => 3 * meters * halves / 2)
+}
+
+test "each sight shows just what it does in a night, and the first count-in shows nothing" {
+  (choice, fronts, approaches, coming, unlit) = each(
+    ("Sound in sight", 4, 1, 4, 0),
+    ("Into the rain", 3, 0, 0, 0),
+    ("By the flash alone", 0, 0, 0, 1),
+  )
+  (speed, beat) = each(("Full speed", 750), ("Half speed", 1500))
+  tab = open_tab("/")
+  tab.set_frame_rate(4)
+  for button in ["Practice", choice, speed, "Start"] { tab.click(button) }
+  wait(Duration.from_ms(499 + 4 * beat))
+  expect tab.is_visible("Get ready") and tab.count(css(".fork, .front, .clap")) == 0
+  wait(Duration.from_ms(1 + 3 * beat / 2))
+  expect heading(tab) == ["Bolt 1", choice, speed]
+  expect [".front", ".approach", ".clap", ".unlit"].map(part => tab.count(css(part)))
+    == [fronts, approaches, coming, unlit]
+}
