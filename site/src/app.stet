@@ -6,6 +6,7 @@ import ./last_duet
 import ./map { StormMap }
 import ./pause { Paused, PracticePaused }
 import ./rehearsal
+import ./report { Report }
 import ./session
 import ./speaker { Speaker, WebAudio }
 import ./summary { Summary }
@@ -64,7 +65,9 @@ view Page() {
         />
       }
     </div>
-    if rehearsal.has_screen {
+    if rehearsal.mode == :finished {
+      <Report practice={rehearsal.practice}/>
+    } else if rehearsal.has_screen {
       <PracticePrompt/>
     } else {
       match session.mode {

@@ -141,3 +141,11 @@ pub fn heading(tab: BrowserTab) -> List<Text> {
 }
 
 pub fn prompt(tab: BrowserTab) -> Text { tab.texts(css(".prompt [role=status]"))[0] }
+
+pub fn pause_and(tab: BrowserTab, button: Str) {
+  tab.click("Pause")
+  tab.click(button)
+}
+
+// Each of the report's rows: the bolt, its tries and how it ended.
+pub fn report(tab: BrowserTab) -> List<Text> { tab.texts(css(".report tbody tr")) }

@@ -1,4 +1,5 @@
 import widgets/dialog
+import ./choices { Choices }
 import ./preferences { Sliders }
 import ./rehearsal
 import ./session
@@ -26,9 +27,11 @@ pub view PracticePaused() {
   <PauseDialog on.close={rehearsal.count_in()}>
     <p class="muted">"Bolt {@number} will start again at {@speed.phrase}, after a count-in."</p>
     <Sliders/>
+    <Choices/>
     <div class="row">
       <button class="primary" autofocus on.click={rehearsal.count_in()}>"Resume"</button>
-      <button class="ghost" on.click={rehearsal.leave()}>"Finish"</button>
+      <button on.click={rehearsal.skip()}>"Skip this bolt"</button>
+      <button class="ghost" on.click={rehearsal.finish()}>"Finish"</button>
     </div>
   </PauseDialog>
 }

@@ -11,7 +11,11 @@ import ./weather { Weather }
 // This many failed tries in a row make the next one slower.
 const patience = 2
 
-pub type Outcome = unfinished | learned | skipped
+pub table Outcome | title: Str {
+  unfinished      | "Unfinished"
+  learned         | "Learned"
+  skipped         | "Skipped"
+}
 
 // One bolt, as it was at full speed, and how it has gone. Listening doesn't count as a try.
 pub data Lesson { index: RoundIndex, bolt: Bolt, tries: Int = 0, outcome: Outcome = :unfinished }

@@ -10,7 +10,7 @@ import ./speed { Speed }
 import ./stage { Stage, lead_in, new_seed, sound_stroke, wake_speaker, whole_ms }
 import ./weather { Weather }
 
-pub type Mode = off | choosing | playing | paused
+pub type Mode = off | choosing | playing | paused | finished
 
 pub var mode = Mode.off
 pub var practice = Practice(Night(:shower, 0), [0], :full)
@@ -68,6 +68,18 @@ pub fn pause() {
 
 fn rewind() { @stage.set_clock(@practice.current.start() - lead_in) }
 
+pub fn skip() {
+  if @mode != :paused { return }
+  @practice.skip()
+  if @practice.is_over { finish() } else { count_in() }
+}
+
+// The map behind the report is left bare.
+pub fn finish() {
+  rewind()
+  @mode = :finished
+}
+
 pub fn leave() { @mode = :off }
 
 task pause_when_away {
@@ -99,7 +111,7 @@ task keep_time {
 fn step(frame_time: F64) {
   zero = @stage.follow(frame_time)
   @practice.advance(@stage.clock)
-  if @practice.is_over { return leave() }
+  if @practice.is_over { return finish() }
 
   (from, to) = @stage.cue_ahead()
   for cue in practice_cues_between(@practice, from, to) {

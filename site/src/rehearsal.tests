@@ -1,7 +1,7 @@
-import test_tabs { css, open_tab, wait }
+import test_tabs { css, open_blank_tab, open_tab, role, wait }
 import ./helpers {
-  Silent, clean_opening, drum, fork_rings, front_rings, heading, heard, places, practice_shower,
-  prompt, start_practice, storms,
+  Silent, clean_opening, drum, fork_rings, front_rings, heading, heard, pause_and, places, report,
+  practice_shower, prompt, start_practice, storms,
 }
 
 with test_tabs, Speaker = Silent {}
@@ -23,6 +23,12 @@ test "a clean try makes a bolt learned, and the next is counted in at once, with
 
   expect tab.count(css(".fork")) >= 3 and tab.count(css(".tap, .count-in")) == 0
   expect heard(:thunder) == [1500, 3000, 4500, 5250] and heard(:tick).is_empty()
+  for _ in 2..=6 { pause_and(tab, "Skip this bolt") }
+  expect report(tab) == ["Bolt 1 1 Learned"] + [2, 3, 4, 5, 6].map(n => "Bolt {n} 0 Skipped")
+  tab.press("space")
+  expect tab.texts(css("h1")) == ["1 of 6 bolts learned"]
+  tab.click("Back")
+  expect tab.is_focused("Play") and tab.count(css(".best")) == 0
 }
 
 test "two failures slow a bolt, whatever listening is between, and it's learned back at full speed" {
@@ -53,6 +59,8 @@ test "two failures slow a bolt, whatever listening is between, and it's learned 
   drum(tab, clean_opening)
   wait(750ms)
   expect prompt(tab) == "4 of 4 met · 0 strays Learned! Next is bolt 2, at full speed."
+  pause_and(tab, "Finish")
+  expect report(tab) == ["Bolt 1 4 Learned"] + [2, 3, 4, 5, 6].map(n => "Bolt {n} 0 Unfinished")
 }
 
 test "at half speed the margin is 600 ms, and a tap is corrected and matched as in a night" {
@@ -77,6 +85,8 @@ test "at half speed the margin is 600 ms, and a tap is corrected and matched as 
   expect heard(:thunder)[..6] == [2880, 5040, 5760, 7920, 8280, 10_080]
   pulse = (heard(:drip) + heard(:tick)).sorted()
   expect pulse == List.filled_by(pulse.size, i => 360 * Int(i) - 5760) and pulse.size > 4 * 48
+  pause_and(tab, "Finish")
+  expect report(tab)[0] == "Bolt 1 3 Unfinished"
 }
 
 test "in every storm and at every speed, sound crosses one ring in a beat" {
@@ -112,4 +122,108 @@ test "each sight shows just what it does in a night, and the first count-in show
   expect heading(tab) == ["Bolt 1", choice, speed]
   expect [".front", ".approach", ".clap", ".unlit"].map(part => tab.count(css(part)))
     == [fronts, approaches, coming, unlit]
+}
+
+test "choices made in a pause apply to the try that starts again, and are kept for practice alone" {
+  tab = open_tab("/")
+  start_practice(tab, "Practice", ["By the flash alone"], 750)
+  for _ in 0..6 {
+    expect tab.count(css(".front, .clap")) == 0 and tab.count(css(".fork")) == 4
+    wait(250ms)
+  }
+
+  tab.press("space")
+  wait(500ms)
+  pause_and(tab, "Into the rain")
+  tab.click("Two thirds")
+  expect tab.is_visible("Bolt 1 will start again at two thirds, after a count-in.")
+  tab.click("Resume")
+  expect heading(tab) == ["Bolt 1", "Into the rain", "Two thirds"]
+  drum(tab, [500 + 4500 + 2250, 2250, 2250, 1125])
+  wait(1125ms)
+  pause_and(tab, "Finish")
+  expect report(tab)[0] == "Bolt 1 1 Learned"
+
+  tab.reload()
+  tab.click("Practice")
+  expect tab.texts(css("dialog [aria-pressed=true]")) == ["Into the rain", "Two thirds"]
+  tab.click("Cancel")
+  skipped = Speaker.play.calls.size
+  tab.click("Play")
+  wait(5s)
+  expect heard(:drip, skipped: skipped)[4..7] == [0, 750, 1500]
+  expect tab.is_visible("Sound in sight") and tab.count(css(".front")) == 4
+}
+
+test "however practice is paused, it falls silent, and a try that's all but over isn't counted" {
+  tab = practice_shower()
+  drum(tab, clean_opening)
+  wait(749ms)
+  match each("escape", "button", "leave", "hide") {
+    "escape" => tab.press("escape")
+    "button" => tab.click("Pause")
+    "leave" => for _ in 0..2 { tab.press("tab") }
+    else => tab.hide()
+  }
+
+  notes = Speaker.play.calls.size
+  wait(60s)
+  tab.show()
+  expect tab.is_visible(role(:dialog)) and tab.count(css(".fork, .clap, .tap")) == 0
+  expect Speaker.hush.calls.size == 1 and Speaker.play.calls.size == notes
+  tab.type("Volume", "30")
+  tab.press("escape")
+  expect tab.is_focused("Strike the snare") and Speaker.set_volume.calls.last()?.args.percent == 30
+  wait(3500ms + 6s)
+  expect heard(:thunder, skipped: notes) == [1500, 3000, 4500, 5250]
+  pause_and(tab, "Finish")
+  expect report(tab)[0] == "Bolt 1 0 Unfinished"
+}
+
+test "a count-in after a pause still shows the last try, unless a bolt was skipped" {
+  tab = practice_shower()
+  drum(tab, [1500])
+  wait(9s)
+  pause_and(tab, "Half speed")
+  tab.click("Resume")
+  expect prompt(tab) == "1 of 4 met · 0 strays Not yet. Next is the same bolt, at half speed."
+  expect places(tab, ".tap") == [25.0]
+  pause_and(tab, "Skip this bolt")
+  expect tab.is_visible("Get ready") and tab.count(css(".clap, .tap")) == 0
+  expect heading(tab) == ["Bolt 2", "Sound in sight", "Half speed"]
+  pause_and(tab, "Finish")
+  expect report(tab)[..2] == ["Bolt 1 1 Skipped", "Bolt 2 0 Unfinished"]
+}
+
+test "settings from before there was practice are kept, and it starts with the usual choices" {
+  tab = open_blank_tab()
+  tab.store(:local, "preferences", `{"volume":30,"lag":60}`)
+  tab.visit("/")
+  tab.click("Practice")
+  expect tab.texts(css("dialog [aria-pressed=true]")) == ["Sound in sight", "Full speed"]
+  tab.click("Half speed")
+  tab.click("Start")
+  tab.click("Pause")
+  expect tab.value("Volume") == "30" and tab.value("Timing correction") == "60"
+}
+
+test "two tabs practice at once, each at its own chosen speed, and both their choices are kept" {
+  first = practice_shower()
+  second = open_tab("/")
+  for button in ["Practice", "Half speed", "Start"] { second.click(button) }
+  drum(first, clean_opening)
+  wait(750ms)
+  expect prompt(first) == "4 of 4 met · 0 strays Learned! Next is bolt 2, at full speed."
+  pause_and(first, "Into the rain")
+  expect heading(second) == ["Bolt 1", "Sound in sight", "Half speed"]
+  first.reload()
+  first.click("Practice")
+  expect first.texts(css("dialog [aria-pressed=true]")) == ["Into the rain", "Half speed"]
+}
+
+test "the choices apply even if the browser can't save them" {
+  tab = open_tab("/")
+  tab.set_storage_full(true)
+  start_practice(tab, "Practice", ["Into the rain", "Half speed"], 1500)
+  expect heading(tab) == ["Bolt 1", "Into the rain", "Half speed"] and tab.count(css(".fork")) == 4
 }
