@@ -149,3 +149,14 @@ pub fn pause_and(tab: BrowserTab, button: Str) {
 
 // Each of the report's rows: the bolt, its tries and how it ended.
 pub fn report(tab: BrowserTab) -> List<Text> { tab.texts(css(".report tbody tr")) }
+
+// Starts a recording with this button, and returns at its summary.
+pub fn skip_through(tab: BrowserTab, button: Str) {
+  tab.click(button)
+  pause_and(tab, "Skip to the end")
+}
+
+pub fn link(tab: BrowserTab) -> Text {
+  tab.click("Copy a link")
+  tab.copied() else panic("no link was copied")
+}

@@ -1,21 +1,12 @@
 import test_tabs { BrowserTab, css, open_blank_tab, open_tab, wait }
-import ./helpers { Silent, drum, finish, fork_rings, heard, start_night, store_last_duet }
+import ./helpers {
+  Silent, drum, finish, fork_rings, heard, link, skip_through, start_night, store_last_duet,
+}
 import ./speaker { Speaker }
 
 with test_tabs, Speaker = Silent {}
 
 const offer = "Hear your last duet"
-
-fn skip_through(tab: BrowserTab, button: Str) {
-  tab.click(button)
-  tab.click("Pause")
-  tab.click("Skip to the end")
-}
-
-fn link(tab: BrowserTab) -> Text {
-  tab.click("Copy a link")
-  tab.copied() else panic("no link was copied")
-}
 
 fn points(tab: BrowserTab) -> Text { tab.texts(css("dd"))[0] }
 

@@ -63,6 +63,11 @@ pub fn Practice.new(night: Night, indexes: [RoundIndex], chosen: Speed) -> Pract
   Practice { weather: night.weather, seed: night.seed, lessons, chosen, current }
 }
 
+// The bolts that had a missed clap or a stray, in order.
+pub fn missed_bolts(night: Night) -> List<RoundIndex> {
+  night.rounds().filter(round => not round.meeting.is_clean()).map(round => round.index)
+}
+
 pub fn Practice.lesson(self) -> read Lesson { @lessons[@current.position] }
 
 // A stroke counts only in the current try, so let the time pass first.

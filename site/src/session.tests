@@ -56,6 +56,7 @@ test "striking a beat after the flash for each ring meets every clap of a night,
   for i, at in claps { expect (at - struck[i]).abs() <= 5 }
   expect tab.texts(css("h1")) == ["The storm calls you kin"]
   expect tab.texts(css("dd"))[1..4] == ["100%", "{claps.size} of {claps.size}", "0"]
+  expect not tab.is_visible("Practice missed bolts") and tab.count("Practice this bolt") == 12
 }
 
 test "the thunder plays back what the drummer played" {

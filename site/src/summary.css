@@ -22,10 +22,11 @@ dd { margin: 0; font: 600 clamp(1.3rem, 4vw, 1.8rem) / 1.2 var(--font-heading); 
 .limit { text-align: center; font-size: 0.9rem; color: var(--faint) }
 
 ol { display: grid; grid-template-columns: repeat(6, 1fr); gap: 0.6rem; margin: 0; padding: 0; list-style: none }
-li { min-width: 0; margin: 0; padding: 0.55rem 0.65rem; border: 1px solid var(--line); border-radius: var(--radius); background: #111933 }
+li { display: flex; flex-direction: column; min-width: 0; margin: 0; padding: 0.55rem 0.65rem; border: 1px solid var(--line); border-radius: var(--radius); background: #111933 }
 .heading { display: flex; flex-wrap: wrap; justify-content: space-between; gap: 0 0.4rem; font-size: 0.75rem }
 .heading span, small { color: var(--faint) }
-small { display: block; font-size: 0.72rem; line-height: 1.3 }
+small { display: block; flex: 1; margin-bottom: 0.4rem; font-size: 0.72rem; line-height: 1.3 }
+li button { padding-inline: 0.3rem }
 .notes { font-size: 0.65rem; margin-bottom: 0.3rem }
 
 svg { display: block; width: 100%; height: auto; margin: 0.3rem 0 }

@@ -4,7 +4,9 @@ import ./duet
 import ./figure
 import ./night { Night }
 import ./point { ring_spacing }
+import ./practice { missed_bolts }
 import ./preferences
+import ./rehearsal
 import ./round { Round }
 import ./score
 import ./session
@@ -16,6 +18,7 @@ import ./weather { first_ring, last_ring }
 // The focus goes to the heading and not to a button, since the drummer may still be pressing Space.
 pub view Summary(night: Night) {
   live tally = score.tally(night.rounds())
+  live missed = missed_bolts(night)
 
   // A recording says nothing of how late the listener's own taps arrive.
   live own_lean = if session.is_playback {
@@ -42,6 +45,9 @@ pub view Summary(night: Night) {
       <button class="primary" on.click={session.start(night.weather)}>
         if session.is_playback { "Play this storm" } else { "Play again" }
       </button>
+      if not @missed.is_empty() {
+        <button on.click={rehearsal.offer(night, @missed)}>"Practice missed bolts"</button>
+      }
       <button on.click={session.listen_to(duet.of(night))}>"Listen back"</button>
       <ShareButton performance={duet.of(night)}/>
       <button on.click={session.show_title(night.weather)}>"Choose a storm"</button>
@@ -84,7 +90,7 @@ view BoltCard(night: Night, round: Round) {
 
   <li>
     <p class="heading">
-      <b>"Bolt {round.index + 1}"</b>
+      <b id="bolt-{round.index}">"Bolt {round.index + 1}"</b>
       <span>"{@tally.met} of {@tally.claps} met · {@tally.points.with_commas()}"</span>
     </p>
     <svg viewBox="-760 -880 1520 800" aria-hidden="true">
@@ -106,5 +112,12 @@ view BoltCard(night: Night, round: Round) {
       </Staff>
     </div>
     <small>{origin_of(round)}</small>
+    <button
+      class="small"
+      aria-describedby="bolt-{round.index}"
+      on.click={rehearsal.offer(night, [round.index])}
+    >
+      "Practice this bolt"
+    </button>
   </li>
 }

@@ -1,5 +1,8 @@
-import test_tabs { BrowserTab, becomes_true, css, open_tab }
-import ./helpers { Silent, drum, finish, number_in, places, start_night }
+import test_tabs { BrowserTab, becomes_true, css, open_tab, wait }
+import ./helpers {
+  Silent, clean_opening, drum, finish, fork_rings, heading, heard, link, skip_through, number_in,
+  pause_and, places, prompt, report, start_night, start_practice,
+}
 import ./speaker { Speaker }
 
 with test_tabs, Speaker = Silent {}
@@ -87,4 +90,90 @@ test "nights that are played in three tabs at once keep the best of each storm" 
   tabs[1].click("Choose a storm")
   expect tabs[1].texts(css(".storms .best")) == ["Best 200", "Best 100"]
   expect tabs[1].has_text("Tempest", "Best 100")
+}
+
+fn card_button(number: Int) -> Text {
+  css("li:nth-child({number}) button", text: "Practice this bolt")
+}
+
+test "a card's bolt keeps its number and its shape, and its accent is still one at half speed" {
+  set_time_limit(120s)
+  tab = start_night()
+  drum(tab, [6000 + 1356, 324, 1320, 1500])
+  wait(1500ms)
+  expect fork_rings(tab) == [1.95, 2.06, 4.0, 6.0]
+  shape = [".trunk", ".twigs"].map(part => tab.attribute(css(".channel {part}"), "d"))
+  finish(tab)
+
+  skipped = Speaker.play.calls.size
+  start_practice(tab, card_button(2), ["Half speed"], 1500)
+  expect heading(tab) == ["Bolt 2", "Sound in sight", "Half speed"]
+  expect [".trunk", ".twigs"].map(part => tab.attribute(css(".channel {part}"), "d")) == shape
+
+  // A ring is now 500 m, and the forks are at 976, 1003, 2000 and 3000.
+  expect fork_rings(tab) == [1.95, 2.01, 4.0, 6.0]
+  expect tab.count(css(".tie")) == 1 and tab.count(css(".fork.yours")) == 4
+  drum(tab, [2928, 3072, 3000])
+  wait(3s)
+  expect heard(:thunder, skipped: skipped) == [2928, 6000, 9000]
+  expect report(tab) == ["Bolt 2 1 Learned"]
+}
+
+test "practicing the missed bolts leaves the summary, the best and the last duet as they were" {
+  set_time_limit(120s)
+  tab = start_night()
+  drum(tab, clean_opening)
+  finish(tab)
+  (screen, sent) = (tab.screen(), link(tab))
+  saved = ["bests", "last-duet"].map(key => tab.stored(:local, key))
+
+  // These taps are late, which would move the summary's average if it heard of them.
+  start_practice(tab, "Practice missed bolts", [], 750)
+  drum(tab, [1600, 1500, 1500, 750])
+  wait(650ms)
+  expect prompt(tab) == "4 of 4 met · 0 strays Learned! Next is bolt 3, at full speed."
+  pause_and(tab, "Skip this bolt")
+  pause_and(tab, "Finish")
+  expect report(tab)
+    == ["Bolt 2 1 Learned", "Bolt 3 0 Skipped"]
+      + List.filled_by(9, i => "Bolt {i + 4} 0 Unfinished")
+
+  tab.click("Back")
+  expect figures(tab)[0] == "Points, a new best 400"
+    and tab.screen() == screen
+    and link(tab) == sent
+  expect ["bests", "last-duet"].map(key => tab.stored(:local, key)) == saved
+  tab.reload()
+  expect tab.texts(css(".best")) == ["Best 400"]
+  skip_through(tab, "Hear your last duet")
+  expect link(tab) == sent
+}
+
+// The first bolt is met with a stray, the answer brings back its rhythm, and that's met cleanly.
+test "a bolt with just a stray counts as missed, and a clean one doesn't" {
+  tab = open_tab("/?duet=shower.7.1500.700.800.1500.750.2250.1500.1500.3000.1500.1500")
+  skip_through(tab, "Hear the duet you were sent")
+  tab.click("Practice missed bolts")
+  tab.click("Start")
+  pause_and(tab, "Finish")
+  expect report(tab).size == 11
+    and report(tab)[..2] == ["Bolt 1 0 Unfinished", "Bolt 3 0 Unfinished"]
+}
+
+test "a recording's bolt is practiced with your own drum, and nothing is saved of it" {
+  tab = open_tab("/?duet=squall.7.1800.1500")
+  skip_through(tab, "Hear the duet you were sent")
+  screen = tab.screen()
+  skipped = Speaker.play.calls.size
+  start_practice(tab, card_button(1), [], 900)
+  expect tab.is_focused("Strike the snare")
+  drum(tab, [1800, 1500, 300, 1800, 900])
+  wait(900ms)
+  expect heard(:snare, skipped: skipped) == [1800, 3300, 3600, 5400, 6300]
+  expect report(tab) == ["Bolt 1 1 Learned"]
+
+  tab.click("Back")
+  expect figures(tab)[0] == "Points 200" and tab.screen() == screen
+  tab.click("Choose a storm")
+  expect tab.count(css(".best")) == 0 and not tab.is_visible("Hear your last duet")
 }
