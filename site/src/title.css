@@ -1,15 +1,20 @@
 .title {
+  --space: 1.25rem;
+  --edge: 1.75rem;
+  --side: 2.25rem;
   grid-area: panel;
   position: relative;
-  display: grid;
-  align-content: safe center;
-  gap: 1.25rem;
+  display: flex;
+  flex-direction: column;
+  justify-content: safe center;
+  gap: var(--space);
   width: min(27rem, 50vw);
-  padding: 1.75rem 2.25rem;
+  padding: var(--edge) var(--side);
   overflow-y: auto;
   background: linear-gradient(#0d1228, #080c1a);
   border-right: 1px solid var(--line);
 }
+.title > * { flex: none }
 
 h1 { margin: 0; font: italic 600 3.4rem / 0.95 var(--font-heading); letter-spacing: -0.01em; color: var(--drummer) }
 h1 { background: linear-gradient(var(--drummer) 45%, var(--storm) 60%) text; -webkit-text-fill-color: transparent }
@@ -35,12 +40,28 @@ li::marker { font: italic 600 1.1rem var(--font-heading); color: var(--drummer) 
 .storms small { grid-column: 1; color: var(--faint) }
 .best { grid-area: 1 / 2 / 3; align-self: center; font-size: 0.85rem; color: var(--drummer) }
 
-.start { display: flex; align-items: center; gap: 0.5rem }
-.primary { flex: 1; height: 3rem; font-size: 1.15rem }
+/* However small the panel is, and wherever it's scrolled to, this stays in view. */
+.pinned {
+  position: sticky;
+  inset-block: calc(-1 * var(--edge));
+  display: grid;
+  gap: 0.5rem;
+  margin: -0.5rem calc(-1 * var(--side));
+  padding: 0.5rem var(--side);
+  background: #090d1d;
+  box-shadow: 0 0 0.3rem 0.1rem #090d1d;
+}
+.pinned :global(.alert) { margin: 0 }
+#below-play { margin-top: calc(-1 * var(--space)); scroll-margin-bottom: 0.5rem }
+.storms button, .title > button { scroll-margin-bottom: 7rem }
+
+.start { display: flex; flex-wrap: wrap; align-items: center; justify-content: center; gap: 0.25rem 0.5rem }
+.primary, .practice { flex: 1; height: 3rem }
+.primary { font-size: 1.15rem }
 .advice { margin: 0; font-size: 0.8rem; line-height: 1.45; color: var(--faint) }
 
 @media (max-width: 700px) and (orientation: portrait) {
-  .title { grid-area: prompt; width: auto; max-height: 72dvh; gap: 0.75rem; padding: 1rem; border: 0 }
+  .title { grid-area: prompt; width: auto; max-height: 72dvh; --space: 0.75rem; --edge: 1rem; --side: 1rem; border: 0 }
   h1 { line-height: 1.15; font-size: min(1.9rem, 7.6vw); text-align: center; background: none; -webkit-text-fill-color: currentColor }
   h1 small { display: inline; font-size: 1rem }
   ol { gap: 0.3rem; font-size: 0.85rem }
@@ -48,7 +69,7 @@ li::marker { font: italic 600 1.1rem var(--font-heading); color: var(--drummer) 
 }
 
 @media (max-height: 700px) and (orientation: landscape) {
-  .title { gap: 0.7rem; padding: 1rem 1.5rem }
+  .title { --space: 0.7rem; --edge: 1rem; --side: 1.5rem }
   h1 { font-size: 1.9rem; line-height: 1.15; background: none; -webkit-text-fill-color: currentColor }
   h1 small { display: inline; font-size: 1rem }
   ol { gap: 0.3rem; font-size: 0.85rem }

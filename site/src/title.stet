@@ -10,6 +10,15 @@ import ./weather { Weather }
 pub view Title() {
   live weather = session.night.weather
 
+  // Play is pinned in view. This brings the storms and the last duet out from behind it.
+  task show_choices {
+    loop {
+      await next_draw()
+      Window.scroll_into_view("below-play")
+      await Window.wait_for(["resize"])
+    }
+  }
+
   <section class="title">
     <h1>"Drumming " <small>"With the"</small> " Thunder"</h1>
     <ol>
@@ -39,13 +48,15 @@ pub view Title() {
     if last_duet.performance is some(performance) {
       <button on.click={session.listen_to(performance)}>"Hear your last duet"</button>
     }
-    // A small window scrolls to Play, so this has to be next to that to be seen.
-    <Invitation/>
-    <div class="start">
-      <button class="primary" autofocus on.click={session.start(@weather)}>"Play"</button>
-      <button on.click={rehearsal.offer_storm(@weather)}>"Practice"</button>
-      <PreferencesButton/>
+    <div class="pinned">
+      <Invitation/>
+      <div class="start">
+        <button class="primary" autofocus on.click={session.start(@weather)}>"Play"</button>
+        <button class="practice" on.click={rehearsal.offer_storm(@weather)}>"Practice"</button>
+        <PreferencesButton/>
+      </div>
     </div>
+    <div id="below-play"></div>
     <p class="advice">
       "Turn your sound on. Drum with Space, any letter, or a tap on the map. The screen flashes once for each of twelve bolts."
     </p>

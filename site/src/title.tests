@@ -1,5 +1,5 @@
-import test_tabs { css, open_tab, wait }
-import ./helpers { Silent, drum, fork_rings }
+import test_tabs { BrowserTab, css, open_blank_tab, open_tab, wait }
+import ./helpers { Silent, drum, fork_rings, store_last_duet }
 import ./speaker { Speaker }
 
 with test_tabs, Speaker = Silent {}
@@ -37,4 +37,32 @@ test "a silent demonstration plays behind the title, in the storm that's chosen,
   expect fork_rings(tab) == opening
   wait(48s)
   expect fork_rings(tab) == opening and Speaker.play.calls.is_empty()
+}
+
+fn expect_in_view(tab: BrowserTab, targets: [Str]) {
+  panel = tab.bounding_box(css(".title"))
+  for box in targets.map(target => tab.bounding_box(target)) {
+    expect panel.x <= box.x and box.x + box.width <= panel.x + panel.width
+    expect panel.y <= box.y and box.y + box.height <= panel.y + panel.height
+  }
+}
+
+test "Play, Practice and an invitation stay in view as a phone turns, and as the title scrolls" {
+  set_time_limit(120s)
+  (address, pinned) =
+    each(("/", "Sound and timing"), ("/?duet=shower.7.1500", "Hear the duet you were sent"))
+  tab = open_blank_tab()
+  tab.resize(390, 750)
+  store_last_duet(tab)
+  tab.visit(address)
+  tab.set_frame_rate(2)
+  for (width, height) in [(740, 340), (320, 480), (568, 260), (390, 750)] {
+    tab.resize(width, height)
+    expect_in_view(tab, ["Play", "Practice", pinned, "Hear your last duet"])
+    expect not tab.bounding_box("Hear your last duet").overlaps(tab.bounding_box(css(".pinned")))
+    for distance in [1000.0, -1000.0] {
+      tab.scroll_by(css(".title"), 0.0, distance)
+      expect_in_view(tab, ["Play", "Practice", pinned])
+    }
+  }
 }
