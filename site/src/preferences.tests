@@ -151,7 +151,7 @@ test "a correction that's already at its limit isn't offered again, and the summ
   finish(tab)
   expect tab.texts(css("dd"))[0] == "280" and tab.texts(css("dd")).last() == "60 ms {side}"
   expect tab.texts(css(".actions button"))
-    == ["Play again", "Listen back", "Copy a link", "Choose a storm"]
+    == ["Play again", "Practice missed bolts", "Listen back", "Copy a link", "Choose a storm"]
   expect tab.texts(css(".limit")) == [limit_sentence("260 ms {side}")]
 
   tab.click("Listen back")
@@ -185,5 +185,5 @@ test "a summary doesn't take the credit for a correction that another tab has ma
   tab.store(:local, "preferences", `{"volume":85,"lag":60}`, is_heard: false)
   tab.click("Correct for my timing")
   expect tab.texts(css(".actions button"))
-    == ["Play again", "Listen back", "Copy a link", "Choose a storm"]
+    == ["Play again", "Practice missed bolts", "Listen back", "Copy a link", "Choose a storm"]
 }
