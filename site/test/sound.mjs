@@ -44,6 +44,26 @@ test("it does so through slow headphones too, and claps 180 ms apart are told ap
   expectAttacks(levels, [480, 840, 960, 1320, 1380, 1680].map(meters => 3 * meters))
 })
 
+test("at half speed the claps come twice as late, and a tick is heard, softer than a beat", async () => {
+  const levels = await site.run(async () => {
+    for (const button of ["Practice", "Half speed"]) await studio.click(button)
+    // The recording is too short for the whole count-in as well.
+    studio.isSlowToWake = true
+    await studio.click("Start")
+    await studio.find(".count-in", "3")
+    studio.wake()
+    await studio.find(".count-in", "1")
+    await studio.reachFlash()
+    await studio.until(3200)
+    return studio.levels(3200, [0, 1], -1500)
+  })
+
+  // The levels start at the count-in's last beat.
+  const peak = from => Math.max(...levels.slice(from, from + 30))
+  assert.ok(1.5 * peak(700) < peak(750) && peak(750) < peak(0) / 2, `${[0, 700, 750].map(peak)}`)
+  expectAttacks(levels.slice(1500), [3000])
+})
+
 test("a fork to one side of the trunk is louder in that ear", async () => {
   const { sides, left, right } = await site.run(async () => {
     await studio.start("Play")

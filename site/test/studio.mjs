@@ -45,7 +45,7 @@ export function buildStudio() {
     throw new Error(`The page never showed ${selector} ${text}`)
   }
 
-  // All of its times are in milliseconds since the latest flash that `start` saw.
+  // All of its times are in milliseconds since the latest flash that `reachFlash` saw.
   window.studio = {
     baseLatency: 0,
     outputLatency: 0,
@@ -69,6 +69,10 @@ export function buildStudio() {
     async start(button) {
       await studio.click(button)
       await find(".count-in")
+      await studio.reachFlash()
+    },
+
+    async reachFlash() {
       await find(".fork")
       flash = now
     },
@@ -101,13 +105,13 @@ export function buildStudio() {
       await settle()
     },
 
-    // The highest level that reaches the ear in each millisecond, from the flash until `end`. The
+    // The highest level that reaches the ear in each millisecond, from `start` until `end`. The
     // left ear is 0.
-    async levels(end, ears = [0, 1]) {
+    async levels(end, ears = [0, 1], start = 0) {
       take ??= await card.startRendering()
       const channels = ears.map(ear => take.getChannelData(ear))
-      const first = flash - card.wokeAt - studio.baseLatency - studio.outputLatency
-      return Array.from({ length: end }, (_, ms) => {
+      const first = flash + start - card.wokeAt - studio.baseLatency - studio.outputLatency
+      return Array.from({ length: end - start }, (_, ms) => {
         const from = (first + ms) * rate / 1000
         if (from < 0) return 0
         return Math.max(...channels.flatMap(it => [...it.subarray(from, from + rate / 1000)]).map(Math.abs))
