@@ -15,9 +15,13 @@ h2 { font: italic 600 1.6rem / 1.15 var(--font-heading); letter-spacing: 0 }
 .label { font-size: 0.75rem; letter-spacing: 0.12em; text-transform: uppercase; color: var(--faint); white-space: nowrap }
 .hint { color: var(--faint); font-size: 0.9rem }
 .points { margin-left: auto; text-align: right }
-.speed { white-space: nowrap }
 .progress button { flex: none; border: 1px solid var(--line); pointer-events: auto }
 .total { font: 600 2.2rem / 1.1 var(--font-heading); font-variant-numeric: lining-nums tabular-nums }
+
+/* The speed is wider than the points, so the hint gets a row of its own, clear of the rings' labels. */
+.practice { display: grid; grid-template-columns: 1fr auto auto; gap: 0 0.6rem }
+.practice .hint { grid-column: 1 / -1 }
+.speed { white-space: nowrap }
 
 .prompt {
   --turn: var(--storm);

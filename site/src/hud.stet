@@ -39,17 +39,17 @@ pub view PracticeProgress() {
   live lesson = rehearsal.practice.lesson()
   live speed = rehearsal.practice.current.tempo.speed
 
-  <header class="progress">
+  <header class="progress practice">
     <div>
       <p class="label">"Bolt {@lesson.index + 1}"</p>
       <h2>{rehearsal.sight.title}</h2>
-      <p class="hint">{hint(@lesson.bolt, rehearsal.sight)}</p>
     </div>
     <div class="points">
       <p class="label">"Practice"</p>
       <h2 class="speed" key={@speed.name}>{@speed.title}</h2>
     </div>
     <PauseButton on.press={rehearsal.pause()}/>
+    <p class="hint">{hint(@lesson.bolt, rehearsal.sight)}</p>
   </header>
 }
 

@@ -25,9 +25,9 @@ pub view PracticePaused() {
   live speed = rehearsal.practice.current.tempo.speed
 
   <PauseDialog on.close={rehearsal.count_in()}>
-    <p class="muted">"Bolt {@number} will start again at {@speed.phrase}, after a count-in."</p>
     <Sliders/>
     <Choices/>
+    <p class="muted">"Bolt {@number} will start again at {@speed.phrase}, after a count-in."</p>
     <div class="row">
       <button class="primary" autofocus on.click={rehearsal.count_in()}>"Resume"</button>
       <button on.click={rehearsal.skip()}>"Skip this bolt"</button>

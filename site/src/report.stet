@@ -31,6 +31,8 @@ pub view Report(practice: Practice) {
       </h1>
     </header>
     <button class="primary" on.click={rehearsal.leave()}>"Back"</button>
-    <data_table.Table table={@table} label="Bolts practiced" cards={false}/>
+    <div class="lines">
+      <data_table.Table table={@table} label="Bolts practiced" cards={false}/>
+    </div>
   </section>
 }

@@ -103,3 +103,48 @@ for (const [width, height, distances] of windows) {
     })
   })
 }
+
+// Further off, even the nearest ring's distance has four figures.
+const slowStorms = [["Rolling squall", "Half speed", "4,200 m"], ["Summer shower", "Half speed", "3,500 m"]]
+
+for (const [width, height, distances] of windows) {
+  test(`at ${width} by ${height}, they're whole and apart at half speed too`, async () => {
+    for (const [storm, speed, farthest] of slowStorms) {
+      await site.visit({ width, height }, async page => {
+        await page.run(async buttons => {
+          for (const button of buttons) await studio.click(button)
+        }, [storm, "Practice", speed, "Start"])
+        const inPractice = await page.run(readLabels)
+        expectReadable(inPractice)
+        assert.equal(inPractice.labels.length, 6 + distances)
+        if (distances > 0) assert.equal(inPractice.labels.at(-1).text, farthest)
+      })
+    }
+  })
+}
+
+// Scrolls to each of the buttons, and names those that are then cut off or covered.
+async function unreachable(selector) {
+  await studio.find(selector)
+  return [...document.querySelectorAll(selector)].filter(button => {
+    button.scrollIntoView({ block: "center" })
+    const { left, right, top, bottom } = button.getBoundingClientRect()
+    const [x, y] = [(left + right) / 2, (top + bottom) / 2]
+    const edges = [[left + 1, y], [right - 1, y], [x, top + 1], [x, bottom - 1]]
+    return !edges.every(point => button.contains(document.elementFromPoint(...point)))
+  }).map(button => button.textContent)
+}
+
+for (const [width, height] of [[740, 340], [320, 480]]) {
+  test(`at ${width} by ${height}, every button of the choices, the pause and the report can be reached`, async () => {
+    await site.visit({ width, height }, async page => {
+      await page.run(() => studio.click("Practice"))
+      assert.deepEqual(await page.run(unreachable, "dialog button"), [])
+      await page.run(() => studio.click("Start"))
+      await page.run(() => window.dispatchEvent(new Event("blur")))
+      assert.deepEqual(await page.run(unreachable, "dialog :is(button, input)"), [])
+      await page.run(() => studio.click("Finish"))
+      assert.deepEqual(await page.run(unreachable, ".report button"), [])
+    })
+  })
+}
