@@ -106,10 +106,14 @@ spec fn is_further_off(clap: Clap, speed: Speed, slow: Clap) -> Bool {
   }
 }
 
+// Whether `slow` is this bolt from further off, with no clap added, lost or split.
+pub spec fn is_slowed(bolt: Bolt, speed: Speed, slow: Bolt) -> Bool {
+  slow.claps.size == bolt.claps.size
+    and every i in 0..bolt.claps.size { is_further_off(bolt.claps[i], speed, slow.claps[i]) }
+}
+
 pub fn Bolt.slowed(self, speed: Speed) -> Bolt {
-  // No clap is added, lost or split.
-  claim result.claps.size == @claps.size
-  claim every i in 0..@claps.size { is_further_off(@claps[i], speed, result.claps[i]) }
+  claim is_slowed(self, speed, result)
 
   Bolt { claps: @claps.map(clap => clap.slowed(speed)) }
 }

@@ -106,5 +106,5 @@ pub fn Meeting.is_clean(self) -> Bool {
 pub spec fn is_flawless(meeting: Meeting) -> Bool {
   (every clap in 0..meeting.bolt.claps.size {
     any tap in meeting.taps { tap.clap == clap }
-  }) and meeting.stray_count() == 0
+  }) and every tap in meeting.taps { tap.clap is not none }
 }

@@ -206,7 +206,7 @@ fn after_waiting(take night: Night, to: Int) -> Night {
   night
 }
 
-fn after_tap(take meeting: Meeting, at: Int) -> Meeting {
+pub fn after_tap(take meeting: Meeting, at: Int) -> Meeting {
   meeting.tap(at)
   meeting
 }

@@ -1,11 +1,12 @@
 // Some of a night's bolts, each of which is tried until it's learned. Times are in milliseconds
 // since the first flash.
-import ./bolt { Bolt }
-import ./meeting { Meeting }
-import ./night { Night, Stroke }
+import ./bolt { Bolt, is_slowed }
+import ./composer { can_be_met }
+import ./meeting { Meeting, is_flawless }
+import ./night { Night, Stroke, after_tap }
 import ./round { RoundIndex, count_in_beats }
 import ./speed { Speed }
-import ./tempo { Tempo }
+import ./tempo { Tempo, is_fair }
 import ./weather { Weather }
 
 // This many failed tries in a row make the next one slower.
@@ -45,10 +46,38 @@ pub type Practice {
   pub readonly is_over: Bool = false,
   failures: Int = 0,
 }
+  claim @current.position < @lessons.size and @current.tempo.weather == @weather
+  claim 0 <= @failures < patience and Int(@current.tempo.speed) >= Int(@chosen)
+  // A try has just its lesson's claps, and each of them can be met.
+  claim is_slowed(@lessons[@current.position].bolt, @current.tempo.speed, @current.meeting.bolt)
+  claim is_fair(@current.tempo, @current.meeting.bolt)
+  claim every lesson in @lessons { can_be_met(@weather, lesson.bolt) }
+  claim every pub method { is_earned(old self, self) }
+
+// Whether the bolts are all still there, and any that's newly learned was the one being tried, at
+// the chosen speed, with every clap met and no stray.
+spec fn is_earned(before: Practice, after: Practice) -> Bool {
+  after.lessons.size == before.lessons.size and every i in 0..before.lessons.size {
+    (was, now) = (before.lessons[i], after.lessons[i])
+    now.index == was.index
+      and now.bolt == was.bolt
+      and if now.outcome == :learned and was.outcome != :learned {
+        i == before.current.position
+          and before.current.tempo.speed == before.chosen
+          and is_flawless(before.current.meeting)
+      }
+  }
+}
 
 // `indexes` says which of the night's bolts to take.
 pub fn Practice.new(night: Night, indexes: [RoundIndex], chosen: Speed) -> Practice {
   require indexes.size > 0
+  claim result.lessons.size == indexes.size and every i, lesson in result.lessons {
+    lesson == Lesson { index: indexes[i], bolt: night.rounds()[indexes[i]].meeting.bolt }
+  }
+
+  claim (result.chosen, result.current.tempo.speed) == (chosen, chosen)
+  claim result.current.position == 0 and result.current.meeting.taps.is_empty()
 
   rounds = night.rounds()
   lessons = indexes.map(index => Lesson { index, bolt: rounds[index].meeting.bolt })
@@ -65,6 +94,9 @@ pub fn Practice.new(night: Night, indexes: [RoundIndex], chosen: Speed) -> Pract
 
 // The bolts that had a missed clap or a stray, in order.
 pub fn missed_bolts(night: Night) -> List<RoundIndex> {
+  claim result
+    == night.rounds().filter(round => not is_flawless(round.meeting)).map(round => round.index)
+
   night.rounds().filter(round => not round.meeting.is_clean()).map(round => round.index)
 }
 
@@ -72,6 +104,12 @@ pub fn Practice.lesson(self) -> read Lesson { @lessons[@current.position] }
 
 // A stroke counts only in the current try, so let the time pass first.
 pub fn Practice.strike(edit self, at: Int) -> ignorable Stroke {
+  spec offset = at - old @current.flash
+  claim (result != :free) == (not old @is_over and (old @current).tempo.is_listening(offset))
+  claim @current.meeting
+    == if result == :free { old @current.meeting } else { after_tap(old @current.meeting, offset) }
+  claim @lessons == old @lessons and (@chosen, @current.tempo) == (old @chosen, old @current.tempo)
+
   since_flash = at - @current.flash
   if @is_over or not @current.tempo.is_listening(since_flash) { return :free }
   tap = @current.meeting.tap(since_flash)
@@ -80,25 +118,76 @@ pub fn Practice.strike(edit self, at: Int) -> ignorable Stroke {
 
 // Lets time pass, and judges each try that ends.
 pub fn Practice.advance(edit self, to: Int) {
-  while not @is_over and to >= @current.end() { @judge() }
+  claim @is_over or to < @current.end()
+  claim if to < (old @current).end() { identical(self, old self) }
+
+  spec start = self
+  while not @is_over and to >= @current.end() {
+    invariant is_earned(start, self)
+    invariant identical(self, start)
+      or (to >= start.current.end() and (@is_over or @current.meeting.taps.is_empty()))
+
+    @judge()
+  }
 }
 
 fn Practice.judge(edit self) {
+  spec tried = old @current
+  spec counts = tried.meeting.taps.size > 0
+  spec is_clean = counts and is_flawless(tried.meeting)
+  spec is_learned = is_clean and tried.tempo.speed == old @chosen
+  proved require not @is_over
+
+  // Only the bolt that was tried changes, and not if the drummer only listened.
+  claim @lessons.size == old @lessons.size and every i, was in old @lessons {
+    @lessons[i]
+      == if i == tried.position and counts {
+        Lesson {
+          ..was,
+          tries: was.tries + 1,
+          outcome: if is_learned { :learned } else { was.outcome },
+        }
+      } else {
+        was
+      }
+  }
+
+  // Here a speed is its number of steps below full.
+  spec steps = Int(tried.tempo.speed)
+  spec is_second_failure = counts and not is_clean and old @failures == 1
+  claim @failures
+    == if not counts { old @failures } else if is_clean or is_second_failure { 0 } else { 1 }
+  claim Int(@current.tempo.speed)
+    == if is_second_failure {
+      min(steps + 1, 2)
+    } else if is_clean and not is_learned {
+      steps - 1
+    } else {
+      steps
+    }
+
+  claim @chosen == old @chosen and @is_over == (is_learned and tried.position == @lessons.size - 1)
+  claim if not @is_over {
+    @current.position == tried.position + (if is_learned { 1 } else { 0 })
+      and @current.start() == tried.end()
+      and @current.meeting.taps.is_empty()
+  }
+
   (position, speed, end) = (@current.position, @current.tempo.speed, @current.end())
   showing = @current.showing()
   @last = @current
   if showing != :listening { @lessons[position].tries += 1 }
 
   match showing {
-    :listening => @line_up(position, speed, end)
+    :listening => @current = @fresh_try(position, speed, end)
     :clean if speed == @chosen => @move_on(:learned, end)
     :clean => {
       @failures = 0
-      @line_up(position, speed.faster(), end)
+      @current = @fresh_try(position, speed.faster(), end)
     }
     :failed => {
       @failures = (@failures + 1) % patience
-      @line_up(position, if @failures == 0 { speed.slower() } else { speed }, end)
+      @current = @fresh_try(position, if @failures == 0 { speed.slower() } else { speed }, end)
     }
   }
 }
@@ -108,25 +197,34 @@ fn Practice.move_on(edit self, outcome: Outcome, start: Int) {
   @lessons[position].outcome = outcome
   @failures = 0
   @is_over = position + 1 == @lessons.size
-  if not @is_over { @line_up(position + 1, @chosen, start) }
+  if not @is_over { @current = @fresh_try(position + 1, @chosen, start) }
 }
 
-// Puts a fresh try in place of the current one. Its count-in begins at `start`.
-fn Practice.line_up(edit self, position: Size, speed: Speed, start: Int) {
+// A try whose count-in begins at `start`.
+fn Practice.fresh_try(self, position: Size, speed: Speed, start: Int) -> Attempt {
   tempo = Tempo { weather: @weather, speed }
   meeting = Meeting(@lessons[position].bolt.slowed(speed))
-  @current = Attempt { position, tempo, flash: start + count_in_beats * tempo.beat(), meeting }
+  Attempt { position, tempo, flash: start + count_in_beats * tempo.beat(), meeting }
 }
 
 // Forgets the current try's strokes, without counting it.
-pub fn Practice.restart_try(edit self) { @current.meeting = Meeting(@current.meeting.bolt) }
+pub fn Practice.restart_try(edit self) {
+  claim identical(self, Practice { ..old self, current: @current })
+  claim @current.meeting.taps.is_empty() and @current.meeting.first_open == 0
+  claim (@current.position, @current.tempo) == (old @current.position, old @current.tempo)
+
+  @current.meeting = Meeting(@current.meeting.bolt)
+}
 
 // Choosing the same speed again is a change only for someone whom failures have slowed.
 pub fn Practice.choose(edit self, speed: Speed) {
+  claim (@chosen, @current.tempo.speed) == (speed, speed) and @lessons == old @lessons
+  claim if speed != old @chosen { @failures == 0 and @current.meeting.taps.is_empty() }
+
   if speed == @chosen and speed == @current.tempo.speed { return }
+  @current = @fresh_try(@current.position, speed, @current.start())
   @chosen = speed
   @failures = 0
-  @line_up(@current.position, speed, @current.start())
 }
 
 pub fn Practice.skip(edit self) {

@@ -1,7 +1,7 @@
 // The practice that's under way, and the clock that drives it. It covers the title or a summary,
 // and leaves the session behind it alone, so that they're as they were when it's gone.
 import ./music { practice_cues_between }
-import ./night { Night }
+import ./night { Night, Stroke }
 import ./practice { Practice }
 import ./preferences
 import ./round { RoundIndex, Sight }
@@ -91,15 +91,24 @@ task pause_when_away {
 
 // `time_stamp` is the event's own, as in a night.
 pub fn strike(time_stamp: F64) {
+  claim before land(at) {
+    @stage.origin is some(start) and at == whole_ms(time_stamp - start) - preferences.lag
+  }
+
   if @mode != :playing { return }
   arrived = whole_ms(time_stamp - (@stage.origin else return))
 
   // A busy page may not have drawn a frame since the last try ended.
   @practice.advance(arrived)
-  at = arrived - preferences.lag
+  sound_stroke(land(arrived - preferences.lag), time_stamp)
+}
+
+fn land(at: Int) -> Stroke {
+  claim before Practice.strike(_, time) { time == at }
+
   stroke = @practice.strike(at)
   @stage.show(stroke, at)
-  sound_stroke(stroke, time_stamp)
+  stroke
 }
 
 task keep_time {

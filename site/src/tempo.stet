@@ -1,5 +1,5 @@
 // A storm at one of the speeds of practice. Its rings move out, and sound still crosses one a beat.
-import ./bolt { Bolt, ms_per_meter }
+import ./bolt { Bolt, is_slowed, ms_per_meter }
 import ./composer { can_be_met }
 import ./speed { Speed }
 import ./weather { Weather, beats_per_turn, first_ring, last_ring, margin }
@@ -29,9 +29,9 @@ pub spec fn is_fair(tempo: Tempo, bolt: Bolt) -> Bool {
   }
 }
 
-pub proof fn slow_claps_can_be_met(tempo: Tempo, bolt: Bolt) {
-  require can_be_met(tempo.weather, bolt)
-  claim is_fair(tempo, bolt.slowed(tempo.speed))
+pub proof fn slow_claps_can_be_met(tempo: Tempo, bolt: Bolt, slow: Bolt) {
+  require can_be_met(tempo.weather, bolt) and is_slowed(bolt, tempo.speed, slow)
+  claim is_fair(tempo, slow)
 }
 
 // A tap that counts arrives before its try is over, even if it's as late as can be corrected.
