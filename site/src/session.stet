@@ -29,6 +29,9 @@ pub var plays_from = 0
 
 pub var is_new_best = false
 
+// Whether this night's summary has corrected the timing. It's kept here to outlast a practice.
+pub var has_taken_offer = false
+
 // The timing correction under which each bolt's claps were met. A turn has only one, since changing
 // it takes a pause, which starts the turn again.
 pub var corrections = List.filled(round_count, 0)
@@ -164,8 +167,11 @@ fn end_night() {
   proved require @night.is_over()
 
   if @is_playback { @is_new_best = false } else { save_night() }
+  @has_taken_offer = false
   @mode = :finished
 }
+
+pub fn take_offer(lag: Int) { @has_taken_offer = preferences.set_lag(lag) }
 
 fn save_night() {
   // The demonstration is a recording too.

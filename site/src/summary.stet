@@ -66,11 +66,11 @@ pub view Summary(night: Night) {
 
 // This draws nothing if the correction is already about right, or can go no further.
 view CorrectionButton(lean: Int) {
-  var is_done = false
+  live is_done = session.has_taken_offer
   live offer = timing.offer(lean, preferences.lag)
 
   if not @is_done and @offer is none { return }
-  <button disabled={@is_done} on.click={@is_done = preferences.set_lag(@offer else return)}>
+  <button disabled={@is_done} on.click={session.take_offer(@offer else return)}>
     if @is_done { "Timing corrected" } else { "Correct for my timing" }
   </button>
 }

@@ -177,3 +177,21 @@ test "a recording's bolt is practiced with your own drum, and nothing is saved o
   tab.click("Choose a storm")
   expect tab.count(css(".best")) == 0 and not tab.is_visible("Hear your last duet")
 }
+
+test "a summary that has corrected the timing still says so after a practice, and the next doesn't" {
+  set_time_limit(120s)
+  tab = start_night()
+  drum(tab, [1560, 1500])
+  finish(tab)
+  tab.click("Correct for my timing")
+  screen = tab.screen()
+  start_practice(tab, card_button(1), [], 750)
+  pause_and(tab, "Skip this bolt")
+  tab.click("Back")
+  expect tab.is_disabled("Timing corrected") and tab.screen() == screen
+
+  tab.click("Play again")
+  drum(tab, [3500 + 1620, 1500])
+  finish(tab)
+  expect tab.is_enabled("Correct for my timing")
+}
