@@ -15,7 +15,7 @@ Strike the snare with Space, any letter or other character, or a tap on the map.
 2. **Meet the thunder.** Strike as each clap reaches the porch. Circled forks are one accent, and take one tap.
 3. **Answer back.** On your turn, play any rhythm from beat 2 to beat 7. It becomes the next bolt, and the forks that came from you are amber.
 
-A night has twelve bolts. For four you can see the sound coming, for four it fades on the way, and the last four you read from the flash and its afterimage. There are three storms, which play in eighths, triplets and sixteenths. Afterward you can listen back, or copy a link that plays your duet to a friend. Your last duet stays on the title. If you're always marked late or early, set the timing correction under "Sound and timing".
+A night has twelve bolts. For four you can see the sound coming, for four it fades on the way, and the last four you read from the flash and its afterimage. There are three storms, which play in eighths, triplets and sixteenths. Afterward you can listen back, or copy a link that plays your duet to a friend. Your last duet stays on the title. To work on a bolt until you have it, choose "Practice". If you're always marked late or early, set the timing correction under "Sound and timing".
 
 ## What the brief left open
 
@@ -64,6 +64,7 @@ What the ticket left open:
 - The ticks sound in a slow try's count-in too.
 - The pause marks your chosen speed, and says which the next try is at. If failures have slowed you, pressing your chosen speed again counts as a change, and brings you back to it. Otherwise it changes nothing.
 - "Skip this bolt" goes straight on to the next bolt's count-in, which shows no last try. The count-in after "Resume" shows the last try that was finished.
+- The pause's sliders are the usual ones. So if you change the timing correction there, the summary that you go back to offers a correction from the new value.
 - Choices that are made in another tab apply to the next practice, and not to one that's under way.
 
 ## The rules, and how they're checked
@@ -83,17 +84,22 @@ These hold for every input. A proof says nothing of a call that panics, as one w
 - **A bolt scores just what's given above,** which is never below zero, or above one perfect tap for each clap. A night's points are the sum of its bolts' (score.stet). The percentage is only proved to lie from 0 to 100. The summary's other figures are only tested.
 - **No link is written for a night of over 5,000 strokes** (duet.stet). That a link plays the same night is only tested.
 - **A timing correction that's offered always changes the one you have,** and leaves you less far off. It's the best that the slider can do, and is offered just when you're 25 ms or more off and the slider can move that way. Taps are called more than the page can correct just when every correction would leave them 25 ms or more off (timing.stet). Working out the average, and what the summary shows and saves, are only tested.
-- **A best or the last duet is only saved from a night that's over, and never from a recording** or the demonstration (app.stet, session.stet). This rests on Stet's experimental model of a page. That a finished night is saved, and that one which you leave isn't run on to its end, are only tested.
-- **A tap is judged at its event's time stamp,** less the timing correction (session.stet). This rests on Stet's experimental model of a page. That each key or tap gets there with the right stamp, and that the night's clock starts at the right moment, are only tested.
+- **Slowing a bolt never adds, loses or splits a clap.** Each clap's nearest fork goes 1.5 times or twice as far, rounded down, and its others stay as many meters behind (bolt.stet). Every try has just its bolt's claps, and the storm is listening for the whole time that each is in reach (practice.stet, tempo.stet).
+- **A bolt is called learned only after a clean try at the chosen speed,** and always after one. A try that ends is counted, and sets the next one's bolt and speed, just as given above. A stroke counts within that speed's margins and at no other time, and is matched as in a night. Starting a try again changes no count or run (practice.stet). The lengths of a count-in and a turn, skipping, and that the buttons and the report follow these rules, are only tested.
+- **The missed bolts are just those with a missed clap or a stray,** in order, and a practice has the very bolts that it's asked for (practice.stet).
+- **A best or the last duet is only saved from a night that's over, and never from a recording** or the demonstration (app.stet, session.stet). This rests on Stet's experimental model of a page. Practice has no way of its own to save either. That a finished night is saved, that one which you leave isn't run on to its end, and that practice leaves the night behind it alone, are only tested.
+- **A tap is judged at its event's time stamp,** less the timing correction, in a night and in practice (session.stet, rehearsal.stet). This rests on Stet's experimental model of a page. That each key or tap gets there with the right stamp, and that the clock starts at the right moment, are only tested.
 
 No proof covers what's drawn or heard, or what the page hands to these rules, apart from those last two.
 
 ### Only tested
 
 - **The storm's own ideas:** its openings and tempos, filling a phrase out to three claps, flourishes and flams.
-- **What's drawn.** In all three storms, page tests read back the rings, forks, fronts, marks and count-in, and play a whole night from the map alone. In a shower, they check that each of the twelve bolts shows no more than its sight allows, and that a count-in shows nothing of it. On generated rhythms, each circle holds its own accent's forks and no others. site/test/looks.mjs, which only runs with `--scripts`, checks in Chromium's pixels that the last four bolts' coming forks can be seen, and are at most half as bright as the first's. It also measures the rings' labels in ten sizes of window. Other colors and styles are only checked by eye.
-- **What's heard.** The page tests check the time that each clap and stroke is given to the speaker. site/test/sound.mjs goes on from there, and only runs with `--scripts`. It records the built page's mix in Chromium, and finds the claps and the snare in the samples, within 12 ms of their times. Its clock and sound card are stand-ins, so a real device's delay is taken on trust. It also tries the volume, the stereo placing, a pause, a slow start, and a tap that the page hears of late. Nobody has judged the sound by ear, and the tune isn't checked.
+- **What's drawn.** In all three storms, page tests read back the rings, forks, fronts, marks and count-in, and play a whole night from the map alone. In a shower, they check that each of the twelve bolts shows no more than its sight allows, and that a count-in shows nothing of it. On generated rhythms, each circle holds its own accent's forks and no others. site/test/looks.mjs, which only runs with `--scripts`, checks in Chromium's pixels that the last four bolts' coming forks can be seen, and are at most half as bright as the first's. It also measures the rings' labels in ten sizes of window, at full and half speed, and checks that practice's buttons can be reached in two small ones. Other colors and styles are only checked by eye.
+- **What's heard.** The page tests check the time that each clap and stroke is given to the speaker. site/test/sound.mjs goes on from there, and only runs with `--scripts`. It records the built page's mix in Chromium, and finds the claps and the snare in the samples, within 12 ms of their times. Its clock and sound card are stand-ins, so a real device's delay is taken on trust. It also tries half speed and its ticks, the volume, the stereo placing, a pause, a slow start, and a tap that the page hears of late. Nobody has judged the sound by ear, and the tune isn't checked.
 - **Pauses, recordings, links, bests and settings,** including three tabs that save at once, links that are cut or changed, and a browser that won't copy one.
+- **Practice on the page:** what each sight and count-in shows, the ticks, that a slowed bolt keeps its shape, the saved choices, two tabs at once, and that the summary, the bests and the last duet are the same afterward. Its rules are also compared with a plain model.
+- **The title in small windows,** as they're turned and scrolled.
 - **The last duet:** that it plays back the same, which nights replace it, two tabs that play at once, and storage that's damaged or full.
 
 ### Checked as it runs
@@ -106,10 +112,10 @@ It's all in site/src, and a file's tests and styles are beside it. The two scrip
 
 | Part | Files |
 |-|-|
-| The rules | bolt, meeting, weather, composer, round, night, score, timing, duet |
-| The state | session, bests, last_duet, preferences |
+| The rules | bolt, meeting, weather, composer, round, night, score, timing, duet, speed, tempo, practice |
+| The state | session for a night, rehearsal for a practice, the stage that each runs on, bests, last_duet, preferences |
 | The sound | synth makes the samples, music says when they play, and speaker plays them |
 | The map | map, lightning, figure, sweep, porch, landscape, point |
-| The rest of the page | app, title, hud, caption, staff, pause, summary, sharing |
+| The rest of the page | app, title, hud, caption, staff, pause, summary, sharing, choices, report |
 
-The page uses Stet's look, icons and dialog. It leaves out widgets/shortcuts, since every letter is the same drum and each press needs its own time stamp. It also leaves out extra/data_table, since the summary is twelve pictures in a fixed order, with nothing to sort or filter.
+The page uses Stet's look, icons and dialog, and extra/data_table for practice's report. It leaves out widgets/shortcuts, since every letter is the same drum and each press needs its own time stamp. The summary leaves out extra/data_table, since it's twelve pictures in a fixed order, with nothing to sort or filter.
