@@ -46,7 +46,9 @@ A night has twelve bolts. For four you can see the sound coming, for four it fad
 
 - A try is a count-in of four beats and the storm's turn of eight, with no answer and no points. The next count-in follows at once. It shows how the last try went, and says what comes next.
 - A try is clean if every clap was met with no stray. If no stroke counted, it was only listening, and changes no count or run. Any other try is failed.
-- Each bolt starts at your chosen speed, and a clean try at that speed makes it learned. Two failed tries in a row at one speed make the next one slower, down to half. A clean try below your chosen speed makes the next one faster.
+- The speeds are "A quarter faster", "Full speed", "Two thirds" and "Half speed", for every storm and bolt. A new browser starts at full speed.
+- Each bolt starts at your chosen speed, and a clean try at that speed makes it learned. Two failed tries in a row at one speed make the next one slower, down to half. A clean try below your chosen speed makes the next one a step faster, so practice never goes faster than you chose.
+- Faster is nearer. A quarter faster, the rings and every fork are four fifths as far away, rounded down to a meter. The margins stay at 300 ms, and there are no ticks.
 - Slower is further off. At two thirds, the rings and each clap's nearest fork are 1.5 times as far away, rounded down to a meter, and at half speed twice as far. An accent's other forks stay as many meters behind its nearest. The 300 ms margins become 450 and 600, and a soft tick marks the storm's grid between the beats.
 - Taps are matched, graded and corrected by a night's milliseconds at every speed, and each sight shows what it does in a night.
 - A pause, or leaving the window, starts the unfinished try again without counting it. After a change of speed there, the next try is at that speed, and a run of failures starts afresh.
@@ -56,11 +58,14 @@ A night has twelve bolts. For four you can see the sound coming, for four it fad
 These must always hold:
 
 - Practice never changes a best, the last duet, or the summary that you came from.
-- Slowing a bolt never adds, loses or splits a clap, and every clap can still be met.
+- At every speed, sound takes three seconds a kilometer, forks that are too close to play are merged, and every clap can be met.
+- Slowing a bolt below full speed never adds, loses or splits a clap.
 - A bolt is called learned only after a clean try at your chosen speed.
 
-What the ticket left open:
+What the tickets left open:
 
+- A quarter faster, forks can come too close to play, so they're merged afresh by the brief's rule, working outward from the porch. A tempest's sixteenths are then 144 ms apart, so two in a row are one accent, and its opening has five claps in place of six. In a dense roll, a fork may change accents. Back at full speed, the bolt has its own claps again.
+- A bolt keeps its shape a quarter faster, out to the first clap that's merged differently. From there its branches are laid out afresh, so that each circle holds just its own forks.
 - The ticks sound in a slow try's count-in too.
 - The pause marks your chosen speed, and says which the next try is at. If failures have slowed you, pressing your chosen speed again counts as a change, and brings you back to it. Otherwise it changes nothing.
 - "Skip this bolt" goes straight on to the next bolt's count-in, which shows no last try. The count-in after "Resume" shows the last try that was finished.
