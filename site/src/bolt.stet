@@ -81,7 +81,7 @@ pub fn Bolt.forks(self) -> List<Fork> {
 }
 
 // The same clap from further off. Its forks move together, so that an accent stays one.
-pub fn Clap.slowed(self, speed: Speed) -> Clap {
+fn Clap.slowed(self, speed: Speed) -> Clap {
   nearest = Int(@forks[0].meters)
   added = speed.stretch(nearest) - nearest
   Clap {

@@ -48,7 +48,7 @@ pub fn of(
 }
 
 // Keeps every tip within `half_width` of the middle of the map. The limbs are always laid out for
-// full speed, and only the tips go by the slowed bolt.
+// the forks' distances at full speed, with one limb for each clap that's heard at this speed.
 fn draw(bolt: Bolt, beat: Int, half_width: F64, edit rng: Rng, speed: Speed = :full) -> Figure {
   nearest = bolt.claps.first() else return Figure {}
   source = Point { x: half_width * between(-0.5, 0.5, edit rng), y: -cloud_radius }
@@ -57,7 +57,10 @@ fn draw(bolt: Bolt, beat: Int, half_width: F64, edit rng: Rng, speed: Speed = :f
 
   var figure = Figure { trunk: path(trunk), twigs: twigs(trunk, 9, edit rng) }
   var laid_out = List<Tip>()
-  for index, clap in bolt.claps {
+  forks = bolt.forks()
+  for index, heard in bolt.slowed(speed).claps {
+    first = laid_out.size
+    clap = Clap { at: forks[first].delay(), forks: copy forks[first..first + heard.forks.size] }
     var limb = trunk
     if index > 0 {
       limb = branch(trunk, find_place(laid_out, clap, index, beat, half_width, edit rng), edit rng)
@@ -66,7 +69,7 @@ fn draw(bolt: Bolt, beat: Int, half_width: F64, edit rng: Rng, speed: Speed = :f
     }
 
     laid_out.append(tips_at(limb[limb.size - 1], clap, index, beat))
-    figure.add_tips(limb, clap.slowed(speed), index, speed.stretch(beat), edit rng)
+    figure.add_tips(limb, heard, index, speed.stretch(beat), edit rng)
   }
 
   figure

@@ -36,12 +36,11 @@ pub view Progress() {
 }
 
 pub view PracticeProgress() {
-  live lesson = rehearsal.practice.lesson()
   live speed = rehearsal.practice.current.tempo.speed
 
   <header class="progress practice">
     <div>
-      <p class="label">"Bolt {@lesson.index + 1}"</p>
+      <p class="label">"Bolt {rehearsal.practice.lesson().index + 1}"</p>
       <h2>{rehearsal.sight.title}</h2>
     </div>
     <div class="points">
@@ -49,7 +48,7 @@ pub view PracticeProgress() {
       <h2 class="speed" key={@speed.name}>{@speed.title}</h2>
     </div>
     <PauseButton on.press={rehearsal.pause()}/>
-    <p class="hint">{hint(@lesson.bolt, rehearsal.sight)}</p>
+    <p class="hint">{hint(rehearsal.practice.current.meeting.bolt, rehearsal.sight)}</p>
   </header>
 }
 

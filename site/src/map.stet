@@ -179,7 +179,7 @@ view Storm(
       <ForkTip
         tip={tip}
         fate={meeting.fate(tip.clap, judged_since_flash)}
-        is_accent={bolt.claps[tip.clap].is_accent()}
+        is_accent={meeting.bolt.claps[tip.clap].is_accent()}
       />
     }
   </g>
@@ -188,7 +188,7 @@ view Storm(
   for tip in @shape.tips.filter(tip => tip.is_lead) key tip.clap {
     <Front
       tip={tip}
-      is_accent={bolt.claps[tip.clap].is_accent()}
+      is_accent={meeting.bolt.claps[tip.clap].is_accent()}
       sight={sight}
       since_flash={since_flash}
       beat={@beat}
