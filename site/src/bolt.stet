@@ -95,6 +95,7 @@ fn Clap.slowed(self, speed: Speed) -> Clap {
 spec fn is_further_off(clap: Clap, speed: Speed, slow: Clap) -> Bool {
   nearest = clap.forks[0].meters
   moved = match speed {
+    :quarter_faster => return false
     :full => nearest
     :two_thirds => nearest + nearest / 2
     :half => 2 * nearest
@@ -107,13 +108,32 @@ spec fn is_further_off(clap: Clap, speed: Speed, slow: Clap) -> Bool {
 }
 
 // Whether `slow` is this bolt from further off, with no clap added, lost or split.
-pub spec fn is_slowed(bolt: Bolt, speed: Speed, slow: Bolt) -> Bool {
+spec fn is_slowed(bolt: Bolt, speed: Speed, slow: Bolt) -> Bool {
   slow.claps.size == bolt.claps.size
     and every i in 0..bolt.claps.size { is_further_off(bolt.claps[i], speed, slow.claps[i]) }
 }
 
-pub fn Bolt.slowed(self, speed: Speed) -> Bolt {
-  claim is_slowed(self, speed, result)
+// Whether `near` has just this bolt's forks, each four fifths as far away, rounded down. How
+// they're merged follows from that, by the claims on every Bolt.
+spec fn is_nearer(bolt: Bolt, near: Bolt) -> Bool {
+  is_permutation(
+    forks_of(near),
+    forks_of(bolt).map(fork => Fork { ..fork, meters: u16(Int(fork.meters) * 4 / 5) }),
+  )
+}
+
+pub spec fn is_at_speed(bolt: Bolt, speed: Speed, heard: Bolt) -> Bool {
+  if speed == :quarter_faster { is_nearer(bolt, heard) } else { is_slowed(bolt, speed, heard) }
+}
+
+// Forks that come nearer also come closer together, and may then be too close to play. So a faster
+// bolt is merged afresh.
+pub fn Bolt.at_speed(self, speed: Speed) -> Bolt {
+  claim is_at_speed(self, speed, result)
+
+  if speed == :quarter_faster {
+    return Bolt(@forks().map(fork => Fork { ..fork, meters: u16(speed.stretch(fork.meters)) }))
+  }
 
   Bolt { claps: @claps.map(clap => clap.slowed(speed)) }
 }

@@ -58,6 +58,6 @@ pub fn between_tries(practice: Practice, last: Attempt) -> Caption {
   bolt = if is_same_bolt { "the same bolt" } else { "bolt {practice.lesson().index + 1}" }
   Caption {
     title: "{met} of {claps} met · {strays.with_noun("stray", "strays")}",
-    detail: "{verdict} Next is {bolt}, at {practice.current.tempo.speed.phrase}.",
+    detail: "{verdict} Next is {bolt}, {practice.current.tempo.speed.phrase}.",
   }
 }

@@ -34,7 +34,8 @@ pub fn side_of(clap: Size) -> F64 {
   if clap == 0 { 0.0 } else if clap % 2 == 0 { -1.0 } else { 1.0 }
 }
 
-// A round's bolt has the same shape whenever it's drawn at the same width, whatever the speed.
+// A round's bolt has the same shape whenever it's drawn at the same width, whatever the speed. If
+// the speed merges its forks differently, that holds out to the first clap that's changed.
 pub fn of(
   weather: Weather,
   seed: u32,
@@ -58,7 +59,7 @@ fn draw(bolt: Bolt, beat: Int, half_width: F64, edit rng: Rng, speed: Speed = :f
   var figure = Figure { trunk: path(trunk), twigs: twigs(trunk, 9, edit rng) }
   var laid_out = List<Tip>()
   forks = bolt.forks()
-  for index, heard in bolt.slowed(speed).claps {
+  for index, heard in bolt.at_speed(speed).claps {
     first = laid_out.size
     clap = Clap { at: forks[first].delay(), forks: copy forks[first..first + heard.forks.size] }
     var limb = trunk

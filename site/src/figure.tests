@@ -59,9 +59,11 @@ test "whatever is played, each accent's circle holds all of its own forks and no
   expect_own_circles(bolt, tips)
 }
 
+type SlowOrFull = Speed where it != :quarter_faster
+
 test "a slowed bolt keeps its limbs, with each fork at its new distance and in just its own circle" (
   weather: Weather,
-  speed: Speed,
+  speed: SlowOrFull,
   gaps: List<u8>,
   seed: u32,
   is_narrow: Bool,
@@ -72,13 +74,45 @@ test "a slowed bolt keeps its limbs, with each fork at its new distance and in j
   usual = of(weather, seed, 1, bolt, half_width)
   slow = of(weather, seed, 1, bolt, half_width, speed: speed)
   expect (slow.trunk, slow.twigs) == (usual.trunk, usual.twigs)
-  expect slow.tips.map(tip => tip.fork) == bolt.slowed(speed).forks()
+  expect slow.tips.map(tip => tip.fork) == bolt.at_speed(speed).forks()
 
-  ring_meters = F64(weather.ring_meters) * [1.0, 1.5, 2.0][Int(speed)]
+  ring_meters = F64(weather.ring_meters) * [0.8, 1.0, 1.5, 2.0][Int(speed)]
   for i, tip in slow.tips {
     expect tip.place.radius().is_near(100.0 * F64(tip.fork.meters) / ring_meters, 0.001)
     if tip.is_lead { expect (tip.place - usual.tips[i].place).radius() < 0.2 }
   }
 
   expect_own_circles(bolt, slow.tips)
+}
+
+test "a faster bolt keeps its shape until a clap is merged, and each circle holds just its own" (
+  weather: Weather,
+  twist: Twist,
+  gaps: List<u8>,
+  seed: u32,
+  is_narrow: Bool,
+) {
+  var rng = random.new(seed)
+  bolt = compose(weather, roll(weather, gaps), twist, edit rng)
+  heard = bolt.at_speed(:quarter_faster)
+  half_width = if is_narrow { 290.0 } else { 520.0 }
+  usual = of(weather, seed, 1, bolt, half_width)
+  fast = of(weather, seed, 1, bolt, half_width, speed: :quarter_faster)
+  expect fast.trunk == usual.trunk and fast.tips.map(tip => tip.fork) == heard.forks()
+
+  var is_same_so_far = true
+  for i, tip in fast.tips {
+    expect tip.place.radius()
+      .is_near(125.0 * F64(tip.fork.meters) / F64(weather.ring_meters), 0.001)
+    expect tip.place.y < 0.0 and tip.place.x.abs() <= half_width + 15.0
+    if heard.claps[tip.clap].forks.size != bolt.claps[tip.clap].forks.size {
+      is_same_so_far = false
+    }
+
+    // Rounding down moves a fork by less than a meter, which is about half a unit.
+    if is_same_so_far { expect (tip.place - usual.tips[i].place).radius() < 0.5 }
+  }
+
+  if is_same_so_far { expect fast.twigs == usual.twigs }
+  expect_own_circles(heard, fast.tips)
 }

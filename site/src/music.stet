@@ -66,7 +66,7 @@ fn try_cues_between(attempt: Attempt, from: Int, to: Int) -> List<Cue> {
     at = flash + (step * beat).floor_div(steps)
     if not (from <= at < to) { continue }
     if step % steps != 0 {
-      if attempt.tempo.speed != :full { cues.push(Cue { at, note: Note { voice: :tick } }) }
+      if attempt.tempo.speed.is_slow() { cues.push(Cue { at, note: Note { voice: :tick } }) }
     } else if 0 <= step < beats_per_turn * steps {
       for note in band(step / steps, attempt.position % chords.size) { cues.push(Cue { at, note }) }
     } else {

@@ -79,8 +79,28 @@ test "each beat and tick sounds once as a practice slows down, however the time 
   expect times(cues, :thunder)[6..].map(at => at - 18_720) == [2160, 3780, 4320, 5940, 6210, 7560]
 }
 
-test "ticks divide a slow beat as its storm does, and full speed has none" {
+// This has the shortest beat, so it leaves the least time between a try's last stroke and its end.
+test "each beat sounds once as a faster tempest drops to full speed, however the time is divided" (
+  gaps: List<u8>,
+) {
+  var practice = Practice(Night(:tempest, 1), [0], :quarter_faster)
+  practice.strike(2000)
+  practice.advance(4608)
+
+  // The second failure's flash is at 6912. Then a beat is 720 ms, from 11,520.
+  practice.strike(6912 + 2000)
+  cues = cue_practice(edit practice, gaps.map(gap => gap + 20) + [50], 20_300)
+    .filter(cue => cue.at < 20_160)
+  expect times(cues, :drip)
+    == List.filled_by(12, i => 4608 + 576 * i) + List.filled_by(12, i => 11_520 + 720 * i)
+  expect times(cues, :thunder)[..5].map(at => at - 6912) == [1152, 2016, 2304, 3168, 4032]
+  expect times(cues, :thunder).size == 5 + 6 and times(cues, :tick).is_empty()
+}
+
+test "ticks divide a slow beat as its storm does, and the other speeds have none" {
   cases: List<(Weather, Speed, List<Int>)> = [
+    (:shower, :quarter_faster, []),
+    (:tempest, :quarter_faster, []),
     (:shower, :full, []),
     (:shower, :two_thirds, [562]),
     (:shower, :half, [750]),

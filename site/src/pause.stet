@@ -27,7 +27,7 @@ pub view PracticePaused() {
   <PauseDialog on.close={rehearsal.count_in()}>
     <Sliders/>
     <Choices/>
-    <p class="muted">"Bolt {@number} will start again at {@speed.phrase}, after a count-in."</p>
+    <p class="muted">"Bolt {@number} will start again {@speed.phrase}, after a count-in."</p>
     <div class="row">
       <button class="primary" autofocus on.click={rehearsal.count_in()}>"Resume"</button>
       <button on.click={rehearsal.skip()}>"Skip this bolt"</button>

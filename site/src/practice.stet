@@ -1,6 +1,6 @@
 // Some of a night's bolts, each of which is tried until it's learned. Times are in milliseconds
 // since the first flash.
-import ./bolt { Bolt, is_slowed }
+import ./bolt { Bolt, is_at_speed }
 import ./composer { can_be_met }
 import ./meeting { Meeting, is_flawless }
 import ./night { Night, Stroke, after_tap }
@@ -48,8 +48,8 @@ pub type Practice {
 }
   claim @current.position < @lessons.size and @current.tempo.weather == @weather
   claim 0 <= @failures < patience and Int(@current.tempo.speed) >= Int(@chosen)
-  // A try has just its lesson's claps, and each of them can be met.
-  claim is_slowed(@lessons[@current.position].bolt, @current.tempo.speed, @current.meeting.bolt)
+  // A try has just its lesson's forks, and each of its claps can be met.
+  claim is_at_speed(@lessons[@current.position].bolt, @current.tempo.speed, @current.meeting.bolt)
   claim is_fair(@current.tempo, @current.meeting.bolt)
   claim every lesson in @lessons { can_be_met(@weather, lesson.bolt) }
   claim every pub method { is_earned(old self, self) }
@@ -86,7 +86,7 @@ pub fn Practice.new(night: Night, indexes: [RoundIndex], chosen: Speed) -> Pract
     position: 0,
     tempo,
     flash: 0,
-    meeting: Meeting(lessons[0].bolt.slowed(chosen)),
+    meeting: Meeting(lessons[0].bolt.at_speed(chosen)),
   }
 
   Practice { weather: night.weather, seed: night.seed, lessons, chosen, current }
@@ -152,14 +152,14 @@ fn Practice.judge(edit self) {
       }
   }
 
-  // Here a speed is its number of steps below full.
+  // Here a speed is its number of steps below the fastest.
   spec steps = Int(tried.tempo.speed)
   spec is_second_failure = counts and not is_clean and old @failures == 1
   claim @failures
     == if not counts { old @failures } else if is_clean or is_second_failure { 0 } else { 1 }
   claim Int(@current.tempo.speed)
     == if is_second_failure {
-      min(steps + 1, 2)
+      min(steps + 1, 3)
     } else if is_clean and not is_learned {
       steps - 1
     } else {
@@ -203,7 +203,7 @@ fn Practice.move_on(edit self, outcome: Outcome, start: Int) {
 // A try whose count-in begins at `start`.
 fn Practice.fresh_try(self, position: Size, speed: Speed, start: Int) -> Attempt {
   tempo = Tempo { weather: @weather, speed }
-  meeting = Meeting(@lessons[position].bolt.slowed(speed))
+  meeting = Meeting(@lessons[position].bolt.at_speed(speed))
   Attempt { position, tempo, flash: start + count_in_beats * tempo.beat(), meeting }
 }
 

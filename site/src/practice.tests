@@ -43,6 +43,13 @@ test "each two failures slow the bolt, down to half, and each clean try brings i
     == [:full, :two_thirds, :two_thirds, :half, :half, :half, :two_thirds, :full]
 }
 
+test "a quarter faster is one more step, which is only reached if it was chosen" {
+  moves = List.filled(2, Move.miss_last) + List.filled(2, Move.play_clean)
+  expect speeds_after(:quarter_faster, moves)
+    == [:quarter_faster, :full, :quarter_faster, :quarter_faster]
+  expect speeds_after(:full, moves) == [:full, :two_thirds, :full, :full]
+}
+
 test "listening, a pause and choosing the same speed don't break a run of failures" {
   between = each(Move.listen, Move.interrupt, Move.pick(:full))
   expect speeds_after(:full, [:add_stray, between, :miss_last]) == [:full, :full, :two_thirds]
@@ -62,12 +69,13 @@ test "a page that stalls judges the try that was played, and has only listened t
   expect practice.current.flash == 90_000 and practice.strike(4500) == :free
 }
 
-// The ticket's rules, with a speed as its number of steps below full.
+// The ticket's rules, with a speed as its number of steps below the fastest.
 test "a practice agrees with a plain model" (weather: Weather, first: Speed, moves: List<Move>) {
   var practice = three_bolts(weather, first)
   var chosen = Int(first), speed = Int(first), run = 0, tries = [0, 0, 0], ended = List<Outcome>()
+  beats = [weather.beat() * 4 / 5, weather.beat(), weather.beat() * 3 / 2, weather.beat() * 2]
   for move in moves {
-    (bolt, flash, beat) = (ended.size, practice.current.flash, weather.beat() * (2 + speed) / 2)
+    (bolt, flash, beat) = (ended.size, practice.current.flash, beats[speed])
     practice.make(move)
     if move is :play_clean | :miss_last | :add_stray { tries[bolt] += 1 }
     match move {
@@ -80,7 +88,7 @@ test "a practice agrees with a plain model" (weather: Weather, first: Speed, mov
       }
       :miss_last | :add_stray => {
         run += 1
-        if run >= 2 and speed < 2 { (speed, run) = (speed + 1, 0) }
+        if run >= 2 and speed < 3 { (speed, run) = (speed + 1, 0) }
       }
       :pick(picked) => if (Int(picked), Int(picked)) != (chosen, speed) {
         (chosen, speed, run) = (Int(picked), Int(picked), 0)
@@ -97,7 +105,7 @@ test "a practice agrees with a plain model" (weather: Weather, first: Speed, mov
     expect practice.lesson().index == [0, 3, 11][ended.size]
     expect Int(practice.current.tempo.speed) == speed and practice.current.meeting.taps.is_empty()
     if move is :listen | :play_clean | :miss_last | :add_stray {
-      expect practice.current.flash == flash + 8 * beat + 4 * weather.beat() * (2 + speed) / 2
+      expect practice.current.flash == flash + 8 * beat + 4 * beats[speed]
     }
   }
 }

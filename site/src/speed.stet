@@ -1,22 +1,21 @@
-// How fast a bolt is practiced. Sound can't be slowed, so a slower storm is one that's further off.
+// How fast a bolt is practiced. Sound has only one speed, so a slower storm is one that's further
+// off, and a faster one is nearer.
 import json { Json }
 
-// `halves` is how far off the storm is, in halves of its usual distance. `phrase` suits a sentence.
-pub table Speed | title: Str   | phrase: Str  | halves: Int {
-  full          | "Full speed" | "full speed" | 2
-  two_thirds    | "Two thirds" | "two thirds" | 3
-  half          | "Half speed" | "half speed" | 4
+// `tenths` is how far off the storm is, in tenths of its usual distance. `phrase` ends a sentence.
+pub table Speed  | title: Str         | phrase: Str        | tenths: Int {
+  quarter_faster | "A quarter faster" | "a quarter faster" | 8
+  full           | "Full speed"       | "at full speed"    | 10
+  two_thirds     | "Two thirds"       | "at two thirds"    | 15
+  half           | "Half speed"       | "at half speed"    | 20
 }
 
 pub Speed is Json
 
 // What a distance or a time at full speed becomes, rounded down.
-pub fn Speed.stretch(self, amount: Int) -> Int { amount * @halves / 2 }
+pub fn Speed.stretch(self, amount: Int) -> Int { amount * @tenths / 10 }
 
-pub fn Speed.slower(self) -> Speed {
-  if self == :full { :two_thirds } else { :half }
-}
+pub fn Speed.is_slow(self) -> Bool { self is :two_thirds | :half }
 
-pub fn Speed.faster(self) -> Speed {
-  if self == :half { :two_thirds } else { :full }
-}
+pub fn Speed.slower(self) -> Speed { Speed.all[min(Int(self) + 1, Speed.all.size - 1)] }
+pub fn Speed.faster(self) -> Speed { Speed.all[max(Int(self) - 1, 0)] }
