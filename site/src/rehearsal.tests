@@ -1,4 +1,4 @@
-import test_tabs { css, open_blank_tab, open_tab, role, wait }
+import test_tabs { BrowserTab, css, open_blank_tab, open_tab, role, wait }
 import ./helpers {
   Silent, clean_opening, drum, fork_rings, front_rings, heading, heard, pause_and, places, report,
   practice_shower, prompt, start_practice, storms,
@@ -89,7 +89,7 @@ test "at half speed the margin is 600 ms, and a tap is corrected and matched as 
   expect report(tab)[0] == "Bolt 1 3 Unfinished"
 }
 
-test "in every storm and at every speed, sound crosses one ring in a beat" {
+test "in every storm, at full speed and slower, sound crosses one ring in a beat" {
   storm = each(storms)
   (speed, halves) = each(("Full speed", 2), ("Two thirds", 3), ("Half speed", 4))
   (beat, ring_meters) = (storm.beat * halves / 2, storm.ring_meters * halves / 2)
@@ -112,7 +112,7 @@ test "each sight shows just what it does in a night, and the first count-in show
     ("Into the rain", 3, 0, 0, 0),
     ("By the flash alone", 0, 0, 0, 1),
   )
-  (speed, beat) = each(("Full speed", 750), ("Half speed", 1500))
+  (speed, beat) = each(("A quarter faster", 600), ("Full speed", 750), ("Half speed", 1500))
   tab = open_tab("/")
   tab.set_frame_rate(4)
   for button in ["Practice", choice, speed, "Start"] { tab.click(button) }
@@ -207,6 +207,20 @@ test "settings from before there was practice are kept, and it starts with the u
   expect tab.value("Volume") == "30" and tab.value("Timing correction") == "60"
 }
 
+test "a speed that was saved before there was a faster one is still the one that's offered" {
+  (saved, title) =
+    each(("full", "Full speed"), ("two_thirds", "Two thirds"), ("half", "Half speed"))
+  tab = open_blank_tab()
+  tab.store(
+    :local,
+    "preferences",
+    `{"volume":30,"lag":60,"sight":"fading","speed":"` + saved + `"}`,
+  )
+  tab.visit("/")
+  tab.click("Practice")
+  expect tab.texts(css("dialog [aria-pressed=true]")) == ["Into the rain", title]
+}
+
 test "two tabs practice at once, each at its own chosen speed, and both their choices are kept" {
   first = practice_shower()
   second = open_tab("/")
@@ -226,4 +240,166 @@ test "the choices apply even if the browser can't save them" {
   tab.set_storage_full(true)
   start_practice(tab, "Practice", ["Into the rain", "Half speed"], 1500)
   expect heading(tab) == ["Bolt 1", "Into the rain", "Half speed"] and tab.count(css(".fork")) == 4
+}
+
+// The waits between taps that meet a shower's opening a quarter faster, from its flash.
+const fast_opening = [1200, 1200, 1200, 600]
+
+// Practices this storm from the title, a quarter faster, and returns at the first flash.
+fn practice_faster(storm: Str, beat: Int) -> BrowserTab {
+  tab = open_tab("/")
+  tab.click(storm)
+  start_practice(tab, "Practice", ["A quarter faster"], beat)
+  tab
+}
+
+// Waits for the next bolt to flash, which it has to do after just this many milliseconds.
+fn expect_flash_in(tab: BrowserTab, ms: Int) {
+  wait(Duration.from_ms(ms - 1))
+  expect tab.count(css(".fork")) == 0
+  wait(1ms)
+  expect tab.count(css(".fork")) > 0
+}
+
+test "a quarter faster, a shower is four fifths as far away, with a beat every 600 ms" {
+  tab = practice_faster("Summer shower", 600)
+  expect heading(tab) == ["Bolt 1", "Sound in sight", "A quarter faster"]
+  expect tab.texts(css(".ring .distance"))
+    == ["400 m", "600 m", "800 m", "1,000 m", "1,200 m", "1,400 m"]
+  expect fork_rings(tab) == [2.0, 4.0, 6.0, 7.0]
+  drum(tab, fast_opening[..1])
+  expect front_rings(tab, ".spark") == [0.0, 2.0, 4.0, 5.0]
+  drum(tab, fast_opening[1..])
+  wait(600ms)
+  expect prompt(tab) == "4 of 4 met · 0 strays Learned! Next is bolt 2, a quarter faster."
+  expect_flash_in(tab, 7200 - 4800)
+  expect heading(tab)[0] == "Bolt 2" and heard(:thunder) == [1200, 2400, 3600, 4200]
+  expect heard(:drip) == List.filled_by(17, i => 600 * Int(i) - 2400) and heard(:tick).is_empty()
+}
+
+test "a quarter faster, a squall keeps its five claps" {
+  tab = practice_faster("Rolling squall", 720)
+  expect fork_rings(tab) == [480.0, 880.0, 960.0, 1440.0, 1680.0].map(m => (m / 240.0).round_to(2))
+  expect tab.texts(css(".ring .distance")).last() == "1,680 m"
+  drum(tab, [1440, 1200, 240, 1440, 720])
+  wait(720ms)
+  expect prompt(tab) == "5 of 5 met · 0 strays Learned! Next is bolt 2, a quarter faster."
+  expect_flash_in(tab, 8640 - 5760)
+  expect heard(:thunder) == [1440, 2640, 2880, 4320, 5040]
+}
+
+test "a quarter faster, a tempest's two sixteenths are one accent, and at full speed two claps" {
+  tab = practice_faster("Tempest", 576)
+  expect fork_rings(tab) == [2.0, 3.5, 4.0, 5.5, 5.75, 7.0]
+  expect [".tie", ".front", ".clap", ".clap.accent"].map(part => tab.count(css(part)))
+    == [1, 5, 5, 1]
+  expect tab.count(css(":nth-child(4 of .fork) > .tie")) == 1
+  expect tab.count(css(`:nth-child(4 of .front) > .spark[r="14"]`)) == 1
+  expect tab.count(css(`.halo[r="54"]`)) == 2
+  expect tab.texts(css(".hint")) == ["Circled forks are one accent. Strike once."]
+
+  // Playing both sixteenths is one tap too many.
+  drum(tab, [1152, 864, 288, 864, 144, 720])
+  wait(576ms)
+  expect prompt(tab) == "5 of 5 met · 1 stray Not yet. Next is the same bolt, a quarter faster."
+  expect heard(:thunder) == [1152, 2016, 2304, 3168, 4032]
+  drum(tab, [2304 + 1152])
+  wait(3456ms + 2880ms)
+  expect [".tie", ".front", ".clap"].map(part => tab.count(css(part))) == [0, 6, 6]
+  expect tab.texts(css(".hint")) == ["Strike as each spark lands on your drum."]
+
+  drum(tab, [1440, 1080, 360, 1080, 180, 900])
+  drum(tab, [720 + 2304 + 1152, 864, 288, 864, 864])
+  wait(576ms)
+  expect prompt(tab) == "5 of 5 met · 0 strays Learned! Next is bolt 2, a quarter faster."
+}
+
+test "two failures a quarter faster lead to full speed, where a clean try only leads back up" {
+  tab = practice_faster("Summer shower", 600)
+  drum(tab, [1200, 7200])
+  wait(3600ms)
+  expect prompt(tab) == "1 of 4 met · 0 strays Not yet. Next is the same bolt, at full speed."
+  expect_flash_in(tab, 7800 - 4800)
+  expect heading(tab) == ["Bolt 1", "Sound in sight", "Full speed"]
+  drum(tab, clean_opening)
+  wait(750ms)
+  expect prompt(tab) == "4 of 4 met · 0 strays Clean. Next is the same bolt, a quarter faster."
+  expect_flash_in(tab, 8400 - 6000)
+  expect heading(tab) == ["Bolt 1", "Sound in sight", "A quarter faster"]
+  drum(tab, fast_opening)
+  wait(600ms)
+  pause_and(tab, "Finish")
+  expect report(tab)[0] == "Bolt 1 4 Learned"
+}
+
+test "six failures go down through every speed, and the next bolt starts a quarter faster again" {
+  tab = practice_faster("Summer shower", 600)
+  for (speed, beat, next_beat) in [
+    ("A quarter faster", 600, 600),
+    ("A quarter faster", 600, 750),
+    ("Full speed", 750, 750),
+    ("Full speed", 750, 1125),
+    ("Two thirds", 1125, 1125),
+    ("Two thirds", 1125, 1500),
+  ] {
+    expect heading(tab)[2] == speed
+    drum(tab, [2 * beat])
+    expect tab.texts(css(".verdict")) == ["Perfect"]
+    expect_flash_in(tab, 6 * beat + 4 * next_beat)
+  }
+
+  expect heading(tab) == ["Bolt 1", "Sound in sight", "Half speed"]
+  pause_and(tab, "Skip this bolt")
+  expect heading(tab) == ["Bolt 2", "Sound in sight", "A quarter faster"]
+  pause_and(tab, "Finish")
+  expect report(tab)[0] == "Bolt 1 6 Skipped"
+}
+
+test "a quarter faster the margins are still 300 ms, after the timing correction" {
+  tab = open_tab("/")
+  tab.click("Sound and timing")
+  tab.type("Timing correction", "60")
+  tab.click("Done")
+  start_practice(tab, "Practice", ["A quarter faster"], 600)
+  for (at, words) in [
+    (959, "0 strays You listened. Next is the same bolt, a quarter faster."),
+    (4561, "0 strays You listened. Next is the same bolt, a quarter faster."),
+    (960, "1 stray Not yet. Next is the same bolt, a quarter faster."),
+    (4560, "1 stray Not yet. Next is the same bolt, at full speed."),
+  ] {
+    drum(tab, [at])
+    wait(Duration.from_ms(4800 - at))
+    expect prompt(tab) == "0 of 4 met · {words}"
+    wait(2400ms)
+  }
+
+  pause_and(tab, "Finish")
+  expect report(tab)[0] == "Bolt 1 2 Unfinished"
+}
+
+test "a quarter faster is offered first, can be chosen in a pause, and is kept for practice alone" {
+  speeds = css("dialog [aria-label=Speed] button")
+  titles: List<Text> = ["A quarter faster", "Full speed", "Two thirds", "Half speed"]
+  tab = practice_shower()
+  drum(tab, [1500])
+  wait(500ms)
+  pause_and(tab, "A quarter faster")
+  expect tab.texts(speeds) == titles
+  expect tab.is_visible("Bolt 1 will start again a quarter faster, after a count-in.")
+  tab.click("Resume")
+  expect_flash_in(tab, 500 + 2400)
+  drum(tab, fast_opening)
+  wait(600ms)
+  pause_and(tab, "Finish")
+  expect report(tab)[0] == "Bolt 1 1 Learned"
+
+  tab.reload()
+  tab.click("Practice")
+  expect tab.texts(speeds) == titles
+  expect tab.texts(css("dialog [aria-pressed=true]")) == ["Sound in sight", "A quarter faster"]
+  tab.click("Cancel")
+  skipped = Speaker.play.calls.size
+  tab.click("Play")
+  wait(5s)
+  expect heard(:drip, skipped: skipped)[4..7] == [0, 750, 1500]
 }

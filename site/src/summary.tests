@@ -119,6 +119,28 @@ test "a card's bolt keeps its number and its shape, and its accent is still one 
   expect report(tab) == ["Bolt 2 1 Learned"]
 }
 
+test "a card's bolt keeps its shape a quarter faster, and the summary is as it was afterward" {
+  set_time_limit(120s)
+  tab = start_night()
+  drum(tab, [6000 + 1356, 324, 1320, 1500])
+  wait(1500ms)
+  shape = [".trunk", ".twigs"].map(part => tab.attribute(css(".channel {part}"), "d"))
+  finish(tab)
+
+  (screen, skipped) = (tab.screen(), Speaker.play.calls.size)
+  start_practice(tab, card_button(2), ["A quarter faster"], 600)
+  expect [".trunk", ".twigs"].map(part => tab.attribute(css(".channel {part}"), "d")) == shape
+
+  // A ring is now 200 m, and the forks are at 390, 412, 800 and 1200.
+  expect fork_rings(tab) == [1.95, 2.06, 4.0, 6.0] and tab.count(css(".tie")) == 1
+  drum(tab, [1170, 1230, 1200])
+  wait(1200ms)
+  expect heard(:thunder, skipped: skipped) == [1170, 2400, 3600]
+  expect report(tab) == ["Bolt 2 1 Learned"]
+  tab.click("Back")
+  expect tab.screen() == screen
+}
+
 test "practicing the missed bolts leaves the summary, the best and the last duet as they were" {
   set_time_limit(120s)
   tab = start_night()
