@@ -12,3 +12,6 @@
 }
 .choice button:hover { background: #ffffff0a }
 .choice button[aria-pressed=true] { border-color: var(--storm); background: #8fd3ff1a }
+
+.speeds { grid-template-columns: repeat(4, minmax(0, 1fr)) }
+@media (max-width: 440px) { .speeds { grid-template-columns: repeat(2, minmax(0, 1fr)) } }

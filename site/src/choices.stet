@@ -41,7 +41,7 @@ pub view Choices() {
       </button>
     }
   </div>
-  <div class="choice" role="group" aria-label="Speed">
+  <div class="choice speeds" role="group" aria-label="Speed">
     <span aria-hidden="true">"Speed"</span>
     for speed in Speed.all {
       <button

@@ -67,3 +67,6 @@ h2 { font: italic 600 1.6rem / 1.15 var(--font-heading); letter-spacing: 0 }
   .progress h2, .prompt h2 { font-size: 1.15rem }
   .prompt { gap: 0.1rem; padding-block: 0.2rem; font-size: 0.75rem }
 }
+
+/* The longest sight and speed share a line. If the sight wrapped, the hint would cover ring 7's labels. */
+@media (max-width: 370px) { .practice h2 { font-size: 5vw } }

@@ -105,11 +105,15 @@ for (const [width, height, distances] of windows) {
 }
 
 // Further off, even the nearest ring's distance has four figures.
-const slowStorms = [["Rolling squall", "Half speed", "4,200 m"], ["Summer shower", "Half speed", "3,500 m"]]
+const movedStorms = [
+  ["Rolling squall", "Half speed", "4,200 m"],
+  ["Summer shower", "Half speed", "3,500 m"],
+  ["Rolling squall", "A quarter faster", "1,680 m"],
+]
 
 for (const [width, height, distances] of windows) {
-  test(`at ${width} by ${height}, they're whole and apart at half speed too`, async () => {
-    for (const [storm, speed, farthest] of slowStorms) {
+  test(`at ${width} by ${height}, they're whole and apart at half speed and a quarter faster too`, async () => {
+    for (const [storm, speed, farthest] of movedStorms) {
       await site.visit({ width, height }, async page => {
         await page.run(async buttons => {
           for (const button of buttons) await studio.click(button)
@@ -146,5 +150,52 @@ for (const [width, height] of [[740, 340], [320, 480]]) {
       await page.run(() => studio.click("Finish"))
       assert.deepEqual(await page.run(unreachable, ".report button"), [])
     })
+  })
+}
+
+// The words of each element that matches, with the box that they take up and the element's own.
+async function readWords(selector) {
+  await studio.find(selector)
+  return [...document.querySelectorAll(selector)].map(element => {
+    const range = document.createRange()
+    range.selectNodeContents(element)
+    const [words, box] = [range, element].map(it => it.getBoundingClientRect().toJSON())
+    return { text: element.textContent, words, box }
+  })
+}
+
+async function expectWholeSpeeds(page) {
+  const buttons = await page.run(readWords, "dialog [aria-label=Speed] button")
+  assert.deepEqual(buttons.map(it => it.text), ["A quarter faster", "Full speed", "Two thirds", "Half speed"])
+  for (const { text, words, box } of buttons) assert.ok(isInside(words, box), `${text} spills out of its button`)
+}
+
+for (const [width, height] of [[740, 340], [320, 480]]) {
+  test(`at ${width} by ${height}, all four speeds can be read whole, in the choices and the pause`, async () => {
+    await site.visit({ width, height }, async page => {
+      await page.run(() => studio.click("Practice"))
+      await expectWholeSpeeds(page)
+      await page.run(() => studio.click("Start"))
+      await page.run(() => window.dispatchEvent(new Event("blur")))
+      await expectWholeSpeeds(page)
+    })
+  })
+
+  test(`at ${width} by ${height}, the longest speed's name is clear of each sight's and of the pause button`, async () => {
+    for (const sight of ["Sound in sight", "Into the rain", "By the flash alone"]) {
+      await site.visit({ width, height }, async page => {
+        await page.run(async buttons => {
+          for (const button of buttons) await studio.click(button)
+          await studio.start("Start")
+        }, ["Practice", sight, "A quarter faster"])
+        const [named, speed, pause] = await page.run(readWords, ".progress :is(h2, button)")
+        const { map } = await page.run(readLabels)
+        assert.deepEqual([named.text, speed.text], [sight, "A quarter faster"])
+        assert.ok(isInside(speed.words, map) && isInside(pause.box, map), "The heading is cut off")
+        assert.ok(!overlaps(speed.words, named.words), `The speed overlaps ${sight}`)
+        assert.ok(!overlaps(speed.words, pause.box), "The speed overlaps the pause button")
+        assert.equal(named.box.height, speed.box.height, `${sight} wraps, and pushes the hint down the map`)
+      })
+    }
   })
 }
