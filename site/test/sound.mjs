@@ -64,6 +64,18 @@ test("at half speed the claps come twice as late, and a tick is heard, softer th
   expectAttacks(levels.slice(1500), [3000])
 })
 
+test("a quarter faster the claps come sooner, and a tempest's two sixteenths are heard as one", async () => {
+  const levels = await site.run(async () => {
+    for (const button of ["Tempest", "Practice", "A quarter faster"]) await studio.click(button)
+    await studio.start("Start")
+    await studio.until(4400)
+    // This flash comes 2804 ms after Start, which is 16 before the frame that shows it.
+    return studio.levels(4400, [0, 1], -16)
+  })
+  expectAttacks(levels, [384, 672, 768, 1056, 1344].map(meters => 3 * meters))
+  assert.ok(Math.max(...levels) < 1)
+})
+
 test("a fork to one side of the trunk is louder in that ear", async () => {
   const { sides, left, right } = await site.run(async () => {
     await studio.start("Play")
