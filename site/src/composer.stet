@@ -15,8 +15,10 @@ spec fn is_fair(weather: Weather, at: Int) -> Bool {
   weather.is_listening(at - reach) and weather.is_listening(at + reach)
 }
 
+// This covers an accent's other forks too, since one may lead a clap when the bolt is sped up.
 pub spec fn can_be_met(weather: Weather, bolt: Bolt) -> Bool {
-  every clap in bolt.claps { is_fair(weather, clap.at) }
+  (every clap in bolt.claps { is_fair(weather, clap.at) })
+    and every fork in forks_of(bolt) { is_fair(weather, fork.delay()) }
 }
 
 // Whether a distance is no more than `slack` meters outside the rings that a phrase lies between.

@@ -48,6 +48,8 @@ pub type Practice {
 }
   claim @current.position < @lessons.size and @current.tempo.weather == @weather
   claim 0 <= @failures < patience and Int(@current.tempo.speed) >= Int(@chosen)
+  // Whatever order the speeds are listed in, nobody is hurried past the one that they chose.
+  claim @current.tempo.beat() >= Tempo { weather: @weather, speed: @chosen }.beat()
   // A try has just its lesson's forks, and each of its claps can be met.
   claim is_at_speed(@lessons[@current.position].bolt, @current.tempo.speed, @current.meeting.bolt)
   claim is_fair(@current.tempo, @current.meeting.bolt)
