@@ -65,7 +65,7 @@ These must always hold:
 What the tickets left open:
 
 - A quarter faster, forks can come too close to play, so they're merged afresh by the brief's rule, working outward from the porch. A tempest's sixteenths are then 144 ms apart, so two in a row are one accent, and its opening has five claps in place of six. In a dense roll, a fork may change accents. Back at full speed, the bolt has its own claps again.
-- A bolt keeps its shape a quarter faster, out to the first clap that's merged differently. From there its branches are laid out afresh, so that each circle holds just its own forks.
+- A bolt keeps its shape a quarter faster, out to the first clap that's merged differently. From there its branches are laid out afresh, so that each circle holds just its own forks. In a dense roll on a narrow map, a branch may have to cross the trunk for that, and its clap is still louder on the side that it left.
 - The ticks sound in a slow try's count-in too.
 - The pause marks your chosen speed, and says which the next try is at. If failures have slowed you, pressing your chosen speed again counts as a change, and brings you back to it. Otherwise it changes nothing.
 - "Skip this bolt" goes straight on to the next bolt's count-in, which shows no last try. The count-in after "Resume" shows the last try that was finished.

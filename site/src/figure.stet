@@ -64,7 +64,8 @@ fn draw(bolt: Bolt, beat: Int, half_width: F64, edit rng: Rng, speed: Speed = :f
     clap = Clap { at: forks[first].delay(), forks: copy forks[first..first + heard.forks.size] }
     var limb = trunk
     if index > 0 {
-      limb = branch(trunk, find_place(laid_out, clap, index, beat, half_width, edit rng), edit rng)
+      end = find_place(laid_out, clap, index, beat, half_width, speed, edit rng)
+      limb = branch(trunk, end, edit rng)
       figure.branches += path(limb)
       figure.twigs += twigs(limb, 3, edit rng)
     }
@@ -85,19 +86,27 @@ fn find_place(
   index: Size,
   beat: Int,
   half_width: F64,
+  speed: Speed,
   edit rng: Rng,
 ) -> Point {
   radius = traveled(clap.at, beat)
   widest = min(0.92 * radius, half_width - 2.0 * twin_spacing)
   wanted = min(0.72 * radius, widest) * between(0.5, 1.0, edit rng)
   others = List.filled_by(17, step => widest * F64(step) / 16.0).sorted_by(x => (x - wanted).abs())
+  offsets = [wanted] + others
 
   var best = Point {}, most_room = -1.0
-  for x in [wanted] + others {
-    place = polar(radius, side_of(index) * (x / radius).asin())
-    room = room_between(tips, tips_at(place, clap, index, beat))
-    if room >= elbow_room { return place }
-    if room > most_room { (best, most_room) = (place, room) }
+  for side in [side_of(index), -side_of(index)] {
+    for x in offsets {
+      place = polar(radius, side * (x / radius).asin())
+      room = room_between(tips, tips_at(place, clap, index, beat))
+      if room >= elbow_room { return place }
+      if room > most_room { (best, most_room) = (place, room) }
+    }
+
+    // A faster roll's accents are deeper, and may fill a side of a narrow map. Only then does a
+    // limb cross over. The extra unit allows for the rounding of its distance.
+    if speed != :quarter_faster or most_room > circle_radius + 1.0 { break }
   }
 
   best

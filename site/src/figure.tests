@@ -116,3 +116,12 @@ test "a faster bolt keeps its shape until a clap is merged, and each circle hold
   if is_same_so_far { expect fast.twigs == usual.twigs }
   expect_own_circles(heard, fast.tips)
 }
+
+// In seven of these, one side of the trunk has no room left for an accent.
+test "the densest roll in a faster tempest still has its own circles on a narrow map" {
+  seed = each(0..30)
+  var rng = random.new(seed)
+  bolt = compose(:tempest, roll(:tempest, [0]), :echo, edit rng)
+  tips = of(:tempest, u32(seed), 1, bolt, 290.0, speed: :quarter_faster).tips
+  expect_own_circles(bolt.at_speed(:quarter_faster), tips)
+}
