@@ -78,7 +78,7 @@ What the tickets left open:
 
 These hold for every input. A proof says nothing of a call that panics, as one would on a time too large for 64 bits.
 
-- **A clap's delay is set by its fork's distance,** at three seconds a kilometer (bolt.stet).
+- **A clap's delay is set by its fork's distance,** at three seconds a kilometer, in a night and at every speed of practice (bolt.stet).
 - **Forks that are too close to play are merged.** A clap sounds when its nearest fork does, and its other forks are less than 150 ms behind that. Any two claps are at least 150 ms apart, and no fork is lost, repeated or made up (bolt.stet). So a long roll becomes several accents, and not one.
 - **Each tap matches at most one clap, in order.** Later taps meet later claps, so none is met twice. A clap is open until it or a later one is met. A tap gets the earliest open clap within 140 ms, and is a stray only if there's none. A tap that's exactly on an open clap always gets that one. A clap is called met only if a tap met it, and missed only once no later tap could (meeting.stet).
 - **Every bolt but the first is built from what was played.** It has exactly one of your forks for each stroke of the answer before it, or if there was none, for each tap at the bolt before it (night.stet, composer.stet). Which bolts are mirrored or decorated is only tested.
@@ -89,7 +89,10 @@ These hold for every input. A proof says nothing of a call that panics, as one w
 - **A bolt scores just what's given above,** which is never below zero, or above one perfect tap for each clap. A night's points are the sum of its bolts' (score.stet). The percentage is only proved to lie from 0 to 100. The summary's other figures are only tested.
 - **No link is written for a night of over 5,000 strokes** (duet.stet). That a link plays the same night is only tested.
 - **A timing correction that's offered always changes the one you have,** and leaves you less far off. It's the best that the slider can do, and is offered just when you're 25 ms or more off and the slider can move that way. Taps are called more than the page can correct just when every correction would leave them 25 ms or more off (timing.stet). Working out the average, and what the summary shows and saves, are only tested.
-- **Slowing a bolt never adds, loses or splits a clap.** Each clap's nearest fork goes 1.5 times or twice as far, rounded down, and its others stay as many meters behind (bolt.stet). Every try has just its bolt's claps, and the storm is listening for the whole time that each is in reach (practice.stet, tempo.stet).
+- **Slowing a bolt below full speed never adds, loses or splits a clap.** Each clap's nearest fork goes 1.5 times or twice as far, rounded down, and its others stay as many meters behind (bolt.stet). Every try at full speed or slower has just its bolt's claps (practice.stet).
+- **A quarter faster, a try has just its bolt's forks,** each four fifths as far away, rounded down, and merged by the rule above (bolt.stet, practice.stet). That this never makes more claps is only tested.
+- **At every speed, every clap of a try can be met.** The storm is listening for the whole time that it's in reach (practice.stet, tempo.stet).
+- **No try has a shorter beat than your chosen speed's** (practice.stet).
 - **A bolt is called learned only after a clean try at the chosen speed,** and always after one. A try that ends is counted, and sets the next one's bolt and speed, just as given above. A stroke counts within that speed's margins and at no other time, and is matched as in a night. Starting a try again changes no count or run (practice.stet). The lengths of a count-in and a turn, skipping, and that the buttons and the report follow these rules, are only tested.
 - **The missed bolts are just those with a missed clap or a stray,** in order, and a practice has the very bolts that it's asked for (practice.stet).
 - **A best or the last duet is only saved from a night that's over, and never from a recording** or the demonstration (app.stet, session.stet). This rests on Stet's experimental model of a page. Practice has no way of its own to save either. That a finished night is saved, that one which you leave isn't run on to its end, and that practice leaves the night behind it alone, are only tested.
@@ -100,10 +103,10 @@ No proof covers what's drawn or heard, or what the page hands to these rules, ap
 ### Only tested
 
 - **The storm's own ideas:** its openings and tempos, filling a phrase out to three claps, flourishes and flams.
-- **What's drawn.** In all three storms, page tests read back the rings, forks, fronts, marks and count-in, and play a whole night from the map alone. In a shower, they check that each of the twelve bolts shows no more than its sight allows, and that a count-in shows nothing of it. On generated rhythms, each circle holds its own accent's forks and no others. site/test/looks.mjs, which only runs with `--scripts`, checks in Chromium's pixels that the last four bolts' coming forks can be seen, and are at most half as bright as the first's. It also measures the rings' labels in ten sizes of window, at full and half speed, and checks that practice's buttons can be reached in two small ones. Other colors and styles are only checked by eye.
-- **What's heard.** The page tests check the time that each clap and stroke is given to the speaker. site/test/sound.mjs goes on from there, and only runs with `--scripts`. It records the built page's mix in Chromium, and finds the claps and the snare in the samples, within 12 ms of their times. Its clock and sound card are stand-ins, so a real device's delay is taken on trust. It also tries half speed and its ticks, the volume, the stereo placing, a pause, a slow start, and a tap that the page hears of late. Nobody has judged the sound by ear, and the tune isn't checked.
+- **What's drawn.** In all three storms, page tests read back the rings, forks, fronts, marks and count-in, and play a whole night from the map alone. In a shower, they check that each of the twelve bolts shows no more than its sight allows, and that a count-in shows nothing of it. On generated rhythms, each circle holds its own accent's forks and no others. site/test/looks.mjs, which only runs with `--scripts`, checks in Chromium's pixels that the last four bolts' coming forks can be seen, and are at most half as bright as the first's. It also measures the rings' labels in ten sizes of window, at full speed, half speed and a quarter faster. In two small ones, it checks that practice's buttons can be reached, that the speeds can be read whole, and that a try's heading doesn't overlap. Other colors and styles are only checked by eye.
+- **What's heard.** The page tests check the time that each clap and stroke is given to the speaker. site/test/sound.mjs goes on from there, and only runs with `--scripts`. It records the built page's mix in Chromium, and finds the claps and the snare in the samples, within 12 ms of their times. Its clock and sound card are stand-ins, so a real device's delay is taken on trust. It also tries half speed and its ticks, a quarter faster, the volume, the stereo placing, a pause, a slow start, and a tap that the page hears of late. Nobody has judged the sound by ear, and the tune isn't checked.
 - **Pauses, recordings, links, bests and settings,** including three tabs that save at once, links that are cut or changed, and a browser that won't copy one.
-- **Practice on the page:** what each sight and count-in shows, the ticks, that a slowed bolt keeps its shape, the saved choices, two tabs at once, and that the summary, the bests and the last duet are the same afterward. Its rules are also compared with a plain model.
+- **Practice on the page:** what each sight and count-in shows, the ticks, how much of its shape a bolt keeps at each speed, the saved choices, two tabs at once, and that the summary, the bests and the last duet are the same afterward. Its rules are also compared with a plain model.
 - **The title in small windows,** as they're turned and scrolled.
 - **The last duet:** that it plays back the same, which nights replace it, two tabs that play at once, and storage that's damaged or full.
 
