@@ -76,29 +76,38 @@ What the tickets left open:
 
 ### Proved
 
-These hold for every input. A proof says nothing of a call that panics, as one would on a time too large for 64 bits.
+These rules hold for every input, unless a call panics, as one would on a time too large for 64 bits. The proofs stop at the rules. What's drawn or heard is only tested, and so is whether the page's buttons, keys and pauses use the right rule.
+
+Bolts and taps:
 
 - **A clap's delay is set by its fork's distance,** at three seconds a kilometer, in a night and at every speed of practice (bolt.stet).
-- **Forks that are too close to play are merged.** A clap sounds when its nearest fork does, and its other forks are less than 150 ms behind that. Any two claps are at least 150 ms apart, and no fork is lost, repeated or made up (bolt.stet). So a long roll becomes several accents, and not one.
-- **Each tap matches at most one clap, in order.** Later taps meet later claps, so none is met twice. A clap is open until it or a later one is met. A tap gets the earliest open clap within 140 ms, and is a stray only if there's none. A tap that's exactly on an open clap always gets that one. A clap is called met only if a tap met it, and missed only once no later tap could (meeting.stet).
-- **Every bolt but the first is built from what was played.** It has exactly one of your forks for each stroke of the answer before it, or if there was none, for each tap at the bolt before it (night.stet, composer.stet). Which bolts are mirrored or decorated is only tested.
-- **A stroke is pulled three quarters of the way to the nearest place on the grid,** to within 3 ms, in every storm. The grid runs from beat 2 to beat 7. A stroke that's on it doesn't move, and two never swap places, before any mirroring (composer.stet).
-- **Every clap of a night can be met.** The storm is listening for the whole time that it's in reach, whoever's fork it is (night.stet).
-- **A stroke counts from 300 ms before beat 2 to 300 ms after beat 7,** and at no other time. Nor does it count if its turn is over, or after the last bolt. One that counts is kept once, at its own time, as a tap in the storm's turn or as part of the answer in yours. The passing of time changes no stroke or bolt that's already there (night.stet).
-- **Starting a turn again forgets that turn's strokes and no others,** and keeps the bolt (night.stet). That a pause leads to this is only tested.
-- **A bolt scores just what's given above,** which is never below zero, or above one perfect tap for each clap. A night's points are the sum of its bolts' (score.stet). The percentage is only proved to lie from 0 to 100. The summary's other figures are only tested.
-- **No link is written for a night of over 5,000 strokes** (duet.stet). That a link plays the same night is only tested.
-- **A timing correction that's offered always changes the one you have,** and leaves you less far off. It's the best that the slider can do, and is offered just when you're 25 ms or more off and the slider can move that way. Taps are called more than the page can correct just when every correction would leave them 25 ms or more off (timing.stet). Working out the average, and what the summary shows and saves, are only tested.
-- **Slowing a bolt below full speed never adds, loses or splits a clap.** Each clap's nearest fork goes 1.5 times or twice as far, rounded down, and its others stay as many meters behind (bolt.stet). Every try at full speed or slower has just its bolt's claps (practice.stet).
-- **A quarter faster, a try has just its bolt's forks,** each four fifths as far away, rounded down, and merged by the rule above (bolt.stet, practice.stet). That this never makes more claps is only tested.
-- **At every speed, every clap of a try can be met.** The storm is listening for the whole time that it's in reach (practice.stet, tempo.stet).
-- **No try has a shorter beat than your chosen speed's** (practice.stet).
-- **A bolt is called learned only after a clean try at the chosen speed,** and always after one. A try that ends is counted, and sets the next one's bolt and speed, just as given above. A stroke counts within that speed's margins and at no other time, and is matched as in a night. Starting a try again changes no count or run (practice.stet). The lengths of a count-in and a turn, skipping, and that the buttons and the report follow these rules, are only tested.
-- **The missed bolts are just those with a missed clap or a stray,** in order, and a practice has the very bolts that it's asked for (practice.stet).
-- **A best or the last duet is only saved from a night that's over, and never from a recording** or the demonstration (app.stet, session.stet). This rests on Stet's experimental model of a page. Practice has no way of its own to save either. That a finished night is saved, that one which you leave isn't run on to its end, and that practice leaves the night behind it alone, are only tested.
-- **A tap is judged at its event's time stamp,** less the timing correction, in a night and in practice (session.stet, rehearsal.stet). This rests on Stet's experimental model of a page. That each key or tap gets there with the right stamp, and that the clock starts at the right moment, are only tested.
+- **Forks that are too close to play are merged.** A clap sounds when its nearest fork does, and its other forks are less than 150 ms behind that. Any two claps are at least 150 ms apart, and no fork is lost, repeated or made up (bolt.stet).
+- **Each tap matches at most one clap, in order.** A clap is open until it or a later one is met. A tap gets the earliest open clap within 140 ms, and is a stray only if there's none. So no clap is met twice, and a tap that's exactly on an open clap gets that one. A clap is called met only if a tap met it, and missed only once no later tap could (meeting.stet).
+- **Every clap can be met,** in a night and at every speed of practice. A tap within 140 ms of a clap is never too early or too late in the turn to count (night.stet, practice.stet, tempo.stet).
 
-No proof covers what's drawn or heard, or what the page hands to these rules, apart from those last two.
+A night:
+
+- **A stroke counts from 300 ms before beat 2 to 300 ms after beat 7** of a turn, and at no other time. It doesn't count once that turn is over, or after the last bolt. One that counts is kept once, at its own time, and waiting changes no stroke or bolt (night.stet).
+- **Every bolt but the first is built from what was played.** It has one of your forks for each stroke of your answer. If you gave none, it has one for each of your taps at the bolt before (night.stet, composer.stet). Which bolts are mirrored or decorated is only tested.
+- **The storm pulls a stroke three quarters of the way to the nearest place on its grid,** to within 3 ms. The grid runs from beat 2 to beat 7. A stroke that's on it doesn't move, and the pull never makes two strokes swap places (composer.stet).
+- **Starting a turn again forgets that turn's strokes and no others,** and keeps the bolt (night.stet).
+- **A bolt scores the points given under "What the brief left open".** It never scores below zero, or more than a perfect tap on each clap would. A night's points are the sum of its bolts' (score.stet). The percentage is only proved to lie from 0 to 100, and the summary's other figures are only tested.
+- **A timing correction that's offered always changes the one you have.** It's the setting nearest to the average lateness that the page measured, and is offered just when yours is 25 ms or more from that average and can move toward it. Taps are called more than the page can correct just when that average is 25 ms or more beyond the limit (timing.stet). It isn't proved that the average is your real delay. If that's over 140 ms, the offer can make things worse (see REVIEWS.md).
+- **A link is only written for a night that fits in one** (duet.stet). That the limit is 5,000 strokes, and that a link plays the same night, are only tested.
+
+Practice:
+
+- **A practice has just the bolts that it's asked for,** and the missed bolts are just those with a missed clap or a stray, in order (practice.stet).
+- **At full speed or slower, a try never adds, loses or splits a clap.** At the slower speeds, each clap's nearest fork is 1.5 times or twice as far away, rounded down, and its others stay as many meters behind (bolt.stet, practice.stet).
+- **A quarter faster, a try has just its bolt's forks,** each four fifths as far away, rounded down, and merged by the rule above (bolt.stet, practice.stet). That this never makes more claps is only tested.
+- **No try is faster than your chosen speed** (practice.stet).
+- **A stroke counts only within its speed's margins,** and always does there. It's matched to a clap as in a night (practice.stet).
+- **A bolt is called learned only after a clean try at your chosen speed.** When a try is judged, a clean one at that speed always learns the bolt, and the count of tries and the next bolt and speed follow the rules under "Practice". Starting a try again changes no count or run of failures (practice.stet). That each try is judged as its eight beats end is only tested, as are the count-in and skipping.
+
+The page, where the proofs rest on Stet's experimental model of one:
+
+- **A best or the last duet is only saved from a night that's over,** and never from a recording, the demonstration or a practice (app.stet, session.stet). These are only tested: that a finished night is saved, with the right points and strokes; that a night which you leave isn't finished for you; and that practice leaves the summary behind it alone.
+- **A tap is judged by when it happened,** as the browser stamped it, less the timing correction (session.stet, rehearsal.stet). That each tap arrives with the right stamp, and that the clock starts at the right moment, are only tested.
 
 ### Only tested
 
