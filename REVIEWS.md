@@ -37,3 +37,44 @@ All of it was on the released page, in Chromium. Most used the scripts' stand-in
 - Real keys, clicks and double taps around the dialogs, and practice in three small or narrow windows.
 - Twenty odd or damaged links, damaged saved data, and full storage, which the page warns of.
 - A handmade link with 5,000 strokes in one answer. It skips to its summary in under a second. Practicing that bolt draws about 2 frames a second, but no drummer could play it.
+
+## 2027-01-09, a second review, of f4823d4
+
+This one looked at what the first didn't: real sound, touch, the browser's settings, and leaving the page. It found two small bugs, both in what can be read, and none in the rules or the scoring. The code hasn't changed since the first review, so its two bugs are still open, and matter more than these.
+
+### Bugs
+
+**1. When saving fails, the warning covers Play on a phone, and its "Dismiss" can't be read.**
+
+- Input: fill the site's local storage, and open the page at 375 by 553 or 320 by 480. Press "Practice" and "Half speed", and close the dialog. Finishing a night with a stroke and pressing "Choose a storm" does the same.
+- Right answer: a warning whose button can be read. README.md also says that Play and Practice "stay in view on the title in a small window".
+- What it did: "Your changes couldn't be saved on this device" stayed over Play and Practice, and hid their middles until the title was scrolled. At 320 by 480 it also covered the dialog's "Start". Its "Dismiss" works, but is near black on navy, at a contrast of 1.3 to 1. That's so on a desktop too, and when storage is blocked. Left there, the warning covers the staff in the next night.
+
+**2. In a high-contrast theme, the chosen storm, sight and speed lose their names, and the staff loses its marks.**
+
+- Input: open the page with forced colors, as a Windows contrast theme sets them. Here that was Chromium's emulation of `forced-colors: active`. Press "Practice" and "Start", and tap the first clap.
+- Right answer: every button's name can be read, and the staff shows the claps and the tap. People choose such a theme in order to read more easily.
+- What it did: in the dark theme, "Summer shower", "Sound in sight" and "Full speed" were black on near black. In the light one, "Summer shower" was white on near white. In both, the staff had only its numbers, with no line, claps, tap or playhead. The summary's staffs were empty too.
+
+### For the owner to decide
+
+Times are in milliseconds after that bolt's flash, or after the start of an answer.
+
+- **One skipped clap can make an early drummer look late, and the timing offer then makes them earlier.** README.md allows an early tap to count for a skipped clap, but that carries on through a whole run. In a tempest, meet the opening 45 ms early, and answer every 180 from 1440 to 5040. In bolt 2, skip the first clap, play the other twenty 45 ms early, and sit out the night. That bolt earned 800 where twenty perfect taps earn 2,000. The summary said "93 ms late", and its button saved +93 where -45 is right. So a cure for the first review's bug 1 shouldn't assume that it takes a delay of over 140 ms.
+- **One tap is enough for a timing offer.** A shower with only a tap at 1630 offered, and saved, a correction of 130.
+- **A browser that freezes finishes the night, and replaces the last duet.** After one tap in bolt 1, the browser's processes were stopped for 145 seconds, without leaving the window. It woke at the summary, and had saved that night over the last duet. README.md says that a night which is "left unfinished" replaces nothing. Whether a sleeping laptop does this wasn't tried.
+- **"Back" forgets where the summary was scrolled to.** On a phone, practicing bolt 10 and coming back puts you at the top, 1,150 pixels from its card.
+- **Enter stops striking the drum after a click on the caption or the staff,** until the drum has the focus again. Space and the letters go on working, and README.md doesn't promise Enter.
+
+### What was tried
+
+All of it was on the released page, in Chromium, and nothing was judged by ear. These showed no other bug:
+
+- Two whole tempests with rolls, by touch, on the real clock and real Web Audio, one with the processor slowed four times. Each tap was timed from when the browser said that its clap would sound. Both met 171 of 171 claps, 6 ms early on average. Each link, from the real clipboard and with a tracking parameter added, gave the same figures.
+- Sixty pauses in a row, which leaked no echoes. The mix at full volume, with rolls of up to 25 strokes a second, which never clipped.
+- Reloading, going to another page and closing the tab just after the last bolt's turn, which each kept the best and the duet. Two real windows that finished at once, which kept both bests.
+- Blocked and full storage, where settings and bests held for the visit.
+- 1,243 bolts of random rolls at 320 by 640, where every fork was on the screen and each circle held just its own.
+- The title, a recording, the pauses, the summary and the report in four phone sizes. A night's captions in nine sizes, where they never moved the map.
+- Where the focus goes around each dialog, and a slider that's dragged out of one.
+- A link of 5,000 strokes and 15 KB, which `stet run` serves.
