@@ -105,10 +105,10 @@ pub fn places(tab: BrowserTab, kind: Str) -> List<F64> {
   })
 }
 
-// Sits out the rest of the night.
+// Sits out the rest of the night. The longest is a squall's, at 168 seconds.
 pub fn finish(tab: BrowserTab) {
   tab.set_frame_rate(2)
-  expect becomes_true(150s, () => tab.count(css(".summary")) == 1)
+  expect becomes_true(175s, () => tab.count(css(".summary")) == 1)
 }
 
 // It's a squall with a stray and a good tap, for 40 points.

@@ -1,0 +1,97 @@
+import test_tabs { BrowserTab, css, wait }
+import ./helpers { Silent, drum, finish, skip_through, start_storm, storms }
+import ./speaker { Speaker }
+
+with Speaker = Silent {}
+
+const offer_button = "Correct for my timing"
+const advice = "It takes a clean bolt to measure your timing: every clap met, and no stray. If you’re always late, you can set the correction by hand under “Sound and timing”, on the first screen."
+
+// Taps at these times after the first flash, and sits out the night.
+fn play(tab: BrowserTab, times: [Int]) {
+  drum(tab, List.filled_by(times.size, i => times[i] - (if i == 0 { 0 } else { times[i - 1] })))
+  finish(tab)
+}
+
+// All that the summary says of timing: its average, its button and its sentences.
+fn timing_words(tab: BrowserTab) -> List<Text> {
+  tab.texts(css("dl > div", showing: "On average"))
+    + tab.texts(css(".actions button", showing: "orrect"))
+    + tab.texts(css(".summary > p"))
+}
+
+fn open_settings(tab: BrowserTab) {
+  tab.click("Choose a storm")
+  tab.click("Sound and timing")
+}
+
+test "a squall that's played 200 ms late gets advice, and is on time once that's taken"
+    with test_tabs {
+  set_time_limit(120s)
+  taps = [2000, 3500, 3800, 5600, 6500]
+  tab = start_storm(storms[1], 2)
+  play(tab, taps)
+  expect tab.texts(css("dd"))[2].starts_with("1 of") and tab.texts(css("dd"))[3] == "4"
+  expect timing_words(tab) == [advice]
+
+  open_settings(tab)
+  tab.type("Timing correction", "200")
+  tab.click("Done")
+  tab.click("Play")
+  wait(4100ms)
+  play(tab, taps)
+  expect tab.texts(css("dd"))[0] == "500" and timing_words(tab) == ["On average On time"]
+}
+
+// Bolt 2 has a clap every 180 ms. With its first skipped, each tap is taken for the clap before.
+test "a skipped clap in a tempest's run doesn't make an early drummer look late" with test_tabs {
+  set_time_limit(120s)
+  tab = start_storm(storms[2], 2)
+  answer = List.filled_by(21, i => 5760 + 1440 + 180 * Int(i))
+  run = List.filled_by(20, i => 11_520 + 1575 + 180 * Int(i))
+  play(tab, [1395, 2475, 2835, 3915, 4095, 4995] + answer + run)
+  expect tab.texts(css("dd"))[0] == "1,400"
+  expect timing_words(tab) == ["On average 45 ms early", offer_button]
+
+  tab.click(offer_button)
+  skip_through(tab, "Listen back")
+  expect timing_words(tab) == ["On average 45 ms early"]
+  open_settings(tab)
+  expect tab.value("Timing correction") == "-45"
+}
+
+// The last three have only a stray, a tap in the second bolt, and a tap in the twelfth.
+test "with no clean bolt, a tap in any storm's turn gets advice, except in a recording"
+    with test_tabs {
+  set_time_limit(120s)
+  (taps, points) = each<(List<Int>, Text)>(
+    ([1630], "40"),
+    ([1560, 2200, 3060, 4560, 5310], "250"),
+    ([2200], "0"),
+    ([13_200], "0"),
+    ([133_200], "0"),
+  )
+  tab = start_storm(storms[0], 2)
+  play(tab, taps)
+  expect tab.texts(css("dd"))[0] == points and timing_words(tab) == [advice]
+  skip_through(tab, "Listen back")
+  expect tab.texts(css("dd"))[0] == points and timing_words(tab).is_empty()
+}
+
+test "silence, an answer alone, or a tap too soon to count says nothing of timing" with test_tabs {
+  set_time_limit(120s)
+  tab = start_storm(storms[0], 2)
+  play(tab, each<List<Int>>([], [7500], [1199]))
+  expect timing_words(tab).is_empty()
+}
+
+test "a bolt that isn't clean never calls the taps more than the page can correct" with test_tabs {
+  set_time_limit(120s)
+  tab = start_storm(storms[0], 2)
+  tab.press("escape")
+  tab.type("Timing correction", "200")
+  tab.click("Resume")
+  wait(3500ms)
+  play(tab, [1760, 3260, 4760])
+  expect tab.texts(css("dd"))[0] == "210" and timing_words(tab) == [advice]
+}
