@@ -108,3 +108,11 @@ pub spec fn is_flawless(meeting: Meeting) -> Bool {
     any tap in meeting.taps { tap.clap == clap }
   }) and every tap in meeting.taps { tap.clap is not none }
 }
+
+// Whether each tap came just `late` after a clap, and no two after the same one. This goes by the
+// taps' times, and not by the claps that they were given.
+pub spec fn is_steady(meeting: Meeting, late: Int) -> Bool {
+  (every tap in meeting.taps {
+    any clap in meeting.bolt.claps { tap.at == clap.at + late }
+  }) and every i in 1..meeting.taps.size { meeting.taps[i - 1].at < meeting.taps[i].at }
+}

@@ -1,6 +1,6 @@
 // What the drummer's taps are worth.
-import ./meeting { Meeting, Tap }
-import ./round { Round }
+import ./meeting { Meeting, Tap, is_steady }
+import ./round { Round, round_count }
 
 pub table Grade | title: Str | points: Int {
   perfect       | "Perfect"  | 100
@@ -86,6 +86,17 @@ pub fn tally(rounds: [Round]) -> Tally {
 // How late the taps that met a clap arrived on average, before any correction. `corrections` has
 // what was taken off each round's taps. It's none if no tap met a clap.
 pub fn uncorrected_lean(rounds: [Round], corrections: [Int]) -> Int? {
+  require corrections.size == round_count
+
+  // Someone who taps each clap at most once, always with the same delay, is never given another.
+  claim if result is some(lean) {
+    every delay: Int {
+      if (every round in rounds { is_steady(round.meeting, delay - corrections[round.index]) }) {
+        lean == delay
+      }
+    }
+  }
+
   mean(rounds.flat_map(round => offsets(round).map(offset => offset + corrections[round.index])))
 }
 

@@ -1,6 +1,10 @@
 import test_tabs { BrowserTab, css, wait }
 import ./helpers { Silent, drum, finish, skip_through, start_storm, storms }
+import ./night { Night }
+import ./round { round_count }
+import ./score
 import ./speaker { Speaker }
+import ./weather { Weather }
 
 with Speaker = Silent {}
 
@@ -94,4 +98,47 @@ test "a bolt that isn't clean never calls the taps more than the page can correc
   wait(3500ms)
   play(tab, [1760, 3260, 4760])
   expect tab.texts(css("dd"))[0] == "210" and timing_words(tab) == [advice]
+}
+
+// How one bolt is played: the slider, the claps that are skipped, and the answer's grid steps.
+type Skips = List<u8> where it.size <= 2
+data Exchange { lag: Lag, skips: Skips, answer: List<u8> }
+type Exchanges = List<Exchange> where it.size <= round_count
+type Delay = Int where -400 <= it <= 400
+
+test "someone who taps each clap at most once, with one delay, is only offered that delay" (
+  weather: Weather,
+  seed: u32,
+  delay: Delay,
+  exchanges: Exchanges,
+  lag: Lag,
+) {
+  var night = Night(weather, seed), corrections = List.filled(round_count, 0)
+  var is_measurable = false
+  for index, exchange in exchanges {
+    flash = night.flash_time(index)
+    night.advance(flash)
+    corrections[index] = exchange.lag
+    claps = night.round.bolt().claps.map(clap => clap.at)
+    for i, at in claps {
+      if exchange.skips.any(skip => Int(skip) % claps.size == i) { continue }
+      night.strike(flash + at + delay - exchange.lag)
+    }
+
+    // No tap that's within 9 ms of its clap can be taken for another.
+    if exchange.skips.is_empty() and (delay - exchange.lag).abs() <= 9 { is_measurable = true }
+    step = weather.beat() / weather.steps
+    for place in exchange.answer {
+      night.strike(
+        flash + weather.turn() + 2 * weather.beat() + Int(place) % (5 * weather.steps) * step
+      )
+    }
+  }
+
+  if score.uncorrected_lean(night.rounds(), corrections) is some(lean) {
+    expect lean == delay
+    if offer(lean, lag) is some(offered) { expect offered == delay.clamp(-200, 200) }
+  } else {
+    expect not is_measurable
+  }
 }
