@@ -21,7 +21,9 @@ A night has twelve bolts. For four you can see the sound coming, for four it fad
 
 - The next bolt is built from your answer. If you give none, it's built from the taps that you made during the thunder, strays included. If you played nothing, the storm makes up a phrase.
 - The storm pulls each stroke three quarters of the way to its grid. It fills a thin phrase out to three claps, and on some bolts it adds forks or plays the phrase backward. A caption says what it did.
-- The timing correction goes up to 200 ms either way. The summary offers one only from taps that met a clap, so a delay of over 140 ms has to be set by hand. It offers one when those taps arrived 25 ms or more from the correction on average, and never when taking it would change nothing. When they arrived 25 ms or more beyond the limit, it says that this is more than the page can correct. A recording's summary does neither.
+- Only clean bolts, with every clap met and no stray, measure your timing, since in any other a tap may have been taken for a clap that you didn't mean. The summary's "On average" is how late their taps were, after the correction. With no clean bolt, it has no average, no offer and no word of the limit. If a tap counted in any of the storm's turns, it then says that it takes a clean bolt, and that the correction can be set by hand.
+- That rule has a limit. Someone whose delay is over 140 ms from their correction never plays a clean bolt, and has to set it by hand.
+- The timing correction goes up to 200 ms either way. The summary offers one when the clean bolts' taps arrived 25 ms or more from the correction on average, and never when taking it would change nothing. When they arrived 25 ms or more beyond the limit, it says that this is more than the page can correct. A recording's summary has the same "On average", and says nothing of the correction.
 - A tap goes to the earliest open clap in reach. Taking the nearest would hurt more people, since many devices add delay. So after a skipped clap in a quick run, an early tap may count as a late one for the skipped clap.
 - A tap within 45 ms of its clap earns 100 points, within 90 ms 70, and within 140 ms 40. A stray costs 30, but a bolt never scores below zero. The second four bolts count double, and the last four triple.
 - A tap more than 300 ms before beat 2 or after beat 7 sounds, but doesn't count for anything.
@@ -92,7 +94,8 @@ A night:
 - **The storm pulls a stroke three quarters of the way to the nearest place on its grid,** to within 3 ms. The grid runs from beat 2 to beat 7. A stroke that's on it doesn't move, and the pull never makes two strokes swap places (composer.stet).
 - **Starting a turn again forgets that turn's strokes and no others,** and keeps the bolt (night.stet).
 - **A bolt scores the points given under "What the brief left open".** It never scores below zero, or more than a perfect tap on each clap would. A night's points are the sum of its bolts' (score.stet). The percentage is only proved to lie from 0 to 100, and the summary's other figures are only tested.
-- **A timing correction that's offered always changes the one you have.** It's the setting nearest to the average lateness that the page measured, and is offered just when yours is 25 ms or more from that average and can move toward it. Taps are called more than the page can correct just when that average is 25 ms or more beyond the limit (timing.stet). It isn't proved that the average is your real delay. If that's over 140 ms, the offer can make things worse (see REVIEWS.md).
+- **A timing correction that's offered always changes the one you have.** It's the setting nearest to the average lateness that the page measured, and is offered just when yours is 25 ms or more from that average and can move toward it. Taps are called more than the page can correct just when that average is 25 ms or more beyond the limit (timing.stet).
+- **If you tap each clap at most once, always with the same delay, any average that's measured for the offer is that delay** (score.stet, meeting.stet). So an offer is that delay, or the nearest that the slider allows. These are only tested: that a clean bolt does get an average, that no other bolt counts toward an uneven drummer's, and that the page remembers which correction each bolt was played under.
 - **A link is only written for a night that fits in one** (duet.stet). That the limit is 5,000 strokes, and that a link plays the same night, are only tested.
 
 Practice:

@@ -116,3 +116,41 @@ pub spec fn is_steady(meeting: Meeting, late: Int) -> Bool {
     any clap in meeting.bolt.claps { tap.at == clap.at + late }
   }) and every i in 1..meeting.taps.size { meeting.taps[i - 1].at < meeting.taps[i].at }
 }
+
+// A steady drummer who has met every clap with no stray was given just the claps that they meant.
+pub proof fn is_matched_as_meant(meeting: Meeting, late: Int) {
+  require is_steady(meeting, late)
+  claim if is_flawless(meeting) {
+    every tap in meeting.taps { meeting.lateness(tap) == late }
+  }
+
+  if not is_flawless(meeting) { return }
+  (taps, claps) = (meeting.taps, meeting.bolt.claps)
+  prove every i in 0..taps.size { taps[i].clap == i and taps[i].at >= claps[i].at + late } by {
+    count_forward(meeting, late, i)
+  }
+
+  prove taps.size == claps.size
+  prove every i in 0..taps.size { taps[i].at <= claps[i].at + late } by {
+    count_back(meeting, late, i)
+  }
+}
+
+// The taps before this one have used up as many claps, both as they were given and as meant.
+proof fn count_forward(meeting: Meeting, late: Int, i: Int) {
+  require is_flawless(meeting) and is_steady(meeting, late) and 0 <= i < meeting.taps.size
+  claim meeting.taps[i].clap == i and meeting.taps[i].at >= meeting.bolt.claps[i].at + late
+
+  if i > 0 { count_forward(meeting, late, i - 1) }
+  prove meeting.taps[i].clap is some(clap) and i <= clap < meeting.bolt.claps.size
+  prove any tap in meeting.taps { tap.clap == i }
+  prove every j in 0..meeting.taps.size { j == i or meeting.taps[j].clap != i }
+}
+
+// So have the taps after it.
+proof fn count_back(meeting: Meeting, late: Int, i: Int) {
+  require is_steady(meeting, late) and 0 <= i < meeting.taps.size == meeting.bolt.claps.size
+  claim meeting.taps[i].at <= meeting.bolt.claps[i].at + late
+
+  if i + 1 < meeting.taps.size { count_back(meeting, late, i + 1) }
+}

@@ -75,7 +75,7 @@ test "an early lean is added to the correction that's already there, up to its l
   set_time_limit(120s)
   (ms, corrected) = each((-30, 90), (-180, 200))
   tab = start_with("Timing correction", "{ms}")
-  drum(tab, [1440 + ms, 1500])
+  drum(tab, [1440 + ms, 1500, 1500, 750])
   finish(tab)
   expect tab.texts(css("dd")).last() == "60 ms early"
   tab.click("Correct for my timing")
@@ -121,15 +121,15 @@ test "the summary's correction is just how late the taps arrived, whatever the s
   tab = start_with("Timing correction", "{first}")
   drum(tab, [1500 + late, 1500, 1500, 750])
 
-  // This answer is judged to be right on beat 2, so the next bolt's first clap is too.
-  drum(tab, [2250 - late + first])
-  wait(5s)
+  // This answer is judged to be right on beats 2, 3 and 4, so the next bolt's claps are too.
+  drum(tab, [2250 - late + first, 750, 750])
+  wait(3500ms)
   tab.press("escape")
   tab.type("Timing correction", "{second}")
   tab.click("Resume")
-  drum(tab, [3500 + 1500 + late])
+  drum(tab, [3500 + 1500 + late, 750, 750])
   finish(tab)
-  expect tab.texts(css("dd"))[2].starts_with("5 of")
+  expect tab.texts(css("dd"))[2].starts_with("7 of")
 
   tab.store(:local, "preferences", "\{\"volume\":85,\"lag\":{third}\}")
   expect tab.count(css("button", showing: "Correct")) == if third == late { 0 } else { 1 }
@@ -180,7 +180,7 @@ test "taps that are beyond the limit are corrected up to it, and from 25 ms beyo
 test "a summary doesn't take the credit for a correction that another tab has made" {
   set_time_limit(120s)
   tab = start_night()
-  drum(tab, [1560])
+  drum(tab, [1560, 1500, 1500, 750])
   finish(tab)
   tab.store(:local, "preferences", `{"volume":85,"lag":60}`, is_heard: false)
   tab.click("Correct for my timing")

@@ -1,5 +1,5 @@
 // What the drummer's taps are worth.
-import ./meeting { Meeting, Tap, is_steady }
+import ./meeting { Meeting, Tap, is_matched_as_meant, is_steady }
 import ./round { Round, round_count }
 
 pub table Grade | title: Str | points: Int {
@@ -54,6 +54,12 @@ fn offsets(round: Round) -> List<Int> {
   round.meeting.taps.filter_map(tap => round.meeting.lateness(tap))
 }
 
+// The offsets that measure the drummer's timing. Unless a bolt is clean, one of its taps may have
+// been taken for a clap that it wasn't meant for.
+fn clean_offsets(round: Round) -> List<Int> {
+  if round.meeting.is_clean() { offsets(round) } else { [] }
+}
+
 pub data Tally {
   points: Int,
   // The points as a percentage of a flawless performance of the same bolts, rounded down.
@@ -61,7 +67,7 @@ pub data Tally {
   claps: Int,
   met: Int,
   strays: Int,
-  // How late the taps that met a clap were on average. It's none if there weren't any.
+  // How late the clean bolts' taps were on average. It's none if no bolt was clean.
   lean: Int?,
 }
 
@@ -79,25 +85,31 @@ pub fn tally(rounds: [Round]) -> Tally {
     claps: rounds.sum(round => Int(round.bolt().claps.size)),
     met: all_offsets.size,
     strays: rounds.sum(round => round.meeting.stray_count()),
-    lean: mean(all_offsets),
+    lean: mean(rounds.flat_map(round => clean_offsets(round))),
   }
 }
 
-// How late the taps that met a clap arrived on average, before any correction. `corrections` has
-// what was taken off each round's taps. It's none if no tap met a clap.
+// How late the clean bolts' taps arrived on average, before any correction. `corrections` has what
+// was taken off each round's taps. It's none if no bolt was clean.
 pub fn uncorrected_lean(rounds: [Round], corrections: [Int]) -> Int? {
+  mean(rounds.flat_map(round => arrivals(round, corrections[round.index])))
+}
+
+fn arrivals(round: Round, correction: Int) -> List<Int> {
+  clean_offsets(round).map(offset => offset + correction)
+}
+
+// Someone who taps each clap at most once, always with the same delay, is never given another.
+pub proof fn steady_delay_is_measured(rounds: [Round], corrections: [Int], delay: Int) {
   require corrections.size == round_count
+  require every round in rounds { is_steady(round.meeting, delay - corrections[round.index]) }
+  claim if uncorrected_lean(rounds, corrections) is some(lean) { lean == delay }
 
-  // Someone who taps each clap at most once, always with the same delay, is never given another.
-  claim if result is some(lean) {
-    every delay: Int {
-      if (every round in rounds { is_steady(round.meeting, delay - corrections[round.index]) }) {
-        lean == delay
-      }
-    }
+  prove every round in rounds {
+    every time in arrivals(round, corrections[round.index]) { time == delay }
+  } by {
+    is_matched_as_meant(round.meeting, delay - corrections[round.index])
   }
-
-  mean(rounds.flat_map(round => offsets(round).map(offset => offset + corrections[round.index])))
 }
 
 fn mean(times: [Int]) -> Int? {

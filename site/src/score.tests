@@ -29,7 +29,18 @@ test "hammering away scores nothing" {
 
 test "a tally adds up its rounds" {
   rounds = [played(0, [1520, 3000, 4500]), played(4, [2000, 3100]), played(8, [2000])]
-  expect tally(rounds) == Tally { points: 320, percent: 17, claps: 9, met: 4, strays: 2, lean: 30 }
+  expect tally(rounds) == Tally { points: 320, percent: 17, claps: 9, met: 4, strays: 2, lean: 6 }
+}
+
+test "the lean is the average of the clean bolts' taps, and of no others" {
+  rounds = [
+    played(0, [1510, 3020, 4530]),
+    played(1, [1630, 3130]),
+    played(2, [1630, 2200, 3130, 4630]),
+    played(3, [1560, 3060, 4560]),
+  ]
+  expect tally(rounds).lean == 40 and uncorrected_lean(rounds, [0, 200, 200, -20]) == 30
+  expect tally(rounds[1..3]).lean is none
 }
 
 test "someone who met no clap has no lean" {

@@ -27,6 +27,8 @@ pub view Summary(night: Night) {
     score.uncorrected_lean(night.rounds(), session.corrections)
   }
 
+  live has_tapped = night.rounds().any(round => not round.meeting.taps.is_empty())
+
   <section class="summary">
     <header>
       <p class="label">{night.weather.title}</p>
@@ -56,6 +58,11 @@ pub view Summary(night: Night) {
     if @own_lean is some(lean) and timing.is_beyond_correction(lean) {
       <p class="limit">
         "Your taps arrived {lean_words(lean)} on average, which is more than the page can correct: its limit is {timing.longest_lag} ms."
+      </p>
+    }
+    if not session.is_playback and @own_lean is none and @has_tapped {
+      <p class="advice">
+        "It takes a clean bolt to measure your timing: every clap met, and no stray. If you’re always late, you can set the correction by hand under “Sound and timing”, on the first screen."
       </p>
     }
     <ol>

@@ -15,7 +15,8 @@ test "the summary adds up the night, and has a card for each bolt" {
   drum(tab, [1520, 680, 860, 1540, 2900, 750, 750, 4500])
   finish(tab)
 
-  // The taps that met a clap were 20, 60, 100 and 0 ms late.
+  // The taps that met a clap were 20, 60, 100 and 0 ms late. No bolt was clean, so there's no
+  // average.
   early = tab.count(css("li:nth-child(-n+4) .clap"))
   middle = tab.count(css("li:nth-child(-n+8) .clap")) - early
   late = tab.count(css("li:nth-child(n+9) .clap"))
@@ -24,7 +25,6 @@ test "the summary adds up the night, and has a card for each bolt" {
     "In step {280 / (early + 2 * middle + 3 * late)}%",
     "Claps met 4 of {early + middle + late}",
     "Strays 1",
-    "On average 45 ms late",
   ]
   expect tab.count(css("li")) == 12
   expect tab.texts(css("li .heading span"))[..2] == ["3 of 4 met · 180", "1 of 3 met · 100"]
@@ -203,7 +203,7 @@ test "a recording's bolt is practiced with your own drum, and nothing is saved o
 test "a summary that has corrected the timing still says so after a practice, and the next doesn't" {
   set_time_limit(120s)
   tab = start_night()
-  drum(tab, [1560, 1500])
+  drum(tab, [1560, 1500, 1500, 750])
   finish(tab)
   tab.click("Correct for my timing")
   screen = tab.screen()
@@ -213,7 +213,7 @@ test "a summary that has corrected the timing still says so after a practice, an
   expect tab.is_disabled("Timing corrected") and tab.screen() == screen
 
   tab.click("Play again")
-  drum(tab, [3500 + 1620, 1500])
+  drum(tab, [3500 + 1620, 1500, 1500, 750])
   finish(tab)
   expect tab.is_enabled("Correct for my timing")
 }
