@@ -100,6 +100,30 @@ test "a bolt that isn't clean never calls the taps more than the page can correc
   expect tab.texts(css("dd"))[0] == "210" and timing_words(tab) == [advice]
 }
 
+// Moves the slider in a practice's pause, and comes back to the summary.
+fn slide_in_practice(tab: BrowserTab, lag: Int) {
+  tab.click("Practice missed bolts")
+  tab.click("Start")
+  tab.click("Pause")
+  tab.type("Timing correction", "{lag}")
+  tab.click("Finish")
+  tab.click("Back")
+}
+
+test "a correction that's been undone is offered again, and isn't called corrected" with test_tabs {
+  set_time_limit(120s)
+  (lag, buttons) =
+    each<(Int, List<Text>)>((0, [offer_button]), (50, []), (60, ["Timing corrected"]))
+  tab = start_storm(storms[0], 2)
+  play(tab, [1560, 3060, 4560, 5310])
+  tab.click(offer_button)
+  slide_in_practice(tab, lag)
+  expect timing_words(tab) == ["On average 60 ms late"] + buttons
+  if lag == 0 { tab.click(offer_button) }
+  open_settings(tab)
+  expect tab.value("Timing correction") == if lag == 50 { "50" } else { "60" }
+}
+
 // How one bolt is played: the slider, the claps that are skipped, and the answer's grid steps.
 type Skips = List<u8> where it.size <= 2
 data Exchange { lag: Lag, skips: Skips, answer: List<u8> }
