@@ -124,6 +124,42 @@ test "a correction that's been undone is offered again, and isn't called correct
   expect tab.value("Timing correction") == if lag == 50 { "50" } else { "60" }
 }
 
+// These are on both sides of where an offer begins, for a drummer who's 60 ms late.
+type Setting = Int where it is -200 | 0 | 35 | 36 | 60 | 84 | 85
+type Move = take_offer | slide(Setting) | slide_in_other_tab(Setting)
+type Moves = List<Move> where it.size <= 8
+
+test "however the correction moves, the summary's button is true of the one that's saved" (
+  moves: Moves,
+) with test_tabs {
+  set_time_limit(120s)
+  tab = start_storm(storms[0], 1)
+  play(tab, [1560, 3060, 4560, 5310])
+  var lag = 0
+  for move in [Move.take_offer] + moves {
+    match move {
+      :take_offer => if (lag - 60).abs() >= 25 {
+        tab.click(offer_button)
+        lag = 60
+      }
+      :slide(to) => {
+        slide_in_practice(tab, to)
+        lag = to
+      }
+      :slide_in_other_tab(to) => {
+        tab.store(:local, "preferences", "\{\"volume\":85,\"lag\":{to}\}")
+        lag = to
+      }
+    }
+
+    expect (tab.stored(:local, "preferences") else "").contains("\"lag\":{lag}")
+    expect tab.count(css("button:disabled", text: "Timing corrected"))
+      == if lag == 60 { 1 } else { 0 }
+    expect tab.count(css("button:enabled", text: offer_button))
+      == if (lag - 60).abs() >= 25 { 1 } else { 0 }
+  }
+}
+
 // How one bolt is played: the slider, the claps that are skipped, and the answer's grid steps.
 type Skips = List<u8> where it.size <= 2
 data Exchange { lag: Lag, skips: Skips, answer: List<u8> }
