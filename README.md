@@ -24,6 +24,7 @@ A night has twelve bolts. For four you can see the sound coming, for four it fad
 - Only clean bolts, with every clap met and no stray, measure your timing, since in any other a tap may have been taken for a clap that you didn't mean. The summary's "On average" is how late their taps were, after the correction. With no clean bolt, it has no average, no offer and no word of the limit. If a tap counted in any of the storm's turns, it then says that it takes a clean bolt, and that the correction can be set by hand.
 - That rule has a limit. Someone whose delay is over 140 ms from their correction never plays a clean bolt, and has to set it by hand.
 - The timing correction goes up to 200 ms either way. The summary offers one when the clean bolts' taps arrived 25 ms or more from the correction on average, and never when taking it would change nothing. When they arrived 25 ms or more beyond the limit, it says that this is more than the page can correct. A recording's summary has the same "On average", and says nothing of the correction.
+- The summary says "Timing corrected" only while the correction is the one that its button set. If that's changed, in a practice's pause or another tab, it offers one from the new value, by the same rule.
 - A tap goes to the earliest open clap in reach. Taking the nearest would hurt more people, since many devices add delay. So after a skipped clap in a quick run, an early tap may count as a late one for the skipped clap.
 - A tap within 45 ms of its clap earns 100 points, within 90 ms 70, and within 140 ms 40. A stray costs 30, but a bolt never scores below zero. The second four bolts count double, and the last four triple.
 - A tap more than 300 ms before beat 2 or after beat 7 sounds, but doesn't count for anything.

@@ -29,8 +29,9 @@ pub var plays_from = 0
 
 pub var is_new_best = false
 
-// Whether this night's summary has corrected the timing. It's kept here to outlast a practice.
-pub var has_taken_offer = false
+// The correction that this night's summary has set, if any. It's kept here to outlast a practice.
+var taken_offer: Int? = none
+pub live is_offer_in_force = @taken_offer == preferences.lag
 
 // The timing correction under which each bolt's claps were met. A turn has only one, since changing
 // it takes a pause, which starts the turn again.
@@ -167,11 +168,11 @@ fn end_night() {
   proved require @night.is_over()
 
   if @is_playback { @is_new_best = false } else { save_night() }
-  @has_taken_offer = false
+  @taken_offer = none
   @mode = :finished
 }
 
-pub fn take_offer(lag: Int) { @has_taken_offer = preferences.set_lag(lag) }
+pub fn take_offer(lag: Int) { @taken_offer = if preferences.set_lag(lag) { lag } else { none } }
 
 fn save_night() {
   // The demonstration is a recording too.

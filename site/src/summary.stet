@@ -73,7 +73,7 @@ pub view Summary(night: Night) {
 
 // This draws nothing if the correction is already about right, or can go no further.
 view CorrectionButton(lean: Int) {
-  live is_done = session.has_taken_offer
+  live is_done = session.is_offer_in_force
   live offer = timing.offer(lean, preferences.lag)
 
   if not @is_done and @offer is none { return }

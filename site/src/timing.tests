@@ -124,31 +124,27 @@ test "a correction that's been undone is offered again, and isn't called correct
   expect tab.value("Timing correction") == if lag == 50 { "50" } else { "60" }
 }
 
-// These are on both sides of where an offer begins, for a drummer who's 60 ms late.
-type Setting = Int where it is -200 | 0 | 35 | 36 | 60 | 84 | 85
-type Move = take_offer | slide(Setting) | slide_in_other_tab(Setting)
-type Moves = List<Move> where it.size <= 8
-
-test "however the correction moves, the summary's button is true of the one that's saved" (
-  moves: Moves,
-) with test_tabs {
+// The moves are drawn within one night, since a night for each list of them would take minutes.
+test "however the correction moves, the summary's button is true of the one that's saved"
+    with test_tabs {
   set_time_limit(120s)
   tab = start_storm(storms[0], 1)
   play(tab, [1560, 3060, 4560, 5310])
-  var lag = 0
-  for move in [Move.take_offer] + moves {
-    match move {
-      :take_offer => if (lag - 60).abs() >= 25 {
-        tab.click(offer_button)
-        lag = 60
-      }
-      :slide(to) => {
-        slide_in_practice(tab, to)
-        lag = to
-      }
-      :slide_in_other_tab(to) => {
-        tab.store(:local, "preferences", "\{\"volume\":85,\"lag\":{to}\}")
-        lag = to
+  tab.click(offer_button)
+
+  // These are on both sides of where an offer begins, for a drummer who's 60 ms late.
+  settings = [-200, 0, 35, 36, 60, 84, 85]
+  var lag = 60
+  for _ in 0..80 {
+    if (lag - 60).abs() >= 25 and Random.below(2) == 0 {
+      tab.click(offer_button)
+      lag = 60
+    } else {
+      lag = settings[Random.below(settings.size)]
+      if Random.below(2) == 0 {
+        slide_in_practice(tab, lag)
+      } else {
+        tab.store(:local, "preferences", "\{\"volume\":85,\"lag\":{lag}\}")
       }
     }
 
