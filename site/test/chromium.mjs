@@ -88,7 +88,7 @@ export async function openSite(folder, prepare) {
     const picture = async () => (await tell("Page.captureScreenshot")).data
 
     try {
-      return await use({ run, picture })
+      return await use({ run, picture, tell })
     } finally {
       await send("Target.disposeBrowserContext", { browserContextId })
     }

@@ -188,7 +188,7 @@ test("a link that the browser won't copy is shown, to be copied by hand", async 
     navigator.clipboard.writeText = navigator.clipboard.write = () => Promise.reject(new Error("no"))
     document.execCommand = () => false
     await studio.start("Play")
-    studio.stall(150_000)
+    await studio.skipTo(141_000)
     await studio.click("Copy a link")
     const link = (await studio.find(".actions input")).value
     return { link, buttons: (await studio.find(".actions")).textContent }

@@ -45,13 +45,14 @@ export function buildStudio() {
     throw new Error(`The page never showed ${selector} ${text}`)
   }
 
-  // All of its times are in milliseconds since the latest flash that `reachFlash` saw.
+  // All of its times are in milliseconds since the latest flash that `reachFlash` or `countIn` found.
   window.studio = {
     baseLatency: 0,
     outputLatency: 0,
     isSlowToWake: false,
     setupTime: 0,
     find,
+    frame,
     wake() { card.wokeAt ??= now },
 
     // Keeps the page busy. As in Chromium, the frame that this holds up keeps its old time.
@@ -72,6 +73,13 @@ export function buildStudio() {
       await studio.reachFlash()
     },
 
+    // Presses a button that starts a shower's count-in, and takes the turn's start for the flash.
+    async countIn(button) {
+      await studio.click(button)
+      await frame()
+      flash = now + 3500
+    },
+
     async reachFlash() {
       await find(".fork")
       flash = now
@@ -81,10 +89,12 @@ export function buildStudio() {
       while (now < flash + time) await frame()
     },
 
-    // Gets there without the frames in between.
+    // Gets there with a frame only every few seconds, which is too short a gap to be a freeze.
     async skipTo(time) {
-      now = Math.max(now, flash + time - frameGap)
-      await studio.until(time)
+      while (now < flash + time) {
+        now = Math.max(now, Math.min(now + 4000, flash + time - frameGap))
+        await frame()
+      }
     },
 
     // Makes the styles' transitions and animations keep to this clock too, and leaves them still.
