@@ -123,3 +123,131 @@ test("the demonstration goes on through a freeze", async () => {
     assert.deepEqual([await isPaused(page), await page.run(() => document.querySelectorAll(".title, .sweep").length)], [false, 2])
   })
 })
+
+// Whole numbers from `low` up to `high`, which are the same on every run.
+function drawing(seed) {
+  return (low, high) => {
+    seed = seed * 48_271 % 2_147_483_647
+    return low + seed % (high - low)
+  }
+}
+
+// A real key, which can press whatever has the focus. `timestamp` is when it was made.
+async function pressKey(page, timestamp, key, code, windowsVirtualKeyCode, text) {
+  const event = { timestamp, key, code, windowsVirtualKeyCode }
+  await page.tell("Input.dispatchKeyEvent", { ...event, type: "keyDown", text })
+  await page.tell("Input.dispatchKeyEvent", { ...event, type: "keyUp" })
+}
+
+// A place on the map. Once the pause has covered that, it's on one of its controls, or outside it.
+const aim = (page, choice) => page.run(choice => {
+  const controls = [...document.querySelectorAll("dialog :is(button, input)")]
+  const control = controls[choice % (controls.length + 1)]
+  if (!control) return { x: 20, y: 300 }
+  const { x, y, width, height } = control.getBoundingClientRect()
+  return { x: x + 0.3 * width, y: y + height / 2 }
+}, choice)
+
+async function pressMouse(page, timestamp, place) {
+  for (const type of ["mousePressed", "mouseReleased"]) {
+    await page.tell("Input.dispatchMouseEvent", { type, timestamp, ...place, button: "left", clickCount: 1 })
+  }
+}
+
+async function touch(page, timestamp, place) {
+  await page.tell("Input.dispatchTouchEvent", { type: "touchStart", timestamp, touchPoints: [place] })
+  await page.tell("Input.dispatchTouchEvent", { type: "touchEnd", timestamp, touchPoints: [] })
+}
+
+// Plays the `taps` of a turn up to a drawn moment of it or its count-in, and freezes the page for a
+// drawn time. What was done in that time then reaches it, in a drawn order among its frames.
+async function interrupt(page, draw, start, taps) {
+  const [from, length] = [20 * draw(start / 20, 299), 5000 + draw(1, 10 ** draw(1, 7))]
+  await drum(page, taps.filter(time => time < from - 20))
+  await skipTo(page, from)
+  const standing = async () => [(await progress(page))[0], await page.run(() => ({ ...localStorage }))]
+  const before = await standing()
+
+  const madeAt = Date.now() / 1000 - 0.1
+  await page.run(time => studio.stall(time), length)
+  const arrivals = [
+    () => page.run(() => studio.frame()),
+    () => page.run(() => window.dispatchEvent(new Event("blur"))),
+    () => page.run(time => studio.send("main", new KeyboardEvent("keydown", { key: "j", bubbles: true }), time), from + draw(0, length)),
+    () => pressKey(page, madeAt, " ", "Space", 32, " "),
+    () => pressKey(page, madeAt, "Enter", "Enter", 13, "\r"),
+    () => pressKey(page, madeAt, "Escape", "Escape", 27),
+    async () => pressMouse(page, madeAt, await aim(page, draw(0, 100))),
+    async () => touch(page, madeAt, await aim(page, draw(0, 100))),
+  ]
+  const order = Array.from({ length: draw(0, 6) }, () => draw(0, arrivals.length))
+  for (const choice of order) await arrivals[choice]()
+  await drawFrames(page)
+
+  const story = `Frozen at ${from} for ${length}, and then given [${order}]`
+  assert.ok(await isPaused(page), `${story}, it isn't paused`)
+  assert.deepEqual(await standing(), before, `${story}, it has moved on or saved something`)
+
+  // What's done after waking does count.
+  await pressKey(page, undefined, "Enter", "Enter", 13, "\r")
+  assert.ok(!await isPaused(page), `${story}, Enter doesn't resume it`)
+  await page.run(() => studio.countIn())
+}
+
+// When a shower's bolt, which has just flashed, has its claps. A unit of the map takes 7.5 ms.
+const claps = page => page.run(() => [...document.querySelectorAll(".fork")]
+  .map(({ transform }) => Math.round(7.5 * Math.hypot(transform.baseVal[0].matrix.e, transform.baseVal[0].matrix.f)))
+  .filter((time, i, times) => i === 0 || time - times[i - 1] >= 150))
+
+const nextTurnAt = (page, time) => page.run(it => studio.timeFrom(it), time)
+const figures = page => texts(page, ".summary dd")
+
+for (const seed of [20_270_109, 5_318_008]) {
+  test(`a freeze in every turn costs a night or its recording only those turns (seed ${seed})`, async () => {
+    await visit(async page => {
+      const draw = drawing(seed)
+      await countIn(page, "Play")
+      for (let turn = 0; turn < 23; turn++) {
+        await skipTo(page, 0)
+        const taps = turn % 2 === 0 ? await claps(page) : [1500, 3000, 3750]
+        await interrupt(page, draw, 0, [1200, ...taps])
+        if (draw(0, 4) === 0) await interrupt(page, draw, -3400, [1200])
+        await drum(page, taps)
+        await nextTurnAt(page, 6000)
+      }
+
+      await skipTo(page, 3000)
+      const played = await figures(page)
+      assert.deepEqual([played[1], played[3]], ["100%", "0"])
+      assert.deepEqual((await texts(page, "li small")).filter(it => !it.startsWith("Your answer")), ["The storm’s opening phrase."])
+
+      await countIn(page, "Listen back")
+      for (let turn = 0; turn < 23; turn++) {
+        await interrupt(page, draw, 0, [])
+        await nextTurnAt(page, 6000)
+      }
+
+      await skipTo(page, 3000)
+      assert.deepEqual(await figures(page), played)
+    })
+  })
+
+  test(`a freeze in every try costs a practice only those tries (seed ${seed})`, async () => {
+    await visit(async page => {
+      const draw = drawing(seed)
+      await click(page, "Practice")
+      await countIn(page, "Start")
+      for (let bolt = 1; bolt <= 6; bolt++) {
+        await skipTo(page, 0)
+        const taps = await claps(page)
+        await interrupt(page, draw, 0, [1200, ...taps])
+        for (const _ of [1, 2]) await interrupt(page, draw, -3400, taps)
+        await drum(page, taps)
+        await nextTurnAt(page, 9000)
+      }
+
+      await skipTo(page, 0)
+      assert.deepEqual(await texts(page, "tbody tr"), [1, 2, 3, 4, 5, 6].map(bolt => `Bolt ${bolt} 1 Learned`))
+    })
+  })
+}

@@ -73,12 +73,14 @@ export function buildStudio() {
       await studio.reachFlash()
     },
 
-    // Presses a button that starts a shower's count-in, and takes the turn's start for the flash.
+    // Starts a shower's count-in, with this button if there is one, and times all from its end.
     async countIn(button) {
-      await studio.click(button)
+      if (button) await studio.click(button)
       await frame()
       flash = now + 3500
     },
+
+    timeFrom(time) { flash += time },
 
     async reachFlash() {
       await find(".fork")
