@@ -66,13 +66,14 @@ test "a damaged link is explained, and the game can still be played" {
 }
 
 test "a link is played in its own storm, and skipping ahead plays the rest of its strokes" {
-  // The squall's first claps come at 1800 and 3300 ms, and both of these strokes are 60 late.
-  tab = open_tab("/?duet=squall.7.1860.1500")
+  // The squall's first claps come at 1800, 3300, 3600, 5400 and 6300 ms, and each stroke is 60
+  // late.
+  tab = open_tab("/?duet=squall.7.1860.1500.300.1800.900")
   tab.click("Hear the duet you were sent")
   tab.click("Pause")
   tab.click("Skip to the end")
   expect tab.is_visible("Rolling squall")
-  expect tab.texts(css("dd"))[0] == "140" and tab.texts(css("dd")).last() == "60 ms late"
+  expect tab.texts(css("dd"))[0] == "350" and tab.texts(css("dd")).last() == "60 ms late"
 
   // That lean is the sender's, so it's no reason to correct the listener's timing.
   expect tab.count(css("button", showing: "Correct")) == 0
