@@ -29,6 +29,8 @@ A night has twelve bolts. For four you can see the sound coming, for four it fad
 - A tap within 45 ms of its clap earns 100 points, within 90 ms 70, and within 140 ms 40. A stray costs 30, but a bolt never scores below zero. The second four bolts count double, and the last four triple.
 - A tap more than 300 ms before beat 2 or after beat 7 sounds, but doesn't count for anything.
 - A pause, or leaving the window, starts the turn again with the same bolt. After the last bolt's turn, it ends the night and keeps its points.
+- When the page is held up for more than five seconds, that's a pause at the moment when it stopped, in a night, a recording or a practice. So it costs only the turn or try that it interrupts. Strokes that were made in that time count for nothing, and don't press the pause's buttons either. After a shorter delay play goes on, as the demonstration behind the title always does.
+- A freeze is timed by the page's clock, from its last frame. That clock starts at a count-in's first frame, so a wait between Play or Resume and that frame loses nothing, and isn't a pause.
 - A best may include bolts that were replayed after a pause. An interruption mustn't cost someone their night.
 - "From the flash alone" means that no sound is shown on its way. The afterimage stays: in the last four bolts, a fork whose clap is still to come is dim once the flash has gone, but can be seen.
 - The hint on how to meet the thunder shows only in the storm's turn and its count-in.
@@ -54,7 +56,7 @@ A night has twelve bolts. For four you can see the sound coming, for four it fad
 - Faster is nearer. A quarter faster, the rings and every fork are four fifths as far away, rounded down to a meter. The margins stay at 300 ms, and there are no ticks.
 - Slower is further off. At two thirds, the rings and each clap's nearest fork are 1.5 times as far away, rounded down to a meter, and at half speed twice as far. An accent's other forks stay as many meters behind its nearest. The 300 ms margins become 450 and 600, and a soft tick marks the storm's grid between the beats.
 - Taps are matched, graded and corrected by a night's milliseconds at every speed, and each sight shows what it does in a night.
-- A pause, or leaving the window, starts the unfinished try again without counting it. After a change of speed there, the next try is at that speed, and a run of failures starts afresh.
+- A pause, leaving the window or a freeze starts the unfinished try again without counting it. After a change of speed there, the next try is at that speed, and a run of failures starts afresh.
 - After the last bolt, or "Finish", a report gives each bolt's tries, and calls it learned, skipped or unfinished. "Back" returns to the title or summary that you came from.
 - Play, Practice and a link's invitation stay in view on the title in a small window, also after it's turned.
 
@@ -112,6 +114,7 @@ The page, where the proofs rest on Stet's experimental model of one:
 
 - **A best or the last duet is only saved from a night that's over,** and never from a recording, the demonstration or a practice (app.stet, session.stet). These are only tested: that a finished night is saved, with the right points and strokes; that a night which you leave isn't finished for you; and that practice leaves the summary behind it alone.
 - **A tap is judged by when it happened,** as the browser stamped it, less the timing correction (session.stet, rehearsal.stet). That each tap arrives with the right stamp, and that the clock starts at the right moment, are only tested.
+- **No stroke counts while the page finds that it has frozen** (session.stet, rehearsal.stet). That it finds so after five seconds, and then pauses, is only tested.
 
 ### Only tested
 
@@ -119,6 +122,7 @@ The page, where the proofs rest on Stet's experimental model of one:
 - **What's drawn.** In all three storms, page tests read back the rings, forks, fronts, marks and count-in, and play a whole night from the map alone. In a shower, they check that each of the twelve bolts shows no more than its sight allows, and that a count-in shows nothing of it. On generated rhythms, each circle holds its own accent's forks and no others. site/test/looks.mjs, which only runs with `--scripts`, checks in Chromium's pixels that the last four bolts' coming forks can be seen, and are at most half as bright as the first's. It also measures the rings' labels in ten sizes of window, at full speed, half speed and a quarter faster. In two small ones, it checks that practice's buttons can be reached, that the speeds can be read whole, and that a try's heading doesn't overlap. Other colors and styles are only checked by eye.
 - **What's heard.** The page tests check the time that each clap and stroke is given to the speaker. site/test/sound.mjs goes on from there, and only runs with `--scripts`. It records the built page's mix in Chromium, and finds the claps and the snare in the samples, within 12 ms of their times. Its clock and sound card are stand-ins, so a real device's delay is taken on trust. It also tries half speed and its ticks, a quarter faster, the volume, the stereo placing, a pause, a slow start, and a tap that the page hears of late. Nobody has judged the sound by ear, and the tune isn't checked.
 - **Pauses, recordings, links, bests and settings,** including three tabs that save at once, links that are cut or changed, and a browser that won't copy one.
+- **Freezes.** site/test/freeze.mjs, which only runs with `--scripts`, holds the built page up in Chromium, on a stand-in clock. It does so at a drawn moment of every turn of a night and its recording, and of every try of a practice. Then it sends real keys, clicks and touches that were made meanwhile. A device that really sleeps hasn't been tried.
 - **Practice on the page:** what each sight and count-in shows, the ticks, how much of its shape a bolt keeps at each speed, the saved choices, two tabs at once, and that the summary, the bests and the last duet are the same afterward. Its rules are also compared with a plain model.
 - **The title in small windows,** as they're turned and scrolled.
 - **The last duet:** that it plays back the same, which nights replace it, two tabs that play at once, and storage that's damaged or full.
@@ -129,12 +133,12 @@ A link has a checksum, and is refused if it's been cut or changed. One that was 
 
 ## The code
 
-It's all in site/src, and a file's tests and styles are beside it. The two scripts and their two helpers are in site/test.
+It's all in site/src, and a file's tests and styles are beside it. The scripts and their helpers are in site/test.
 
 | Part | Files |
 |-|-|
 | The rules | bolt, meeting, weather, composer, round, night, score, timing, duet, speed, tempo, practice |
-| The state | session for a night, rehearsal for a practice, the stage that each runs on, bests, last_duet, preferences |
+| The state | session for a night, rehearsal for a practice, the stage that each runs on, freeze, bests, last_duet, preferences |
 | The sound | synth makes the samples, music says when they play, and speaker plays them |
 | The map | map, lightning, figure, sweep, porch, landscape, point |
 | The rest of the page | app, title, hud, caption, staff, pause, summary, sharing, choices, report |

@@ -1,5 +1,6 @@
 // The practice that's under way, and the clock that drives it. It covers the title or a summary,
 // and leaves the session behind it alone, so that they're as they were when it's gone.
+import ./freeze
 import ./music { practice_cues_between }
 import ./night { Night, Stroke }
 import ./practice { Practice }
@@ -60,6 +61,7 @@ pub fn count_in() {
 
 pub fn pause() {
   if @mode != :playing { return }
+  if @stage.has_frozen() { freeze.wake() }
   @practice.restart_try()
   rewind()
   @mode = :paused
@@ -95,7 +97,10 @@ pub fn strike(time_stamp: F64) {
     @stage.origin is some(start) and at == whole_ms(time_stamp - start) - preferences.lag
   }
 
-  if @mode != :playing { return }
+  claim before Practice.advance(_, _) { last Stage.has_frozen returned false }
+  claim before land(_) { last Stage.has_frozen returned false }
+
+  if @mode != :playing or @stage.has_frozen() { return }
   arrived = whole_ms(time_stamp - (@stage.origin else return))
 
   // A busy page may not have drawn a frame since the last try ended.
@@ -118,6 +123,7 @@ task keep_time {
 }
 
 fn step(frame_time: F64) {
+  if @stage.has_frozen() { return pause() }
   zero = @stage.follow(frame_time)
   @practice.advance(@stage.clock)
   if @practice.is_over { return finish() }

@@ -1,6 +1,7 @@
 // The night that's being played, and the clock that drives it.
 import ./bests
 import ./duet { Duet }
+import ./freeze
 import ./last_duet
 import ./music { Note, cues_between }
 import ./night { Night, Stroke }
@@ -67,6 +68,7 @@ pub fn show_title(weather: Weather) {
 // After the last bolt there's nothing to come back to, so the night ends and its points are kept.
 pub fn pause() {
   if @mode != :playing { return }
+  if @stage.has_frozen() { freeze.wake() }
   if @night.turn() == :passing { skip_to_end() } else { @mode = :paused }
   Speaker.hush()
 }
@@ -114,7 +116,10 @@ pub fn strike(time_stamp: F64) {
     @stage.origin is some(start) and at == whole_ms(time_stamp - start) - preferences.lag
   }
 
-  if @mode != :playing or @is_playback { return }
+  // A page that has frozen may hear of a stroke before the frame that pauses it.
+  claim before land(_) { last Stage.has_frozen returned false }
+
+  if @mode != :playing or @is_playback or @stage.has_frozen() { return }
   zero = @stage.origin else return
   stroke = land(whole_ms(time_stamp - zero) - preferences.lag)
   if stroke is :met(_) { @corrections[@night.round.index] = preferences.lag }
@@ -138,6 +143,7 @@ task keep_time {
 }
 
 fn step(frame_time: F64) {
+  if @mode == :playing and @stage.has_frozen() { return pause() }
   zero = @stage.follow(frame_time)
   play_until(@stage.clock)
   if @mode == :title {
@@ -172,7 +178,9 @@ fn end_night() {
   @mode = :finished
 }
 
-pub fn take_offer(lag: Int) { @taken_offer = if preferences.set_lag(lag) { lag } else { none } }
+pub fn take_offer(lag: Int) {
+  @taken_offer = if preferences.set_lag(lag) { lag } else { none }
+}
 
 fn save_night() {
   // The demonstration is a recording too.

@@ -14,11 +14,16 @@ pub const lead_in = 500
 // headset can't make them late.
 const lookahead = 450
 
+// A page that goes more than this many milliseconds without a frame has frozen.
+const longest_delay = 5000.0
+
 pub type Stage {
   // The time at the latest frame.
   pub readonly clock: Int = 0,
   // The page's time at time 0. The first frame after a start sets it.
   pub readonly origin: F64? = none,
+  // The page's time when the latest frame was really drawn.
+  drawn_at: F64? = none,
   // The cues before this time have been handed to the speaker.
   cued_until: Int = 0,
   pub readonly stroke_count: Int = 0,
@@ -32,11 +37,17 @@ pub fn Stage.set_clock(edit self, time: Int) {
   self = Stage { clock: time, cued_until: time, stroke_count: @stroke_count }
 }
 
+// If so, the clock is still at the moment when the page stopped, and has to be paused there.
+pub fn Stage.has_frozen(self) -> Bool {
+  @drawn_at is some(time) and window.performance.now() - time > longest_delay
+}
+
 // Moves the clock on to this frame, and returns the origin.
 pub fn Stage.follow(edit self, frame_time: F64) -> F64 {
   // A frame that was held up, as it is while the sounds are first made, still has its old time.
-  zero = @origin else (window.performance.now() - F64(@clock))
-  @origin = zero
+  now = window.performance.now()
+  zero = @origin else (now - F64(@clock))
+  (@origin, @drawn_at) = (zero, now)
   @clock = max(@clock, whole_ms(frame_time - zero))
   zero
 }

@@ -24,6 +24,9 @@ const drum = (page, times) => page.run(async times => {
   }
 }, times)
 
+const sendSpace = (page, time) =>
+  page.run(at => studio.send("main", new KeyboardEvent("keydown", { key: " ", code: "Space", bubbles: true }), at), time)
+
 const drawFrames = page => page.run(async () => {
   for (let i = 0; i < 3; i++) await studio.frame()
 })
@@ -31,23 +34,47 @@ const drawFrames = page => page.run(async () => {
 // Holds the page up from `from`. On waking, it hears of a Space at each of `strokes` before it draws.
 async function freeze(page, from, length, strokes = []) {
   await skipTo(page, from)
-  await page.run(async (length, strokes) => {
-    studio.stall(length)
-    for (const time of strokes) {
-      await studio.send("main", new KeyboardEvent("keydown", { key: " ", code: "Space", bubbles: true }), time)
-    }
-  }, length, strokes)
+  await page.run(time => studio.stall(time), length)
+  for (const time of strokes) await sendSpace(page, time)
   await drawFrames(page)
+}
+
+// A real key, which can press whatever has the focus. `timestamp` is when it was made.
+async function pressKey(page, timestamp, key, code, windowsVirtualKeyCode, text) {
+  const event = { timestamp, key, code, windowsVirtualKeyCode }
+  await page.tell("Input.dispatchKeyEvent", { ...event, type: "keyDown", text })
+  await page.tell("Input.dispatchKeyEvent", { ...event, type: "keyUp" })
+}
+
+// A place on one of these controls, or else near the window's edge, where the map is.
+const aim = (page, selector, choice) => page.run((selector, choice) => {
+  const controls = [...document.querySelectorAll(selector)]
+  const control = controls[choice % (controls.length + 1)]
+  if (!control) return { x: 20, y: 300 }
+  const { x, y, width, height } = control.getBoundingClientRect()
+  return { x: x + 0.3 * width, y: y + height / 2 }
+}, selector, choice)
+
+async function pressMouse(page, timestamp, place) {
+  for (const type of ["mousePressed", "mouseReleased"]) {
+    await page.tell("Input.dispatchMouseEvent", { type, timestamp, ...place, button: "left", clickCount: 1 })
+  }
+}
+
+async function touch(page, timestamp, place) {
+  await page.tell("Input.dispatchTouchEvent", { type: "touchStart", timestamp, touchPoints: [place] })
+  await page.tell("Input.dispatchTouchEvent", { type: "touchEnd", timestamp, touchPoints: [] })
 }
 
 // The bolt's number and the points.
 const progress = page => texts(page, ".progress > :first-child .label, .total")
+const figures = page => texts(page, ".summary dd")
 
 async function lastDuetPoints(page) {
   await countIn(page, "Hear your last duet")
   await page.run(() => window.dispatchEvent(new Event("blur")))
   await click(page, "Skip to the end")
-  return (await texts(page, "dd"))[0]
+  return (await figures(page))[0]
 }
 
 for (const [length, strokes] of [[145_000, []], [145_000, [147_000]], [145_000, [3000, 7500]], [6000, []], [5001, []]]) {
@@ -110,9 +137,21 @@ test("a freeze just after the last bolt's turn ends the night, which is kept", a
     await countIn(page, "Play")
     await drum(page, [1500])
     await freeze(page, 138_000, 60_000)
-    assert.deepEqual([await isPaused(page), (await texts(page, "dd"))[0]], [false, "100"])
+    assert.deepEqual([await isPaused(page), (await figures(page))[0]], [false, "100"])
     await click(page, "Choose a storm")
     assert.equal(await lastDuetPoints(page), "100")
+  })
+})
+
+test("taps that were made in a freeze don't press the summary that it ends at", async () => {
+  await visit(async page => {
+    await countIn(page, "Play")
+    const madeAt = Date.now() / 1000 - 0.1
+    await freeze(page, 138_000, 6000)
+    for (const press of [pressMouse, touch]) await press(page, madeAt, await aim(page, ".actions button", 0))
+    assert.equal((await figures(page))[0], "0")
+    await pressMouse(page, undefined, await aim(page, ".actions button", 0))
+    assert.deepEqual(await texts(page, ".prompt h2"), ["Get ready"])
   })
 })
 
@@ -132,33 +171,6 @@ function drawing(seed) {
   }
 }
 
-// A real key, which can press whatever has the focus. `timestamp` is when it was made.
-async function pressKey(page, timestamp, key, code, windowsVirtualKeyCode, text) {
-  const event = { timestamp, key, code, windowsVirtualKeyCode }
-  await page.tell("Input.dispatchKeyEvent", { ...event, type: "keyDown", text })
-  await page.tell("Input.dispatchKeyEvent", { ...event, type: "keyUp" })
-}
-
-// A place on the map. Once the pause has covered that, it's on one of its controls, or outside it.
-const aim = (page, choice) => page.run(choice => {
-  const controls = [...document.querySelectorAll("dialog :is(button, input)")]
-  const control = controls[choice % (controls.length + 1)]
-  if (!control) return { x: 20, y: 300 }
-  const { x, y, width, height } = control.getBoundingClientRect()
-  return { x: x + 0.3 * width, y: y + height / 2 }
-}, choice)
-
-async function pressMouse(page, timestamp, place) {
-  for (const type of ["mousePressed", "mouseReleased"]) {
-    await page.tell("Input.dispatchMouseEvent", { type, timestamp, ...place, button: "left", clickCount: 1 })
-  }
-}
-
-async function touch(page, timestamp, place) {
-  await page.tell("Input.dispatchTouchEvent", { type: "touchStart", timestamp, touchPoints: [place] })
-  await page.tell("Input.dispatchTouchEvent", { type: "touchEnd", timestamp, touchPoints: [] })
-}
-
 // Plays the `taps` of a turn up to a drawn moment of it or its count-in, and freezes the page for a
 // drawn time. What was done in that time then reaches it, in a drawn order among its frames.
 async function interrupt(page, draw, start, taps) {
@@ -173,12 +185,13 @@ async function interrupt(page, draw, start, taps) {
   const arrivals = [
     () => page.run(() => studio.frame()),
     () => page.run(() => window.dispatchEvent(new Event("blur"))),
-    () => page.run(time => studio.send("main", new KeyboardEvent("keydown", { key: "j", bubbles: true }), time), from + draw(0, length)),
+    // Real events have the real clock's stamps. This has the studio's, so only the drum may hear it.
+    async () => await isPaused(page) || sendSpace(page, from + draw(0, length)),
     () => pressKey(page, madeAt, " ", "Space", 32, " "),
     () => pressKey(page, madeAt, "Enter", "Enter", 13, "\r"),
     () => pressKey(page, madeAt, "Escape", "Escape", 27),
-    async () => pressMouse(page, madeAt, await aim(page, draw(0, 100))),
-    async () => touch(page, madeAt, await aim(page, draw(0, 100))),
+    ...[pressMouse, touch].map(press => async () =>
+      press(page, madeAt, await aim(page, "dialog :is(button, input)", draw(0, 100)))),
   ]
   const order = Array.from({ length: draw(0, 6) }, () => draw(0, arrivals.length))
   for (const choice of order) await arrivals[choice]()
@@ -200,7 +213,6 @@ const claps = page => page.run(() => [...document.querySelectorAll(".fork")]
   .filter((time, i, times) => i === 0 || time - times[i - 1] >= 150))
 
 const nextTurnAt = (page, time) => page.run(it => studio.timeFrom(it), time)
-const figures = page => texts(page, ".summary dd")
 
 for (const seed of [20_270_109, 5_318_008]) {
   test(`a freeze in every turn costs a night or its recording only those turns (seed ${seed})`, async () => {
