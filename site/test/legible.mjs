@@ -1,0 +1,166 @@
+#!/usr/bin/env node
+// Measures in Chromium's pixels whether the built page can be read, in high-contrast themes.
+import assert from "node:assert/strict"
+import { after, test } from "node:test"
+import { openSite } from "./chromium.mjs"
+import { buildStudio } from "./studio.mjs"
+
+const site = await openSite(process.env.SITE, buildStudio)
+after(() => site.close())
+
+const click = (page, button) => page.run(text => studio.click(text), button)
+const countIn = (page, button) => page.run(text => studio.countIn(text), button)
+const skipTo = (page, time) => page.run(to => studio.skipTo(to), time)
+
+const drum = (page, times) => page.run(async times => {
+  for (const time of times) {
+    await studio.skipTo(time)
+    await studio.send(".drum-pad", new PointerEvent("pointerdown", { button: 0, bubbles: true }), time)
+  }
+}, times)
+
+// Ends the styles' transitions, and stops the rain, so that two pictures can be compared.
+async function stillPicture(page) {
+  await page.run(() => {
+    for (const animation of document.getAnimations()) {
+      if (animation.effect.getComputedTiming().endTime === Infinity) animation.pause()
+      else animation.finish()
+    }
+  })
+  return page.picture()
+}
+
+// WCAG's contrast in each box. In one picture, it's between the lightest and the darkest pixel. In
+// two, it's the most that any pixel differs between them. The second may have boxes of its own.
+async function contrasts(pictures, ...boxes) {
+  const linear = level => level <= 10 ? level / 3294.6 : ((level / 255 + 0.055) / 1.055) ** 2.4
+  const [first, second] = await Promise.all(pictures.map(async (picture, which) => {
+    const bitmap = await createImageBitmap(new Blob([Uint8Array.from(atob(picture), it => it.charCodeAt(0))]))
+    const pen = new OffscreenCanvas(bitmap.width, bitmap.height).getContext("2d", { willReadFrequently: true })
+    pen.drawImage(bitmap, 0, 0)
+    return (boxes[which] ?? boxes[0]).map(({ x, y, width, height }) => {
+      const { data } = pen.getImageData(x, y, Math.ceil(width), Math.ceil(height))
+      return Float32Array.from({ length: data.length / 4 }, (_, i) =>
+        0.05 + 0.2126 * linear(data[4 * i]) + 0.7152 * linear(data[4 * i + 1]) + 0.0722 * linear(data[4 * i + 2]))
+    })
+  }))
+  return first.map((levels, box) => second
+    ? levels.reduce((most, level, i) => Math.max(most, level / second[box][i], second[box][i] / level), 1)
+    : levels.reduce((a, b) => Math.max(a, b)) / levels.reduce((a, b) => Math.min(a, b)))
+}
+
+// Each piece of text or icon in the matches that's in the window, with a box just around its ink.
+function findWords(selector) {
+  const words = []
+  for (const element of document.querySelectorAll(selector)) {
+    const walker = document.createTreeWalker(element, NodeFilter.SHOW_TEXT)
+    while (walker.nextNode()) {
+      const range = document.createRange()
+      range.selectNodeContents(walker.currentNode)
+      const [box] = range.getClientRects()
+      const text = walker.currentNode.data.trim()
+      if (box && text) words.push({ text, x: box.x, y: box.y + box.height / 4, width: box.width, height: box.height / 2 })
+    }
+
+    for (const icon of element.querySelectorAll("svg")) words.push({ text: "An icon", ...icon.getBoundingClientRect().toJSON() })
+  }
+
+  return words.filter(({ y, height }) => y >= 0 && y + height <= innerHeight)
+}
+
+async function expectReadable(page, selector) {
+  const picture = await stillPicture(page)
+  const words = await page.run(findWords, selector)
+  assert.ok(words.length > 0, `Nothing is written in ${selector}`)
+  for (const [i, contrast] of (await page.run(contrasts, [picture], words)).entries()) {
+    assert.ok(contrast >= 4.5, `"${words[i].text}" has a contrast of ${contrast.toFixed(1)}`)
+  }
+}
+
+const boxesOf = (page, selector) =>
+  page.run(it => [...document.querySelectorAll(it)].map(each => each.getBoundingClientRect().toJSON()), selector)
+
+// How much each match stands out from whatever is behind it.
+async function visibility(page, selector) {
+  const setVisibility = value => page.run((selector, value) => {
+    for (const element of document.querySelectorAll(selector)) element.style.visibility = value
+  }, selector, value)
+
+  const shown = await stillPicture(page)
+  await setVisibility("hidden")
+  const hidden = await stillPicture(page)
+  await setVisibility("")
+  return page.run(contrasts, [shown, hidden], await boxesOf(page, selector))
+}
+
+async function expectSeen(page, selector, count) {
+  const levels = await visibility(page, selector)
+  assert.equal(levels.length, count, `The number of ${selector}`)
+  for (const level of levels) assert.ok(level >= 3, `${selector} has a contrast of ${level.toFixed(1)}`)
+}
+
+// This looks between the first two beats, where the line is alone.
+async function expectStaffLine(page) {
+  const [{ x, y, width, height }] = await boxesOf(page, ".staff")
+  const strip = { x: x + width / 16, y: y + height / 6, width: 1, height: height / 3 }
+  const [level] = await page.run(contrasts, [await stillPicture(page)], [strip])
+  assert.ok(level >= 3, `The staff's line has a contrast of ${level.toFixed(1)}`)
+}
+
+// The chosen button's face has to differ from that of each other one in its group.
+async function expectChosen(page, group, name) {
+  const selector = `[aria-label=${group}] [aria-pressed=true]`
+  assert.equal((await page.run(findWords, selector))[0].text, name)
+  await expectReadable(page, selector)
+  const picture = await stillPicture(page)
+  const faces = async it => (await boxesOf(page, it)).map(box => ({ x: box.x + box.width / 2, y: box.y + 3, width: 1, height: 1 }))
+  const [chosen] = await faces(selector)
+  for (const other of await faces(`[aria-label=${group}] [aria-pressed=false]`)) {
+    const [level] = await page.run(contrasts, [picture, picture], [chosen], [other])
+    assert.ok(level >= 3, `${name} differs from its neighbor by ${level.toFixed(1)}`)
+  }
+}
+
+// The theme is "dark" or "light". With none, the page has its usual look.
+const inTheme = (theme, use) => site.visit({ width: 1280, height: 800 }, async page => {
+  const features = [{ name: "forced-colors", value: "active" }, { name: "prefers-color-scheme", value: theme }]
+  if (theme) await page.tell("Emulation.setEmulatedMedia", { features })
+  return use(page)
+})
+
+for (const theme of ["dark", "light"]) {
+  test(`in a ${theme} theme, the chosen storm, sight and speed can be read, and stand out`, async () => {
+    await inTheme(theme, async page => {
+      await page.run(() => studio.find(".storms"))
+      await expectChosen(page, "Storm", "Summer shower")
+      await click(page, "Practice")
+      await expectChosen(page, "Sight", "Sound in sight")
+      await expectChosen(page, "Speed", "Full speed")
+    })
+  })
+
+  test(`in a ${theme} theme, the rings, the forks and the staff's marks can be seen`, async () => {
+    await inTheme(theme, async page => {
+      await click(page, "Practice")
+      await countIn(page, "Start")
+      await drum(page, [1500])
+      await skipTo(page, 2200)
+      for (const [selector, count] of [[".clap", 4], [".tap", 1], [".playhead", 1], [".fork", 4], [".trunk", 1]]) {
+        await expectSeen(page, selector, count)
+      }
+
+      await expectStaffLine(page)
+      for (let ring = 2; ring <= 7; ring++) await expectSeen(page, `:nth-child(${ring} of .ring) > circle`, 1)
+    })
+  })
+
+  test(`in a ${theme} theme, a summary's staffs have their claps and taps`, async () => {
+    await inTheme(theme, async page => {
+      await countIn(page, "Play")
+      await drum(page, [1500, 2200, 3060, 4600])
+      await skipTo(page, 141_000)
+      for (const part of [".clap", ".tap"]) await expectSeen(page, `li:first-child ${part}`, 4)
+      await expectStaffLine(page)
+    })
+  })
+}
