@@ -122,9 +122,12 @@ async function expectChosen(page, group, name) {
 }
 
 // The theme is "dark" or "light". With none, the page has its usual look.
+const setTheme = (page, theme) => page.tell("Emulation.setEmulatedMedia", {
+  features: theme ? [{ name: "forced-colors", value: "active" }, { name: "prefers-color-scheme", value: theme }] : [],
+})
+
 const inTheme = (theme, use) => site.visit({ width: 1280, height: 800 }, async page => {
-  const features = [{ name: "forced-colors", value: "active" }, { name: "prefers-color-scheme", value: theme }]
-  if (theme) await page.tell("Emulation.setEmulatedMedia", { features })
+  await setTheme(page, theme)
   return use(page)
 })
 
@@ -164,3 +167,85 @@ for (const theme of ["dark", "light"]) {
     })
   })
 }
+
+// Cuts the part of a box that's in the window into squares of 10 pixels.
+function tilesOf({ left, right, top, bottom }) {
+  const tiles = []
+  for (let y = Math.ceil(top); y + 10 <= Math.min(bottom, 800); y += 10) {
+    for (let x = Math.ceil(left); x + 10 <= right; x += 10) tiles.push({ x, y, width: 10, height: 10 })
+  }
+  return tiles
+}
+
+// In each theme, all of the screen's buttons can be read. Whatever the usual look shows in these
+// `pictures` is about as clear, or has a contrast of 3 to 1.
+async function expectNothingLost(page, screen, pictures) {
+  const tiles = pictures ? (await boxesOf(page, pictures)).flatMap(tilesOf) : []
+  const usual = await page.run(contrasts, [await stillPicture(page)], tiles)
+  for (const theme of ["dark", "light"]) {
+    await setTheme(page, theme)
+    await expectReadable(page, `${screen} :is(button, h1)`)
+    const themed = await page.run(contrasts, [await stillPicture(page)], tiles)
+    const lost = tiles.filter((_, i) => usual[i] >= 1.5 && themed[i] < Math.min(3, 0.8 * usual[i]))
+    assert.ok(lost.length === 0, `In a ${theme} theme, ${lost.length} tiles fade, such as ${JSON.stringify(lost[0])}`)
+  }
+
+  await setTheme(page)
+}
+
+test("on every screen, a theme loses no button's name, and nothing of the map or a staff", async () => {
+  await inTheme(undefined, async page => {
+    const leave = () => page.run(() => window.dispatchEvent(new Event("blur")))
+    await countIn(page, "Play")
+    await skipTo(page, -2000)
+    await expectNothingLost(page, ".progress", ".scene, .staff")
+
+    // These are a tap of each grade, a stray, an answer with an accent, and the three sights.
+    await drum(page, [1500, 3060, 4600, 5300, 7500, 7560, 9000, 10_500])
+    await expectNothingLost(page, ".progress", ".scene, .staff")
+    await drum(page, [13_500, 14_200])
+    for (const time of [15_600, 49_000, 98_000]) {
+      await skipTo(page, time)
+      await expectNothingLost(page, ".progress", ".scene, .staff")
+    }
+
+    await skipTo(page, 141_000)
+    await click(page, "Correct for my timing")
+    await expectNothingLost(page, ".summary", "li :is(svg, .staff)")
+    await click(page, "Practice this bolt")
+    await expectNothingLost(page, "dialog")
+    await countIn(page, "Start")
+    await leave()
+    await expectNothingLost(page, "dialog")
+    await click(page, "Finish")
+    await expectNothingLost(page, ".report")
+    for (const button of ["Back", "Listen back"]) await click(page, button)
+    await leave()
+    await expectNothingLost(page, "dialog")
+    await click(page, "Go inside")
+    await expectNothingLost(page, ".title", ".scene")
+
+    // The pointer may be resting on the chosen storm, which now has a best.
+    const [{ x, y }] = await boxesOf(page, ".storms button")
+    await page.tell("Input.dispatchMouseEvent", { type: "mouseMoved", x: x + 20, y: y + 5 })
+    await expectNothingLost(page, ".title")
+    await click(page, "Sound and timing")
+    await expectNothingLost(page, "dialog")
+  })
+})
+
+test("by the flash alone, a theme leaves the coming forks as dim as they usually are", async () => {
+  await inTheme(undefined, async page => {
+    for (const button of ["Practice", "By the flash alone"]) await click(page, button)
+    await countIn(page, "Start")
+    await skipTo(page, 1400)
+    const usual = await visibility(page, ".fork .core")
+    for (const theme of ["dark", "light"]) {
+      await setTheme(page, theme)
+      assert.deepEqual(await boxesOf(page, ".front, .clap"), [])
+      for (const [i, level] of (await visibility(page, ".fork .core")).entries()) {
+        assert.ok(Math.abs(level / usual[i] - 1) < 0.2, `In a ${theme} theme, a fork has ${level} and not ${usual[i]}`)
+      }
+    }
+  })
+})
