@@ -54,3 +54,10 @@ dialog h2 { font: italic 600 1.6rem var(--font-heading) }
 .good { --tone: var(--good) }
 .loose { --tone: var(--loose) }
 .stray, .missed { --tone: var(--miss) }
+
+/* A contrast theme replaces colors and drops backgrounds. The map, the staffs and a summary's bolts
+   are drawn for the night, and their colors mean something, so they keep them. */
+@media (forced-colors: active) {
+  .scene { forced-color-adjust: none; color: var(--ink) }
+  button:disabled { opacity: 1 }
+}

@@ -15,3 +15,5 @@
 
 .speeds { grid-template-columns: repeat(4, minmax(0, 1fr)) }
 @media (max-width: 440px) { .speeds { grid-template-columns: repeat(2, minmax(0, 1fr)) } }
+
+@media (forced-colors: active) { .choice button[aria-pressed=true] { border-color: Highlight; background: Highlight; color: HighlightText } }

@@ -70,3 +70,6 @@ h2 { font: italic 600 1.6rem / 1.15 var(--font-heading); letter-spacing: 0 }
 
 /* The longest sight and speed share a line. If the sight wrapped, the hint would cover ring 7's labels. */
 @media (max-width: 370px) { .practice h2 { font-size: 5vw } }
+
+/* The theme's focus ring may be dark, so it goes on the button's face and not on the map. */
+@media (forced-colors: active) { .progress button { forced-color-adjust: auto; background: ButtonFace; outline-offset: -5px } }

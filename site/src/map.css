@@ -33,3 +33,5 @@
 
 .storm.past { opacity: 0.22; transition: opacity 1s }
 .unlit :global(.fork:not(.met, .missed)) { opacity: 0.3; transition-duration: 1.5s }
+
+@media (forced-colors: active) { .ring:not(.inner) circle { stroke-opacity: 0.7 } }

@@ -18,3 +18,5 @@ button { justify-self: center; min-width: 8rem }
 
 .lines { padding: 0.3rem 1.25rem; border: 1px solid var(--line); border-radius: var(--radius); background: #111933 }
 .lines :global(*) { background: none; box-shadow: none; border-color: var(--line) }
+
+@media (forced-colors: active) { .report { background: Canvas } }

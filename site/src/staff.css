@@ -27,3 +27,9 @@
 .tap { top: 1.45em; background: var(--tone) }
 .tap.stray { background: none; border: 0.13em solid var(--tone) }
 .note { top: 0.9em; scale: 1.4; background: var(--drummer) }
+
+@media (forced-colors: active) {
+  .staff { forced-color-adjust: none; --line: var(--faint); background-color: var(--night); box-shadow: 0 0.15em 0 0.35em var(--night) }
+  .beat { color: var(--faint) }
+  .beat.heard { background: var(--ink); color: var(--ink) }
+}

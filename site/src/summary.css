@@ -38,3 +38,8 @@ path { fill: none; stroke: #d9e1ff; stroke-width: 9; stroke-linejoin: round }
 
 @media (max-width: 1100px) { ol { grid-template-columns: repeat(4, 1fr) } }
 @media (max-width: 700px) { ol { grid-template-columns: repeat(2, 1fr) } }
+
+@media (forced-colors: active) {
+  .summary { background: Canvas }
+  svg { forced-color-adjust: none; background: var(--night) }
+}

@@ -77,3 +77,8 @@ li::marker { font: italic 600 1.1rem var(--font-heading); color: var(--drummer) 
   .storms button { display: block; padding: 0.3rem 0.5rem; font-size: 0.8rem; line-height: 1.25; white-space: normal }
   .storms small, .best { display: block; font-size: 0.7rem }
 }
+
+@media (forced-colors: active) {
+  .storms button[aria-pressed=true] { border-color: Highlight; background: Highlight; color: HighlightText }
+  .storms [aria-pressed=true] * { color: inherit }
+}
