@@ -121,7 +121,7 @@ The page, where the proofs rest on Stet's experimental model of one:
 
 - **The storm's own ideas:** its openings and tempos, filling a phrase out to three claps, flourishes and flams.
 - **What's drawn.** In all three storms, page tests read back the rings, forks, fronts, marks and count-in, and play a whole night from the map alone. In a shower, they check that each of the twelve bolts shows no more than its sight allows, and that a count-in shows nothing of it. On generated rhythms, each circle holds its own accent's forks and no others. site/test/looks.mjs, which only runs with `--scripts`, checks in Chromium's pixels that the last four bolts' coming forks can be seen, and are at most half as bright as the first's. It also measures the rings' labels in ten sizes of window, at full speed, half speed and a quarter faster. In two small ones, it checks that practice's buttons can be reached, that the speeds can be read whole, and that a try's heading doesn't overlap. Other colors and styles are only checked by eye.
-- **High-contrast themes.** site/test/legible.mjs, which only runs with `--scripts`, turns on Chromium's forced colors, dark and light. On every screen it measures each button's words for a contrast of 4.5 to 1, and compares the map and the staffs with their usual look. A real Windows theme hasn't been tried.
+- **High-contrast themes.** site/test/themes.mjs, which only runs with `--scripts`, turns on Chromium's forced colors, dark and light. On every screen it measures each button's words for a contrast of 4.5 to 1, and compares the map and the staffs with their usual look. A real Windows theme hasn't been tried.
 - **What's heard.** The page tests check the time that each clap and stroke is given to the speaker. site/test/sound.mjs goes on from there, and only runs with `--scripts`. It records the built page's mix in Chromium, and finds the claps and the snare in the samples, within 12 ms of their times. Its clock and sound card are stand-ins, so a real device's delay is taken on trust. It also tries half speed and its ticks, a quarter faster, the volume, the stereo placing, a pause, a slow start, and a tap that the page hears of late. Nobody has judged the sound by ear, and the tune isn't checked.
 - **Pauses, recordings, links, bests and settings,** including three tabs that save at once, links that are cut or changed, and a browser that won't copy one.
 - **Freezes.** site/test/freeze.mjs, which only runs with `--scripts`, holds the built page up in Chromium, on a stand-in clock. It does so at a drawn moment of every turn of a night and its recording, and of every try of a practice. Then it sends real keys, clicks and touches that were made meanwhile. A device that really sleeps hasn't been tried.

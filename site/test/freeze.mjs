@@ -3,26 +3,17 @@
 import assert from "node:assert/strict"
 import { after, test } from "node:test"
 import { openSite } from "./chromium.mjs"
+import { click, countIn, drum, leaveWindow, skipTo } from "./steps.mjs"
 import { buildStudio } from "./studio.mjs"
 
 const site = await openSite(process.env.SITE, buildStudio)
 after(() => site.close())
 
 const visit = use => site.visit({ width: 800, height: 600 }, use)
-const click = (page, button) => page.run(text => studio.click(text), button)
-const countIn = (page, button) => page.run(text => studio.countIn(text), button)
-const skipTo = (page, time) => page.run(to => studio.skipTo(to), time)
 const isPaused = page => page.run(() => document.querySelector("dialog[aria-label=Paused]")?.open === true)
 
 const texts = (page, selector) =>
   page.run(it => [...document.querySelectorAll(it)].map(each => each.innerText.replace(/\s+/g, " ")), selector)
-
-const drum = (page, times) => page.run(async times => {
-  for (const time of times) {
-    await studio.skipTo(time)
-    await studio.send(".drum-pad", new PointerEvent("pointerdown", { button: 0, bubbles: true }), time)
-  }
-}, times)
 
 const sendSpace = (page, time) =>
   page.run(at => studio.send("main", new KeyboardEvent("keydown", { key: " ", code: "Space", bubbles: true }), at), time)
@@ -72,7 +63,7 @@ const figures = page => texts(page, ".summary dd")
 
 async function lastDuetPoints(page) {
   await countIn(page, "Hear your last duet")
-  await page.run(() => window.dispatchEvent(new Event("blur")))
+  await leaveWindow(page)
   await click(page, "Skip to the end")
   return (await figures(page))[0]
 }
@@ -184,7 +175,7 @@ async function interrupt(page, draw, start, taps) {
   await page.run(time => studio.stall(time), length)
   const arrivals = [
     () => page.run(() => studio.frame()),
-    () => page.run(() => window.dispatchEvent(new Event("blur"))),
+    () => leaveWindow(page),
     // Real events have the real clock's stamps. This has the studio's, so only the drum may hear it.
     async () => await isPaused(page) || sendSpace(page, from + draw(0, length)),
     () => pressKey(page, madeAt, " ", "Space", 32, " "),
@@ -204,7 +195,7 @@ async function interrupt(page, draw, start, taps) {
   // What's done after waking does count.
   await pressKey(page, undefined, "Enter", "Enter", 13, "\r")
   assert.ok(!await isPaused(page), `${story}, Enter doesn't resume it`)
-  await page.run(() => studio.countIn())
+  await countIn(page)
 }
 
 // When a shower's bolt, which has just flashed, has its claps. A unit of the map takes 7.5 ms.

@@ -1,0 +1,63 @@
+// Measures contrast in pictures of a page.
+import assert from "node:assert/strict"
+
+// Ends the styles' transitions, and stops the rain, so that two pictures can be compared.
+export async function stillPicture(page) {
+  await page.run(() => {
+    for (const animation of document.getAnimations()) {
+      if (animation.effect.getComputedTiming().endTime === Infinity) animation.pause()
+      else animation.finish()
+    }
+  })
+  return page.picture()
+}
+
+// WCAG's contrast in each box. In one picture, it's between the lightest and the darkest pixel. In
+// two, it's the most that any pixel differs between them. The second may have boxes of its own.
+export async function contrasts(pictures, ...boxes) {
+  const linear = level => level <= 10 ? level / 3294.6 : ((level / 255 + 0.055) / 1.055) ** 2.4
+  const [first, second] = await Promise.all(pictures.map(async (picture, which) => {
+    const bitmap = await createImageBitmap(new Blob([Uint8Array.from(atob(picture), it => it.charCodeAt(0))]))
+    const pen = new OffscreenCanvas(bitmap.width, bitmap.height).getContext("2d", { willReadFrequently: true })
+    pen.drawImage(bitmap, 0, 0)
+    return (boxes[which] ?? boxes[0]).map(({ x, y, width, height }) => {
+      const { data } = pen.getImageData(x, y, Math.ceil(width), Math.ceil(height))
+      return Float32Array.from({ length: data.length / 4 }, (_, i) =>
+        0.05 + 0.2126 * linear(data[4 * i]) + 0.7152 * linear(data[4 * i + 1]) + 0.0722 * linear(data[4 * i + 2]))
+    })
+  }))
+  return first.map((levels, box) => second
+    ? levels.reduce((most, level, i) => Math.max(most, level / second[box][i], second[box][i] / level), 1)
+    : levels.reduce((a, b) => Math.max(a, b)) / levels.reduce((a, b) => Math.min(a, b)))
+}
+
+// Each piece of text or icon in the matches that's in the window, with a box just around its ink.
+export function findWords(selector) {
+  const words = []
+  for (const element of document.querySelectorAll(selector)) {
+    const walker = document.createTreeWalker(element, NodeFilter.SHOW_TEXT)
+    while (walker.nextNode()) {
+      const range = document.createRange()
+      range.selectNodeContents(walker.currentNode)
+      const [box] = range.getClientRects()
+      const text = walker.currentNode.data.trim()
+      if (box && text) words.push({ text, x: box.x, y: box.y + box.height / 4, width: box.width, height: box.height / 2 })
+    }
+
+    for (const icon of element.querySelectorAll("svg")) words.push({ text: "An icon", ...icon.getBoundingClientRect().toJSON() })
+  }
+
+  return words.filter(({ y, height }) => y >= 0 && y + height <= innerHeight)
+}
+
+export async function expectReadable(page, selector) {
+  const picture = await stillPicture(page)
+  const words = await page.run(findWords, selector)
+  assert.ok(words.length > 0, `Nothing is written in ${selector}`)
+  for (const [i, contrast] of (await page.run(contrasts, [picture], words)).entries()) {
+    assert.ok(contrast >= 4.5, `"${words[i].text}" has a contrast of ${contrast.toFixed(1)}`)
+  }
+}
+
+export const boxesOf = (page, selector) =>
+  page.run(it => [...document.querySelectorAll(it)].map(each => each.getBoundingClientRect().toJSON()), selector)
