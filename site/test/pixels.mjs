@@ -31,7 +31,8 @@ export async function contrasts(pictures, ...boxes) {
     : levels.reduce((a, b) => Math.max(a, b)) / levels.reduce((a, b) => Math.min(a, b)))
 }
 
-// Each piece of text or icon in the matches that's in the window, with a box just around its ink.
+// Each piece of text or icon in the matches that's in the window, with a box to measure it in. A
+// text's is its middle, so that a button's edge isn't taken for ink.
 export function findWords(selector) {
   const words = []
   for (const element of document.querySelectorAll(selector)) {
@@ -41,7 +42,8 @@ export function findWords(selector) {
       range.selectNodeContents(walker.currentNode)
       const [box] = range.getClientRects()
       const text = walker.currentNode.data.trim()
-      if (box && text) words.push({ text, x: box.x, y: box.y + box.height / 4, width: box.width, height: box.height / 2 })
+      if (!box || !text) continue
+      words.push({ text, x: box.x + box.width / 8, y: box.y + box.height / 4, width: 0.75 * box.width, height: box.height / 2 })
     }
 
     for (const icon of element.querySelectorAll("svg")) words.push({ text: "An icon", ...icon.getBoundingClientRect().toJSON() })

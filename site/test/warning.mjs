@@ -1,0 +1,75 @@
+#!/usr/bin/env node
+// Fills the built page's storage in Chromium, and looks at the warning that nothing can be saved.
+import assert from "node:assert/strict"
+import { after, test } from "node:test"
+import { openSite } from "./chromium.mjs"
+import { boxesOf, expectReadable } from "./pixels.mjs"
+import { click, countIn, drum, skipTo } from "./steps.mjs"
+import { buildStudio } from "./studio.mjs"
+
+const site = await openSite(process.env.SITE, buildStudio)
+after(() => site.close())
+
+const warning = "[role=alert]"
+
+function fillStorage() {
+  for (let size = 2 ** 22, key = 0; size >= 1; key++) {
+    try { localStorage.setItem(key, "x".repeat(size)) } catch { size /= 2 }
+  }
+}
+
+// Starts at practice's choices, where one has just failed to be saved.
+const withWarning = (width, height, use) => site.visit({ width, height }, async page => {
+  await page.run(fillStorage)
+  for (const button of ["Practice", "Half speed"]) await click(page, button)
+  await page.run(it => studio.find(it, "Your changes couldn't be saved on this device"), warning)
+  await use(page)
+})
+
+// Each match is wholly in the window, and no part of it is under the warning.
+async function expectClear(page, selector) {
+  await page.run(() => Promise.all(document.querySelector("dialog")?.getAnimations().map(it => it.finished) ?? []))
+  const [[cover], boxes] = [await boxesOf(page, warning), await boxesOf(page, selector)]
+  const [width, height] = await page.run(() => [innerWidth, innerHeight])
+  assert.ok(boxes.length > 0, `There's no ${selector}`)
+  for (const { left, right, top, bottom } of boxes) {
+    assert.ok(left >= 0 && top >= 0 && right <= width && bottom <= height, `${selector} is out of view`)
+    assert.ok(right <= cover.left || cover.right <= left || bottom <= cover.top || cover.bottom <= top, `${selector} is covered`)
+  }
+}
+
+async function dismiss(page) {
+  const [{ x, y, width, height }] = await boxesOf(page, `${warning} button`)
+  for (const type of ["mousePressed", "mouseReleased"]) {
+    await page.tell("Input.dispatchMouseEvent", { type, x: x + width / 2, y: y + height / 2, button: "left", clickCount: 1 })
+  }
+  await page.run(() => studio.frame())
+}
+
+for (const [width, height] of [[375, 553], [320, 480], [1280, 800]]) {
+  test(`at ${width} by ${height}, the warning can be read`, async () => {
+    await withWarning(width, height, async page => {
+      await expectReadable(page, warning)
+      await click(page, "Cancel")
+      await expectReadable(page, warning)
+    })
+  })
+
+  test(`at ${width} by ${height}, it's off Start, Play, Practice, the staff and the pause button, until it's dismissed`, async () => {
+    await withWarning(width, height, async page => {
+      await page.run(() => document.querySelector("dialog").scrollTo(0, 10_000))
+      await expectClear(page, "dialog .primary")
+      await click(page, "Cancel")
+      await expectClear(page, ".start :is(.primary, .practice)")
+      await countIn(page, "Play")
+      await skipTo(page, 1000)
+      await expectClear(page, ".staff, [aria-label=Pause]")
+
+      await dismiss(page)
+      assert.deepEqual(await boxesOf(page, warning), [])
+      assert.equal((await boxesOf(page, "main"))[0].height, height)
+      await drum(page, [1500])
+      assert.equal(await page.run(() => document.querySelector(".total").textContent), "100")
+    })
+  })
+}
