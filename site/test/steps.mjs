@@ -10,3 +10,8 @@ export const drum = (page, times) => page.run(async times => {
     await studio.send(".drum-pad", new PointerEvent("pointerdown", { button: 0, bubbles: true }), time)
   }
 }, times)
+
+// The theme is "dark" or "light". With none, the page has its usual look.
+export const setTheme = (page, theme) => page.tell("Emulation.setEmulatedMedia", {
+  features: theme ? [{ name: "forced-colors", value: "active" }, { name: "prefers-color-scheme", value: theme }] : [],
+})

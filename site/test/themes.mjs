@@ -4,7 +4,7 @@ import assert from "node:assert/strict"
 import { after, test } from "node:test"
 import { openSite } from "./chromium.mjs"
 import { boxesOf, contrasts, expectReadable, findWords, stillPicture } from "./pixels.mjs"
-import { click, countIn, drum, leaveWindow, skipTo } from "./steps.mjs"
+import { click, countIn, drum, leaveWindow, setTheme, skipTo } from "./steps.mjs"
 import { buildStudio } from "./studio.mjs"
 
 const site = await openSite(process.env.SITE, buildStudio)
@@ -50,11 +50,6 @@ async function expectChosen(page, group, name) {
     assert.ok(level >= 3, `${name} differs from its neighbor by ${level.toFixed(1)}`)
   }
 }
-
-// The theme is "dark" or "light". With none, the page has its usual look.
-const setTheme = (page, theme) => page.tell("Emulation.setEmulatedMedia", {
-  features: theme ? [{ name: "forced-colors", value: "active" }, { name: "prefers-color-scheme", value: theme }] : [],
-})
 
 const inTheme = (theme, use) => site.visit({ width: 1280, height: 800 }, async page => {
   await setTheme(page, theme)

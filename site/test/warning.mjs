@@ -4,7 +4,7 @@ import assert from "node:assert/strict"
 import { after, test } from "node:test"
 import { openSite } from "./chromium.mjs"
 import { boxesOf, expectReadable } from "./pixels.mjs"
-import { click, countIn, drum, skipTo } from "./steps.mjs"
+import { click, countIn, drum, leaveWindow, setTheme, skipTo } from "./steps.mjs"
 import { buildStudio } from "./studio.mjs"
 
 const site = await openSite(process.env.SITE, buildStudio)
@@ -70,6 +70,61 @@ for (const [width, height] of [[375, 553], [320, 480], [1280, 800]]) {
       assert.equal((await boxesOf(page, "main"))[0].height, height)
       await drum(page, [1500])
       assert.equal(await page.run(() => document.querySelector(".total").textContent), "100")
+    })
+  })
+}
+
+// Scrolls each control or staff of this screen just into view, from above and from below. Names those
+// that are then under the warning, or out of the window.
+function obstructed(screen, warning) {
+  const cover = document.querySelector(warning).getBoundingClientRect()
+  const parts = [...document.querySelectorAll(`${screen} :is(button, input, .staff, h1, h2)`)]
+  const found = parts.filter(part => !part.closest(warning) && ["start", "end"].some(block => {
+    part.scrollIntoView({ block })
+    const { left, right, top, bottom } = part.getBoundingClientRect()
+    const isCovered = left < cover.right && cover.left < right && top + 1 < cover.bottom && cover.top < bottom - 1
+    return isCovered || top < -1 || bottom > innerHeight + 1
+  }))
+  return parts.length === 0 ? [`There's nothing in ${screen}`] : found.map(part => part.ariaLabel ?? part.textContent)
+}
+
+const windows = [[320, 480], [375, 553], [420, 700], [568, 260], [740, 340], [1280, 800]]
+
+for (const [i, [width, height]] of windows.entries()) {
+  const theme = [undefined, "dark", "light"][i % 3]
+  test(`at ${width} by ${height}, in ${theme ? `a ${theme} theme` : "the usual look"}, it's readable and covers nothing on any screen`, async () => {
+    await withWarning(width, height, async page => {
+      async function expectOutOfTheWay(screen) {
+        await expectReadable(page, warning)
+        assert.deepEqual(await page.run(obstructed, screen, warning), [], `On ${screen}`)
+        assert.ok(await page.run(it => {
+          const list = document.querySelector(it).parentElement
+          return list.scrollHeight <= list.clientHeight && list.scrollWidth <= list.clientWidth
+        }, warning), "The warning is cut off")
+      }
+
+      await setTheme(page, theme)
+      await expectOutOfTheWay("dialog")
+      await countIn(page, "Start")
+      await expectOutOfTheWay("main")
+      await leaveWindow(page)
+      await expectOutOfTheWay("dialog")
+      await click(page, "Finish")
+      await expectOutOfTheWay(".report")
+      await click(page, "Back")
+      await expectOutOfTheWay(".title")
+      await click(page, "Sound and timing")
+      await expectOutOfTheWay("dialog")
+      await click(page, "Done")
+      await countIn(page, "Play")
+      await drum(page, [1500])
+      await expectOutOfTheWay("main")
+      await leaveWindow(page)
+      await expectOutOfTheWay("dialog")
+      await countIn(page, "Resume")
+      await drum(page, [1500])
+      await skipTo(page, 141_000)
+      await expectOutOfTheWay(".summary")
     })
   })
 }
