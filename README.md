@@ -36,6 +36,7 @@ A night has twelve bolts. For four you can see the sound coming, for four it fad
 - The hint on how to meet the thunder shows only in the storm's turn and its count-in.
 - The rings' labels are in type of at least 12 pixels. A small map leaves out the distances that don't fit.
 - In a high-contrast theme, the words and buttons take the theme's colors, and the chosen storm, sight and speed are filled with its highlight. The map with its heading, the staffs and a summary's bolts keep their night colors, and the rings and the staffs' lines are brighter.
+- If something can't be saved, a warning says so in a strip along the top, until it's dismissed. The page and its dialogs move down to make room, so it covers nothing.
 - A link holds up to 5,000 strokes, which is over forty a second for a whole night. For a night with more, the page says so and offers no link.
 - A link has the whole duet in its address, at about 3 bytes a stroke, so the longest is about 15 KB. A host may refuse a very long one.
 
@@ -126,6 +127,7 @@ The page, where the proofs rest on Stet's experimental model of one:
 - **Pauses, recordings, links, bests and settings,** including three tabs that save at once, links that are cut or changed, and a browser that won't copy one.
 - **Freezes.** site/test/freeze.mjs, which only runs with `--scripts`, holds the built page up in Chromium, on a stand-in clock. It does so at a drawn moment of every turn of a night and its recording, and of every try of a practice. Then it sends real keys, clicks and touches that were made meanwhile. A device that really sleeps hasn't been tried.
 - **Practice on the page:** what each sight and count-in shows, the ticks, how much of its shape a bolt keeps at each speed, the saved choices, two tabs at once, and that the summary, the bests and the last duet are the same afterward. Its rules are also compared with a plain model.
+- **The warning about saving.** site/test/warning.mjs, which only runs with `--scripts`, fills Chromium's storage. In six sizes of window, it checks that the warning can be read, and is clear of every screen's controls and staffs.
 - **The title in small windows,** as they're turned and scrolled.
 - **The last duet:** that it plays back the same, which nights replace it, two tabs that play at once, and storage that's damaged or full.
 

@@ -15,6 +15,7 @@
   --faint: #a3b1d2;
   --line: #a9bfe830;
   --radius: 10px;
+  --notice-height: 0px;
   --font-heading: "Iowan Old Style", "Palatino Linotype", Palatino, Georgia, "Liberation Serif", serif;
 }
 
@@ -22,7 +23,7 @@ body { background: var(--night); color: var(--ink) }
 
 main {
   position: fixed;
-  inset: 0;
+  inset: var(--notice-height) 0 0;
   overflow: hidden;
   display: grid;
   grid-template: "panel scene" minmax(0, 1fr) "panel prompt" auto / auto minmax(0, 1fr);
@@ -37,6 +38,31 @@ button:not(.primary, .ghost, .plain, .drum-pad):hover { background: #2a3968 }
 
 dialog { background: #111933; border: 1px solid var(--line); color: var(--ink) }
 dialog h2 { font: italic 600 1.6rem var(--font-heading) }
+
+/* Stet's notices, such as the warning that a save failed, get a strip of their own along the top.
+   The page and its dialogs make way, since anywhere else they'd cover something. */
+:root:has(#notices p) { --notice-height: 2rem }
+@media (max-width: 26rem) { :root:has(#notices p) { --notice-height: 2.75rem } }
+:root:has(#notices p) dialog { top: var(--notice-height); max-height: calc(100dvh - var(--notice-height) - 1rem) }
+
+#notices {
+  inset: 0 0 auto;
+  width: auto;
+  max-width: none;
+  height: var(--notice-height);
+  margin: 0;
+  padding: 0 0.75rem;
+  overflow-y: auto;
+  border: 0;
+  border-radius: 0;
+  box-shadow: none;
+  background: var(--ink);
+  color: var(--night);
+  font-size: 0.85rem;
+  line-height: 1.2;
+}
+#notices p { justify-content: center; min-height: 100%; margin: 0 }
+#notices button { flex: none; min-height: 1.6rem; padding: 0 0.75rem; color: var(--ink); text-decoration: none }
 
 /* The whole map is the drum. */
 .drum-pad {

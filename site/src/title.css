@@ -61,7 +61,7 @@ li::marker { font: italic 600 1.1rem var(--font-heading); color: var(--drummer) 
 .advice { margin: 0; font-size: 0.8rem; line-height: 1.45; color: var(--faint) }
 
 @media (max-width: 700px) and (orientation: portrait) {
-  .title { grid-area: prompt; width: auto; max-height: 72dvh; --space: 0.75rem; --edge: 1rem; --side: 1rem; border: 0 }
+  .title { grid-area: prompt; width: auto; max-height: calc(72dvh - var(--notice-height)); --space: 0.75rem; --edge: 1rem; --side: 1rem; border: 0 }
   h1 { line-height: 1.15; font-size: min(1.9rem, 7.6vw); text-align: center; background: none; -webkit-text-fill-color: currentColor }
   h1 small { display: inline; font-size: 1rem }
   ol { gap: 0.3rem; font-size: 0.85rem }

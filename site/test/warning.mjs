@@ -74,6 +74,20 @@ for (const [width, height] of [[375, 553], [320, 480], [1280, 800]]) {
   })
 }
 
+test("dismissing it over a dialog leaves the dialog open, and in a night leaves Space drumming", async () => {
+  await withWarning(375, 553, async page => {
+    await dismiss(page)
+    assert.deepEqual([(await boxesOf(page, warning)).length, (await boxesOf(page, "dialog")).length], [0, 1])
+  })
+
+  await withWarning(375, 553, async page => {
+    await countIn(page, "Start")
+    await dismiss(page)
+    await page.tell("Input.dispatchKeyEvent", { type: "keyDown", key: " ", code: "Space", text: " " })
+    assert.equal((await boxesOf(page, ".struck")).length, 1)
+  })
+})
+
 // Scrolls each control or staff of this screen just into view, from above and from below. Names those
 // that are then under the warning, or out of the window.
 function obstructed(screen, warning) {
@@ -104,6 +118,7 @@ for (const [i, [width, height]] of windows.entries()) {
       }
 
       await setTheme(page, theme)
+      await page.tell("Emulation.setTouchEmulationEnabled", { enabled: width < 1000 })
       await expectOutOfTheWay("dialog")
       await countIn(page, "Start")
       await expectOutOfTheWay("main")
