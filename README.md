@@ -22,7 +22,7 @@ A night has twelve bolts. For four you can see the sound coming, for four it fad
 - The next bolt is built from your answer. If you give none, it's built from the taps that you made during the thunder, strays included. If you played nothing, the storm makes up a phrase.
 - The storm pulls each stroke three quarters of the way to its grid. It fills a thin phrase out to three claps, and on some bolts it adds forks or plays the phrase backward. A caption says what it did.
 - Only clean bolts, with every clap met and no stray, measure your timing, since in any other a tap may have been taken for a clap that you didn't mean. The summary's "On average" is how late their taps were, after the correction. With no clean bolt, it has no average, no offer and no word of the limit. If a tap counted in any of the storm's turns, it then says that it takes a clean bolt, and that the correction can be set by hand.
-- That rule has a limit. Someone whose delay is over 140 ms from their correction never plays a clean bolt, and has to set it by hand.
+- That rule has a limit. Someone whose delay is always over 140 ms from their correction never plays a clean bolt, and has to set it by hand.
 - The timing correction goes up to 200 ms either way. The summary offers one when the clean bolts' taps arrived 25 ms or more from the correction on average, and never when taking it would change nothing. When they arrived 25 ms or more beyond the limit, it says that this is more than the page can correct. A recording's summary has the same "On average", and says nothing of the correction.
 - The summary says "Timing corrected" only while the correction is the one that its button set. If that's changed, in a practice's pause or another tab, it offers one from the new value, by the same rule.
 - A tap goes to the earliest open clap in reach. Taking the nearest would hurt more people, since many devices add delay. So after a skipped clap in a quick run, an early tap may count as a late one for the skipped clap.
@@ -116,7 +116,7 @@ The page, where the proofs rest on Stet's experimental model of one:
 
 - **A best or the last duet is only saved from a night that's over,** and never from a recording, the demonstration or a practice (app.stet, session.stet). These are only tested: that a finished night is saved, with the right points and strokes; that a night which you leave isn't finished for you; and that practice leaves the summary behind it alone.
 - **A tap is judged by when it happened,** as the browser stamped it, less the timing correction (session.stet, rehearsal.stet). That each tap arrives with the right stamp, and that the clock starts at the right moment, are only tested.
-- **No stroke counts while the page finds that it has frozen** (session.stet, rehearsal.stet). That it finds so after five seconds, and then pauses, is only tested.
+- **No key or tap counts as a stroke while the page finds that it has frozen** (session.stet, rehearsal.stet). That it finds so after five seconds, and then pauses, is only tested.
 
 ### Only tested
 

@@ -6,20 +6,21 @@ import browser
 // When the page woke, on the clock that stamps events. It's none once a later one has come.
 var woke_at: F64? = none
 
+// A new event is stamped with the time now.
 pub fn wake() { @woke_at = Event("wake").time_stamp }
 
 task drop_backlog {
   run while @woke_at is not none
 
-  window.on_keydown(event => screen(event), capture: true)
-  window.on_pointerdown(event => screen(event), capture: true)
-  window.on_mousedown(event => screen(event), capture: true)
-  window.on_click(event => screen(event), capture: true)
-  window.on_touchstart(event => screen(event), capture: true, passive: false)
+  window.on_keydown(event => drop_if_stale(event), capture: true)
+  window.on_pointerdown(event => drop_if_stale(event), capture: true)
+  window.on_mousedown(event => drop_if_stale(event), capture: true)
+  window.on_click(event => drop_if_stale(event), capture: true)
+  window.on_touchstart(event => drop_if_stale(event), capture: true, passive: false)
   await until @woke_at is none
 }
 
-fn screen(event: Event) {
+fn drop_if_stale(event: Event) {
   if @woke_at is some(time) and event.time_stamp < time {
     event.prevent_default()
     event.stop_immediate_propagation()

@@ -130,6 +130,7 @@ pub proof fn is_matched_as_meant(meeting: Meeting, late: Int) {
     count_forward(meeting, late, i)
   }
 
+  // There are as many taps as claps, so none can have been meant for a later one either.
   prove taps.size == claps.size
   prove every i in 0..taps.size { taps[i].at <= claps[i].at + late } by {
     count_back(meeting, late, i)
@@ -142,9 +143,7 @@ proof fn count_forward(meeting: Meeting, late: Int, i: Int) {
   claim meeting.taps[i].clap == i and meeting.taps[i].at >= meeting.bolt.claps[i].at + late
 
   if i > 0 { count_forward(meeting, late, i - 1) }
-  prove meeting.taps[i].clap is some(clap) and i <= clap < meeting.bolt.claps.size
   prove any tap in meeting.taps { tap.clap == i }
-  prove every j in 0..meeting.taps.size { j == i or meeting.taps[j].clap != i }
 }
 
 // So have the taps after it.

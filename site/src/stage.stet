@@ -37,7 +37,8 @@ pub fn Stage.set_clock(edit self, time: Int) {
   self = Stage { clock: time, cued_until: time, stroke_count: @stroke_count }
 }
 
-// If so, the clock is still at the moment when the page stopped, and has to be paused there.
+// Whether the page has gone too long without a frame. The clock is then still at the moment when it
+// stopped, and has to be paused there.
 pub fn Stage.has_frozen(self) -> Bool {
   @drawn_at is some(time) and window.performance.now() - time > longest_delay
 }
