@@ -43,7 +43,7 @@ dialog h2 { font: italic 600 1.6rem var(--font-heading) }
    The page and its dialogs make way, since anywhere else they'd cover something. */
 :root:has(#notices p) { --notice-height: 2rem }
 @media (max-width: 26rem) { :root:has(#notices p) { --notice-height: 2.75rem } }
-:root:has(#notices p) dialog { top: var(--notice-height); max-height: calc(100dvh - var(--notice-height) - 1rem) }
+dialog { top: var(--notice-height); max-height: calc(100% - var(--notice-height) - 2em - 6px) }
 
 #notices {
   inset: 0 0 auto;
