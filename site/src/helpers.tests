@@ -15,41 +15,59 @@ pub Silent is Speaker {
   fn set_volume(self, _percent: Int) {}
 }
 
-// Starts a night, and returns at the first flash.
-pub fn start_night() -> BrowserTab {
-  tab = open_tab("/")
-  tab.set_frame_rate(20)
-  tab.click("Play")
-  wait(3500ms)
-  tab
-}
-
 // What a storm should be like, worked out by hand. `opening` has its first bolt's distances.
 pub data Storm { title: Text, beat: Int, ring_meters: Int, opening: List<Int> }
 
-pub const storms: List<Storm> = [
-  Storm { title: "Summer shower", beat: 750, ring_meters: 250, opening: [500, 1000, 1500, 1750] },
-  Storm {
-    title: "Rolling squall",
-    beat: 900,
-    ring_meters: 300,
-    opening: [600, 1100, 1200, 1800, 2100],
-  },
-  Storm {
-    title: "Tempest",
-    beat: 720,
-    ring_meters: 240,
-    opening: [480, 840, 960, 1320, 1380, 1680],
-  },
-]
+pub const shower = Storm {
+  title: "Summer shower",
+  beat: 750,
+  ring_meters: 250,
+  opening: [500, 1000, 1500, 1750],
+}
 
-// Starts a night in any storm, and returns at the first flash.
-pub fn start_storm(storm: Storm, frame_rate: Int) -> BrowserTab {
+pub const squall = Storm {
+  title: "Rolling squall",
+  beat: 900,
+  ring_meters: 300,
+  opening: [600, 1100, 1200, 1800, 2100],
+}
+
+pub const tempest = Storm {
+  title: "Tempest",
+  beat: 720,
+  ring_meters: 240,
+  opening: [480, 840, 960, 1320, 1380, 1680],
+}
+
+pub const storms: List<Storm> = [shower, squall, tempest]
+
+// Sets a slider from the title, and reloads the page to show that it's kept.
+pub fn set_slider(tab: BrowserTab, slider: Str, value: Int) {
+  tab.click("Sound and timing")
+  tab.type(slider, "{value}")
+  tab.click("Done")
+  tab.reload()
+}
+
+fn open_title(storm: Storm, correction: Int?) -> BrowserTab {
   tab = open_tab("/")
+  if correction is some(ms) { set_slider(tab, "Timing correction", ms) }
   tab.click(storm.title)
+  tab
+}
+
+fn wait_for_flash(beat: Int) { wait(Duration.from_ms(500 + 4 * beat)) }
+
+// Starts a night, and returns at the first flash.
+pub fn start_night(
+  storm: Storm = shower,
+  correction: Int? = none,
+  frame_rate: Int = 20,
+) -> BrowserTab {
+  tab = open_title(storm, correction)
   tab.set_frame_rate(frame_rate)
   tab.click("Play")
-  wait(Duration.from_ms(500 + 4 * storm.beat))
+  wait_for_flash(storm.beat)
   tab
 }
 
@@ -125,13 +143,31 @@ pub fn start_practice(tab: BrowserTab, button: Str, choices: [Str], beat: Int) {
   tab.click(button)
   for choice in choices { tab.click(choice) }
   tab.click("Start")
-  wait(Duration.from_ms(500 + 4 * beat))
+  wait_for_flash(beat)
 }
 
-// Practices a shower from the title, with the choices as they are in a new browser.
-pub fn practice_shower() -> BrowserTab {
-  tab = open_tab("/")
-  start_practice(tab, "Practice", [], 750)
+// A speed's button, and how long its beat is as a percentage of the usual one.
+pub data Pace { title: Text, percent: Int }
+
+pub const quarter_faster = Pace { title: "A quarter faster", percent: 80 }
+pub const full_speed = Pace { title: "Full speed", percent: 100 }
+pub const two_thirds = Pace { title: "Two thirds", percent: 150 }
+pub const half_speed = Pace { title: "Half speed", percent: 200 }
+
+// Practices a storm from the title, and returns at the first flash. Without a pace, the choices are
+// left as they are in a new browser.
+pub fn practice_storm(
+  storm: Storm = shower,
+  pace: Pace? = none,
+  correction: Int? = none,
+) -> BrowserTab {
+  tab = open_title(storm, correction)
+  match pace {
+    some(chosen) =>
+      start_practice(tab, "Practice", [chosen.title], storm.beat * chosen.percent / 100)
+    none => start_practice(tab, "Practice", [], storm.beat)
+  }
+
   tab
 }
 

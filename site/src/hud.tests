@@ -59,8 +59,7 @@ test "the prompt follows the turns, and points carry over to the next bolt" {
 }
 
 test "once the fronts fade, the staff doesn't give the claps away" {
-  tab = start_night()
-  tab.set_frame_rate(4)
+  tab = start_night(frame_rate: 4)
   wait(49s)
   expect tab.is_visible("Into the rain") and tab.is_visible("Points ×2")
   expect tab.count(css(".clap")) == 0
@@ -70,8 +69,7 @@ test "once the fronts fade, the staff doesn't give the claps away" {
 
 test "the hint shows in each of the storm's turns and its count-in, and at no other time" {
   set_time_limit(120s)
-  tab = start_night()
-  tab.set_frame_rate(4)
+  tab = start_night(frame_rate: 4)
   for turn in 0..23 {
     hints = if turn % 2 == 0 { 1 } else { 0 }
     expect tab.count(css(".hint")) == hints

@@ -144,19 +144,19 @@ test "a saved duet that can't be read isn't offered, and harms no best or settin
 
 test "of two tabs that play at once, the later to finish is kept, whatever the other listens to" {
   set_time_limit(120s)
-  (shower, tempest, idle) = (open_tab("/"), open_tab("/"), open_tab("/"))
+  (in_shower, in_tempest, idle) = (open_tab("/"), open_tab("/"), open_tab("/"))
   idle.store(:local, "last-duet", "nonsense")
-  for tab in [shower, tempest, idle] { tab.set_frame_rate(2) }
-  tempest.click("Tempest")
-  for tab in [shower, tempest] { tab.click("Play") }
-  drum(tempest, [4820])
-  drum(shower, [240])
-  finish(tempest)
+  for tab in [in_shower, in_tempest, idle] { tab.set_frame_rate(2) }
+  in_tempest.click("Tempest")
+  for tab in [in_shower, in_tempest] { tab.click("Play") }
+  drum(in_tempest, [4820])
+  drum(in_shower, [240])
+  finish(in_tempest)
   expect idle.is_visible(offer)
-  finish(shower)
-  skip_through(tempest, "Listen back")
+  finish(in_shower)
+  skip_through(in_tempest, "Listen back")
   skip_through(idle, offer)
-  expect points(idle) == "70" and results(idle) == results(shower)
+  expect points(idle) == "70" and results(idle) == results(in_shower)
 }
 
 test "if storage is full, the night still ends, and the duet before it isn't lost" {

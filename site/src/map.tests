@@ -1,6 +1,6 @@
 import test_tabs { BrowserTab, css, open_tab, wait }
 import ./helpers {
-  Silent, drum, fork_rings, front_rings, heard, number_in, places, start_night, start_storm, storms,
+  Silent, drum, fork_rings, front_rings, heard, number_in, places, start_night, storms,
 }
 import ./speaker { Speaker }
 
@@ -9,7 +9,7 @@ with test_tabs, Speaker = Silent {}
 test "in every storm, a fork's ring, its sound front and its clap agree with its distance" {
   storm = each(storms)
   (beat, ring_meters, distances) = (storm.beat, storm.ring_meters, storm.opening)
-  tab = start_storm(storm, 100)
+  tab = start_night(storm: storm, frame_rate: 100)
   rings = distances.map(meters => (F64(meters) / F64(ring_meters)).round_to(2))
   expect fork_rings(tab) == rings
   for ring in 2..=7 {
@@ -42,7 +42,7 @@ fn mark_radii(tab: BrowserTab) -> List<Text> {
 test "in every storm, an answer is marked on the rings where its forks then come" {
   storm = each(storms)
   beat = storm.beat
-  tab = start_storm(storm, 10)
+  tab = start_night(storm: storm, frame_rate: 10)
   drum(tab, [10 * beat, 3 * beat, 2 * beat])
   expect mark_radii(tab) == ["200.0", "500.0", "700.0"]
   expect number_in(tab, css(".sweep .wash"), "r") == 700.0
@@ -128,7 +128,7 @@ test "before a bolt strikes again, the map and the staff are as bare as before t
 // The first clap is never before 1425 ms, and the last is never after 5385.
 test "four bolts show their sound all the way, four lose it on the way, and four never show it" {
   set_time_limit(120s)
-  tab = start_storm(storms[0], 4)
+  tab = start_night(frame_rate: 4)
   for bolt in 1..=12 {
     wait(250ms)
     forks = tab.count(css(".fork"))

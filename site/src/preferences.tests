@@ -1,23 +1,13 @@
-import test_tabs { BrowserTab, css, open_blank_tab, open_tab, wait }
-import ./helpers { Silent, drum, finish, heard, places, start_night }
+import test_tabs { css, open_blank_tab, open_tab, wait }
+import ./helpers { Silent, drum, finish, heard, places, set_slider, start_night }
 
 with test_tabs, Speaker = Silent {}
 
-// Sets a slider, reloads the page to show that it's kept, and returns at the first flash.
-fn start_with(slider: Str, value: Str) -> BrowserTab {
+test "the volume is kept, and can be changed in a pause" {
   tab = open_tab("/")
-  tab.click("Sound and timing")
-  tab.type(slider, value)
-  tab.click("Done")
-  tab.reload()
-  tab.set_frame_rate(20)
+  set_slider(tab, "Volume", 30)
   tab.click("Play")
   wait(3500ms)
-  tab
-}
-
-test "the volume is kept, and can be changed in a pause" {
-  tab = start_with("Volume", "30")
   expect Speaker.set_volume.calls.last()?.args.percent == 30
   tab.press("escape")
   tab.type("Volume", "0")
@@ -26,7 +16,7 @@ test "the volume is kept, and can be changed in a pause" {
 }
 
 test "with a correction, a late tap is on time, and its clap waits for it" {
-  tab = start_with("Timing correction", "200")
+  tab = start_night(correction: 200)
   wait(1700ms)
   expect tab.count(css(".missed")) == 0
   tab.press("space")
@@ -34,7 +24,7 @@ test "with a correction, a late tap is on time, and its clap waits for it" {
 }
 
 test "a tap that's dated ahead of the clock doesn't bring back the count-in" {
-  tab = start_with("Timing correction", "-200")
+  tab = start_night(correction: -200)
   drum(tab, [1300])
   expect tab.texts(css(".verdict")) == ["Perfect"] and tab.texts(css(".beat.current")) == ["1"]
   drum(tab, [4600])
@@ -55,7 +45,7 @@ test "the summary offers to correct a steady lean, once" {
 
 test "a correction moves how a tap is judged, and not when it or the thunder is heard" {
   ms = each(-200, 200)
-  tab = start_with("Timing correction", "{ms}")
+  tab = start_night(correction: ms)
   drum(tab, [1500 + ms])
   wait(4500ms)
   expect tab.texts(css(".total")) == ["100"] and heard(:snare) == [1500 + ms]
@@ -63,7 +53,7 @@ test "a correction moves how a tap is judged, and not when it or the thunder is 
 }
 
 test "a listener's correction doesn't change someone else's recording" {
-  tab = start_with("Timing correction", "200")
+  tab = start_night(correction: 200)
   tab.click("Pause")
   tab.visit("/?duet=shower.7.1500")
   tab.click("Hear the duet you were sent")
@@ -74,7 +64,7 @@ test "a listener's correction doesn't change someone else's recording" {
 test "an early lean is added to the correction that's already there, up to its limit" {
   set_time_limit(120s)
   (ms, corrected) = each((-30, 90), (-180, 200))
-  tab = start_with("Timing correction", "{ms}")
+  tab = start_night(correction: ms)
   drum(tab, [1440 + ms, 1500, 1500, 750])
   finish(tab)
   expect tab.texts(css("dd")).last() == "60 ms early"
@@ -118,7 +108,7 @@ test "the summary's correction is just how late the taps arrived, whatever the s
     (-80, 40, -20, 100),
     (0, 0, 0, 100),
   )
-  tab = start_with("Timing correction", "{first}")
+  tab = start_night(correction: first)
   drum(tab, [1500 + late, 1500, 1500, 750])
 
   // This answer is judged to be right on beats 2, 3 and 4, so the next bolt's claps are too.
@@ -146,7 +136,7 @@ fn limit_sentence(lean: Str) -> Text {
 test "a correction that's already at its limit isn't offered again, and the summary says why" {
   set_time_limit(120s)
   (limit, first_tap, side) = each((200, 1760, "late"), (-200, 1240, "early"))
-  tab = start_with("Timing correction", "{limit}")
+  tab = start_night(correction: limit)
   drum(tab, [first_tap, 1500, 1500, 750])
   finish(tab)
   expect tab.texts(css("dd"))[0] == "280" and tab.texts(css("dd")).last() == "60 ms {side}"
@@ -163,7 +153,7 @@ test "a correction that's already at its limit isn't offered again, and the summ
 test "taps that are beyond the limit are corrected up to it, and from 25 ms beyond, it's explained" {
   set_time_limit(120s)
   (late, points, is_explained) = each((260, "160", true), (225, "280", true), (224, "280", false))
-  tab = start_with("Timing correction", "150")
+  tab = start_night(correction: 150)
   drum(tab, [1500 + late, 1500, 1500, 750])
   finish(tab)
   expect tab.texts(css("dd"))[0] == points

@@ -1,13 +1,14 @@
 import test_tabs { BrowserTab, css, open_blank_tab, open_tab, role, wait }
 import ./helpers {
-  Silent, clean_opening, drum, fork_rings, front_rings, heading, heard, pause_and, places, report,
-  practice_shower, prompt, start_practice, storms,
+  Silent, clean_opening, drum, fork_rings, front_rings, full_speed, half_speed, heading, heard,
+  pause_and, places, practice_storm, prompt, quarter_faster, report, squall, start_practice, storms,
+  tempest, two_thirds,
 }
 
 with test_tabs, Speaker = Silent {}
 
 test "a clean try makes a bolt learned, and the next is counted in at once, with no answer" {
-  tab = practice_shower()
+  tab = practice_storm()
   expect heading(tab) == ["Bolt 1", "Sound in sight", "Full speed"]
   expect tab.is_focused("Strike the snare") and tab.count(css(".total")) == 0
   drum(tab, clean_opening)
@@ -32,7 +33,7 @@ test "a clean try makes a bolt learned, and the next is counted in at once, with
 }
 
 test "two failures slow a bolt, whatever listening is between, and it's learned back at full speed" {
-  tab = practice_shower()
+  tab = practice_storm()
   drum(tab, [1500, 1500, 1500])
   wait(1500ms)
   expect prompt(tab) == "3 of 4 met · 0 strays Not yet. Next is the same bolt, at full speed."
@@ -64,12 +65,7 @@ test "two failures slow a bolt, whatever listening is between, and it's learned 
 }
 
 test "at half speed the margin is 600 ms, and a tap is corrected and matched as in a night" {
-  tab = open_tab("/")
-  tab.click("Sound and timing")
-  tab.type("Timing correction", "60")
-  tab.click("Done")
-  tab.click("Tempest")
-  start_practice(tab, "Practice", ["Half speed"], 1440)
+  tab = practice_storm(storm: tempest, pace: half_speed, correction: 60)
   for (at, figures) in [
     (2339, "0 of 6 met · 0 strays You listened."),
     (2340, "0 of 6 met · 1 stray Not yet."),
@@ -91,11 +87,9 @@ test "at half speed the margin is 600 ms, and a tap is corrected and matched as 
 
 test "in every storm, at full speed and slower, sound crosses one ring in a beat" {
   storm = each(storms)
-  (speed, halves) = each(("Full speed", 2), ("Two thirds", 3), ("Half speed", 4))
-  (beat, ring_meters) = (storm.beat * halves / 2, storm.ring_meters * halves / 2)
-  tab = open_tab("/")
-  tab.click(storm.title)
-  start_practice(tab, "Practice", [speed], beat)
+  pace = each(full_speed, two_thirds, half_speed)
+  (beat, ring_meters) = (storm.beat * pace.percent / 100, storm.ring_meters * pace.percent / 100)
+  tab = practice_storm(storm: storm, pace: pace)
   rings = storm.opening.map(meters => (F64(meters) / F64(storm.ring_meters)).round_to(2))
   expect fork_rings(tab) == rings
   expect tab.texts(css(".ring .distance")).last() == "{(7 * ring_meters).with_commas()} m"
@@ -103,7 +97,7 @@ test "in every storm, at full speed and slower, sound crosses one ring in a beat
   expect front_rings(tab, ".spark") == rings.map(ring => (ring - 2.0).round_to(2))
   expect places(tab, ".playhead") == [25.0]
   wait(Duration.from_ms(6 * beat))
-  expect heard(:thunder) == storm.opening.map(meters => 3 * meters * halves / 2)
+  expect heard(:thunder) == storm.opening.map(meters => 3 * meters * pace.percent / 100)
 }
 
 test "each sight shows just what it does in a night, and the first count-in shows nothing" {
@@ -156,7 +150,7 @@ test "choices made in a pause apply to the try that starts again, and are kept f
 }
 
 test "however practice is paused, it falls silent, and a try that's all but over isn't counted" {
-  tab = practice_shower()
+  tab = practice_storm()
   drum(tab, clean_opening)
   wait(749ms)
   match each("escape", "button", "leave", "hide") {
@@ -181,7 +175,7 @@ test "however practice is paused, it falls silent, and a try that's all but over
 }
 
 test "a count-in after a pause still shows the last try, unless a bolt was skipped" {
-  tab = practice_shower()
+  tab = practice_storm()
   drum(tab, [1500])
   wait(9s)
   pause_and(tab, "Half speed")
@@ -222,7 +216,7 @@ test "a speed that was saved before there was a faster one is still the one that
 }
 
 test "two tabs practice at once, each at its own chosen speed, and both their choices are kept" {
-  first = practice_shower()
+  first = practice_storm()
   second = open_tab("/")
   for button in ["Practice", "Half speed", "Start"] { second.click(button) }
   drum(first, clean_opening)
@@ -245,14 +239,6 @@ test "the choices apply even if the browser can't save them" {
 // The waits between taps that meet a shower's opening a quarter faster, from its flash.
 const fast_opening = [1200, 1200, 1200, 600]
 
-// Practices this storm from the title, a quarter faster, and returns at the first flash.
-fn practice_faster(storm: Str, beat: Int) -> BrowserTab {
-  tab = open_tab("/")
-  tab.click(storm)
-  start_practice(tab, "Practice", ["A quarter faster"], beat)
-  tab
-}
-
 // Waits for the next bolt to flash, which it has to do after just this many milliseconds.
 fn expect_flash_in(tab: BrowserTab, ms: Int) {
   wait(Duration.from_ms(ms - 1))
@@ -262,7 +248,7 @@ fn expect_flash_in(tab: BrowserTab, ms: Int) {
 }
 
 test "a quarter faster, a shower is four fifths as far away, with a beat every 600 ms" {
-  tab = practice_faster("Summer shower", 600)
+  tab = practice_storm(pace: quarter_faster)
   expect heading(tab) == ["Bolt 1", "Sound in sight", "A quarter faster"]
   expect tab.texts(css(".ring .distance"))
     == ["400 m", "600 m", "800 m", "1,000 m", "1,200 m", "1,400 m"]
@@ -278,7 +264,7 @@ test "a quarter faster, a shower is four fifths as far away, with a beat every 6
 }
 
 test "a quarter faster, a squall keeps its five claps" {
-  tab = practice_faster("Rolling squall", 720)
+  tab = practice_storm(storm: squall, pace: quarter_faster)
   expect fork_rings(tab) == [480.0, 880.0, 960.0, 1440.0, 1680.0].map(m => (m / 240.0).round_to(2))
   expect tab.texts(css(".ring .distance")).last() == "1,680 m"
   drum(tab, [1440, 1200, 240, 1440, 720])
@@ -289,7 +275,7 @@ test "a quarter faster, a squall keeps its five claps" {
 }
 
 test "a quarter faster, a tempest's two sixteenths are one accent, and at full speed two claps" {
-  tab = practice_faster("Tempest", 576)
+  tab = practice_storm(storm: tempest, pace: quarter_faster)
   expect fork_rings(tab) == [2.0, 3.5, 4.0, 5.5, 5.75, 7.0]
   expect [".tie", ".front", ".clap", ".clap.accent"].map(part => tab.count(css(part)))
     == [1, 5, 5, 1]
@@ -315,7 +301,7 @@ test "a quarter faster, a tempest's two sixteenths are one accent, and at full s
 }
 
 test "two failures a quarter faster lead to full speed, where a clean try only leads back up" {
-  tab = practice_faster("Summer shower", 600)
+  tab = practice_storm(pace: quarter_faster)
   drum(tab, [1200, 7200])
   wait(3600ms)
   expect prompt(tab) == "1 of 4 met · 0 strays Not yet. Next is the same bolt, at full speed."
@@ -333,7 +319,7 @@ test "two failures a quarter faster lead to full speed, where a clean try only l
 }
 
 test "six failures go down through every speed, and the next bolt starts a quarter faster again" {
-  tab = practice_faster("Summer shower", 600)
+  tab = practice_storm(pace: quarter_faster)
   for (speed, beat, next_beat) in [
     ("A quarter faster", 600, 600),
     ("A quarter faster", 600, 750),
@@ -356,11 +342,7 @@ test "six failures go down through every speed, and the next bolt starts a quart
 }
 
 test "a quarter faster the margins are still 300 ms, after the timing correction" {
-  tab = open_tab("/")
-  tab.click("Sound and timing")
-  tab.type("Timing correction", "60")
-  tab.click("Done")
-  start_practice(tab, "Practice", ["A quarter faster"], 600)
+  tab = practice_storm(pace: quarter_faster, correction: 60)
   for (at, words) in [
     (959, "0 strays You listened. Next is the same bolt, a quarter faster."),
     (4561, "0 strays You listened. Next is the same bolt, a quarter faster."),
@@ -380,7 +362,7 @@ test "a quarter faster the margins are still 300 ms, after the timing correction
 test "a quarter faster is offered first, can be chosen in a pause, and is kept for practice alone" {
   speeds = css("dialog [aria-label=Speed] button")
   titles: List<Text> = ["A quarter faster", "Full speed", "Two thirds", "Half speed"]
-  tab = practice_shower()
+  tab = practice_storm()
   drum(tab, [1500])
   wait(500ms)
   pause_and(tab, "A quarter faster")

@@ -1,7 +1,5 @@
 import test_tabs { css, wait }
-import ./helpers {
-  Silent, drum, finish, fork_rings, heard, places, start_night, start_storm, storms,
-}
+import ./helpers { Silent, drum, finish, fork_rings, heard, places, start_night, storms, tempest }
 import ./speaker { Speaker }
 
 with test_tabs, Speaker = Silent {}
@@ -25,7 +23,7 @@ test "every tap sounds the snare, and a perfect one rings a chime" {
 test "striking a beat after the flash for each ring meets every clap of a night, as it's heard" {
   set_time_limit(120s)
   storm = each(storms)
-  tab = start_storm(storm, 4)
+  tab = start_night(storm: storm, frame_rate: 4)
   var now = 0, struck = List<Int>()
   for index in 0..12 {
     flash = index * 16 * storm.beat
@@ -94,8 +92,7 @@ test "every tap sounds the snare, even a stray" {
 }
 
 test "a page that stalls drops the notes that it slept through, and keeps time" {
-  tab = start_night()
-  tab.set_frame_rate(1)
+  tab = start_night(frame_rate: 1)
   wait(4500ms)
 
   // The frames come at 500, 1500, 2500 ms and so on. Each looks 450 ahead, so none reaches 3000.
@@ -116,7 +113,7 @@ test "two nights in the same storm aren't the same" {
 // staff.
 test "after a skipped clap, an early tap counts as a late one for it while that's in reach" {
   (at, place, points) = each((4100, 68.75, "40"), (4101, 71.88, "100"))
-  tab = start_storm(storms[2], 4)
+  tab = start_night(storm: tempest, frame_rate: 4)
   drum(tab, [at])
   expect places(tab, ".clap:not(.missed, .coming)") == [place]
     and tab.texts(css(".total")) == [points]

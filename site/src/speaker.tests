@@ -1,5 +1,5 @@
 import test_tabs { css, role, wait }
-import ./helpers { drum, practice_shower, start_night }
+import ./helpers { drum, practice_storm, start_night }
 
 // The other page tests have a silent speaker. This one runs in Chromium, with its real Web Audio.
 test "a round plays through the browser's own sound" with test_tabs {
@@ -14,7 +14,7 @@ test "a round plays through the browser's own sound" with test_tabs {
 // call a test's own speaker.
 test "no run of clicks and keys breaks a practice, and nor does a reload" with test_tabs {
   set_time_limit(120s)
-  tab = practice_shower()
+  tab = practice_storm()
   tab.click("Pause")
   tab.run_random_steps(40)
   tab.reload()

@@ -1,7 +1,7 @@
 import test_tabs { BrowserTab, becomes_true, css, open_tab, wait }
 import ./helpers {
-  Silent, clean_opening, drum, finish, fork_rings, heading, heard, link, skip_through, number_in,
-  pause_and, places, prompt, report, start_night, start_practice,
+  Silent, clean_opening, drum, finish, fork_rings, heading, heard, link, number_in, pause_and,
+  places, prompt, report, skip_through, start_night, start_practice,
 }
 import ./speaker { Speaker }
 

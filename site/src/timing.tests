@@ -1,5 +1,5 @@
 import test_tabs { BrowserTab, css, wait }
-import ./helpers { Silent, drum, finish, skip_through, start_storm, storms }
+import ./helpers { Silent, drum, finish, skip_through, squall, start_night, tempest }
 import ./night { Night }
 import ./round { round_count }
 import ./score
@@ -33,7 +33,7 @@ test "a squall that's played 200 ms late gets advice, and is on time once that's
     with test_tabs {
   set_time_limit(120s)
   taps = [2000, 3500, 3800, 5600, 6500]
-  tab = start_storm(storms[1], 2)
+  tab = start_night(storm: squall, frame_rate: 2)
   play(tab, taps)
   expect tab.texts(css("dd"))[2].starts_with("1 of") and tab.texts(css("dd"))[3] == "4"
   expect timing_words(tab) == [advice]
@@ -50,7 +50,7 @@ test "a squall that's played 200 ms late gets advice, and is on time once that's
 // Bolt 2 has a clap every 180 ms. With its first skipped, each tap is taken for the clap before.
 test "a skipped clap in a tempest's run doesn't make an early drummer look late" with test_tabs {
   set_time_limit(120s)
-  tab = start_storm(storms[2], 2)
+  tab = start_night(storm: tempest, frame_rate: 2)
   answer = List.filled_by(21, i => 5760 + 1440 + 180 * Int(i))
   run = List.filled_by(20, i => 11_520 + 1575 + 180 * Int(i))
   play(tab, [1395, 2475, 2835, 3915, 4095, 4995] + answer + run)
@@ -75,7 +75,7 @@ test "with no clean bolt, a tap in any storm's turn gets advice, except in a rec
     ([13_200], "0"),
     ([133_200], "0"),
   )
-  tab = start_storm(storms[0], 2)
+  tab = start_night(frame_rate: 2)
   play(tab, taps)
   expect tab.texts(css("dd"))[0] == points and timing_words(tab) == [advice]
   skip_through(tab, "Listen back")
@@ -84,14 +84,14 @@ test "with no clean bolt, a tap in any storm's turn gets advice, except in a rec
 
 test "silence, an answer alone, or a tap too soon to count says nothing of timing" with test_tabs {
   set_time_limit(120s)
-  tab = start_storm(storms[0], 2)
+  tab = start_night(frame_rate: 2)
   play(tab, each<List<Int>>([], [7500], [1199]))
   expect timing_words(tab).is_empty()
 }
 
 test "a bolt that isn't clean never calls the taps more than the page can correct" with test_tabs {
   set_time_limit(120s)
-  tab = start_storm(storms[0], 2)
+  tab = start_night(frame_rate: 2)
   tab.press("escape")
   tab.type("Timing correction", "200")
   tab.click("Resume")
@@ -114,7 +114,7 @@ test "a correction that's been undone is offered again, and isn't called correct
   set_time_limit(120s)
   (lag, buttons) =
     each<(Int, List<Text>)>((0, [offer_button]), (50, []), (60, ["Timing corrected"]))
-  tab = start_storm(storms[0], 2)
+  tab = start_night(frame_rate: 2)
   play(tab, [1560, 3060, 4560, 5310])
   tab.click(offer_button)
   slide_in_practice(tab, lag)
@@ -128,7 +128,7 @@ test "a correction that's been undone is offered again, and isn't called correct
 test "however the correction moves, the summary's button is true of the one that's saved"
     with test_tabs {
   set_time_limit(120s)
-  tab = start_storm(storms[0], 1)
+  tab = start_night(frame_rate: 1)
   play(tab, [1560, 3060, 4560, 5310])
   tab.click(offer_button)
 
