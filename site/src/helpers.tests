@@ -178,6 +178,18 @@ pub fn heading(tab: BrowserTab) -> List<Text> {
 
 pub fn prompt(tab: BrowserTab) -> Text { tab.texts(css(".prompt [role=status]"))[0] }
 
+pub type WayToPause = escape | button | leave_window | hide_tab
+
+pub fn pause_by(tab: BrowserTab, way: WayToPause) {
+  match way {
+    :escape => tab.press("escape")
+    :button => tab.click("Pause")
+    // Tabbing past the last control takes the focus out of a page that's still on show.
+    :leave_window => for _ in 0..2 { tab.press("tab") }
+    :hide_tab => tab.hide()
+  }
+}
+
 pub fn pause_and(tab: BrowserTab, button: Str) {
   tab.click("Pause")
   tab.click(button)
@@ -190,6 +202,22 @@ pub fn report(tab: BrowserTab) -> List<Text> { tab.texts(css(".report tbody tr")
 pub fn skip_through(tab: BrowserTab, button: Str) {
   tab.click(button)
   pause_and(tab, "Skip to the end")
+}
+
+// Opens a link to this duet, and returns at its summary.
+pub fn skip_through_link(duet: Str) -> BrowserTab {
+  tab = open_tab("/?duet={duet}")
+  skip_through(tab, "Hear the duet you were sent")
+  tab
+}
+
+// Each of the summary's figures, after its label.
+pub fn figures(tab: BrowserTab) -> List<Text> { tab.texts(css("dl > div")) }
+
+// The summary's figure whose label starts so, as "Points, a new best" does with "Points".
+pub fn stat(tab: BrowserTab, label: Str) -> Text {
+  found = tab.texts(css("dt")).find_where(text => text.starts_with(label))
+  tab.texts(css("dd"))[found else panic("the summary has no {label}")]
 }
 
 pub fn link(tab: BrowserTab) -> Text {

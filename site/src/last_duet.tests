@@ -1,14 +1,13 @@
 import test_tabs { BrowserTab, css, open_blank_tab, open_tab, wait }
 import ./helpers {
-  Silent, drum, finish, fork_rings, heard, link, skip_through, start_night, store_last_duet,
+  Silent, drum, figures, finish, fork_rings, heard, link, pause_and, skip_through, start_night,
+  stat, store_last_duet,
 }
 import ./speaker { Speaker }
 
 with test_tabs, Speaker = Silent {}
 
 const offer = "Hear your last duet"
-
-fn points(tab: BrowserTab) -> Text { tab.texts(css("dd"))[0] }
 
 // The summary's storm, its figures and its cards.
 fn results(tab: BrowserTab) -> List<Text> { tab.texts(css(".summary :is(header, dd, li)")) }
@@ -33,7 +32,7 @@ test "after a reload, the last duet plays in its own storm, to the same summary 
   wait(139s)
   expect heard(:snare, skipped: skipped) == [1500, 3000, 4500, 5250]
   expect heard(:thunder, skipped: skipped) == claps
-  expect points(tab) == "400" and results(tab) == played and link(tab) == sent
+  expect stat(tab, "Points") == "400" and results(tab) == played and link(tab) == sent
 }
 
 test "only another night that's finished, with a stroke that counted, replaces the last duet" {
@@ -46,8 +45,7 @@ test "only another night that's finished, with a stroke that counted, replaces t
   // Two bolts of a new night, and then the whole demonstration.
   tab.click("Play again")
   drum(tab, [3500 + 1500, 6000, 6000, 6000])
-  tab.click("Pause")
-  tab.click("Go inside")
+  pause_and(tab, "Go inside")
   wait(50s)
 
   tab.visit("/?duet=squall.7.1800.1500")
@@ -66,7 +64,7 @@ test "only another night that's finished, with a stroke that counted, replaces t
 
   tab.click("Choose a storm")
   skip_through(tab, offer)
-  expect points(tab) == "400" and link(tab) == kept
+  expect stat(tab, "Points") == "400" and link(tab) == kept
 
   // The last bolt's turn is over at 138 seconds.
   tab.click("Play this storm")
@@ -77,7 +75,7 @@ test "only another night that's finished, with a stroke that counted, replaces t
   next = open_tab("/")
   expect next.texts(css(".best")) == ["Best 400"]
   skip_through(next, offer)
-  expect points(next) == "100"
+  expect stat(next, "Points") == "100"
 }
 
 test "a night with just a stray, or just a stroke in an answer, is kept though it scored nothing" {
@@ -88,7 +86,7 @@ test "a night with just a stray, or just a stroke in an answer, is kept though i
   finish(tab)
   tab.click("Choose a storm")
   skip_through(tab, offer)
-  expect points(tab) == "0" and link(tab).ends_with(".{at}")
+  expect stat(tab, "Points") == "0" and link(tab).ends_with(".{at}")
 }
 
 test "a night with pauses and corrections plays back as it was scored, under any correction" {
@@ -109,7 +107,7 @@ test "a night with pauses and corrections plays back as it was scored, under any
   (played, sent) = (results(tab), link(tab))
   tab.reload()
   skip_through(tab, offer)
-  expect points(tab) == "270" and results(tab) == played and link(tab) == sent
+  expect stat(tab, "Points") == "270" and results(tab) == played and link(tab) == sent
 }
 
 test "listening to the last duet never makes it a best" {
@@ -117,7 +115,7 @@ test "listening to the last duet never makes it a best" {
   store_last_duet(tab)
   tab.visit("/")
   skip_through(tab, offer)
-  expect tab.texts(css("dl > div"))[0] == "Points 40"
+  expect figures(tab).has("Points 40")
   tab.click("Choose a storm")
   expect tab.count(css(".best")) == 0
 }
@@ -156,7 +154,7 @@ test "of two tabs that play at once, the later to finish is kept, whatever the o
   finish(in_shower)
   skip_through(in_tempest, "Listen back")
   skip_through(idle, offer)
-  expect points(idle) == "70" and results(idle) == results(in_shower)
+  expect stat(idle, "Points") == "70" and results(idle) == results(in_shower)
 }
 
 test "if storage is full, the night still ends, and the duet before it isn't lost" {
@@ -166,8 +164,8 @@ test "if storage is full, the night still ends, and the duet before it isn't los
   tab.set_storage_full(true)
   drum(tab, [1500, 1500, 1500, 750])
   finish(tab)
-  expect points(tab) == "400" and tab.has_text(css("body"), "couldn't be saved")
+  expect stat(tab, "Points") == "400" and tab.has_text(css("body"), "couldn't be saved")
   tab.reload()
   skip_through(tab, offer)
-  expect points(tab) == "40"
+  expect stat(tab, "Points") == "40"
 }

@@ -1,5 +1,7 @@
 import test_tabs { css, open_tab, role, wait }
-import ./helpers { Silent, drum, fork_rings, heard, places, start_night }
+import ./helpers {
+  Silent, WayToPause, drum, fork_rings, heard, pause_and, pause_by, places, start_night, stat,
+}
 import ./speaker { Speaker }
 
 with test_tabs, Speaker = Silent {}
@@ -7,14 +9,7 @@ with test_tabs, Speaker = Silent {}
 test "Escape, the button, hiding the tab and leaving the window each stop the storm and its sound" {
   tab = start_night()
   wait(1s)
-  match each("escape", "button", "leave", "hide") {
-    "escape" => tab.press("escape")
-    "button" => tab.click("Pause")
-    // Tabbing past the last control takes the focus out of a page that's still on show.
-    "leave" => for _ in 0..2 { tab.press("tab") }
-    else => tab.hide()
-  }
-
+  pause_by(tab, each(WayToPause.all))
   notes = Speaker.play.calls.size
   wait(60s)
   tab.show()
@@ -73,8 +68,7 @@ test "a pause in an answer starts the answer again, and keeps the points" {
 test "going inside ends the night, and the next one starts afresh" {
   tab = start_night()
   drum(tab, [1500])
-  tab.click("Pause")
-  tab.click("Go inside")
+  pause_and(tab, "Go inside")
   tab.click("Play")
   expect tab.texts(css(".total")) == ["0"] and tab.count(css(".verdict")) == 0
 }
@@ -97,7 +91,7 @@ test "Escape after the last bolt shows the summary, and doesn't offer to leave w
   wait(136s)
   expect tab.is_visible("That was the last bolt.")
   tab.press("escape")
-  expect tab.count(role(:dialog)) == 0 and tab.texts(css("dd")).first() == "200"
+  expect tab.count(role(:dialog)) == 0 and stat(tab, "Points") == "200"
 }
 
 test "however a night is left, its points are a best just when all twelve bolts were played" {
@@ -107,13 +101,7 @@ test "however a night is left, its points are a best just when all twelve bolts 
   tab.set_frame_rate(2)
   (ms, bests) = each((137_999, 0), (138_500, 1), (140_000, 1))
   wait(Duration.from_ms(ms - 3000))
-  match each("escape", "button", "leave", "hide") {
-    "escape" => tab.press("escape")
-    "button" => tab.click("Pause")
-    "leave" => for _ in 0..2 { tab.press("tab") }
-    else => tab.hide()
-  }
-
+  pause_by(tab, each(WayToPause.all))
   expect Speaker.hush.calls.size == 1
   tab.close()
   expect open_tab("/").count(css(".best", text: "Best 200")) == bests

@@ -69,7 +69,7 @@ test "a page that stalls judges the try that was played, and has only listened t
   expect practice.current.flash == 90_000 and practice.strike(4500) == :free
 }
 
-// The ticket's rules, with a speed as its number of steps below the fastest.
+// The rules under "Practice" in README.md, with a speed as its number of steps below the fastest.
 test "a practice agrees with a plain model" (weather: Weather, first: Speed, moves: List<Move>) {
   var practice = three_bolts(weather, first)
   var chosen = Int(first), speed = Int(first), run = 0, tries = [0, 0, 0], ended = List<Outcome>()

@@ -1,5 +1,7 @@
 import test_tabs { css, open_blank_tab, open_tab, wait }
-import ./helpers { Silent, drum, finish, heard, places, set_slider, start_night }
+import ./helpers {
+  Silent, drum, finish, heard, places, set_slider, skip_through, start_night, stat,
+}
 
 with test_tabs, Speaker = Silent {}
 
@@ -67,7 +69,7 @@ test "an early lean is added to the correction that's already there, up to its l
   tab = start_night(correction: ms)
   drum(tab, [1440 + ms, 1500, 1500, 750])
   finish(tab)
-  expect tab.texts(css("dd")).last() == "60 ms early"
+  expect stat(tab, "On average") == "60 ms early"
   tab.click("Correct for my timing")
   tab.click("Choose a storm")
   tab.click("Sound and timing")
@@ -92,7 +94,7 @@ test "a correction that was made in a pause isn't made again by the summary" {
   tab.type("Timing correction", "60")
   tab.click("Resume")
   finish(tab)
-  expect tab.texts(css("dd")).last() == "60 ms late"
+  expect stat(tab, "On average") == "60 ms late"
   expect tab.count(css("button", showing: "Correct")) == 0
 }
 
@@ -119,7 +121,7 @@ test "the summary's correction is just how late the taps arrived, whatever the s
   tab.click("Resume")
   drum(tab, [3500 + 1500 + late, 750, 750])
   finish(tab)
-  expect tab.texts(css("dd"))[2].starts_with("7 of")
+  expect stat(tab, "Claps met").starts_with("7 of")
 
   tab.store(:local, "preferences", "\{\"volume\":85,\"lag\":{third}\}")
   expect tab.count(css("button", showing: "Correct")) == if third == late { 0 } else { 1 }
@@ -139,14 +141,12 @@ test "a correction that's already at its limit isn't offered again, and the summ
   tab = start_night(correction: limit)
   drum(tab, [first_tap, 1500, 1500, 750])
   finish(tab)
-  expect tab.texts(css("dd"))[0] == "280" and tab.texts(css("dd")).last() == "60 ms {side}"
+  expect stat(tab, "Points") == "280" and stat(tab, "On average") == "60 ms {side}"
   expect tab.texts(css(".actions button"))
     == ["Play again", "Practice missed bolts", "Listen back", "Copy a link", "Choose a storm"]
   expect tab.texts(css(".limit")) == [limit_sentence("260 ms {side}")]
 
-  tab.click("Listen back")
-  tab.click("Pause")
-  tab.click("Skip to the end")
+  skip_through(tab, "Listen back")
   expect tab.count(css(".limit")) == 0
 }
 
@@ -156,7 +156,7 @@ test "taps that are beyond the limit are corrected up to it, and from 25 ms beyo
   tab = start_night(correction: 150)
   drum(tab, [1500 + late, 1500, 1500, 750])
   finish(tab)
-  expect tab.texts(css("dd"))[0] == points
+  expect stat(tab, "Points") == points
   expect tab.texts(css(".limit"))
     == if is_explained { [limit_sentence("{late} ms late")] } else { [] }
   tab.click("Correct for my timing")

@@ -1,8 +1,8 @@
 import test_tabs { BrowserTab, css, open_blank_tab, open_tab, role, wait }
 import ./helpers {
-  Silent, clean_opening, drum, fork_rings, front_rings, full_speed, half_speed, heading, heard,
-  pause_and, places, practice_storm, prompt, quarter_faster, report, squall, start_practice, storms,
-  tempest, two_thirds,
+  Silent, WayToPause, clean_opening, drum, fork_rings, front_rings, full_speed, half_speed, heading,
+  heard, pause_and, pause_by, places, practice_storm, prompt, quarter_faster, report, squall,
+  start_practice, storms, tempest, two_thirds,
 }
 
 with test_tabs, Speaker = Silent {}
@@ -153,13 +153,7 @@ test "however practice is paused, it falls silent, and a try that's all but over
   tab = practice_storm()
   drum(tab, clean_opening)
   wait(749ms)
-  match each("escape", "button", "leave", "hide") {
-    "escape" => tab.press("escape")
-    "button" => tab.click("Pause")
-    "leave" => for _ in 0..2 { tab.press("tab") }
-    else => tab.hide()
-  }
-
+  pause_by(tab, each(WayToPause.all))
   notes = Speaker.play.calls.size
   wait(60s)
   tab.show()

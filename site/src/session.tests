@@ -1,5 +1,7 @@
 import test_tabs { css, wait }
-import ./helpers { Silent, drum, finish, fork_rings, heard, places, start_night, storms, tempest }
+import ./helpers {
+  Silent, drum, finish, fork_rings, heard, pause_and, places, start_night, stat, storms, tempest,
+}
 import ./speaker { Speaker }
 
 with test_tabs, Speaker = Silent {}
@@ -53,7 +55,8 @@ test "striking a beat after the flash for each ring meets every clap of a night,
   expect claps.size == struck.size and heard(:chime) == struck
   for i, at in claps { expect (at - struck[i]).abs() <= 5 }
   expect tab.texts(css("h1")) == ["The storm calls you kin"]
-  expect tab.texts(css("dd"))[1..4] == ["100%", "{claps.size} of {claps.size}", "0"]
+  expect stat(tab, "In step") == "100%" and stat(tab, "Strays") == "0"
+  expect stat(tab, "Claps met") == "{claps.size} of {claps.size}"
   expect not tab.is_visible("Practice missed bolts") and tab.count("Practice this bolt") == 12
 }
 
@@ -80,8 +83,7 @@ test "listening back plays the same strokes and claps, whatever the listener pre
   expect strokes == [1520, 7875, 8250, 10_500] and heard(:snare, skipped: skipped) == strokes
   expect heard(:thunder, skipped: skipped) == claps[..7]
 
-  tab.click("Pause")
-  tab.click("Skip to the end")
+  pause_and(tab, "Skip to the end")
   expect tab.texts(css("dd")) == totals
 }
 
@@ -102,8 +104,7 @@ test "a page that stalls drops the notes that it slept through, and keeps time" 
 test "two nights in the same storm aren't the same" {
   tab = start_night()
   first = tab.attribute(css(".trunk"), "d")
-  tab.click("Pause")
-  tab.click("Go inside")
+  pause_and(tab, "Go inside")
   tab.click("Play")
   wait(3500ms)
   expect first is not none and tab.attribute(css(".trunk"), "d") != first

@@ -1,5 +1,8 @@
 import test_tabs { css, open_blank_tab, open_tab, wait }
-import ./helpers { Silent, drum, finish, fork_rings, heard, places, start_night, store_last_duet }
+import ./helpers {
+  Silent, drum, finish, fork_rings, heard, link, pause_and, places, skip_through_link, start_night,
+  stat, store_last_duet,
+}
 import ./speaker { Speaker }
 
 with test_tabs, Speaker = Silent {}
@@ -9,17 +12,16 @@ test "a friend who opens the link gets the same night, and not its points as the
   tab = start_night()
   drum(tab, [1520, 6355, 375, 2250])
   finish(tab)
-  tab.click("Copy a link")
+  sent = link(tab)
   expect tab.is_visible("Link copied")
-  (_, query) = (tab.copied() else "").cut('?')
+  (_, query) = sent.cut('?')
 
   friend = open_tab("/?{query else ""}", browser: "friend")
   friend.set_frame_rate(4)
   friend.click("Hear the duet you were sent")
   wait(16s)
   expect fork_rings(friend) == [2.5, 3.0, 6.0]
-  friend.click("Pause")
-  friend.click("Skip to the end")
+  pause_and(friend, "Skip to the end")
   expect friend.texts(css("li")) == tab.texts(css("li"))
   expect friend.texts(css("dd")) == tab.texts(css("dd"))
   friend.click("Choose a storm")
@@ -68,12 +70,10 @@ test "a damaged link is explained, and the game can still be played" {
 test "a link is played in its own storm, and skipping ahead plays the rest of its strokes" {
   // The squall's first claps come at 1800, 3300, 3600, 5400 and 6300 ms, and each stroke is 60
   // late.
-  tab = open_tab("/?duet=squall.7.1860.1500.300.1800.900")
-  tab.click("Hear the duet you were sent")
-  tab.click("Pause")
-  tab.click("Skip to the end")
+  tab = skip_through_link("squall.7.1860.1500.300.1800.900")
   expect tab.is_visible("Rolling squall")
-  expect tab.texts(css("dd"))[0] == "350" and tab.texts(css("dd")).last() == "60 ms late"
+  expect tab.texts(css("dt")) == ["Points", "In step", "Claps met", "Strays", "On average"]
+  expect stat(tab, "Points") == "350" and stat(tab, "On average") == "60 ms late"
 
   // That lean is the sender's, so it's no reason to correct the listener's timing.
   expect tab.count(css("button", showing: "Correct")) == 0
@@ -84,12 +84,8 @@ test "a link is played in its own storm, and skipping ahead plays the rest of it
 }
 
 test "a link that was cut short on its way is called damaged, and isn't played as another duet" {
-  tab = open_tab("/?duet=shower.7.1500.1500.1500")
-  tab.click("Hear the duet you were sent")
-  tab.click("Pause")
-  tab.click("Skip to the end")
-  tab.click("Copy a link")
-  query = (tab.copied() else "").cut('?').1 else ""
+  tab = skip_through_link("shower.7.1500.1500.1500")
+  query = link(tab).cut('?').1 else ""
   tab.visit("/?{query.first_bytes(query.size - 2)}")
   expect tab.count(css("button", showing: "Hear the duet")) == 0
   expect tab.has_text(css(".alert"), "damaged")
@@ -130,8 +126,8 @@ test "at any size of window, Play and what the page says of a link are both in v
   tab.resize(width, height)
   has_last_duet = each(false, true)
   if has_last_duet { store_last_duet(tab) }
-  for (link, notice) in [("shower.7.1500", "Hear the duet you were sent"), ("x", css(".alert"))] {
-    tab.visit("/?duet={link}")
+  for (duet, notice) in [("shower.7.1500", "Hear the duet you were sent"), ("x", css(".alert"))] {
+    tab.visit("/?duet={duet}")
     expect tab.is_visible("Hear your last duet") == has_last_duet
     top = tab.bounding_box(css(".title")).y
     for box in [tab.bounding_box(notice), tab.bounding_box("Play")] {

@@ -1,13 +1,12 @@
-import test_tabs { BrowserTab, becomes_true, css, open_tab, wait }
+import test_tabs { becomes_true, css, open_tab, wait }
 import ./helpers {
-  Silent, clean_opening, drum, finish, fork_rings, heading, heard, link, number_in, pause_and,
-  places, prompt, report, skip_through, start_night, start_practice,
+  Silent, clean_opening, drum, figures, finish, fork_rings, heading, heard, link, number_in,
+  pause_and, places, prompt, report, skip_through, skip_through_link, start_night, start_practice,
+  stat,
 }
 import ./speaker { Speaker }
 
 with test_tabs, Speaker = Silent {}
-
-fn figures(tab: BrowserTab) -> List<Text> { tab.texts(css("dl > div")) }
 
 test "the summary adds up the night, and has a card for each bolt" {
   set_time_limit(120s)
@@ -41,7 +40,7 @@ test "a best is kept for its own storm, and a worse night doesn't replace it" {
   expect becomes_true(5s, () => tab.count(css(".fork")) == 4)
   drum(tab, [1500])
   finish(tab)
-  expect figures(tab)[0] == "Points 100"
+  expect figures(tab).has("Points 100")
   tab.reload()
   expect tab.texts(css(".storms .best")) == ["Best 200"]
   expect tab.has_text("Summer shower", "Best 200")
@@ -53,16 +52,14 @@ test "a night of silence has a summary, which a late Space doesn't dismiss" {
   finish(tab)
   tab.press("space")
   expect tab.texts(css("h1")) == ["The storm played on"]
-  expect figures(tab).size == 4 and figures(tab)[..2] == ["Points 0", "In step 0%"]
+  expect tab.texts(css("dt")) == ["Points", "In step", "Claps met", "Strays"]
+  expect stat(tab, "Points") == "0" and stat(tab, "In step") == "0%"
   tab.click("Choose a storm")
   expect tab.is_visible("Play") and tab.count(css(".best")) == 0
 }
 
 test "each card draws its bolt and its taps to the storm's own scale" {
-  tab = open_tab("/?duet=tempest.7.1440.1440")
-  tab.click("Hear the duet you were sent")
-  tab.click("Pause")
-  tab.click("Skip to the end")
+  tab = skip_through_link("tempest.7.1440.1440")
   rings = List.filled_by(6, i => {
     tip = css("li:first-child :nth-child({i + 1} of .tip)")
     (number_in(tab, tip, "cx").hypot(number_in(tab, tip, "cy")) / 100.0).round_to(2)
@@ -161,9 +158,7 @@ test "practicing the missed bolts leaves the summary, the best and the last duet
       + List.filled_by(9, i => "Bolt {i + 4} 0 Unfinished")
 
   tab.click("Back")
-  expect figures(tab)[0] == "Points, a new best 400"
-    and tab.screen() == screen
-    and link(tab) == sent
+  expect figures(tab).has("Points, a new best 400") and tab.screen() == screen and link(tab) == sent
   expect ["bests", "last-duet"].map(key => tab.stored(:local, key)) == saved
   tab.reload()
   expect tab.texts(css(".best")) == ["Best 400"]
@@ -173,8 +168,7 @@ test "practicing the missed bolts leaves the summary, the best and the last duet
 
 // The first bolt is met with a stray, the answer brings back its rhythm, and that's met cleanly.
 test "a bolt with just a stray counts as missed, and a clean one doesn't" {
-  tab = open_tab("/?duet=shower.7.1500.700.800.1500.750.2250.1500.1500.3000.1500.1500")
-  skip_through(tab, "Hear the duet you were sent")
+  tab = skip_through_link("shower.7.1500.700.800.1500.750.2250.1500.1500.3000.1500.1500")
   tab.click("Practice missed bolts")
   tab.click("Start")
   pause_and(tab, "Finish")
@@ -183,8 +177,7 @@ test "a bolt with just a stray counts as missed, and a clean one doesn't" {
 }
 
 test "a recording's bolt is practiced with your own drum, and nothing is saved of it" {
-  tab = open_tab("/?duet=squall.7.1800.1500")
-  skip_through(tab, "Hear the duet you were sent")
+  tab = skip_through_link("squall.7.1800.1500")
   screen = tab.screen()
   skipped = Speaker.play.calls.size
   start_practice(tab, card_button(1), [], 900)
@@ -195,7 +188,7 @@ test "a recording's bolt is practiced with your own drum, and nothing is saved o
   expect report(tab) == ["Bolt 1 1 Learned"]
 
   tab.click("Back")
-  expect figures(tab)[0] == "Points 200" and tab.screen() == screen
+  expect figures(tab).has("Points 200") and tab.screen() == screen
   tab.click("Choose a storm")
   expect tab.count(css(".best")) == 0 and not tab.is_visible("Hear your last duet")
 }

@@ -1,5 +1,5 @@
 import test_tabs { BrowserTab, css, wait }
-import ./helpers { Silent, drum, finish, skip_through, squall, start_night, tempest }
+import ./helpers { Silent, drum, finish, skip_through, squall, start_night, stat, tempest }
 import ./night { Night }
 import ./round { round_count }
 import ./score
@@ -35,7 +35,7 @@ test "a squall that's played 200 ms late gets advice, and is on time once that's
   taps = [2000, 3500, 3800, 5600, 6500]
   tab = start_night(storm: squall, frame_rate: 2)
   play(tab, taps)
-  expect tab.texts(css("dd"))[2].starts_with("1 of") and tab.texts(css("dd"))[3] == "4"
+  expect stat(tab, "Claps met").starts_with("1 of") and stat(tab, "Strays") == "4"
   expect timing_words(tab) == [advice]
 
   open_settings(tab)
@@ -44,7 +44,7 @@ test "a squall that's played 200 ms late gets advice, and is on time once that's
   tab.click("Play")
   wait(4100ms)
   play(tab, taps)
-  expect tab.texts(css("dd"))[0] == "500" and timing_words(tab) == ["On average On time"]
+  expect stat(tab, "Points") == "500" and timing_words(tab) == ["On average On time"]
 }
 
 // Bolt 2 has a clap every 180 ms. With its first skipped, each tap is taken for the clap before.
@@ -54,7 +54,7 @@ test "a skipped clap in a tempest's run doesn't make an early drummer look late"
   answer = List.filled_by(21, i => 5760 + 1440 + 180 * Int(i))
   run = List.filled_by(20, i => 11_520 + 1575 + 180 * Int(i))
   play(tab, [1395, 2475, 2835, 3915, 4095, 4995] + answer + run)
-  expect tab.texts(css("dd"))[0] == "1,400"
+  expect stat(tab, "Points") == "1,400"
   expect timing_words(tab) == ["On average 45 ms early", offer_button]
 
   tab.click(offer_button)
@@ -77,9 +77,9 @@ test "with no clean bolt, a tap in any storm's turn gets advice, except in a rec
   )
   tab = start_night(frame_rate: 2)
   play(tab, taps)
-  expect tab.texts(css("dd"))[0] == points and timing_words(tab) == [advice]
+  expect stat(tab, "Points") == points and timing_words(tab) == [advice]
   skip_through(tab, "Listen back")
-  expect tab.texts(css("dd"))[0] == points and timing_words(tab).is_empty()
+  expect stat(tab, "Points") == points and timing_words(tab).is_empty()
 }
 
 test "silence, an answer alone, or a tap too soon to count says nothing of timing" with test_tabs {
@@ -97,7 +97,7 @@ test "a bolt that isn't clean never calls the taps more than the page can correc
   tab.click("Resume")
   wait(3500ms)
   play(tab, [1760, 3260, 4760])
-  expect tab.texts(css("dd"))[0] == "210" and timing_words(tab) == [advice]
+  expect stat(tab, "Points") == "210" and timing_words(tab) == [advice]
 }
 
 // Moves the slider in a practice's pause, and comes back to the summary.
