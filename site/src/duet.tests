@@ -76,3 +76,14 @@ test "a duet fits in a link just when that link would be read" {
   expect duet.fits_in_link() == (size == 5000)
   expect duet.fits_in_link() == (parse("shower.7" + ".0".repeat(size)) == duet)
 }
+
+// People hold links, so the storm has to go on making these choices from this seed.
+test "the storm's own bolts in a link never change" {
+  rounds = played(parse("tempest.7") else panic("the link can't be read")).rounds()
+  (number, distances) = each<(Int, List<Int>)>(
+    (2, [480, 780, 1200, 1260, 1440, 1620]),
+    (4, [900, 1200, 1380, 1440, 1620, 1640, 1680]),
+    (12, [720, 780, 900, 960, 1200, 1260]),
+  )
+  expect rounds[number - 1].bolt().forks().map(fork => Int(fork.meters)) == distances
+}

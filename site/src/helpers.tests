@@ -224,3 +224,8 @@ pub fn link(tab: BrowserTab) -> Text {
   tab.click("Copy a link")
   tab.copied() else panic("no link was copied")
 }
+
+// The button on this bolt's card in the summary.
+pub fn card_button(number: Int) -> Text {
+  css("li:nth-child({number}) button", text: "Practice this bolt")
+}

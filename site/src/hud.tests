@@ -1,5 +1,5 @@
 import test_tabs { css, open_tab, role, wait }
-import ./helpers { Silent, drum, places, start_night, storms }
+import ./helpers { Silent, drum, pause_and, places, prompt, start_night, stat, storms }
 import ./speaker { Speaker }
 
 with test_tabs, Speaker = Silent {}
@@ -99,4 +99,19 @@ test "the first answer's prompt names its beats, and fits a phone without moving
   words = tab.bounding_box(css(".prompt p"))
   expect words.x >= 0.0 and words.x + words.width <= F64(width)
   expect tab.bounding_box(css(".staff")) == staff
+}
+
+test "a recording's prompt says whose turn it is, with no hint and no drum to press" {
+  tab = open_tab("/?duet=shower.7.1500.1500.1500.750")
+  tab.set_frame_rate(4)
+  tab.click("Hear the duet you were sent")
+  for words in ["The storm calls", "The drummer answers"] {
+    wait(6s)
+    expect prompt(tab) == "{words} This is a recording."
+    expect tab.count(css(".hint")) == 0 and not tab.is_visible("Strike the snare")
+  }
+
+  pause_and(tab, "Skip to the end")
+  expect stat(tab, "Points") == "400" and stat(tab, "Strays") == "0"
+  expect stat(tab, "On average") == "On time"
 }

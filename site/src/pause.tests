@@ -1,6 +1,7 @@
 import test_tabs { css, open_tab, role, wait }
 import ./helpers {
-  Silent, WayToPause, drum, fork_rings, heard, pause_and, pause_by, places, start_night, stat,
+  Silent, WayToPause, drum, fork_rings, heard, pause_and, pause_by, places, practice_storm, report,
+  start_night, stat,
 }
 import ./speaker { Speaker }
 
@@ -105,4 +106,35 @@ test "however a night is left, its points are a best just when all twelve bolts 
   expect Speaker.hush.calls.size == 1
   tab.close()
   expect open_tab("/").count(css(".best", text: "Best 200")) == bests
+}
+
+test "a paused night still shows its bolt and its tap, and a paused practice shows neither" {
+  is_night = each(true, false)
+  tab = if is_night { start_night() } else { practice_storm() }
+  drum(tab, [1500])
+  wait(500ms)
+  tab.click("Pause")
+  expect [".fork", ".fork.met", ".staff .tap"].map(part => tab.count(css(part)))
+    == if is_night { [4, 1, 1] } else { [0, 0, 0] }
+}
+
+test "hiding the tab doesn't pause a practice's choices or its report, and Back keeps the storm" {
+  paused = role(:dialog, "Paused")
+  tab = open_tab("/")
+  for button in ["Tempest", "Practice"] { tab.click(button) }
+  tab.hide()
+  tab.show()
+  expect tab.is_visible(role(:dialog, "Choose how to practice")) and not tab.is_visible(paused)
+
+  for button in ["Start", "Pause"] { tab.click(button) }
+  expect tab.is_visible(paused)
+  tab.click("Finish")
+  tab.hide()
+  tab.show()
+  expect report(tab).size == 6 and not tab.is_visible(paused)
+
+  tab.click("Back")
+  expect tab.texts(css(".storms [aria-pressed=true] b")) == ["Tempest"]
+  expect tab.texts(css(".ring .distance"))
+    == ["480 m", "720 m", "960 m", "1,200 m", "1,440 m", "1,680 m"]
 }

@@ -136,3 +136,7 @@ test "at any size of window, Play and what the page says of a link are both in v
     }
   }
 }
+
+test "a link with no strokes has the claps that its seed has always given" {
+  expect stat(skip_through_link("tempest.7"), "Claps met") == "0 of 72"
+}

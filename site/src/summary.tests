@@ -1,8 +1,8 @@
 import test_tabs { becomes_true, css, open_tab, wait }
 import ./helpers {
-  Silent, clean_opening, drum, figures, finish, fork_rings, heading, heard, link, number_in,
-  pause_and, places, prompt, report, skip_through, skip_through_link, start_night, start_practice,
-  stat,
+  Silent, card_button, clean_opening, drum, figures, finish, fork_rings, heading, heard, link,
+  number_in, pause_and, places, prompt, report, set_slider, skip_through, skip_through_link,
+  start_night, start_practice, stat,
 }
 import ./speaker { Speaker }
 
@@ -87,10 +87,6 @@ test "nights that are played in three tabs at once keep the best of each storm" 
   tabs[1].click("Choose a storm")
   expect tabs[1].texts(css(".storms .best")) == ["Best 200", "Best 100"]
   expect tabs[1].has_text("Tempest", "Best 100")
-}
-
-fn card_button(number: Int) -> Text {
-  css("li:nth-child({number}) button", text: "Practice this bolt")
 }
 
 test "a card's bolt keeps its number and its shape, and its accent is still one at half speed" {
@@ -209,4 +205,33 @@ test "a summary that has corrected the timing still says so after a practice, an
   drum(tab, [3500 + 1620, 1500, 1500, 750])
   finish(tab)
   expect tab.is_enabled("Correct for my timing")
+}
+
+test "a recording's bolt is practiced under your own correction, and its claps wait for that" {
+  tab = open_tab("/?duet=shower.7.1500")
+  set_slider(tab, "Timing correction", 200)
+  skip_through(tab, "Hear the duet you were sent")
+  start_practice(tab, card_button(1), [], 750)
+  wait(1840ms)
+  expect tab.count(css(".missed")) == 0
+  wait(1ms)
+  expect places(tab, ".clap.missed") == [25.0] and tab.count(css(".fork.missed")) == 1
+  expect tab.count(css(":nth-child(1 of .fork).missed")) == 1
+  drum(tab, [3200 - 1841])
+  expect tab.texts(css(".verdict")) == ["Perfect"]
+}
+
+// The answer is five sixteenths in a row.
+test "a card's run of sixteenths is merged in pairs a quarter faster, and not at two thirds" {
+  tab = skip_through_link("tempest.7.7200.180.180.180.180")
+  (speed, beat, circles, waits) = each<(Text, Int, Int, List<Int>)>(
+    ("A quarter faster", 576, 2, [1152, 288, 288]),
+    ("Two thirds", 1080, 0, [2160, 270, 270, 270, 270]),
+  )
+  start_practice(tab, card_button(2), [speed], beat)
+  expect [".fork", ".tie", ".staff .clap"].map(part => tab.count(css(part)))
+    == [5, circles, waits.size]
+  drum(tab, waits)
+  wait(Duration.from_ms(8 * beat - waits.sum()))
+  expect report(tab) == ["Bolt 2 1 Learned"]
 }

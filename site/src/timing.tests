@@ -100,6 +100,39 @@ test "a bolt that isn't clean never calls the taps more than the page can correc
   expect stat(tab, "Points") == "210" and timing_words(tab) == [advice]
 }
 
+// Four taps are 60 ms late with no correction, and three are 180 ms late with one of 150.
+test "the average is taken after each bolt's correction, and the offer before it" with test_tabs {
+  set_time_limit(120s)
+  tab = start_night(frame_rate: 2)
+  drum(tab, [1560, 1500, 1500, 750, 2190, 750, 750])
+  wait(3500ms)
+  tab.press("escape")
+  tab.type("Timing correction", "150")
+  tab.click("Resume")
+  wait(3500ms)
+  play(tab, [1680, 2430, 3180])
+  expect stat(tab, "Points") == "580"
+  expect timing_words(tab) == ["On average 47 ms late", offer_button]
+  tab.click(offer_button)
+  expect timing_words(tab) == ["On average 47 ms late", "Timing corrected"]
+  open_settings(tab)
+  expect tab.value("Timing correction") == "111"
+}
+
+test "an average that's just short of 25 ms gets no offer, and one of 25 ms does" with test_tabs {
+  set_time_limit(120s)
+  (last_tap, words, correction) = each<(Int, List<Text>, Text)>(
+    (5226, ["On average 24 ms early"], "0"),
+    (5225, ["On average 25 ms early", offer_button], "-25"),
+  )
+  tab = start_night(frame_rate: 2)
+  play(tab, [1475, 2975, 4475, last_tap])
+  expect timing_words(tab) == words
+  if words.has(offer_button) { tab.click(offer_button) }
+  open_settings(tab)
+  expect tab.value("Timing correction") == correction
+}
+
 // Moves the slider in a practice's pause, and comes back to the summary.
 fn slide_in_practice(tab: BrowserTab, lag: Int) {
   tab.click("Practice missed bolts")
