@@ -1,6 +1,7 @@
 // A game in which a drummer on a porch trades phrases with a thunderstorm.
 import ./bests
 import ./choices { BeforePractice }
+import ./conductor
 import ./hud { CountIn, PracticeProgress, PracticePrompt, Progress, Prompt }
 import ./last_duet
 import ./map { StormMap }
@@ -18,6 +19,10 @@ with Speaker = WebAudio {}
 claim never uses bests.record except [session.save_night]
 claim never uses last_duet.keep except [session.save_night]
 
+// No stroke of the drummer's gets around the conductor's claims about time stamps and freezes.
+claim never uses session.take_stroke except [conductor.strike]
+claim never uses rehearsal.take_stroke except [conductor.strike]
+
 // Every key that types a character strikes the drum, so that both hands can play on any layout. So
 // does one in a letter's place, which may be a dead key or type two characters.
 fn is_drum_key(event: KeyEvent) -> Bool {
@@ -25,26 +30,14 @@ fn is_drum_key(event: KeyEvent) -> Bool {
   event.key.char_count() == 1 or event.code.starts_with("Key")
 }
 
-// A practice starts from the title or a summary, so at most one of the two is ever playing.
-live is_playing = session.mode == :playing or rehearsal.mode == :playing
-live has_drum = rehearsal.has_screen or not session.is_playback
-
-fn pause() {
-  if rehearsal.has_screen { rehearsal.pause() } else { session.pause() }
-}
-
-fn strike(time_stamp: F64) {
-  if rehearsal.has_screen { rehearsal.strike(time_stamp) } else { session.strike(time_stamp) }
-}
-
 fn press(event: KeyEvent) {
-  if not @is_playing { return }
+  if not conductor.is_playing { return }
   if event.key == "Escape" {
     event.prevent_default()
-    if not event.repeat { pause() }
-  } else if is_drum_key(event) and @has_drum {
+    if not event.repeat { conductor.pause() }
+  } else if is_drum_key(event) and conductor.has_drum {
     event.prevent_default()
-    if not event.repeat { strike(event.time_stamp) }
+    if not event.repeat { conductor.strike(event.time_stamp) }
   }
 }
 
@@ -57,7 +50,7 @@ view Page() {
         <PracticeProgress/>
         <CountIn time_left={-rehearsal.since_flash} beat={rehearsal.practice.current.tempo.beat()}/>
       } else if session.mode is :playing | :paused {
-        if @has_drum { <DrumPad/> }
+        if conductor.has_drum { <DrumPad/> }
         <Progress/>
         <CountIn
           time_left={session.plays_from - session.stage.clock}
@@ -87,8 +80,8 @@ view DrumPad() {
   <button
     class="drum-pad"
     aria-label="Strike the snare"
-    autofocus={@is_playing}
-    on.pointerdown={if event.button == 0 { strike(event.time_stamp) }}
-    on.keydown.enter={if not event.repeat { strike(event.time_stamp) }}
+    autofocus={conductor.is_playing}
+    on.pointerdown={if event.button == 0 { conductor.strike(event.time_stamp) }}
+    on.keydown.enter={if not event.repeat { conductor.strike(event.time_stamp) }}
   ></button>
 }

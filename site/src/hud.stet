@@ -1,6 +1,7 @@
 // The figures and prompts that surround the map during a night or a practice.
 import icons { Icon }
 import ./caption { Caption, between_tries, caption, hint }
+import ./conductor
 import ./rehearsal
 import ./round { count_in_beats, round_count }
 import ./score
@@ -31,7 +32,7 @@ pub view Progress() {
       </p>
       <p class="total">{(@earlier_points + score.points(session.night.round)).with_commas()}</p>
     </div>
-    <PauseButton on.press={session.pause()}/>
+    <PauseButton/>
   </header>
 }
 
@@ -47,13 +48,13 @@ pub view PracticeProgress() {
       <p class="label">"Practice"</p>
       <h2 class="speed" key={@speed.name}>{@speed.title}</h2>
     </div>
-    <PauseButton on.press={rehearsal.pause()}/>
+    <PauseButton/>
     <p class="hint">{hint(rehearsal.practice.current.meeting.bolt, rehearsal.sight)}</p>
   </header>
 }
 
-view PauseButton(on.press) {
-  <button class="ghost icon" aria-label="Pause" on.click={on.press()}>
+view PauseButton() {
+  <button class="ghost icon" aria-label="Pause" on.click={conductor.pause()}>
     <Icon name={icons.pause}/>
   </button>
 }

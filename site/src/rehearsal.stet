@@ -1,14 +1,12 @@
-// The practice that's under way, and the clock that drives it. It covers the title or a summary,
-// and leaves the session behind it alone, so that they're as they were when it's gone.
-import ./freeze
+// The practice that's under way, which the conductor drives. It covers the title or a summary, and
+// leaves the session behind it alone, so that they're as they were when it's gone.
 import ./music { practice_cues_between }
 import ./night { Night, Stroke }
 import ./practice { Practice }
 import ./preferences
 import ./round { RoundIndex, Sight }
-import ./speaker { Speaker }
 import ./speed { Speed }
-import ./stage { Stage, lead_in, new_seed, sound_stroke, wake_speaker, whole_ms }
+import ./stage { Stage, lead_in, new_seed, sound_cues, wake_speaker }
 import ./weather { Weather }
 
 pub type Mode = off | choosing | playing | paused | finished
@@ -17,6 +15,8 @@ pub var mode = Mode.off
 pub var practice = Practice(Night(:shower, 0), [0], :full)
 pub var sight = Sight.fronts
 pub var stage = Stage()
+
+pub live is_running = @mode == :playing
 
 // The choices are made in a dialog, so the screen that they came from is still there.
 pub live has_screen = @mode is not :off | :choosing
@@ -59,13 +59,11 @@ pub fn count_in() {
   wake_speaker()
 }
 
-pub fn pause() {
-  if @mode != :playing { return }
-  if @stage.has_frozen() { freeze.wake() }
+// Unlike a night's turn, the try is taken back at once, so the map behind the pause is bare.
+pub fn interrupt() {
   @practice.restart_try()
   rewind()
   @mode = :paused
-  Speaker.hush()
 }
 
 fn rewind() { @stage.set_clock(@practice.current.start() - lead_in) }
@@ -84,52 +82,20 @@ pub fn finish() {
 
 pub fn leave() { @mode = :off }
 
-task pause_when_away {
-  loop {
-    await Window.wait_for(["blur", "visibilitychange"])
-    pause()
-  }
-}
-
-// `time_stamp` is the event's own, as in a night.
-pub fn strike(time_stamp: F64) {
-  claim before land(at) {
-    @stage.origin is some(start) and at == whole_ms(time_stamp - start) - preferences.lag
-  }
-
-  claim before Practice.advance(_, _) { last Stage.has_frozen returned false }
-  claim before land(_) { last Stage.has_frozen returned false }
-
-  if @mode != :playing or @stage.has_frozen() { return }
-  arrived = whole_ms(time_stamp - (@stage.origin else return))
+// The stroke counts as made at `at`, and `arrived` is its time before the correction.
+pub fn take_stroke(at: Int, arrived: Int) -> Stroke {
+  claim before Practice.strike(_, time) { time == at }
 
   // A busy page may not have drawn a frame since the last try ended.
   @practice.advance(arrived)
-  sound_stroke(land(arrived - preferences.lag), time_stamp)
+  @stage.show(@practice.strike(at), at)
 }
 
-fn land(at: Int) -> Stroke {
-  claim before Practice.strike(_, time) { time == at }
-
-  stroke = @practice.strike(at)
-  @stage.show(stroke, at)
-  stroke
-}
-
-task keep_time {
-  run while @mode == :playing
-
-  loop { step(await Window.next_frame()) }
-}
-
-fn step(frame_time: F64) {
-  if @stage.has_frozen() { return pause() }
+pub fn step(frame_time: F64) {
   zero = @stage.follow(frame_time)
   @practice.advance(@stage.clock)
   if @practice.is_over { return finish() }
 
   (from, to) = @stage.cue_ahead()
-  for cue in practice_cues_between(@practice, from, to) {
-    Speaker.play(cue.note, zero + F64(cue.at))
-  }
+  sound_cues(practice_cues_between(@practice, from, to), zero)
 }

@@ -4,6 +4,7 @@ import ./helpers {
   heard, pause_and, pause_by, places, practice_storm, prompt, quarter_faster, report, squall,
   start_practice, storms, tempest, two_thirds,
 }
+import ./speaker { Speaker }
 
 with test_tabs, Speaker = Silent {}
 

@@ -1,15 +1,13 @@
-// The night that's being played, and the clock that drives it.
+// The night that's being played, which may be a recording. The conductor drives it.
 import ./bests
 import ./duet { Duet }
-import ./freeze
 import ./last_duet
-import ./music { Note, cues_between }
+import ./music { Cue, Note, cues_between }
 import ./night { Night, Stroke }
 import ./preferences
 import ./round { count_in_beats, round_count, rounds_per_sight }
 import ./score { tally }
-import ./speaker { Speaker }
-import ./stage { Stage, lead_in, new_seed, sound_stroke, wake_speaker, whole_ms }
+import ./stage { Stage, lead_in, new_seed, sound_cues, wake_speaker }
 import ./weather { Weather }
 
 // Behind the title, a demonstration plays in silence.
@@ -38,6 +36,7 @@ pub live is_offer_in_force = @taken_offer == preferences.lag
 // it takes a pause, which starts the turn again.
 pub var corrections = List.filled(round_count, 0)
 
+pub live is_running = @mode is :title | :playing
 pub live is_counting_in = @stage.clock < @plays_from
 pub live is_playback = @recording is not none
 
@@ -65,12 +64,10 @@ pub fn show_title(weather: Weather) {
   set_clock(0)
 }
 
-// After the last bolt there's nothing to come back to, so the night ends and its points are kept.
-pub fn pause() {
-  if @mode != :playing { return }
-  if @stage.has_frozen() { freeze.wake() }
+// The map stays as it is until the night resumes. After the last bolt there's nothing to come back
+// to, so the night ends and its points are kept.
+pub fn interrupt() {
   if @night.turn() == :passing { skip_to_end() } else { @mode = :paused }
-  Speaker.hush()
 }
 
 pub fn resume() {
@@ -101,49 +98,17 @@ fn set_clock(time: Int) {
   }
 }
 
-// Nobody can play while they're in another tab or window.
-task pause_when_away {
-  loop {
-    await Window.wait_for(["blur", "visibilitychange"])
-    pause()
-  }
-}
+task open_page { show_title(:shower) }
 
-// `time_stamp` is the event's own, since a busy page may hear of a tap well after it happened.
-pub fn strike(time_stamp: F64) {
-  // A test's tab draws a frame before every key, so no page test could tell this from the clock.
-  claim before land(at) {
-    @stage.origin is some(start) and at == whole_ms(time_stamp - start) - preferences.lag
-  }
-
-  // A page that has frozen may hear of a stroke before the frame that pauses it.
-  claim before land(_) { last Stage.has_frozen returned false }
-
-  if @mode != :playing or @is_playback or @stage.has_frozen() { return }
-  zero = @stage.origin else return
-  stroke = land(whole_ms(time_stamp - zero) - preferences.lag)
-  if stroke is :met(_) { @corrections[@night.round.index] = preferences.lag }
-  sound_stroke(stroke, time_stamp)
-}
-
-fn land(at: Int) -> ignorable Stroke {
+pub fn take_stroke(at: Int) -> Stroke {
   claim before Night.strike(_, time) { time == at }
 
-  stroke = @night.strike(at)
-  @stage.show(stroke, at)
+  stroke = @stage.show(@night.strike(at), at)
+  if stroke is :met(_) { @corrections[@night.round.index] = preferences.lag }
   stroke
 }
 
-task open_page { show_title(:shower) }
-
-task keep_time {
-  run while @mode is :title | :playing
-
-  loop { step(await Window.next_frame()) }
-}
-
-fn step(frame_time: F64) {
-  if @mode == :playing and @stage.has_frozen() { return pause() }
+pub fn step(frame_time: F64) {
   zero = @stage.follow(frame_time)
   play_until(@stage.clock)
   if @mode == :title {
@@ -151,24 +116,23 @@ fn step(frame_time: F64) {
   } else if @night.is_over() {
     end_night()
   } else {
-    cue_ahead(zero)
+    (from, to) = @stage.cue_ahead()
+    sound_cues(cues_between(@night, from, to) + recorded_cues_between(from, to), zero)
   }
+}
+
+fn recorded_cues_between(from: Int, to: Int) -> List<Cue> {
+  @script.filter(at => from <= at < to).map(at => Cue { at, note: Note { voice: :snare } })
 }
 
 fn play_until(time: Int) {
   claim @night.now >= time and @night.weather == old @night.weather
 
-  while @script.first() is some(at) and at <= time { land(@script.remove(0)) }
+  while @script.first() is some(at) and at <= time { play_recorded(@script.remove(0)) }
   @night.advance(time)
 }
 
-fn cue_ahead(zero: F64) {
-  (from, to) = @stage.cue_ahead()
-  for cue in cues_between(@night, from, to) { Speaker.play(cue.note, zero + F64(cue.at)) }
-  for at in @script.filter(at => from <= at < to) {
-    Speaker.play(Note { voice: :snare }, zero + F64(at))
-  }
-}
+fn play_recorded(at: Int) { @stage.show(@night.strike(at), at) }
 
 fn end_night() {
   proved require @night.is_over()

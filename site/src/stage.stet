@@ -1,7 +1,7 @@
 // What a night or a practice needs while it runs: a clock that's tied to the page's, its place with
 // the speaker, and the latest stroke. Its times are in milliseconds since the first flash.
 import browser
-import ./music { Note }
+import ./music { Cue, Note }
 import ./night { Stroke }
 import ./preferences
 import ./score { grade_of }
@@ -61,9 +61,10 @@ pub fn Stage.cue_ahead(edit self) -> (Int, Int) {
   (from, @cued_until)
 }
 
-pub fn Stage.show(edit self, stroke: Stroke, at: Int) {
+pub fn Stage.show(edit self, stroke: Stroke, at: Int) -> ignorable Stroke {
   @latest = (stroke, at)
   @stroke_count += 1
+  stroke
 }
 
 pub fn new_seed() -> u32 { u32(Random.below(1_000_000_000)) }
@@ -73,6 +74,10 @@ pub fn whole_ms(time: F64) -> Int { time.round().to_int_clamped() }
 pub fn wake_speaker() {
   Speaker.wake()
   Speaker.set_volume(preferences.volume)
+}
+
+pub fn sound_cues(cues: [Cue], origin: F64) {
+  for cue in cues { Speaker.play(cue.note, origin + F64(cue.at)) }
 }
 
 pub fn sound_stroke(stroke: Stroke, time_stamp: F64) {
