@@ -45,17 +45,10 @@ view Page() {
   <main class="dark" on.keydown={press(event)}>
     <div class="scene">
       <StormMap/>
-      if rehearsal.mode is :playing | :paused {
-        <DrumPad/>
-        <PracticeProgress/>
-        <CountIn time_left={-rehearsal.since_flash} beat={rehearsal.practice.current.tempo.beat()}/>
-      } else if session.mode is :playing | :paused {
+      if conductor.is_playing or conductor.is_paused {
         if conductor.has_drum { <DrumPad/> }
-        <Progress/>
-        <CountIn
-          time_left={session.plays_from - session.stage.clock}
-          beat={session.night.weather.beat()}
-        />
+        if rehearsal.has_screen { <PracticeProgress/> } else { <Progress/> }
+        <CountIn/>
       }
     </div>
     if rehearsal.mode == :finished {

@@ -8,6 +8,7 @@ import ./speaker { Speaker }
 import ./stage { Stage, sound_stroke, whole_ms }
 
 pub live stage = if rehearsal.has_screen { rehearsal.stage } else { session.stage }
+pub live scene = if rehearsal.has_screen { rehearsal.scene } else { session.scene }
 
 pub live is_playing = if rehearsal.has_screen {
   rehearsal.mode == :playing
@@ -15,8 +16,15 @@ pub live is_playing = if rehearsal.has_screen {
   session.mode == :playing
 }
 
+pub live is_paused = session.mode == :paused or rehearsal.mode == :paused
+pub live is_counting_in = @stage.clock < @scene.plays_from
+pub live has_flashed = @stage.clock >= @scene.flash_time
+
 // A recording has its own strokes, though one of its bolts can be practiced.
 pub live has_drum = rehearsal.has_screen or not session.is_playback
+
+// Taps that arrive late may still meet a clap, so it's called missed by this slower clock.
+pub live judged_since_flash = @scene.since_flash - (if @has_drum { preferences.lag } else { 0 })
 
 pub fn pause() {
   if not @is_playing { return }

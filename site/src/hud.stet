@@ -61,7 +61,7 @@ view PauseButton() {
 
 pub view Prompt() {
   live turn = session.night.turn()
-  live words = if session.is_counting_in { get_ready } else { caption(session.night) }
+  live words = if conductor.is_counting_in { get_ready } else { caption(session.night) }
 
   <footer class="prompt" class.answering={@turn == :answer}>
     <div role="status">
@@ -81,7 +81,7 @@ pub view Prompt() {
 
 view TurnStaff() {
   live beat = session.night.weather.beat()
-  live is_running = not session.is_counting_in and session.night.turn() != :passing
+  live is_running = not conductor.is_counting_in and session.night.turn() != :passing
 
   <Staff beat={@beat} now={if @is_running { session.night.in_turn() } else { none }}>
     if session.night.turn() == :answer {
@@ -90,7 +90,7 @@ view TurnStaff() {
       <MeetingNotes
         beat={@beat}
         meeting={session.night.round.meeting}
-        now={session.judged_since_flash}
+        now={conductor.judged_since_flash}
         shows_coming={@is_running and session.night.round.sight() == :fronts}
       />
     }
@@ -99,7 +99,7 @@ view TurnStaff() {
 
 // A count-in looks back at the last try, if there was one.
 pub view PracticePrompt() {
-  live is_running = rehearsal.since_flash >= 0
+  live is_running = not conductor.is_counting_in
   live last = if @is_running { none } else { rehearsal.practice.last }
   live shown = @last else rehearsal.practice.current
   live beat = @shown.tempo.beat()
@@ -116,11 +116,11 @@ pub view PracticePrompt() {
       <h2>{@words.title}</h2>
       <p>{@words.detail}</p>
     </div>
-    <Staff beat={@beat} now={if @is_running { rehearsal.since_flash } else { none }}>
+    <Staff beat={@beat} now={if @is_running { conductor.scene.since_flash } else { none }}>
       <MeetingNotes
         beat={@beat}
         meeting={@shown.meeting}
-        now={if @last is none { rehearsal.judged_since_flash } else { @shown.tempo.turn() }}
+        now={if @last is none { conductor.judged_since_flash } else { @shown.tempo.turn() }}
         shows_coming={@is_running and rehearsal.sight == :fronts}
       />
     </Staff>
@@ -128,8 +128,9 @@ pub view PracticePrompt() {
 }
 
 // The beats that are left before play begins.
-pub view CountIn(time_left: Int, beat: Int) {
-  live beats_left = time_left.ceil_div(beat)
+pub view CountIn() {
+  live time_left = conductor.scene.plays_from - conductor.stage.clock
+  live beats_left = @time_left.ceil_div(conductor.scene.tempo.beat())
 
   if 0 < @beats_left <= count_in_beats {
     <p class="count-in" key={@beats_left}>"{@beats_left}"</p>

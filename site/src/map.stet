@@ -1,5 +1,6 @@
 // The map: its distance rings, and the storm that plays across them.
 import ./bolt { Bolt }
+import ./conductor
 import ./figure
 import ./landscape { Landscape }
 import ./lightning { Channel, ForkTip, Front, flash_level }
@@ -48,23 +49,8 @@ task follow_window {
 }
 
 pub view StormMap() {
-  live is_practice = rehearsal.has_screen
-  live stage = if @is_practice { rehearsal.stage } else { session.stage }
-  live tempo = if @is_practice {
-    rehearsal.practice.current.tempo
-  } else {
-    Tempo { weather: session.night.weather }
-  }
-
-  live flash_time = if @is_practice {
-    rehearsal.practice.current.flash
-  } else {
-    session.night.flash_time(session.night.round.index)
-  }
-
-  live has_flashed = @stage.clock >= @flash_time
-  live since_flash = if @is_practice { rehearsal.since_flash } else { session.night.since_flash() }
-  live flash = if @has_flashed { flash_level(@since_flash) } else { 0.0 }
+  live scene = conductor.scene
+  live flash = if conductor.has_flashed { flash_level(@scene.since_flash) } else { 0.0 }
 
   <Landscape view_box={view_box} flash={0.75 * @flash}/>
   <svg
@@ -78,33 +64,22 @@ pub view StormMap() {
       <Glow id="storm-glow" color="#8fd3ff"/>
       <Glow id="lamp-glow" color="#ffbf66"/>
     </defs>
-    <Rings ring_meters={@tempo.ring_meters()}/>
-    if @has_flashed and not @is_practice { <Answer/> }
-    <Porch strokes={@stage.stroke_count}/>
-    <Verdict stage={@stage}/>
-    if @has_flashed and @is_practice {
+    <Rings ring_meters={@scene.tempo.ring_meters()}/>
+    // Only a night has answers.
+    if conductor.has_flashed and not rehearsal.has_screen { <Answer/> }
+    <Porch strokes={conductor.stage.stroke_count}/>
+    <Verdict stage={conductor.stage}/>
+    if conductor.has_flashed {
       <Storm
-        key={@flash_time}
-        tempo={@tempo}
-        seed={rehearsal.practice.seed}
-        index={rehearsal.practice.lesson().index}
-        bolt={rehearsal.practice.lesson().bolt}
-        meeting={rehearsal.practice.current.meeting}
-        sight={rehearsal.sight}
-        since_flash={@since_flash}
-        judged_since_flash={rehearsal.judged_since_flash}
-      />
-    } else if @has_flashed {
-      <Storm
-        key="{session.night.seed} {session.night.round.index}"
-        tempo={@tempo}
-        seed={session.night.seed}
-        index={session.night.round.index}
-        bolt={session.night.round.bolt()}
-        meeting={session.night.round.meeting}
-        sight={session.night.round.sight()}
-        since_flash={@since_flash}
-        judged_since_flash={session.judged_since_flash}
+        key="{@scene.seed} {@scene.flash_time}"
+        tempo={@scene.tempo}
+        seed={@scene.seed}
+        index={@scene.index}
+        bolt={@scene.bolt}
+        meeting={@scene.meeting}
+        sight={@scene.sight}
+        since_flash={@scene.since_flash}
+        judged_since_flash={conductor.judged_since_flash}
       />
     }
   </svg>
@@ -154,7 +129,7 @@ view Answer() {
   }
 }
 
-// `bolt` is as it is at full speed, and the meeting has it as it's heard.
+// This takes a scene's parts one by one, so that the shape isn't worked out again at every frame.
 view Storm(
   tempo: Tempo,
   seed: u32,

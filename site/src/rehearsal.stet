@@ -5,6 +5,7 @@ import ./night { Night, Stroke }
 import ./practice { Practice }
 import ./preferences
 import ./round { RoundIndex, Sight }
+import ./scene { Scene }
 import ./speed { Speed }
 import ./stage { Stage, lead_in, new_seed, sound_cues, wake_speaker }
 import ./weather { Weather }
@@ -21,11 +22,18 @@ pub live is_running = @mode == :playing
 // The choices are made in a dialog, so the screen that they came from is still there.
 pub live has_screen = @mode is not :off | :choosing
 
-// This is negative during a count-in.
-pub live since_flash = @stage.clock - @practice.current.flash
-
-// Taps that arrive late may still meet a clap, so it's called missed by this slower clock.
-pub live judged_since_flash = @since_flash - preferences.lag
+// A count-in always leads to the flash, so `since_flash` is negative through it.
+pub live scene = Scene {
+  tempo: @practice.current.tempo,
+  sight: @sight,
+  seed: @practice.seed,
+  index: @practice.lesson().index,
+  bolt: @practice.lesson().bolt,
+  meeting: @practice.current.meeting,
+  plays_from: @practice.current.flash,
+  flash_time: @practice.current.flash,
+  since_flash: @stage.clock - @practice.current.flash,
+}
 
 // Offers the choices for practicing these bolts of a night.
 pub fn offer(night: Night, indexes: [RoundIndex]) {

@@ -6,8 +6,10 @@ import ./music { Cue, Note, cues_between }
 import ./night { Night, Stroke }
 import ./preferences
 import ./round { count_in_beats, round_count, rounds_per_sight }
+import ./scene { Scene }
 import ./score { tally }
 import ./stage { Stage, lead_in, new_seed, sound_cues, wake_speaker }
+import ./tempo { Tempo }
 import ./weather { Weather }
 
 // Behind the title, a demonstration plays in silence.
@@ -24,7 +26,7 @@ var script: List<Int> = []
 pub var stage = Stage()
 
 // The time when the latest count-in ends.
-pub var plays_from = 0
+var plays_from = 0
 
 pub var is_new_best = false
 
@@ -37,12 +39,20 @@ pub live is_offer_in_force = @taken_offer == preferences.lag
 pub var corrections = List.filled(round_count, 0)
 
 pub live is_running = @mode is :title | :playing
-pub live is_counting_in = @stage.clock < @plays_from
 pub live is_playback = @recording is not none
 
-// Taps that arrive late may still meet a clap, so it's called missed by this slower clock.
-pub live judged_since_flash =
-  @night.since_flash() - (if @is_playback { 0 } else { preferences.lag })
+// A count-in may lead to an answer, and the night's own time stands still through it.
+pub live scene = Scene {
+  tempo: Tempo { weather: @night.weather },
+  sight: @night.round.sight(),
+  seed: @night.seed,
+  index: @night.round.index,
+  bolt: @night.round.bolt(),
+  meeting: @night.round.meeting,
+  plays_from: @plays_from,
+  flash_time: @night.flash_time(@night.round.index),
+  since_flash: @night.since_flash(),
+}
 
 pub fn start(weather: Weather) {
   @night = Night(weather, new_seed())
