@@ -24,7 +24,8 @@ pub live has_flashed = @stage.clock >= @scene.flash_time
 pub live has_drum = rehearsal.has_screen or not session.is_playback
 
 // Taps that arrive late may still meet a clap, so it's called missed by this slower clock.
-pub live judged_since_flash = @scene.since_flash - (if @has_drum { preferences.lag } else { 0 })
+pub live judged_since_flash =
+  @scene.since_flash - (if @has_drum { preferences.correction } else { 0 })
 
 pub fn pause() {
   if not @is_playing { return }
@@ -56,9 +57,12 @@ task keep_time {
 // `time_stamp` is the event's own, since a busy page may hear of a tap well after it happened.
 pub fn strike(time_stamp: F64) {
   // A test's tab draws a frame before every key, so no page test could tell this from the clock.
-  claim before session.take_stroke(at) { is_dated(at, time_stamp, session.stage, preferences.lag) }
+  claim before session.take_stroke(at) {
+    is_dated(at, time_stamp, session.stage, preferences.correction)
+  }
+
   claim before rehearsal.take_stroke(at, _) {
-    is_dated(at, time_stamp, rehearsal.stage, preferences.lag)
+    is_dated(at, time_stamp, rehearsal.stage, preferences.correction)
   }
 
   // A page that has frozen may hear of a stroke before the frame that pauses it. The stage that's
@@ -71,7 +75,7 @@ pub fn strike(time_stamp: F64) {
 
   if not @is_playing or not @has_drum or @stage.has_frozen() { return }
   arrived = whole_ms(time_stamp - (@stage.origin else return))
-  at = arrived - preferences.lag
+  at = arrived - preferences.correction
   stroke = if rehearsal.has_screen {
     rehearsal.take_stroke(at, arrived)
   } else {
@@ -82,6 +86,6 @@ pub fn strike(time_stamp: F64) {
 }
 
 // Whether `at` is the time of the stamp on this stage's clock, less the correction.
-spec fn is_dated(at: Int, time_stamp: F64, stage: Stage, lag: Int) -> Bool {
-  stage.origin is some(start) and at == whole_ms(time_stamp - start) - lag
+spec fn is_dated(at: Int, time_stamp: F64, stage: Stage, correction: Int) -> Bool {
+  stage.origin is some(start) and at == whole_ms(time_stamp - start) - correction
 }

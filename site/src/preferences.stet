@@ -7,17 +7,24 @@ import ./music { Note }
 import ./round { Sight }
 import ./speaker { Speaker }
 import ./speed { Speed }
-import ./timing { Lag, longest_lag }
+import ./timing { Correction, correction_limit }
 
 type Volume = Int where 0 <= it <= 100
 
-data Preferences { volume: Volume = 85, lag: Lag = 0, sight: Sight = :fronts, speed: Speed = :full }
-Preferences is Json
+data Preferences {
+  volume: Volume = 85,
+  correction: Correction = 0,
+  sight: Sight = :fronts,
+  speed: Speed = :full,
+}
+
+// The correction is saved under its first name, so that earlier settings still open.
+Preferences is Json { correction as "lag" }
 
 live saved = storage.slot("preferences", Preferences {})
 
 pub live volume: Int = @saved.value.volume
-pub live lag: Lag = @saved.value.lag
+pub live correction: Correction = @saved.value.correction
 pub live sight: Sight = @saved.value.sight
 pub live speed: Speed = @saved.value.speed
 
@@ -25,9 +32,9 @@ pub fn set_sight(choice: Sight) { @saved.change(it => it.sight = choice) }
 pub fn set_speed(choice: Speed) { @saved.change(it => it.speed = choice) }
 
 // Returns false if that changed nothing. Another tab may have set it, without this one hearing.
-pub fn set_lag(ms: Int) -> ignorable Bool {
-  wanted: Lag = ms.clamp(-longest_lag, longest_lag)
-  @saved.change(it => replace(edit it.lag, wanted) != wanted)
+pub fn set_correction(ms: Int) -> ignorable Bool {
+  wanted: Correction = ms.clamp(-correction_limit, correction_limit)
+  @saved.change(it => replace(edit it.correction, wanted) != wanted)
 }
 
 fn set_volume(percent: Int) { @saved.change(it => it.volume = percent.clamp(0, 100)) }
@@ -55,14 +62,14 @@ pub view Sliders() {
     "Timing correction"
     <input
       type="range"
-      min={-longest_lag}
-      max={longest_lag}
+      min={-correction_limit}
+      max={correction_limit}
       aria-describedby="correction"
-      value={@lag}
-      on.input={set_lag(value)}
+      value={@correction}
+      on.input={set_correction(value)}
     />
   </label>
-  <small id="correction" class="correction muted">{correction_words(@lag)}</small>
+  <small id="correction" class="correction muted">{correction_words(@correction)}</small>
 }
 
 fn correction_words(ms: Int) -> Text {

@@ -32,7 +32,7 @@ pub var is_new_best = false
 
 // The correction that this night's summary has set, if any. It's kept here to outlast a practice.
 var taken_offer: Int? = none
-pub live is_offer_in_force = @taken_offer == preferences.lag
+pub live is_offer_in_force = @taken_offer == preferences.correction
 
 // The timing correction under which each bolt's claps were met. A turn has only one, since changing
 // it takes a pause, which starts the turn again.
@@ -114,7 +114,7 @@ pub fn take_stroke(at: Int) -> Stroke {
   claim before Night.strike(_, time) { time == at }
 
   stroke = @stage.show(@night.strike(at), at)
-  if stroke is :met(_) { @corrections[@night.round.index] = preferences.lag }
+  if stroke is :met(_) { @corrections[@night.round.index] = preferences.correction }
   stroke
 }
 
@@ -152,8 +152,8 @@ fn end_night() {
   @mode = :finished
 }
 
-pub fn take_offer(lag: Int) {
-  @taken_offer = if preferences.set_lag(lag) { lag } else { none }
+pub fn take_offer(correction: Int) {
+  @taken_offer = if preferences.set_correction(correction) { correction } else { none }
 }
 
 fn save_night() {

@@ -57,7 +57,7 @@ pub view Summary(night: Night) {
     </div>
     if @own_lean is some(lean) and timing.is_beyond_correction(lean) {
       <p class="limit">
-        "Your taps arrived {lean_words(lean)} on average, which is more than the page can correct: its limit is {timing.longest_lag} ms."
+        "Your taps arrived {lean_words(lean)} on average, which is more than the page can correct: its limit is {timing.correction_limit} ms."
       </p>
     }
     if not session.is_playback and @own_lean is none and @has_tapped {
@@ -74,7 +74,7 @@ pub view Summary(night: Night) {
 // This draws nothing if the correction is already about right, or can go no further.
 view CorrectionButton(lean: Int) {
   live is_done = session.is_offer_in_force
-  live offer = timing.offer(lean, preferences.lag)
+  live offer = timing.offer(lean, preferences.correction)
 
   if not @is_done and @offer is none { return }
   <button disabled={@is_done} on.click={session.take_offer(@offer else return)}>

@@ -134,27 +134,27 @@ test "an average that's just short of 25 ms gets no offer, and one of 25 ms does
 }
 
 // Moves the slider in a practice's pause, and comes back to the summary.
-fn slide_in_practice(tab: BrowserTab, lag: Int) {
+fn slide_in_practice(tab: BrowserTab, correction: Int) {
   tab.click("Practice missed bolts")
   tab.click("Start")
   tab.click("Pause")
-  tab.type("Timing correction", "{lag}")
+  tab.type("Timing correction", "{correction}")
   tab.click("Finish")
   tab.click("Back")
 }
 
 test "a correction that's been undone is offered again, and isn't called corrected" with test_tabs {
   set_time_limit(120s)
-  (lag, buttons) =
+  (correction, buttons) =
     each<(Int, List<Text>)>((0, [offer_button]), (50, []), (60, ["Timing corrected"]))
   tab = start_night(frame_rate: 2)
   play(tab, [1560, 3060, 4560, 5310])
   tab.click(offer_button)
-  slide_in_practice(tab, lag)
+  slide_in_practice(tab, correction)
   expect timing_words(tab) == ["On average 60 ms late"] + buttons
-  if lag == 0 { tab.click(offer_button) }
+  if correction == 0 { tab.click(offer_button) }
   open_settings(tab)
-  expect tab.value("Timing correction") == if lag == 50 { "50" } else { "60" }
+  expect tab.value("Timing correction") == if correction == 50 { "50" } else { "60" }
 }
 
 // The moves are drawn within one night, since a night for each list of them would take minutes.
@@ -167,31 +167,31 @@ test "however the correction moves, the summary's button is true of the one that
 
   // These are on both sides of where an offer begins, for a drummer who's 60 ms late.
   settings = [-200, 0, 35, 36, 60, 84, 85]
-  var lag = 60
+  var correction = 60
   for _ in 0..80 {
-    if (lag - 60).abs() >= 25 and Random.below(2) == 0 {
+    if (correction - 60).abs() >= 25 and Random.below(2) == 0 {
       tab.click(offer_button)
-      lag = 60
+      correction = 60
     } else {
-      lag = settings[Random.below(settings.size)]
+      correction = settings[Random.below(settings.size)]
       if Random.below(2) == 0 {
-        slide_in_practice(tab, lag)
+        slide_in_practice(tab, correction)
       } else {
-        tab.store(:local, "preferences", "\{\"volume\":85,\"lag\":{lag}\}")
+        tab.store(:local, "preferences", "\{\"volume\":85,\"lag\":{correction}\}")
       }
     }
 
-    expect (tab.stored(:local, "preferences") else "").contains("\"lag\":{lag}")
+    expect (tab.stored(:local, "preferences") else "").contains("\"lag\":{correction}")
     expect tab.count(css("button:disabled", text: "Timing corrected"))
-      == if lag == 60 { 1 } else { 0 }
+      == if correction == 60 { 1 } else { 0 }
     expect tab.count(css("button:enabled", text: offer_button))
-      == if (lag - 60).abs() >= 25 { 1 } else { 0 }
+      == if (correction - 60).abs() >= 25 { 1 } else { 0 }
   }
 }
 
 // How one bolt is played: the slider, the claps that are skipped, and the answer's grid steps.
 type Skips = List<u8> where it.size <= 2
-data Exchange { lag: Lag, skips: Skips, answer: List<u8> }
+data Exchange { correction: Correction, skips: Skips, answer: List<u8> }
 type Exchanges = List<Exchange> where it.size <= round_count
 type Delay = Int where -400 <= it <= 400
 
@@ -200,22 +200,25 @@ test "someone who taps each clap at most once, with one delay, is only offered t
   seed: u32,
   delay: Delay,
   exchanges: Exchanges,
-  lag: Lag,
+  correction: Correction,
 ) {
   var night = Night(weather, seed), corrections = List.filled(round_count, 0)
   var is_measurable = false
   for index, exchange in exchanges {
     flash = night.flash_time(index)
     night.advance(flash)
-    corrections[index] = exchange.lag
+    corrections[index] = exchange.correction
     claps = night.round.bolt().claps.map(clap => clap.at)
     for i, at in claps {
       if exchange.skips.any(skip => Int(skip) % claps.size == i) { continue }
-      night.strike(flash + at + delay - exchange.lag)
+      night.strike(flash + at + delay - exchange.correction)
     }
 
     // No tap that's within 9 ms of its clap can be taken for another.
-    if exchange.skips.is_empty() and (delay - exchange.lag).abs() <= 9 { is_measurable = true }
+    if exchange.skips.is_empty() and (delay - exchange.correction).abs() <= 9 {
+      is_measurable = true
+    }
+
     step = weather.beat() / weather.steps
     for place in exchange.answer {
       night.strike(
@@ -226,7 +229,7 @@ test "someone who taps each clap at most once, with one delay, is only offered t
 
   if score.uncorrected_lean(night.rounds(), corrections) is some(lean) {
     expect lean == delay
-    if offer(lean, lag) is some(offered) { expect offered == delay.clamp(-200, 200) }
+    if offer(lean, correction) is some(offered) { expect offered == delay.clamp(-200, 200) }
   } else {
     expect not is_measurable
   }
