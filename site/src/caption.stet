@@ -47,7 +47,7 @@ fn invitation(round: Round) -> Text {
 // How the last try went, and what comes next.
 pub fn between_tries(practice: Practice, last: Attempt) -> Caption {
   (claps, strays) = (last.meeting.bolt.claps.size, last.meeting.stray_count())
-  met = last.meeting.taps.size - strays
+  met = last.meeting.met_count()
   is_same_bolt = last.position == practice.current.position
   verdict = match last.showing() {
     :listening => "You listened."

@@ -1,7 +1,10 @@
 // Steps that the page tests share. They play in a shower unless they say otherwise, where a beat is
 // 750 ms, play begins after 3.5 seconds, and each turn is 6.
 import test_tabs { BrowserTab, becomes_true, css, open_tab, wait }
+import ./bolt { Bolt, Fork }
+import ./meeting { Meeting }
 import ./music { Note }
+import ./round { Round, RoundIndex }
 import ./speaker { Speaker }
 import ./synth { Voice }
 
@@ -228,4 +231,13 @@ pub fn link(tab: BrowserTab) -> Text {
 // The button on this bolt's card in the summary.
 pub fn card_button(number: Int) -> Text {
   css("li:nth-child({number}) button", text: "Practice this bolt")
+}
+
+// A round for the rules' tests. Its claps come at 1500, 3000 and 4500 ms, and the last is an
+// accent.
+pub fn played_round(index: RoundIndex, taps: [Int]) -> Round {
+  distances: List<u16> = [500, 1000, 1500, 1510]
+  var meeting = Meeting(Bolt(distances.map(meters => Fork { meters })))
+  for at in taps { meeting.tap(at) }
+  Round { index, source: :silence, meeting }
 }

@@ -93,6 +93,12 @@ pub fn Meeting.fate(self, clap: Size, now: Int) -> Fate {
   if clap < @first_open or now > due + reach { :missed } else { :coming }
 }
 
+pub fn Meeting.met_count(self) -> Int {
+  claim result <= @bolt.claps.size
+
+  @taps.count(tap => tap.clap is not none)
+}
+
 pub fn Meeting.stray_count(self) -> Int { @taps.count(tap => tap.clap is none) }
 
 // Whether every clap was met, with no stray.

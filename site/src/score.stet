@@ -1,6 +1,6 @@
 // What the drummer's taps are worth.
-import ./meeting { Meeting, Tap, is_matched_as_meant, is_steady }
-import ./round { Round, round_count }
+import ./meeting { Meeting, Tap }
+import ./round { Round }
 
 pub table Grade | title: Str | points: Int {
   perfect       | "Perfect"  | 100
@@ -47,19 +47,6 @@ fn possible_points(round: Round) -> Int {
   round.bolt().claps.size * Grade.perfect.points * round.sight().multiplier
 }
 
-// How late each tap that met a clap was.
-fn offsets(round: Round) -> List<Int> {
-  claim result.size <= round.meeting.bolt.claps.size
-
-  round.meeting.taps.filter_map(tap => round.meeting.lateness(tap))
-}
-
-// The offsets that measure the drummer's timing. Unless a bolt is clean, one of its taps may have
-// been taken for a clap that it wasn't meant for.
-fn clean_offsets(round: Round) -> List<Int> {
-  if round.meeting.is_clean() { offsets(round) } else { [] }
-}
-
 pub data Tally {
   points: Int,
   // The points as a percentage of a flawless performance of the same bolts, rounded down.
@@ -67,53 +54,21 @@ pub data Tally {
   claps: Int,
   met: Int,
   strays: Int,
-  // How late the clean bolts' taps were on average. It's none if no bolt was clean.
-  lean: Int?,
 }
 
 pub fn tally(rounds: [Round]) -> Tally {
   claim result.points == rounds.sum(round => points(round))
   claim 0 <= result.percent <= 100 and result.met <= result.claps
 
-  all_offsets = rounds.flat_map(round => offsets(round))
-  prove all_offsets.size == rounds.sum(round => Int(offsets(round).size))
   earned = rounds.sum(round => points(round))
   possible = rounds.sum(round => possible_points(round))
   Tally {
     points: earned,
     percent: if possible == 0 { 0 } else { 100 * earned / possible },
     claps: rounds.sum(round => Int(round.bolt().claps.size)),
-    met: all_offsets.size,
+    met: rounds.sum(round => round.meeting.met_count()),
     strays: rounds.sum(round => round.meeting.stray_count()),
-    lean: mean(rounds.flat_map(round => clean_offsets(round))),
   }
-}
-
-// How late the clean bolts' taps arrived on average, before any correction. `corrections` has what
-// was taken off each round's taps. It's none if no bolt was clean.
-pub fn uncorrected_lean(rounds: [Round], corrections: [Int]) -> Int? {
-  mean(rounds.flat_map(round => arrivals(round, corrections[round.index])))
-}
-
-fn arrivals(round: Round, correction: Int) -> List<Int> {
-  clean_offsets(round).map(offset => offset + correction)
-}
-
-// Someone who taps each clap at most once, always with the same delay, is never given another.
-pub proof fn steady_delay_is_measured(rounds: [Round], corrections: [Int], delay: Int) {
-  require corrections.size == round_count
-  require every round in rounds { is_steady(round.meeting, delay - corrections[round.index]) }
-  claim if uncorrected_lean(rounds, corrections) is some(lean) { lean == delay }
-
-  prove every round in rounds {
-    every time in arrivals(round, corrections[round.index]) { time == delay }
-  } by {
-    is_matched_as_meant(round.meeting, delay - corrections[round.index])
-  }
-}
-
-fn mean(times: [Int]) -> Int? {
-  if times.is_empty() { none } else { times.sum() / times.size }
 }
 
 pub table verdict(percent: Int) -> Str {

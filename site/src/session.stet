@@ -4,12 +4,12 @@ import ./duet { Duet }
 import ./last_duet
 import ./music { Cue, Note, cues_between }
 import ./night { Night, Stroke }
-import ./preferences
-import ./round { count_in_beats, round_count, rounds_per_sight }
+import ./round { count_in_beats, rounds_per_sight }
 import ./scene { Scene }
 import ./score { tally }
 import ./stage { Stage, lead_in, new_seed, sound_cues, wake_speaker }
 import ./tempo { Tempo }
+import ./timing_offer
 import ./weather { Weather }
 
 // Behind the title, a demonstration plays in silence.
@@ -29,14 +29,6 @@ pub var stage = Stage()
 var plays_from = 0
 
 pub var is_new_best = false
-
-// The correction that this night's summary has set, if any. It's kept here to outlast a practice.
-var taken_offer: Int? = none
-pub live is_offer_in_force = @taken_offer == preferences.correction
-
-// The timing correction under which each bolt's claps were met. A turn has only one, since changing
-// it takes a pause, which starts the turn again.
-pub var corrections = List.filled(round_count, 0)
 
 pub live is_running = @mode is :title | :playing
 pub live is_playback = @recording is not none
@@ -114,7 +106,7 @@ pub fn take_stroke(at: Int) -> Stroke {
   claim before Night.strike(_, time) { time == at }
 
   stroke = @stage.show(@night.strike(at), at)
-  if stroke is :met(_) { @corrections[@night.round.index] = preferences.correction }
+  if stroke is :met(_) { timing_offer.note_clap_met(@night.round.index) }
   stroke
 }
 
@@ -148,12 +140,8 @@ fn end_night() {
   proved require @night.is_over()
 
   if @is_playback { @is_new_best = false } else { save_night() }
-  @taken_offer = none
+  timing_offer.note_night_ended()
   @mode = :finished
-}
-
-pub fn take_offer(correction: Int) {
-  @taken_offer = if preferences.set_correction(correction) { correction } else { none }
 }
 
 fn save_night() {

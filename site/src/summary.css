@@ -19,7 +19,6 @@ dl, .actions { display: flex; flex-wrap: wrap; justify-content: center; margin: 
 dl { gap: 0.75rem clamp(1.5rem, 4vw, 3rem); text-align: center }
 dd { margin: 0; font: 600 clamp(1.3rem, 4vw, 1.8rem) / 1.2 var(--font-heading); font-variant-numeric: lining-nums }
 .actions { gap: 0.5rem }
-.limit, .advice { text-align: center; font-size: 0.9rem; color: var(--faint) }
 
 ol { display: grid; grid-template-columns: repeat(6, 1fr); gap: 0.6rem; margin: 0; padding: 0; list-style: none }
 li { display: flex; flex-direction: column; min-width: 0; margin: 0; padding: 0.55rem 0.65rem; border: 1px solid var(--line); border-radius: var(--radius); background: #111933 }

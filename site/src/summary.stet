@@ -5,29 +5,24 @@ import ./figure
 import ./night { Night }
 import ./point { ring_spacing }
 import ./practice { missed_bolts }
-import ./preferences
 import ./rehearsal
 import ./round { Round }
 import ./score
 import ./session
 import ./sharing { ShareButton }
 import ./staff { MeetingNotes, Staff }
-import ./timing
+import ./timing { Advice }
+import ./timing_offer { OfferButton, TimingRemark, advice_on, early_or_late }
 import ./weather { first_ring, last_ring }
 
 // The focus goes to the heading and not to a button, since the drummer may still be pressing Space.
 pub view Summary(night: Night) {
   live tally = score.tally(night.rounds())
+  live lateness = timing.average_lateness(night.rounds())
   live missed = missed_bolts(night)
 
   // A recording says nothing of how late the listener's own taps arrive.
-  live own_lean = if session.is_playback {
-    none
-  } else {
-    score.uncorrected_lean(night.rounds(), session.corrections)
-  }
-
-  live has_tapped = night.rounds().any(round => not round.meeting.taps.is_empty())
+  live advice = if session.is_playback { Advice {} } else { advice_on(night) }
 
   <section class="summary">
     <header>
@@ -41,7 +36,7 @@ pub view Summary(night: Night) {
       <Stat label="In step">"{@tally.percent}%"</Stat>
       <Stat label="Claps met">"{@tally.met} of {@tally.claps}"</Stat>
       <Stat label="Strays">"{@tally.strays}"</Stat>
-      if @tally.lean is some(lean) { <Stat label="On average">{lean_words(lean)}</Stat> }
+      if @lateness is some(ms) { <Stat label="On average">{early_or_late(ms)}</Stat> }
     </dl>
     <div class="actions">
       <button class="primary" on.click={session.start(night.weather)}>
@@ -53,42 +48,17 @@ pub view Summary(night: Night) {
       <button on.click={session.listen_to(duet.of(night))}>"Listen back"</button>
       <ShareButton performance={duet.of(night)}/>
       <button on.click={session.show_title(night.weather)}>"Choose a storm"</button>
-      if @own_lean is some(lean) { <CorrectionButton lean={lean}/> }
+      if @advice.offer is some(offer) { <OfferButton offer={offer}/> }
     </div>
-    if @own_lean is some(lean) and timing.is_beyond_correction(lean) {
-      <p class="limit">
-        "Your taps arrived {lean_words(lean)} on average, which is more than the page can correct: its limit is {timing.correction_limit} ms."
-      </p>
-    }
-    if not session.is_playback and @own_lean is none and @has_tapped {
-      <p class="advice">
-        "It takes a clean bolt to measure your timing: every clap met, and no stray. If you’re always late, you can set the correction by hand under “Sound and timing”, on the first screen."
-      </p>
-    }
+    if @advice.remark is some(remark) { <TimingRemark remark={remark}/> }
     <ol>
       for round in night.rounds() key round.index { <BoltCard night={night} round={round}/> }
     </ol>
   </section>
 }
 
-// This draws nothing if the correction is already about right, or can go no further.
-view CorrectionButton(lean: Int) {
-  live is_done = session.is_offer_in_force
-  live offer = timing.offer(lean, preferences.correction)
-
-  if not @is_done and @offer is none { return }
-  <button disabled={@is_done} on.click={session.take_offer(@offer else return)}>
-    if @is_done { "Timing corrected" } else { "Correct for my timing" }
-  </button>
-}
-
 view Stat(label: Str, children: view()) {
   <div><dt class="label">{label}</dt><dd>children()</dd></div>
-}
-
-fn lean_words(lean: Int) -> Text {
-  if lean == 0 { return "On time" }
-  "{lean.abs()} ms {if lean < 0 { "early" } else { "late" }}"
 }
 
 view BoltCard(night: Night, round: Round) {
