@@ -90,17 +90,22 @@ fn Clap.slowed(self, speed: Speed) -> Clap {
   }
 }
 
-// Whether `slow` has just the forks of `clap`, with the nearest 1, 1.5 or 2 times as far away and
+// What a distance becomes at each speed, rounded down. The claims have their own copy of these
+// figures, so that a slip in the table of speeds is caught.
+spec fn distance_at(speed: Speed, meters: Int) -> Int {
+  match speed {
+    :quarter_faster => meters * 4 / 5
+    :full => meters
+    :two_thirds => meters + meters / 2
+    :half => 2 * meters
+  }
+}
+
+// Whether `slow` has just the forks of `clap`, with the nearest at its distance for this speed and
 // the others as many meters behind that as they were.
 spec fn is_further_off(clap: Clap, speed: Speed, slow: Clap) -> Bool {
   nearest = clap.forks[0].meters
-  moved = match speed {
-    :quarter_faster => return false
-    :full => nearest
-    :two_thirds => nearest + nearest / 2
-    :half => 2 * nearest
-  }
-
+  moved = distance_at(speed, nearest)
   slow.forks.size == clap.forks.size and every i in 0..clap.forks.size {
     slow.forks[i].meters - moved == clap.forks[i].meters - nearest
       and slow.forks[i].author == clap.forks[i].author
@@ -113,17 +118,21 @@ spec fn is_slowed(bolt: Bolt, speed: Speed, slow: Bolt) -> Bool {
     and every i in 0..bolt.claps.size { is_further_off(bolt.claps[i], speed, slow.claps[i]) }
 }
 
-// Whether `near` has just this bolt's forks, each four fifths as far away, rounded down. How
-// they're merged follows from that, by the claims on every Bolt.
-spec fn is_nearer(bolt: Bolt, near: Bolt) -> Bool {
+// Whether `near` has just this bolt's forks, each at its distance for this speed. How they're
+// merged follows from that, by the claims on every Bolt.
+spec fn is_nearer(bolt: Bolt, speed: Speed, near: Bolt) -> Bool {
   is_permutation(
     forks_of(near),
-    forks_of(bolt).map(fork => Fork { ..fork, meters: u16(Int(fork.meters) * 4 / 5) }),
+    forks_of(bolt).map(fork => Fork { ..fork, meters: u16(distance_at(speed, fork.meters)) }),
   )
 }
 
 pub spec fn is_at_speed(bolt: Bolt, speed: Speed, heard: Bolt) -> Bool {
-  if speed == :quarter_faster { is_nearer(bolt, heard) } else { is_slowed(bolt, speed, heard) }
+  if distance_at(speed, 1000) < 1000 {
+    is_nearer(bolt, speed, heard)
+  } else {
+    is_slowed(bolt, speed, heard)
+  }
 }
 
 // Forks that come nearer also come closer together, and may then be too close to play. So a faster
@@ -131,7 +140,7 @@ pub spec fn is_at_speed(bolt: Bolt, speed: Speed, heard: Bolt) -> Bool {
 pub fn Bolt.at_speed(self, speed: Speed) -> Bolt {
   claim is_at_speed(self, speed, result)
 
-  if speed == :quarter_faster {
+  if speed.is_fast() {
     return Bolt(@forks().map(fork => Fork { ..fork, meters: u16(speed.stretch(fork.meters)) }))
   }
 

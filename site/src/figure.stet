@@ -106,7 +106,7 @@ fn find_place(
 
     // A faster roll's accents are deeper, and may fill a side of a narrow map. Only then does a
     // limb cross over. The extra unit allows for the rounding of its distance.
-    if speed != :quarter_faster or most_room > circle_radius + 1.0 { break }
+    if not speed.is_fast() or most_room > circle_radius + 1.0 { break }
   }
 
   best

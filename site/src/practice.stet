@@ -154,19 +154,17 @@ fn Practice.judge(edit self) {
       }
   }
 
-  // Here a speed is its number of steps below the fastest.
-  spec steps = Int(tried.tempo.speed)
   spec is_second_failure = counts and not is_clean and old @failures == 1
   claim @failures
     == if not counts { old @failures } else if is_clean or is_second_failure { 0 } else { 1 }
-  claim Int(@current.tempo.speed)
-    == if is_second_failure {
-      min(steps + 1, 3)
-    } else if is_clean and not is_learned {
-      steps - 1
-    } else {
-      steps
-    }
+
+  claim if is_second_failure and not is_slowest(tried.tempo.speed) {
+    is_a_step_slower(@current.tempo.speed, tried.tempo.speed)
+  } else if is_clean and not is_learned {
+    is_a_step_slower(tried.tempo.speed, @current.tempo.speed)
+  } else {
+    @current.tempo.speed == tried.tempo.speed
+  }
 
   claim @chosen == old @chosen and @is_over == (is_learned and tried.position == @lessons.size - 1)
   claim if not @is_over {
@@ -192,6 +190,16 @@ fn Practice.judge(edit self) {
       @current = @fresh_try(position, if @failures == 0 { speed.slower() } else { speed }, end)
     }
   }
+}
+
+// The code goes by a speed's place in the table, so these two go by how far off it is.
+spec fn is_slowest(speed: Speed) -> Bool {
+  every other: Speed { other.tenths <= speed.tenths }
+}
+
+spec fn is_a_step_slower(slow: Speed, fast: Speed) -> Bool {
+  fast.tenths < slow.tenths
+    and every other: Speed { not (fast.tenths < other.tenths < slow.tenths) }
 }
 
 fn Practice.move_on(edit self, outcome: Outcome, start: Int) {

@@ -15,7 +15,9 @@ pub Speed is Json
 // What a distance or a time at full speed becomes, rounded down.
 pub fn Speed.stretch(self, amount: Int) -> Int { amount * @tenths / 10 }
 
-pub fn Speed.is_slow(self) -> Bool { self is :two_thirds | :half }
+pub fn Speed.is_fast(self) -> Bool { @tenths < Speed.full.tenths }
+pub fn Speed.is_slow(self) -> Bool { @tenths > Speed.full.tenths }
 
+// The table goes from the fastest to the slowest.
 pub fn Speed.slower(self) -> Speed { Speed.all[min(Int(self) + 1, Speed.all.size - 1)] }
 pub fn Speed.faster(self) -> Speed { Speed.all[max(Int(self) - 1, 0)] }
