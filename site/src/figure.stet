@@ -48,8 +48,9 @@ pub fn of(
   draw(bolt, weather.beat(), half_width, edit rng, speed: speed)
 }
 
-// Keeps every tip within `half_width` of the middle of the map. The limbs are always laid out for
-// the forks' distances at full speed, with one limb for each clap that's heard at this speed.
+// Keeps every tip within `half_width` of the middle of the map. There's one limb for each clap
+// that's heard at this speed. It's laid out for its forks' distances at full speed, so that the
+// shape doesn't change, and only the tips that are shown have their distances at this speed.
 fn draw(bolt: Bolt, beat: Int, half_width: F64, edit rng: Rng, speed: Speed = :full) -> Figure {
   nearest = bolt.claps.first() else return Figure {}
   source = Point { x: half_width * between(-0.5, 0.5, edit rng), y: -cloud_radius }
@@ -58,23 +59,33 @@ fn draw(bolt: Bolt, beat: Int, half_width: F64, edit rng: Rng, speed: Speed = :f
 
   var figure = Figure { trunk: path(trunk), twigs: twigs(trunk, 9, edit rng) }
   var laid_out = List<Tip>()
-  forks = bolt.forks()
-  for index, heard in bolt.at_speed(speed).claps {
-    first = laid_out.size
-    clap = Clap { at: forks[first].delay(), forks: copy forks[first..first + heard.forks.size] }
+  heard = bolt.at_speed(speed).claps
+  for index, forks in group_like(heard, bolt.forks()) {
     var limb = trunk
     if index > 0 {
-      end = find_place(laid_out, clap, index, beat, half_width, speed, edit rng)
+      end = find_place(laid_out, forks, index, beat, half_width, speed.is_fast(), edit rng)
       limb = branch(trunk, end, edit rng)
       figure.branches += path(limb)
       figure.twigs += twigs(limb, 3, edit rng)
     }
 
-    laid_out.append(tips_at(limb[limb.size - 1], clap, index, beat))
-    figure.add_tips(limb, heard, index, speed.stretch(beat), edit rng)
+    laid_out.append(tips_at(limb[limb.size - 1], forks, index, beat))
+    figure.add_tips(limb, heard[index].forks, index, speed.stretch(beat), edit rng)
   }
 
   figure
+}
+
+// Deals these forks out in order, so that each group has as many as one of the claps. No speed
+// changes the order of a bolt's forks.
+fn group_like(claps: [Clap], forks: [Fork]) -> List<List<Fork>> {
+  var groups = List<List<Fork>>(), rest = forks
+  for clap in claps {
+    groups.push(rest[..clap.forks.size])
+    rest = rest[clap.forks.size..]
+  }
+
+  groups
 }
 
 // Where a clap's limb ends. That's anywhere well out on its own side of the trunk, unless it would
@@ -82,14 +93,14 @@ fn draw(bolt: Bolt, beat: Int, half_width: F64, edit rng: Rng, speed: Speed = :f
 // roomiest.
 fn find_place(
   tips: [Tip],
-  clap: Clap,
+  forks: [Fork],
   index: Size,
   beat: Int,
   half_width: F64,
-  speed: Speed,
+  may_cross: Bool,
   edit rng: Rng,
 ) -> Point {
-  radius = traveled(clap.at, beat)
+  radius = traveled(forks[0].delay(), beat)
   widest = min(0.92 * radius, half_width - 2.0 * twin_spacing)
   wanted = min(0.72 * radius, widest) * between(0.5, 1.0, edit rng)
   others = List.filled_by(17, step => widest * F64(step) / 16.0).sorted_by(x => (x - wanted).abs())
@@ -99,14 +110,14 @@ fn find_place(
   for side in [side_of(index), -side_of(index)] {
     for x in offsets {
       place = polar(radius, side * (x / radius).asin())
-      room = room_between(tips, tips_at(place, clap, index, beat))
+      room = room_between(tips, tips_at(place, forks, index, beat))
       if room >= elbow_room { return place }
       if room > most_room { (best, most_room) = (place, room) }
     }
 
     // A faster roll's accents are deeper, and may fill a side of a narrow map. Only then does a
     // limb cross over. The extra unit allows for the rounding of its distance.
-    if not speed.is_fast() or most_room > circle_radius + 1.0 { break }
+    if not may_cross or most_room > circle_radius + 1.0 { break }
   }
 
   best
@@ -134,10 +145,10 @@ fn branch(trunk: [Point], end: Point, edit rng: Rng) -> List<Point> {
 }
 
 // A clap's first fork ends its limb. An accent's other forks split off just before that.
-fn Figure.add_tips(edit self, limb: [Point], clap: Clap, index: Size, beat: Int, edit rng: Rng) {
+fn Figure.add_tips(edit self, limb: [Point], forks: [Fork], index: Size, beat: Int, edit rng: Rng) {
   end = limb[limb.size - 1]
   split = limb.last_where(point => (point - end).radius() > 2.0 * twin_spacing) else limb[0]
-  for tip in tips_at(end, clap, index, beat) {
+  for tip in tips_at(end, forks, index, beat) {
     if not tip.is_lead {
       @branches += path(jagged(split, tip.place, 3, 0.16, edit rng))
     }
@@ -146,13 +157,13 @@ fn Figure.add_tips(edit self, limb: [Point], clap: Clap, index: Size, beat: Int,
   }
 }
 
-// The tips of a clap whose limb ends at this place.
-fn tips_at(end: Point, clap: Clap, index: Size, beat: Int) -> List<Tip> {
-  List.filled_by(clap.forks.size, nth => {
-    fork = clap.forks[nth]
+// The tips of one clap's forks, whose limb ends at this place.
+fn tips_at(end: Point, forks: [Fork], index: Size, beat: Int) -> List<Tip> {
+  List.filled_by(forks.size, nth => {
+    fork = forks[nth]
     radius = traveled(fork.delay(), beat)
     place = polar(radius, end.bearing() + twin_offset(nth) / radius)
-    Tip { place, fork, clap: index, is_lead: nth == 0, has_circle: nth == 0 and clap.is_accent() }
+    Tip { place, fork, clap: index, is_lead: nth == 0, has_circle: nth == 0 and forks.size > 1 }
   })
 }
 
