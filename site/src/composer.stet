@@ -10,6 +10,10 @@ pub type Twist = echo | flourish | flam | mirror
 const fewest_claps = 3
 const flam_meters = 20
 
+// A fork may lie this many meters outside the rings. A stroke counts up to 300 ms outside them,
+// which is 100 m, and the pull to the grid leaves a quarter of that. Only claims use it.
+const overhang_meters = 25
+
 // Whether the storm is listening for the whole time that a clap which comes then can be met.
 spec fn is_fair(weather: Weather, at: Int) -> Bool {
   weather.is_listening(at - reach) and weather.is_listening(at + reach)
@@ -65,7 +69,7 @@ fn tidy(weather: Weather, at: Int) -> Int {
   }
 
   claim moved <= margin
-  claim is_in_rings(weather, result, 25)
+  claim is_in_rings(weather, result, overhang_meters)
 
   played = at / ms_per_meter
   nearest = (played + weather.step_meters() / 2) / weather.step_meters() * weather.step_meters()
@@ -83,7 +87,7 @@ pub proof fn strokes_keep_their_order(weather: Weather, earlier: Int, later: Int
 fn echo_of(weather: Weather, at: Int, twist: Twist) -> Fork {
   require weather.is_listening(at)
   claim result.author == :drummer and is_fair(weather, result.delay())
-  claim is_in_rings(weather, result.meters, 25)
+  claim is_in_rings(weather, result.meters, overhang_meters)
   claim if twist == :mirror {
     result.delay() + tidy(weather, at) * ms_per_meter == (first_ring + last_ring) * weather.beat()
   } else {
@@ -135,8 +139,8 @@ fn join(echoes: [Fork], distances: [u16]) -> Bolt {
 
 // The distances of the storm's own forks, which fill out a thin phrase and then add the twist.
 fn improvise(weather: Weather, echoes: [Fork], twist: Twist, edit rng: Rng) -> List<u16> {
-  proved require every fork in echoes { is_in_rings(weather, fork.meters, 25) }
-  claim every meters in result { is_in_rings(weather, meters, 25 + flam_meters) }
+  proved require every fork in echoes { is_in_rings(weather, fork.meters, overhang_meters) }
+  claim every meters in result { is_in_rings(weather, meters, overhang_meters + flam_meters) }
 
   var distances = echoes.map(fork => fork.meters)
   wanted_beats = max(0, fewest_claps - Bolt(echoes).claps.size)

@@ -13,6 +13,9 @@ const cloud_radius = 1150.0
 // No branch leaves the trunk farther off than this, so that all of them are seen to.
 const highest_root = 820.0
 
+// However much room there is, a bolt reaches no farther than this to each side of the drum.
+pub const full_half_width = 520.0
+
 // The gap between the tips of an accent's forks.
 const twin_spacing = 30.0
 

@@ -6,7 +6,7 @@ test "every fork is drawn at its own distance, in front of the porch and on the 
   is_narrow: Bool,
 ) {
   bolt = Bolt(distances.map(meters => Fork { meters: 475 + meters % 1320 }))
-  half_width = if is_narrow { 290.0 } else { 520.0 }
+  half_width = if is_narrow { 290.0 } else { full_half_width }
   var rng = random.new(seed)
   tips = draw(bolt, 750, half_width, edit rng).tips
 
@@ -22,7 +22,7 @@ test "every fork is drawn at its own distance, in front of the porch and on the 
 // These are sixteenths in a tempest. The second and third forks are an accent, whose circle is 54.
 test "an accent's circle doesn't take in a fork that comes an eighth later" {
   bolt = Bolt([480, 540, 543, 600, 660].map(meters => Fork { meters: u16(meters) }))
-  tips = of(:tempest, 6, 1, bolt, 520.0).tips
+  tips = of(:tempest, 6, 1, bolt, full_half_width).tips
   expect tips.map(tip => tip.clap) == [0, 1, 1, 2, 3]
   expect (tips[4].place - tips[1].place).radius() > 54.0
 }
@@ -55,7 +55,7 @@ test "whatever is played, each accent's circle holds all of its own forks and no
 ) {
   var rng = random.new(seed)
   bolt = compose(weather, roll(weather, gaps), twist, edit rng)
-  tips = of(weather, seed, 1, bolt, if is_narrow { 290.0 } else { 520.0 }).tips
+  tips = of(weather, seed, 1, bolt, if is_narrow { 290.0 } else { full_half_width }).tips
   expect_own_circles(bolt, tips)
 }
 
@@ -70,7 +70,7 @@ test "a slowed bolt keeps its limbs, with each fork at its new distance and in j
 ) {
   var rng = random.new(seed)
   bolt = compose(weather, roll(weather, gaps), :flam, edit rng)
-  half_width = if is_narrow { 290.0 } else { 520.0 }
+  half_width = if is_narrow { 290.0 } else { full_half_width }
   usual = of(weather, seed, 1, bolt, half_width)
   slow = of(weather, seed, 1, bolt, half_width, speed: speed)
   expect (slow.trunk, slow.twigs) == (usual.trunk, usual.twigs)
@@ -95,7 +95,7 @@ test "a faster bolt keeps its shape until a clap is merged, and each circle hold
   var rng = random.new(seed)
   bolt = compose(weather, roll(weather, gaps), twist, edit rng)
   heard = bolt.at_speed(:quarter_faster)
-  half_width = if is_narrow { 290.0 } else { 520.0 }
+  half_width = if is_narrow { 290.0 } else { full_half_width }
   usual = of(weather, seed, 1, bolt, half_width)
   fast = of(weather, seed, 1, bolt, half_width, speed: :quarter_faster)
   expect fast.trunk == usual.trunk and fast.tips.map(tip => tip.fork) == heard.forks()

@@ -5,10 +5,10 @@ import ./point { arc, traveled }
 import ./round { Sight }
 
 // The flash dies away over about this many milliseconds.
-const flash_time = 420.0
+const fade_length = 420.0
 
 // How bright the flash still is, from 1 down to 0.
-pub fn flash_level(since_flash: Int) -> F64 { (-F64(since_flash) / flash_time).exp().round_to(2) }
+pub fn flash_level(since_flash: Int) -> F64 { (-F64(since_flash) / fade_length).exp().round_to(2) }
 
 // The stroke is drawn wide and faint, and then narrower and brighter, which makes it glow.
 pub view Channel(figure: Figure, brightness: F64) {

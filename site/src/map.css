@@ -1,11 +1,11 @@
 .map { position: absolute; inset: 0; width: 100%; height: 100%; overflow: visible }
 
-/* Type shrinks with the map, which is 640 by 970 of its own units. --least-type is the size that
-   comes out a hair over 12 pixels. tan(atan2()) divides two lengths, which not every browser's
-   calc() can, and declaring --map-unit has it worked out in pixels first. */
+/* Type shrinks with the map, whose size in its own units is set by map.stet. --least-type
+   is the size that comes out a hair over 12 pixels. tan(atan2()) divides two lengths, which not
+   every browser's calc() can, and declaring --map-unit has it worked out in pixels first. */
 @property --map-unit { syntax: "<length>"; inherits: false; initial-value: 1px }
 .map {
-  --map-unit: min(100cqw / 640, 100cqh / 970);
+  --map-unit: min(100cqw / var(--map-width), 100cqh / var(--map-height));
   --least-type: calc(1px * tan(atan2(12.1px, var(--map-unit))));
 }
 
@@ -27,6 +27,8 @@
    These go by the window, since a container query would move every page test to Chromium. */
 @media (max-height: 420px) { .ring:nth-of-type(even) .distance { display: none } }
 @media (max-height: 260px) { .ring .distance { display: none } }
+
+/* This is where title.css puts the title under the map. */
 @media (max-width: 700px) and (orientation: portrait) {
   .ring.by-title:nth-of-type(even) .distance { display: none }
 }

@@ -14,11 +14,21 @@ import ./sweep { Marks, Sweep }
 import ./tempo { Tempo }
 import ./weather { first_ring, last_ring }
 
-// This much of the map is always shown. A wider window shows more to each side.
-const view_box = "-320 -830 640 970"
+// This much of the map is always shown, in its own units. A wider window shows more to each side.
+const map_width = 640
+const map_height = 970
+const above_drum = 830
+const view_box = "{-map_width / 2} {-above_drum} {map_width} {map_height}"
 
-// In a wide window, the title's panel takes this many pixels from the map, or half if that's less.
+// The title's panel takes this many pixels from the map's side, or half if that's less. In an
+// upright window that's no wider than `widest_phone`, it's under the map instead. title.css does
+// that, and a test holds it to these two.
 const panel_width = 432
+const widest_phone = 700
+
+// A bolt and a label's middle stay at least this many units inside the map's edge.
+const bolt_margin = 30.0
+const label_margin = 48.0
 
 // In its smallest type, the widest label reaches less than this many pixels to each side.
 const label_reach = 24.0
@@ -27,19 +37,25 @@ var window_size = Window.size()
 
 live is_by_title = session.mode == :title and not rehearsal.has_screen
 
+// The map is no higher than the window, so a pixel is at least this many of its units.
+fn in_units(pixels: F64) -> F64 { pixels * F64(map_height) / F64(max(@window_size.1, 1)) }
+
+fn taken_by_panel(width: Int, height: Int) -> Int {
+  if width > min(widest_phone, height) { min(panel_width, width / 2) } else { 0 }
+}
+
 // How far the map can be seen to each side of the drum, at least.
 live room = {
   (width, height) = @window_size
-  has_panel = @is_by_title and width > min(700, height)
-  taken = if has_panel { min(panel_width, width / 2) } else { 0 }
-  max(485.0 * F64(width - taken) / F64(max(height, 1)), 320.0)
+  taken = if @is_by_title { taken_by_panel(width, height) } else { 0 }
+  max(in_units(F64(width - taken)), F64(map_width)) / 2.0
 }
 
 // How far to each side a bolt may reach.
-live half_width = min(@room - 30.0, 520.0)
+live half_width = min(@room - bolt_margin, figure.full_half_width)
 
 // How far to each side a label's middle may be. On a small map, its type takes more of the room.
-live farthest_label = @room - max(48.0, label_reach * 970.0 / F64(max(@window_size.1, 1)))
+live farthest_label = @room - max(label_margin, in_units(label_reach))
 
 task follow_window {
   loop {
@@ -57,6 +73,8 @@ pub view StormMap() {
     class="map"
     viewBox={view_box}
     preserveAspectRatio="xMidYMax meet"
+    style.--map-width={map_width}
+    style.--map-height={map_height}
     role="img"
     aria-label="The map"
   >

@@ -151,3 +151,14 @@ test "four bolts show their sound all the way, four lose it on the way, and four
     if bolt < 12 { wait(6250ms) }
   }
 }
+
+// Each pair of windows is on both sides of a limit in title.css.
+test "the title's panel takes just the width that the map leaves for it" {
+  set_time_limit(120s)
+  tab = open_tab("/")
+  tab.set_frame_rate(2)
+  for (width, height) in [(700, 900), (702, 900), (600, 600), (602, 600), (862, 600), (866, 600)] {
+    tab.resize(width, height)
+    expect tab.bounding_box(css(".scene")).x == F64(taken_by_panel(width, height))
+  }
+}

@@ -10,6 +10,9 @@ import ./speed { Speed }
 import ./stage { Stage, lead_in, new_seed, sound_cues, wake_speaker }
 import ./weather { Weather }
 
+// A practice from the title has this many of the storm's bolts.
+const storm_lessons = 6
+
 pub type Mode = off | choosing | playing | paused | finished
 
 pub var mode = Mode.off
@@ -46,7 +49,7 @@ pub fn offer(night: Night, indexes: [RoundIndex]) {
 pub fn offer_storm(weather: Weather) {
   var night = Night(weather, new_seed())
   night.advance(night.end_time())
-  offer(night, [0, 1, 2, 3, 4, 5])
+  offer(night, List.filled_by(storm_lessons, index => index))
 }
 
 pub fn choose_sight(choice: Sight) {

@@ -1,3 +1,4 @@
+/* map.stet leaves room for this width, as `panel_width`. */
 .title {
   --space: 1.25rem;
   --edge: 1.75rem;
@@ -60,6 +61,7 @@ li::marker { font: italic 600 1.1rem var(--font-heading); color: var(--drummer) 
 .primary { font-size: 1.15rem }
 .advice { margin: 0; font-size: 0.8rem; line-height: 1.45; color: var(--faint) }
 
+/* This 700 is `widest_phone` in map.stet, and is in map.css too. */
 @media (max-width: 700px) and (orientation: portrait) {
   .title { grid-area: prompt; width: auto; max-height: calc(72dvh - var(--notice-height)); --space: 0.75rem; --edge: 1rem; --side: 1rem; border: 0 }
   h1 { line-height: 1.15; font-size: min(1.9rem, 7.6vw); text-align: center; background: none; -webkit-text-fill-color: currentColor }
