@@ -1,56 +1,7 @@
 import test_tabs { css, open_tab, wait }
-import ./helpers { Silent, drum, fork_rings, front_rings, number_in, start_night }
+import ./helpers { Silent, start_night }
 
 with test_tabs, Speaker = Silent {}
-
-test "the rings are marked with their counts and distances" {
-  tab = start_night()
-  expect tab.texts(css(".ring .count")) == ["2", "3", "4", "5", "6", "7"]
-  expect tab.texts(css(".ring .distance"))
-    == ["500 m", "750 m", "1,000 m", "1,250 m", "1,500 m", "1,750 m"]
-}
-
-test "sound crosses one ring in each beat, and lands on the drum when its clap is due" {
-  tab = start_night()
-  expect fork_rings(tab) == [2.0, 4.0, 6.0, 7.0]
-  wait(750ms)
-  expect front_rings(tab, ".spark") == [1.0, 3.0, 5.0, 6.0]
-  wait(750ms)
-  expect front_rings(tab, ".spark") == [0.0, 2.0, 4.0, 5.0]
-}
-
-test "the fronts are seen all the way at first, then part of the way, and then not at all" {
-  tab = start_night()
-  wait(500ms)
-  expect tab.count(css(".front")) == tab.count(css(".fork"))
-  wait(3s)
-  expect tab.count(css(".front")) > 0
-
-  tab.set_frame_rate(4)
-  wait(45s)
-  expect tab.count(css(".front")) > 0
-  wait(2500ms)
-  expect tab.count(css(".front")) == 0
-
-  wait(45_500ms)
-  expect tab.count(css(".front")) == 0 and tab.count(css(".fork")) > 0
-}
-
-// The first bolt's claps come at 1500, 3000, 4500 and 5250 ms.
-test "each tap is judged against the clap that it meets" {
-  tab = start_night()
-  drum(tab, [1510])
-  expect tab.texts(css(".verdict")) == ["Perfect"]
-  drum(tab, [60])
-  expect tab.texts(css(".verdict")) == ["Stray"]
-  drum(tab, [1360])
-  expect tab.texts(css(".verdict")) == ["Good · early"] and tab.count(css(".verdict.good")) == 1
-  drum(tab, [1690])
-  expect tab.texts(css(".verdict")) == ["Loose · late"]
-  wait(1s)
-  expect tab.count(css(".verdict")) == 0
-  expect tab.count(css(".fork.met")) == 3 and tab.count(css(".fork.missed")) == 1
-}
 
 test "a letter, Enter or a click strikes the drum once" {
   tab = start_night()
@@ -97,27 +48,6 @@ test "a right click doesn't strike the drum" {
   wait(1500ms)
   tab.right_click("Strike the snare")
   expect tab.count(css(".verdict")) == 0
-}
-
-test "an answer leaves a mark for each stroke, and comes back as the next bolt" {
-  tab = start_night()
-  drum(tab, [7500, 375, 1125, 750])
-  expect number_in(tab, css(".sweep .wash"), "r") == 500.0
-  expect tab.count(css(".mark")) == 4
-  expect (tab.attribute(css(":nth-child(2 of .mark)"), "d") else "").contains("A250.0 250.0")
-  wait(2300ms)
-  expect fork_rings(tab) == [2.0, 2.5, 4.0, 5.0] and tab.count(css(".fork.yours")) == 4
-}
-
-test "two forks that make one accent are met by one tap" {
-  tab = start_night()
-  expect tab.texts(css(".hint")) == ["Strike as each spark lands on your drum."]
-  drum(tab, [7500, 60, 1440, 1500])
-  wait(2s)
-  expect tab.count(css(".front")) == 3 and tab.count(css(".tie")) == 1
-  expect tab.texts(css(".hint")) == ["Circled forks are one accent. Strike once."]
-  drum(tab, [1000])
-  expect fork_rings(tab) == [2.0, 2.02, 4.0, 6.0] and tab.count(css(".fork.met")) == 2
 }
 
 test "a phone shows every fork and label, and two fingers can take turns on the drum" {

@@ -6,6 +6,22 @@ import ./speaker { Speaker }
 
 with test_tabs, Speaker = Silent {}
 
+test "the rings are marked with their counts and distances" {
+  tab = start_night()
+  expect tab.texts(css(".ring .count")) == ["2", "3", "4", "5", "6", "7"]
+  expect tab.texts(css(".ring .distance"))
+    == ["500 m", "750 m", "1,000 m", "1,250 m", "1,500 m", "1,750 m"]
+}
+
+test "sound crosses one ring in each beat, and lands on the drum when its clap is due" {
+  tab = start_night()
+  expect fork_rings(tab) == [2.0, 4.0, 6.0, 7.0]
+  wait(750ms)
+  expect front_rings(tab, ".spark") == [1.0, 3.0, 5.0, 6.0]
+  wait(750ms)
+  expect front_rings(tab, ".spark") == [0.0, 2.0, 4.0, 5.0]
+}
+
 test "in every storm, a fork's ring, its sound front and its clap agree with its distance" {
   storm = each(storms)
   (beat, ring_meters, distances) = (storm.beat, storm.ring_meters, storm.opening)
@@ -29,6 +45,16 @@ test "in every storm, a fork's ring, its sound front and its clap agree with its
   wait(Duration.from_ms(6 * beat))
   expect heard(:drip)[..12] == List.filled_by(12, i => (Int(i) - 4) * beat)
   expect heard(:thunder) == distances.map(meters => 3 * meters)
+}
+
+test "an answer leaves a mark for each stroke, and comes back as the next bolt" {
+  tab = start_night()
+  drum(tab, [7500, 375, 1125, 750])
+  expect number_in(tab, css(".sweep .wash"), "r") == 500.0
+  expect tab.count(css(".mark")) == 4
+  expect (tab.attribute(css(":nth-child(2 of .mark)"), "d") else "").contains("A250.0 250.0")
+  wait(2300ms)
+  expect fork_rings(tab) == [2.0, 2.5, 4.0, 5.0] and tab.count(css(".fork.yours")) == 4
 }
 
 // Each mark is an arc, whose radius comes after the A in its path.
@@ -68,6 +94,17 @@ test "only the drummer's own forks are amber, and only an accent is drawn larger
   expect tab.count(css(".fork")) == 4 and tab.count(css(".fork.yours")) == 2
   expect tab.count(css(`.spark[r="14"]`)) == 1 and tab.count(css(`.spark[r="8"]`)) == 2
   expect places(tab, ".clap.accent") == [25.0] and tab.count(css(".clap")) == 3
+}
+
+test "two forks that make one accent are met by one tap" {
+  tab = start_night()
+  expect tab.texts(css(".hint")) == ["Strike as each spark lands on your drum."]
+  drum(tab, [7500, 60, 1440, 1500])
+  wait(2s)
+  expect tab.count(css(".front")) == 3 and tab.count(css(".tie")) == 1
+  expect tab.texts(css(".hint")) == ["Circled forks are one accent. Strike once."]
+  drum(tab, [1000])
+  expect fork_rings(tab) == [2.0, 2.02, 4.0, 6.0] and tab.count(css(".fork.met")) == 2
 }
 
 test "the valley lights up with the flash, and a ring closes on the drum as a clap comes" {
@@ -123,6 +160,23 @@ test "before a bolt strikes again, the map and the staff are as bare as before t
       wait(250ms)
     }
   }
+}
+
+test "the fronts are seen all the way at first, then part of the way, and then not at all" {
+  tab = start_night()
+  wait(500ms)
+  expect tab.count(css(".front")) == tab.count(css(".fork"))
+  wait(3s)
+  expect tab.count(css(".front")) > 0
+
+  tab.set_frame_rate(4)
+  wait(45s)
+  expect tab.count(css(".front")) > 0
+  wait(2500ms)
+  expect tab.count(css(".front")) == 0
+
+  wait(45_500ms)
+  expect tab.count(css(".front")) == 0 and tab.count(css(".fork")) > 0
 }
 
 // The first clap is never before 1425 ms, and the last is never after 5385.

@@ -15,6 +15,22 @@ test "each clap is heard three seconds a kilometer after the flash" {
   expect heard(:drip)[..6] == [-3000, -2250, -1500, -750, 0, 750]
 }
 
+// The first bolt's claps come at 1500, 3000, 4500 and 5250 ms.
+test "each tap is judged against the clap that it meets" {
+  tab = start_night()
+  drum(tab, [1510])
+  expect tab.texts(css(".verdict")) == ["Perfect"]
+  drum(tab, [60])
+  expect tab.texts(css(".verdict")) == ["Stray"]
+  drum(tab, [1360])
+  expect tab.texts(css(".verdict")) == ["Good · early"] and tab.count(css(".verdict.good")) == 1
+  drum(tab, [1690])
+  expect tab.texts(css(".verdict")) == ["Loose · late"]
+  wait(1s)
+  expect tab.count(css(".verdict")) == 0
+  expect tab.count(css(".fork.met")) == 3 and tab.count(css(".fork.missed")) == 1
+}
+
 test "every tap sounds the snare, and a perfect one rings a chime" {
   tab = start_night()
   drum(tab, [200, 1300, 1600])

@@ -62,7 +62,8 @@ view Stat(label: Str, children: view()) {
 }
 
 view BoltCard(night: Night, round: Round) {
-  live shape = figure.of(night.weather, night.seed, round.index, round.bolt(), figure.full_half_width)
+  live shape =
+    figure.of(night.weather, night.seed, round.index, round.bolt(), figure.full_half_width)
   live tally = score.tally([round])
 
   <li>

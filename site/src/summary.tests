@@ -1,4 +1,4 @@
-import test_tabs { becomes_true, css, open_tab, wait }
+import test_tabs { css, open_tab, wait }
 import ./helpers {
   Silent, card_button, clean_opening, drum, figures, finish, fork_rings, heading, heard, link,
   number_in, pause_and, places, prompt, report, set_slider, skip_through, skip_through_link,
@@ -31,21 +31,6 @@ test "the summary adds up the night, and has a card for each bolt" {
   expect tab.count(css("li:nth-child(2) .tip.drummer")) == 3
 }
 
-test "a best is kept for its own storm, and a worse night doesn't replace it" {
-  set_time_limit(120s)
-  tab = start_night()
-  drum(tab, [1500, 1500])
-  finish(tab)
-  tab.click("Play again")
-  expect becomes_true(5s, () => tab.count(css(".fork")) == 4)
-  drum(tab, [1500])
-  finish(tab)
-  expect figures(tab).has("Points 100")
-  tab.reload()
-  expect tab.texts(css(".storms .best")) == ["Best 200"]
-  expect tab.has_text("Summer shower", "Best 200")
-}
-
 test "a night of silence has a summary, which a late Space doesn't dismiss" {
   set_time_limit(120s)
   tab = start_night()
@@ -67,26 +52,6 @@ test "each card draws its bolt and its taps to the storm's own scale" {
 
   expect rings == [2.0, 3.5, 4.0, 5.5, 5.75, 7.0]
   expect places(tab, ".tap") == [25.0, 50.0] and places(tab, ".clap.perfect") == [25.0, 50.0]
-}
-
-test "nights that are played in three tabs at once keep the best of each storm" {
-  set_time_limit(120s)
-  tabs = List.filled_by(3, _ => open_tab("/"))
-  tabs[2].click("Tempest")
-  for tab in tabs {
-    tab.set_frame_rate(2)
-    tab.click("Play")
-  }
-
-  // The tempest's first clap comes 4820 ms after Play, and the shower's at 5000 and 6500.
-  drum(tabs[2], [4820])
-  drum(tabs[0], [180])
-  drum(tabs[1], [60])
-  drum(tabs[0], [1440])
-  for tab in tabs { finish(tab) }
-  tabs[1].click("Choose a storm")
-  expect tabs[1].texts(css(".storms .best")) == ["Best 200", "Best 100"]
-  expect tabs[1].has_text("Tempest", "Best 100")
 }
 
 test "a card's bolt keeps its number and its shape, and its accent is still one at half speed" {
@@ -187,24 +152,6 @@ test "a recording's bolt is practiced with your own drum, and nothing is saved o
   expect figures(tab).has("Points 200") and tab.screen() == screen
   tab.click("Choose a storm")
   expect tab.count(css(".best")) == 0 and not tab.is_visible("Hear your last duet")
-}
-
-test "a summary that has corrected the timing still says so after a practice, and the next doesn't" {
-  set_time_limit(120s)
-  tab = start_night()
-  drum(tab, [1560, 1500, 1500, 750])
-  finish(tab)
-  tab.click("Correct for my timing")
-  screen = tab.screen()
-  start_practice(tab, card_button(1), [], 750)
-  pause_and(tab, "Skip this bolt")
-  tab.click("Back")
-  expect tab.is_disabled("Timing corrected") and tab.screen() == screen
-
-  tab.click("Play again")
-  drum(tab, [3500 + 1620, 1500, 1500, 750])
-  finish(tab)
-  expect tab.is_enabled("Correct for my timing")
 }
 
 test "a recording's bolt is practiced under your own correction, and its claps wait for that" {

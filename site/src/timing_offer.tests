@@ -1,5 +1,8 @@
 import test_tabs { BrowserTab, css, wait }
-import ./helpers { Silent, drum, finish, skip_through, squall, start_night, stat, tempest }
+import ./helpers {
+  Silent, card_button, drum, finish, pause_and, skip_through, squall, start_night, start_practice,
+  stat, tempest,
+}
 import ./speaker { Speaker }
 
 with test_tabs, Speaker = Silent {}
@@ -24,6 +27,112 @@ fn open_settings(tab: BrowserTab) {
   tab.click("Choose a storm")
   tab.click("Sound and timing")
 }
+
+// What is offered.
+
+test "the summary offers to correct a steady lean, once" {
+  set_time_limit(120s)
+  tab = start_night()
+  drum(tab, [1560, 1500, 1500, 750])
+  finish(tab)
+  tab.click(offer_button)
+  expect tab.is_disabled("Timing corrected")
+  open_settings(tab)
+  expect tab.texts(css(".correction")) == ["Your taps count as 60 ms earlier than they arrive."]
+}
+
+test "an average that's just short of 25 ms gets no offer, and one of 25 ms does" {
+  set_time_limit(120s)
+  (last_tap, words, correction) = each<(Int, List<Text>, Text)>(
+    (5226, ["On average 24 ms early"], "0"),
+    (5225, ["On average 25 ms early", offer_button], "-25"),
+  )
+  tab = start_night(frame_rate: 2)
+  play(tab, [1475, 2975, 4475, last_tap])
+  expect timing_words(tab) == words
+  if words.has(offer_button) { tab.click(offer_button) }
+  open_settings(tab)
+  expect tab.value("Timing correction") == correction
+}
+
+test "an early average is added to the correction that's already there, up to its limit" {
+  set_time_limit(120s)
+  (ms, corrected) = each((-30, 90), (-180, 200))
+  tab = start_night(correction: ms)
+  drum(tab, [1440 + ms, 1500, 1500, 750])
+  finish(tab)
+  expect stat(tab, "On average") == "60 ms early"
+  tab.click(offer_button)
+  open_settings(tab)
+  expect tab.texts(css(".correction"))
+    == ["Your taps count as {corrected} ms later than they arrive."]
+}
+
+test "a correction that was made in a pause isn't made again by the summary" {
+  set_time_limit(120s)
+  tab = start_night()
+  drum(tab, [1560, 1500, 1500, 750])
+  wait(2s)
+  tab.press("escape")
+  tab.type("Timing correction", "60")
+  tab.click("Resume")
+  finish(tab)
+  expect stat(tab, "On average") == "60 ms late"
+  expect tab.count(css("button", showing: "Correct")) == 0
+}
+
+// Four taps are 60 ms late with no correction, and three are 180 ms late with one of 150.
+test "the average is taken after each bolt's correction, and the offer before it" {
+  set_time_limit(120s)
+  tab = start_night(frame_rate: 2)
+  drum(tab, [1560, 1500, 1500, 750, 2190, 750, 750])
+  wait(3500ms)
+  tab.press("escape")
+  tab.type("Timing correction", "150")
+  tab.click("Resume")
+  wait(3500ms)
+  play(tab, [1680, 2430, 3180])
+  expect stat(tab, "Points") == "580"
+  expect timing_words(tab) == ["On average 47 ms late", offer_button]
+  tab.click(offer_button)
+  expect timing_words(tab) == ["On average 47 ms late", "Timing corrected"]
+  open_settings(tab)
+  expect tab.value("Timing correction") == "111"
+}
+
+// The drummer is `late` for each clap of two bolts. The slider is at `first` for one, at `second`
+// for the other, and another tab may move it to `third` before the summary's offer is taken.
+test "the summary's correction is just how late the taps arrived, whatever the slider was at" {
+  set_time_limit(120s)
+  (late, first, second, third) = each(
+    (60, 0, 0, 0),
+    (60, 0, 0, 60),
+    (60, 0, 30, 30),
+    (90, 0, 150, 150),
+    (-80, 40, -20, 100),
+    (0, 0, 0, 100),
+  )
+  tab = start_night(correction: first)
+  drum(tab, [1500 + late, 1500, 1500, 750])
+
+  // This answer is judged to be right on beats 2, 3 and 4, so the next bolt's claps are too.
+  drum(tab, [2250 - late + first, 750, 750])
+  wait(3500ms)
+  tab.press("escape")
+  tab.type("Timing correction", "{second}")
+  tab.click("Resume")
+  drum(tab, [3500 + 1500 + late, 750, 750])
+  finish(tab)
+  expect stat(tab, "Claps met").starts_with("7 of")
+
+  tab.store(:local, "preferences", "\{\"volume\":85,\"lag\":{third}\}")
+  expect tab.count(css("button", showing: "Correct")) == if third == late { 0 } else { 1 }
+  if third != late { tab.click(offer_button) }
+  open_settings(tab)
+  expect tab.value("Timing correction") == "{late}"
+}
+
+// Bolts that aren't clean.
 
 test "a squall that's played 200 ms late gets advice, and is on time once that's taken" {
   set_time_limit(120s)
@@ -83,6 +192,42 @@ test "silence, an answer alone, or a tap too soon to count says nothing of timin
   expect timing_words(tab).is_empty()
 }
 
+// The limit.
+
+fn limit_sentence(lean: Str) -> Text {
+  "Your taps arrived {lean} on average, which is more than the page can correct: its limit is 200 ms."
+}
+
+test "a correction that's already at its limit isn't offered again, and the summary says why" {
+  set_time_limit(120s)
+  (limit, first_tap, side) = each((200, 1760, "late"), (-200, 1240, "early"))
+  tab = start_night(correction: limit)
+  drum(tab, [first_tap, 1500, 1500, 750])
+  finish(tab)
+  expect stat(tab, "Points") == "280" and stat(tab, "On average") == "60 ms {side}"
+  expect tab.texts(css(".actions button"))
+    == ["Play again", "Practice missed bolts", "Listen back", "Copy a link", "Choose a storm"]
+  expect tab.texts(css(".limit")) == [limit_sentence("260 ms {side}")]
+
+  skip_through(tab, "Listen back")
+  expect tab.count(css(".limit")) == 0
+}
+
+test "taps that are beyond the limit are corrected up to it, and from 25 ms beyond, it's explained" {
+  set_time_limit(120s)
+  (late, points, is_explained) = each((260, "160", true), (225, "280", true), (224, "280", false))
+  tab = start_night(correction: 150)
+  drum(tab, [1500 + late, 1500, 1500, 750])
+  finish(tab)
+  expect stat(tab, "Points") == points
+  expect tab.texts(css(".limit"))
+    == if is_explained { [limit_sentence("{late} ms late")] } else { [] }
+  tab.click(offer_button)
+  expect tab.is_disabled("Timing corrected")
+  open_settings(tab)
+  expect tab.value("Timing correction") == "200"
+}
+
 test "a bolt that isn't clean never calls the taps more than the page can correct" {
   set_time_limit(120s)
   tab = start_night(frame_rate: 2)
@@ -94,37 +239,36 @@ test "a bolt that isn't clean never calls the taps more than the page can correc
   expect stat(tab, "Points") == "210" and timing_words(tab) == [advice]
 }
 
-// Four taps are 60 ms late with no correction, and three are 180 ms late with one of 150.
-test "the average is taken after each bolt's correction, and the offer before it" {
+// An offer that has been taken.
+
+test "a summary that has corrected the timing still says so after a practice, and the next doesn't" {
   set_time_limit(120s)
-  tab = start_night(frame_rate: 2)
-  drum(tab, [1560, 1500, 1500, 750, 2190, 750, 750])
-  wait(3500ms)
-  tab.press("escape")
-  tab.type("Timing correction", "150")
-  tab.click("Resume")
-  wait(3500ms)
-  play(tab, [1680, 2430, 3180])
-  expect stat(tab, "Points") == "580"
-  expect timing_words(tab) == ["On average 47 ms late", offer_button]
+  tab = start_night()
+  drum(tab, [1560, 1500, 1500, 750])
+  finish(tab)
   tab.click(offer_button)
-  expect timing_words(tab) == ["On average 47 ms late", "Timing corrected"]
-  open_settings(tab)
-  expect tab.value("Timing correction") == "111"
+  screen = tab.screen()
+  start_practice(tab, card_button(1), [], 750)
+  pause_and(tab, "Skip this bolt")
+  tab.click("Back")
+  expect tab.is_disabled("Timing corrected") and tab.screen() == screen
+
+  tab.click("Play again")
+  drum(tab, [3500 + 1620, 1500, 1500, 750])
+  finish(tab)
+  expect tab.is_enabled(offer_button)
 }
 
-test "an average that's just short of 25 ms gets no offer, and one of 25 ms does" {
+// A tab that's frozen in the background doesn't hear what another one saves.
+test "a summary doesn't take the credit for a correction that another tab has made" {
   set_time_limit(120s)
-  (last_tap, words, correction) = each<(Int, List<Text>, Text)>(
-    (5226, ["On average 24 ms early"], "0"),
-    (5225, ["On average 25 ms early", offer_button], "-25"),
-  )
-  tab = start_night(frame_rate: 2)
-  play(tab, [1475, 2975, 4475, last_tap])
-  expect timing_words(tab) == words
-  if words.has(offer_button) { tab.click(offer_button) }
-  open_settings(tab)
-  expect tab.value("Timing correction") == correction
+  tab = start_night()
+  drum(tab, [1560, 1500, 1500, 750])
+  finish(tab)
+  tab.store(:local, "preferences", `{"volume":85,"lag":60}`, is_heard: false)
+  tab.click(offer_button)
+  expect tab.texts(css(".actions button"))
+    == ["Play again", "Practice missed bolts", "Listen back", "Copy a link", "Choose a storm"]
 }
 
 // Moves the slider in a practice's pause, and comes back to the summary.
