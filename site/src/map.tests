@@ -13,15 +13,6 @@ test "the rings are marked with their counts and distances" {
     == ["500 m", "750 m", "1,000 m", "1,250 m", "1,500 m", "1,750 m"]
 }
 
-test "sound crosses one ring in each beat, and lands on the drum when its clap is due" {
-  tab = start_night()
-  expect fork_rings(tab) == [2.0, 4.0, 6.0, 7.0]
-  wait(750ms)
-  expect front_rings(tab, ".spark") == [1.0, 3.0, 5.0, 6.0]
-  wait(750ms)
-  expect front_rings(tab, ".spark") == [0.0, 2.0, 4.0, 5.0]
-}
-
 test "in every storm, a fork's ring, its sound front and its clap agree with its distance" {
   storm = each(storms)
   (beat, ring_meters, distances) = (storm.beat, storm.ring_meters, storm.opening)
@@ -34,8 +25,11 @@ test "in every storm, a fork's ring, its sound front and its clap agree with its
       == ["{ring}", "{(ring * ring_meters).with_commas()} m"]
   }
 
+  wait(Duration.from_ms(beat))
+  expect front_rings(tab, ".spark") == rings.map(ring => (ring - 1.0).round_to(2))
+
   // After two beats, each front has spread two rings from its fork, and the nearest has arrived.
-  wait(Duration.from_ms(2 * beat))
+  wait(Duration.from_ms(beat))
   expect front_rings(tab, ".wave") == rings
   expect number_in(tab, css(":nth-child(1 of .front) > .wave"), "r") == 200.0
   expect front_rings(tab, ".spark") == rings.map(ring => (ring - 2.0).round_to(2))
@@ -162,41 +156,29 @@ test "before a bolt strikes again, the map and the staff are as bare as before t
   }
 }
 
-test "the fronts are seen all the way at first, then part of the way, and then not at all" {
-  tab = start_night()
-  wait(500ms)
-  expect tab.count(css(".front")) == tab.count(css(".fork"))
-  wait(3s)
-  expect tab.count(css(".front")) > 0
-
-  tab.set_frame_rate(4)
-  wait(45s)
-  expect tab.count(css(".front")) > 0
-  wait(2500ms)
-  expect tab.count(css(".front")) == 0
-
-  wait(45_500ms)
-  expect tab.count(css(".front")) == 0 and tab.count(css(".fork")) > 0
-}
-
 // The first clap is never before 1425 ms, and the last is never after 5385.
 test "four bolts show their sound all the way, four lose it on the way, and four never show it" {
   set_time_limit(120s)
   tab = start_night(frame_rate: 4)
   for bolt in 1..=12 {
     wait(250ms)
-    forks = tab.count(css(".fork"))
-    claps = forks - tab.count(css(".tie"))
+    rings = fork_rings(tab)
+    claps = rings.size - tab.count(css(".tie"))
     expect tab.is_visible("Bolt {bolt} of 12") and claps >= 3
     expect tab.count(css(".front")) == if bolt <= 8 { claps } else { 0 }
     expect tab.count(css(".staff .clap")) == if bolt <= 4 { claps } else { 0 }
 
+    // Sound crosses a ring in three quarters of a second.
     for quarter in 2..=23 {
       wait(250ms)
+      fronts = tab.count(css(".front"))
+      expect tab.count(css(".fork")) == rings.size
+      if bolt <= 8 and quarter == 2 { expect fronts == claps }
+      if bolt <= 4 and rings.any(ring => 3.0 * ring >= F64(quarter)) { expect fronts > 0 }
       expect tab.count(css(".unlit")) == if bolt > 8 and quarter > 3 { 1 } else { 0 }
       if bolt <= 4 { continue }
       expect tab.count(css(".approach, .clap.coming")) == 0
-      if bolt > 8 { expect tab.count(css(".front")) == 0 }
+      if bolt > 8 or quarter >= 9 { expect fronts == 0 }
       expect front_rings(tab, ".spark").all(ring => ring >= 1.0)
     }
 

@@ -6,15 +6,6 @@ import ./speaker { Speaker }
 
 with test_tabs, Speaker = Silent {}
 
-test "each clap is heard three seconds a kilometer after the flash" {
-  _ = start_night()
-  wait(6s)
-
-  // The forks are at 500, 1000, 1500 and 1750 meters.
-  expect heard(:thunder) == [1500, 3000, 4500, 5250]
-  expect heard(:drip)[..6] == [-3000, -2250, -1500, -750, 0, 750]
-}
-
 // The first bolt's claps come at 1500, 3000, 4500 and 5250 ms.
 test "each tap is judged against the clap that it meets" {
   tab = start_night()
