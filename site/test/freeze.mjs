@@ -18,9 +18,9 @@ const texts = (page, selector) =>
 const sendSpace = (page, time) =>
   page.run(at => studio.send("main", new KeyboardEvent("keydown", { key: " ", code: "Space", bubbles: true }), at), time)
 
-const drawFrames = page => page.run(async () => {
-  for (let i = 0; i < 3; i++) await studio.frame()
-})
+const drawFrames = (page, count = 3) => page.run(async count => {
+  for (let i = 0; i < count; i++) await studio.frame()
+}, count)
 
 // Holds the page up from `from`. On waking, it hears of a Space at each of `strokes` before it draws.
 async function freeze(page, from, length, strokes = []) {
@@ -148,8 +148,11 @@ test("taps that were made in a freeze don't press the summary that it ends at", 
 
 test("the demonstration goes on through a freeze", async () => {
   await visit(async page => {
-    await page.run(() => studio.reachFlash())
-    await freeze(page, 2000, 6000)
+    // It has no count-in to be timed from, so this goes two seconds into it by frames.
+    await page.run(() => studio.find(".fork"))
+    await drawFrames(page, 100)
+    await page.run(() => studio.stall(6000))
+    await drawFrames(page)
     assert.deepEqual([await isPaused(page), await page.run(() => document.querySelectorAll(".title, .sweep").length)], [false, 2])
   })
 })
@@ -198,9 +201,8 @@ async function interrupt(page, draw, start, taps) {
   await countIn(page)
 }
 
-// When a shower's bolt, which has just flashed, has its claps. A unit of the map takes 7.5 ms.
-const claps = page => page.run(() => [...document.querySelectorAll(".fork")]
-  .map(({ transform }) => Math.round(7.5 * Math.hypot(transform.baseVal[0].matrix.e, transform.baseVal[0].matrix.f)))
+// When the bolt that has just flashed has its claps.
+const claps = page => page.run(() => studio.forks().map(fork => fork.time)
   .filter((time, i, times) => i === 0 || time - times[i - 1] >= 150))
 
 const nextTurnAt = (page, time) => page.run(it => studio.timeFrom(it), time)

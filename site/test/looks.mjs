@@ -3,23 +3,19 @@
 import assert from "node:assert/strict"
 import { after, test } from "node:test"
 import { openSite } from "./chromium.mjs"
+import { click, countIn, expectFlash } from "./steps.mjs"
 import { buildStudio } from "./studio.mjs"
 
 const site = await openSite(process.env.SITE, buildStudio)
 after(() => site.close())
 
 // Sits through a shower until 2.6 seconds after this bolt's flash. It gives the box of each fork
-// whose clap is still to come, going by its distance: a ring is 100 from the next, and takes 750 ms.
+// whose clap is still to come.
 async function comingForks(bolt) {
   const flash = 12_000 * (bolt - 1)
   await studio.skipTo(flash)
   await studio.animateUntil(flash + 2600)
-  return [...document.querySelectorAll(".fork")]
-    .filter(fork => {
-      const { e: x, f: y } = fork.transform.baseVal[0].matrix
-      return 7.5 * Math.hypot(x, y) > 2600
-    })
-    .map(fork => fork.querySelector(".core").getBoundingClientRect().toJSON())
+  return studio.forks().filter(fork => fork.time > 2600).map(fork => fork.box)
 }
 
 function hideForks() {
@@ -49,7 +45,8 @@ async function forkBrightness(page, bolt) {
 
 test("in the last four bolts, a fork that's still to come can be seen, and is dim", async () => {
   await site.visit({ width: 1000, height: 700 }, async page => {
-    await page.run(() => studio.start("Play"))
+    await countIn(page, "Play")
+    await expectFlash(page)
     const full = Math.min(...await forkBrightness(page, 1))
     for (const bolt of [9, 10, 11, 12]) {
       for (const level of await forkBrightness(page, bolt)) {
@@ -184,10 +181,9 @@ for (const [width, height] of [[740, 340], [320, 480]]) {
   test(`at ${width} by ${height}, the longest speed's name is clear of each sight's and of the pause button`, async () => {
     for (const sight of ["Sound in sight", "Into the rain", "By the flash alone"]) {
       await site.visit({ width, height }, async page => {
-        await page.run(async buttons => {
-          for (const button of buttons) await studio.click(button)
-          await studio.start("Start")
-        }, ["Practice", sight, "A quarter faster"])
+        for (const button of ["Practice", sight, "A quarter faster"]) await click(page, button)
+        await countIn(page, "Start")
+        await expectFlash(page)
         const [named, speed, pause] = await page.run(readWords, ".progress :is(h2, button)")
         const { map } = await page.run(readLabels)
         assert.deepEqual([named.text, speed.text], [sight, "A quarter faster"])

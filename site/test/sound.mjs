@@ -28,7 +28,8 @@ function expectAttacks(levels, times) {
 async function sitThroughFirstBolt(storm, baseLatency, outputLatency) {
   Object.assign(studio, { baseLatency, outputLatency })
   await studio.click(storm)
-  await studio.start("Play")
+  await studio.countIn("Play")
+  await studio.expectFlash()
   await studio.until(5600)
   return studio.levels(5600)
 }
@@ -49,11 +50,11 @@ test("at half speed the claps come twice as late, and a tick is heard, softer th
     for (const button of ["Practice", "Half speed"]) await studio.click(button)
     // The recording is too short for the whole count-in as well.
     studio.isSlowToWake = true
-    await studio.click("Start")
+    await studio.countIn("Start")
     await studio.find(".count-in", "3")
     studio.wake()
     await studio.find(".count-in", "1")
-    await studio.reachFlash()
+    await studio.expectFlash()
     await studio.until(3200)
     return studio.levels(3200, [0, 1], -1500)
   })
@@ -67,10 +68,10 @@ test("at half speed the claps come twice as late, and a tick is heard, softer th
 test("a quarter faster the claps come sooner, and a tempest's two sixteenths are heard as one", async () => {
   const levels = await site.run(async () => {
     for (const button of ["Tempest", "Practice", "A quarter faster"]) await studio.click(button)
-    await studio.start("Start")
+    await studio.countIn("Start")
+    await studio.expectFlash()
     await studio.until(4400)
-    // This flash comes 2804 ms after Start, which is 16 before the frame that shows it.
-    return studio.levels(4400, [0, 1], -16)
+    return studio.levels(4400)
   })
   expectAttacks(levels, [384, 672, 768, 1056, 1344].map(meters => 3 * meters))
   assert.ok(Math.max(...levels) < 1)
@@ -78,9 +79,9 @@ test("a quarter faster the claps come sooner, and a tempest's two sixteenths are
 
 test("a fork to one side of the trunk is louder in that ear", async () => {
   const { sides, left, right } = await site.run(async () => {
-    await studio.start("Play")
-    const forks = [...document.querySelectorAll(".fork")]
-    const sides = forks.map(fork => Math.sign(fork.transform.baseVal[0].matrix.e))
+    await studio.countIn("Play")
+    await studio.expectFlash()
+    const sides = studio.forks().map(fork => fork.side)
     await studio.until(5400)
     return { sides, left: await studio.levels(5400, [0]), right: await studio.levels(5400, [1]) }
   })
@@ -99,7 +100,8 @@ test("a tap that a busy page hears of late is judged as it was made, and sounds 
       [4500, new PointerEvent("pointerdown", { button: 0, bubbles: true })],
     ]
     const verdicts = []
-    await studio.start("Play")
+    await studio.countIn("Play")
+    await studio.expectFlash()
     for (const [time, event] of taps) {
       await studio.until(time + 400)
       await studio.send(".drum-pad", event, time)
@@ -115,7 +117,8 @@ test("a tap that a busy page hears of late is judged as it was made, and sounds 
 test("a sound card that wakes late doesn't play the claps that it slept through", async () => {
   const levels = await site.run(async () => {
     studio.isSlowToWake = true
-    await studio.start("Play")
+    await studio.countIn("Play")
+    await studio.expectFlash()
     await studio.until(2000)
     studio.wake()
     await studio.until(3100)
@@ -153,7 +156,8 @@ test("however long Play or Resume keeps the page busy, the whole count-in follow
 
 test("leaving the window silences a clap that's already with the speaker", async () => {
   const levels = await site.run(async () => {
-    await studio.start("Play")
+    await studio.countIn("Play")
+    await studio.expectFlash()
     await studio.until(1200)
     window.dispatchEvent(new Event("blur"))
     await studio.find("dialog")
@@ -165,12 +169,14 @@ test("leaving the window silences a clap that's already with the speaker", async
 
 test("the sound comes back after a pause, at the volume that was chosen in it", async () => {
   async function resumeAt(volume) {
-    await studio.start("Play")
+    await studio.countIn("Play")
+    await studio.expectFlash()
     window.dispatchEvent(new Event("blur"))
     const slider = await studio.find("dialog input")
     slider.value = volume
     slider.dispatchEvent(new Event("input", { bubbles: true }))
-    await studio.start("Resume")
+    await studio.countIn("Resume")
+    await studio.expectFlash()
     await studio.until(1600)
     return studio.levels(1600)
   }
@@ -187,7 +193,8 @@ test("a link that the browser won't copy is shown, to be copied by hand", async 
   const { link, buttons } = await site.run(async () => {
     navigator.clipboard.writeText = navigator.clipboard.write = () => Promise.reject(new Error("no"))
     document.execCommand = () => false
-    await studio.start("Play")
+    await studio.countIn("Play")
+    await studio.expectFlash()
     await studio.skipTo(141_000)
     await studio.click("Copy a link")
     const link = (await studio.find(".actions input")).value

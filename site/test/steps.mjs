@@ -1,6 +1,7 @@
 // Steps that the scripts take in a page that has the studio.
 export const click = (page, button) => page.run(text => studio.click(text), button)
 export const countIn = (page, button) => page.run(text => studio.countIn(text), button)
+export const expectFlash = page => page.run(() => studio.expectFlash())
 export const skipTo = (page, time) => page.run(to => studio.skipTo(to), time)
 export const leaveWindow = page => page.run(() => window.dispatchEvent(new Event("blur")))
 

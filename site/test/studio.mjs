@@ -45,7 +45,10 @@ export function buildStudio() {
     throw new Error(`The page never showed ${selector} ${text}`)
   }
 
-  // All of its times are in milliseconds since the latest flash that `reachFlash` or `countIn` found.
+  // The nearest label is on the second ring. Sound takes 3 ms a meter, and crosses a ring in a beat.
+  const beat = () => 3 * document.querySelector(".ring .distance").textContent.replace(/\D/g, "") / 2
+
+  // All of its times are in milliseconds since the end of the latest `countIn`.
   window.studio = {
     baseLatency: 0,
     outputLatency: 0,
@@ -66,26 +69,29 @@ export function buildStudio() {
       await settle()
     },
 
-    // Presses a button that starts a count-in, and returns at the frame that shows the bolt.
-    async start(button) {
-      await studio.click(button)
-      await find(".count-in")
-      await studio.reachFlash()
-    },
-
-    // Starts a shower's count-in, with this button if there is one, and times all from its end.
+    // Starts a count-in, with this button if there is one, and times all from its end. That's half a
+    // second and four beats after its first frame.
     async countIn(button) {
       if (button) await studio.click(button)
       await frame()
-      flash = now + 3500
+      flash = now + 500 + 4 * beat()
+    },
+
+    // Plays out the count-in, and checks that the bolt is first drawn as it ends.
+    async expectFlash() {
+      await find(".fork")
+      if (now < flash || now >= flash + frameGap) throw new Error(`The bolt flashed at ${now - flash}`)
     },
 
     timeFrom(time) { flash += time },
 
-    async reachFlash() {
-      await find(".fork")
-      flash = now
-    },
+    // Each fork on the map: when its sound arrives, which side of the drum it's on, and its box. The
+    // rings are 100 units apart.
+    forks: () => [...document.querySelectorAll(".fork")].map(fork => {
+      const { e: x, f: y } = fork.transform.baseVal[0].matrix
+      const box = fork.querySelector(".core").getBoundingClientRect().toJSON()
+      return { time: Math.round(beat() * Math.hypot(x, y) / 100), side: Math.sign(x), box }
+    }),
 
     async until(time) {
       while (now < flash + time) await frame()
