@@ -3,7 +3,7 @@
 import assert from "node:assert/strict"
 import { after, test } from "node:test"
 import { openSite } from "./chromium.mjs"
-import { click, countIn, drum, leaveWindow, skipTo } from "./steps.mjs"
+import { click, countIn, drum, find, leaveWindow, pressKey, pressMouse, skipTo, texts, touch } from "./steps.mjs"
 import { buildStudio } from "./studio.mjs"
 
 const site = await openSite(process.env.SITE, buildStudio)
@@ -11,9 +11,6 @@ after(() => site.close())
 
 const visit = use => site.visit({ width: 800, height: 600 }, use)
 const isPaused = page => page.run(() => document.querySelector("dialog[aria-label=Paused]")?.open === true)
-
-const texts = (page, selector) =>
-  page.run(it => [...document.querySelectorAll(it)].map(each => each.innerText.replace(/\s+/g, " ")), selector)
 
 const sendSpace = (page, time) =>
   page.run(at => studio.send("main", new KeyboardEvent("keydown", { key: " ", code: "Space", bubbles: true }), at), time)
@@ -30,13 +27,6 @@ async function freeze(page, from, length, strokes = []) {
   await drawFrames(page)
 }
 
-// A real key, which can press whatever has the focus. `timestamp` is when it was made.
-async function pressKey(page, timestamp, key, code, windowsVirtualKeyCode, text) {
-  const event = { timestamp, key, code, windowsVirtualKeyCode }
-  await page.tell("Input.dispatchKeyEvent", { ...event, type: "keyDown", text })
-  await page.tell("Input.dispatchKeyEvent", { ...event, type: "keyUp" })
-}
-
 // A place on one of these controls, or else near the window's edge, where the map is.
 const aim = (page, selector, choice) => page.run((selector, choice) => {
   const controls = [...document.querySelectorAll(selector)]
@@ -46,26 +36,18 @@ const aim = (page, selector, choice) => page.run((selector, choice) => {
   return { x: x + 0.3 * width, y: y + height / 2 }
 }, selector, choice)
 
-async function pressMouse(page, timestamp, place) {
-  for (const type of ["mousePressed", "mouseReleased"]) {
-    await page.tell("Input.dispatchMouseEvent", { type, timestamp, ...place, button: "left", clickCount: 1 })
-  }
-}
-
-async function touch(page, timestamp, place) {
-  await page.tell("Input.dispatchTouchEvent", { type: "touchStart", timestamp, touchPoints: [place] })
-  await page.tell("Input.dispatchTouchEvent", { type: "touchEnd", timestamp, touchPoints: [] })
-}
-
 // The bolt's number and the points.
 const progress = page => texts(page, ".progress > :first-child .label, .total")
-const figures = page => texts(page, ".summary dd")
+
+// The summary's figures, by their labels. "Points, a new best" is given as "Points".
+const figures = page => page.run(() => Object.fromEntries([...document.querySelectorAll(".summary dt")]
+  .map(label => [label.textContent.split(",")[0], label.nextElementSibling.textContent])))
 
 async function lastDuetPoints(page) {
   await countIn(page, "Hear your last duet")
   await leaveWindow(page)
   await click(page, "Skip to the end")
-  return (await figures(page))[0]
+  return (await figures(page)).Points
 }
 
 for (const [length, strokes] of [[145_000, []], [145_000, [147_000]], [145_000, [3000, 7500]], [6000, []], [5001, []]]) {
@@ -128,7 +110,7 @@ test("a freeze just after the last bolt's turn ends the night, which is kept", a
     await countIn(page, "Play")
     await drum(page, [1500])
     await freeze(page, 138_000, 60_000)
-    assert.deepEqual([await isPaused(page), (await figures(page))[0]], [false, "100"])
+    assert.deepEqual([await isPaused(page), (await figures(page)).Points], [false, "100"])
     await click(page, "Choose a storm")
     assert.equal(await lastDuetPoints(page), "100")
   })
@@ -139,9 +121,9 @@ test("taps that were made in a freeze don't press the summary that it ends at", 
     await countIn(page, "Play")
     const madeAt = Date.now() / 1000 - 0.1
     await freeze(page, 138_000, 6000)
-    for (const press of [pressMouse, touch]) await press(page, madeAt, await aim(page, ".actions button", 0))
-    assert.equal((await figures(page))[0], "0")
-    await pressMouse(page, undefined, await aim(page, ".actions button", 0))
+    for (const press of [pressMouse, touch]) await press(page, await aim(page, ".actions button", 0), madeAt)
+    assert.equal((await figures(page)).Points, "0")
+    await pressMouse(page, await aim(page, ".actions button", 0))
     assert.deepEqual(await texts(page, ".prompt h2"), ["Get ready"])
   })
 })
@@ -149,7 +131,7 @@ test("taps that were made in a freeze don't press the summary that it ends at", 
 test("the demonstration goes on through a freeze", async () => {
   await visit(async page => {
     // It has no count-in to be timed from, so this goes two seconds into it by frames.
-    await page.run(() => studio.find(".fork"))
+    await find(page, ".fork")
     await drawFrames(page, 100)
     await page.run(() => studio.stall(6000))
     await drawFrames(page)
@@ -181,11 +163,9 @@ async function interrupt(page, draw, start, taps) {
     () => leaveWindow(page),
     // Real events have the real clock's stamps. This has the studio's, so only the drum may hear it.
     async () => await isPaused(page) || sendSpace(page, from + draw(0, length)),
-    () => pressKey(page, madeAt, " ", "Space", 32, " "),
-    () => pressKey(page, madeAt, "Enter", "Enter", 13, "\r"),
-    () => pressKey(page, madeAt, "Escape", "Escape", 27),
+    ...["Space", "Enter", "Escape"].map(key => () => pressKey(page, key, madeAt)),
     ...[pressMouse, touch].map(press => async () =>
-      press(page, madeAt, await aim(page, "dialog :is(button, input)", draw(0, 100)))),
+      press(page, await aim(page, "dialog :is(button, input)", draw(0, 100)), madeAt)),
   ]
   const order = Array.from({ length: draw(0, 6) }, () => draw(0, arrivals.length))
   for (const choice of order) await arrivals[choice]()
@@ -196,7 +176,7 @@ async function interrupt(page, draw, start, taps) {
   assert.deepEqual(await standing(), before, `${story}, it has moved on or saved something`)
 
   // What's done after waking does count.
-  await pressKey(page, undefined, "Enter", "Enter", 13, "\r")
+  await pressKey(page, "Enter")
   assert.ok(!await isPaused(page), `${story}, Enter doesn't resume it`)
   await countIn(page)
 }
@@ -223,7 +203,7 @@ for (const seed of [20_270_109, 5_318_008]) {
 
       await skipTo(page, 3000)
       const played = await figures(page)
-      assert.deepEqual([played[1], played[3]], ["100%", "0"])
+      assert.deepEqual([played["In step"], played.Strays], ["100%", "0"])
       assert.deepEqual((await texts(page, "li small")).filter(it => !it.startsWith("Your answer")), ["The storm’s opening phrase."])
 
       await countIn(page, "Listen back")

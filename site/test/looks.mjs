@@ -2,8 +2,10 @@
 // Looks at the built page in Chromium, for what its styles decide and a page test can't read.
 import assert from "node:assert/strict"
 import { after, test } from "node:test"
+import { isInside, overlaps } from "./boxes.mjs"
 import { openSite } from "./chromium.mjs"
-import { click, countIn, expectFlash } from "./steps.mjs"
+import { brightenings } from "./pixels.mjs"
+import { click, countIn, expectFlash, find, leaveWindow } from "./steps.mjs"
 import { buildStudio } from "./studio.mjs"
 
 const site = await openSite(process.env.SITE, buildStudio)
@@ -22,25 +24,13 @@ function hideForks() {
   for (const fork of document.querySelectorAll(".fork")) fork.style.display = "none"
 }
 
-// The most that the first picture is lighter than the second in each box, from 0 to 255.
-async function contrasts(pictures, boxes) {
-  const [shown, hidden] = await Promise.all(pictures.map(async picture => {
-    const bitmap = await createImageBitmap(new Blob([Uint8Array.from(atob(picture), it => it.charCodeAt(0))]))
-    const pen = new OffscreenCanvas(bitmap.width, bitmap.height).getContext("2d")
-    pen.filter = "grayscale(1)"
-    pen.drawImage(bitmap, 0, 0)
-    return boxes.map(({ x, y, width, height }) => pen.getImageData(x, y, width, height).data)
-  }))
-  return shown.map((levels, box) => levels.reduce((most, level, i) => Math.max(most, level - hidden[box][i]), 0))
-}
-
 // How much each fork that's still to come stands out from whatever is behind it.
 async function forkBrightness(page, bolt) {
   const boxes = await page.run(comingForks, bolt)
   assert.ok(boxes.length > 0, `Bolt ${bolt} has no fork still to come`)
   const shown = await page.picture()
   await page.run(hideForks)
-  return page.run(contrasts, [shown, await page.picture()], boxes)
+  return page.run(brightenings, [shown, await page.picture()], boxes)
 }
 
 test("in the last four bolts, a fork that's still to come can be seen, and is dim", async () => {
@@ -69,10 +59,7 @@ function readLabels() {
   return { labels, map: document.querySelector(".map").getBoundingClientRect().toJSON() }
 }
 
-const overlaps = (a, b) => a.left < b.right && b.left < a.right && a.top < b.bottom && b.top < a.bottom
-const isInside = (a, b) => b.left <= a.left && a.right <= b.right && b.top <= a.top && a.bottom <= b.bottom
-
-function expectReadable({ labels, map }) {
+function expectClearLabels({ labels, map }) {
   assert.deepEqual(labels.map(it => it.text).filter(text => !text.endsWith(" m")), [..."234567"])
   for (const [i, label] of labels.entries()) {
     assert.ok(label.size >= 12, `${label.text} is in type of ${label.size} pixels`)
@@ -90,13 +77,13 @@ const windows = [
 for (const [width, height, distances] of windows) {
   test(`at ${width} by ${height}, the rings' labels are 12 pixels or more, whole and apart`, async () => {
     await site.visit({ width, height }, async page => {
-      await page.run(() => studio.find(".ring text"))
+      await find(page, ".ring text")
       const onTitle = await page.run(readLabels)
-      await page.run(() => studio.click("Play"))
+      await click(page, "Play")
       const inPlay = await page.run(readLabels)
-      expectReadable(inPlay)
+      expectClearLabels(inPlay)
       assert.equal(inPlay.labels.length, 6 + distances)
-      expectReadable(onTitle)
+      expectClearLabels(onTitle)
     })
   })
 }
@@ -112,11 +99,9 @@ for (const [width, height, distances] of windows) {
   test(`at ${width} by ${height}, they're whole and apart at half speed and a quarter faster too`, async () => {
     for (const [storm, speed, farthest] of movedStorms) {
       await site.visit({ width, height }, async page => {
-        await page.run(async buttons => {
-          for (const button of buttons) await studio.click(button)
-        }, [storm, "Practice", speed, "Start"])
+        await click(page, storm, "Practice", speed, "Start")
         const inPractice = await page.run(readLabels)
-        expectReadable(inPractice)
+        expectClearLabels(inPractice)
         assert.equal(inPractice.labels.length, 6 + distances)
         if (distances > 0) assert.equal(inPractice.labels.at(-1).text, farthest)
       })
@@ -139,12 +124,12 @@ async function unreachable(selector) {
 for (const [width, height] of [[740, 340], [320, 480]]) {
   test(`at ${width} by ${height}, every button of the choices, the pause and the report can be reached`, async () => {
     await site.visit({ width, height }, async page => {
-      await page.run(() => studio.click("Practice"))
+      await click(page, "Practice")
       assert.deepEqual(await page.run(unreachable, "dialog button"), [])
-      await page.run(() => studio.click("Start"))
-      await page.run(() => window.dispatchEvent(new Event("blur")))
+      await click(page, "Start")
+      await leaveWindow(page)
       assert.deepEqual(await page.run(unreachable, "dialog :is(button, input)"), [])
-      await page.run(() => studio.click("Finish"))
+      await click(page, "Finish")
       assert.deepEqual(await page.run(unreachable, ".report button"), [])
     })
   })
@@ -170,10 +155,10 @@ async function expectWholeSpeeds(page) {
 for (const [width, height] of [[740, 340], [320, 480]]) {
   test(`at ${width} by ${height}, all four speeds can be read whole, in the choices and the pause`, async () => {
     await site.visit({ width, height }, async page => {
-      await page.run(() => studio.click("Practice"))
+      await click(page, "Practice")
       await expectWholeSpeeds(page)
-      await page.run(() => studio.click("Start"))
-      await page.run(() => window.dispatchEvent(new Event("blur")))
+      await click(page, "Start")
+      await leaveWindow(page)
       await expectWholeSpeeds(page)
     })
   })
@@ -181,7 +166,7 @@ for (const [width, height] of [[740, 340], [320, 480]]) {
   test(`at ${width} by ${height}, the longest speed's name is clear of each sight's and of the pause button`, async () => {
     for (const sight of ["Sound in sight", "Into the rain", "By the flash alone"]) {
       await site.visit({ width, height }, async page => {
-        for (const button of ["Practice", sight, "A quarter faster"]) await click(page, button)
+        await click(page, "Practice", sight, "A quarter faster")
         await countIn(page, "Start")
         await expectFlash(page)
         const [named, speed, pause] = await page.run(readWords, ".progress :is(h2, button)")

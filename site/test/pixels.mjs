@@ -1,4 +1,4 @@
-// Measures contrast in pictures of a page.
+// Measures contrast and brightness in pictures of a page.
 import assert from "node:assert/strict"
 
 // Ends the styles' transitions, and stops the rain, so that two pictures can be compared.
@@ -16,19 +16,20 @@ export async function stillPicture(page) {
 // two, it's the most that any pixel differs between them. The second may have boxes of its own.
 export async function contrasts(pictures, ...boxes) {
   const linear = level => level <= 10 ? level / 3294.6 : ((level / 255 + 0.055) / 1.055) ** 2.4
-  const [first, second] = await Promise.all(pictures.map(async (picture, which) => {
-    const bitmap = await createImageBitmap(new Blob([Uint8Array.from(atob(picture), it => it.charCodeAt(0))]))
-    const pen = new OffscreenCanvas(bitmap.width, bitmap.height).getContext("2d", { willReadFrequently: true })
-    pen.drawImage(bitmap, 0, 0)
-    return (boxes[which] ?? boxes[0]).map(({ x, y, width, height }) => {
-      const { data } = pen.getImageData(x, y, Math.ceil(width), Math.ceil(height))
-      return Float32Array.from({ length: data.length / 4 }, (_, i) =>
-        0.05 + 0.2126 * linear(data[4 * i]) + 0.7152 * linear(data[4 * i + 1]) + 0.0722 * linear(data[4 * i + 2]))
-    })
-  }))
+  const luminances = data => Float32Array.from({ length: data.length / 4 }, (_, i) =>
+    0.05 + 0.2126 * linear(data[4 * i]) + 0.7152 * linear(data[4 * i + 1]) + 0.0722 * linear(data[4 * i + 2]))
+  const roundedUp = box => ({ ...box, width: Math.ceil(box.width), height: Math.ceil(box.height) })
+  const [first, second] = await Promise.all(pictures.map(async (picture, which) =>
+    (await studio.pixelsIn(picture, (boxes[which] ?? boxes[0]).map(roundedUp))).map(luminances)))
   return first.map((levels, box) => second
     ? levels.reduce((most, level, i) => Math.max(most, level / second[box][i], second[box][i] / level), 1)
     : levels.reduce((a, b) => Math.max(a, b)) / levels.reduce((a, b) => Math.min(a, b)))
+}
+
+// The most that the first picture is lighter than the second in each box, from 0 to 255.
+export async function brightenings(pictures, boxes) {
+  const [first, second] = await Promise.all(pictures.map(picture => studio.pixelsIn(picture, boxes, "grayscale(1)")))
+  return first.map((levels, box) => levels.reduce((most, level, i) => Math.max(most, level - second[box][i]), 0))
 }
 
 // Each piece of text or icon in the matches that's in the window, with a box to measure it in. A
@@ -60,6 +61,3 @@ export async function expectReadable(page, selector) {
     assert.ok(contrast >= 4.5, `"${words[i].text}" has a contrast of ${contrast.toFixed(1)}`)
   }
 }
-
-export const boxesOf = (page, selector) =>
-  page.run(it => [...document.querySelectorAll(it)].map(each => each.getBoundingClientRect().toJSON()), selector)

@@ -145,7 +145,7 @@ test("however long Play or Resume keeps the page busy, the whole count-in follow
       const start = performance.now()
       await studio.find(".fork")
       counts.push(performance.now() - start)
-      window.dispatchEvent(new Event("blur"))
+      studio.leaveWindow()
     }
     return counts
   })
@@ -159,7 +159,7 @@ test("leaving the window silences a clap that's already with the speaker", async
     await studio.countIn("Play")
     await studio.expectFlash()
     await studio.until(1200)
-    window.dispatchEvent(new Event("blur"))
+    studio.leaveWindow()
     await studio.find("dialog")
     return studio.levels(3500)
   })
@@ -171,7 +171,7 @@ test("the sound comes back after a pause, at the volume that was chosen in it", 
   async function resumeAt(volume) {
     await studio.countIn("Play")
     await studio.expectFlash()
-    window.dispatchEvent(new Event("blur"))
+    studio.leaveWindow()
     const slider = await studio.find("dialog input")
     slider.value = volume
     slider.dispatchEvent(new Event("input", { bubbles: true }))
@@ -186,20 +186,4 @@ test("the sound comes back after a pause, at the volume that was chosen in it", 
   assert.ok(Math.max(...loud) < 1)
   assert.ok(0.05 < Math.max(...soft) && Math.max(...soft) < Math.max(...loud) / 2)
   assert.equal(Math.max(...await site.run(resumeAt, 0)), 0)
-})
-
-// This isn't about sound, but a page test can't make the clipboard refuse.
-test("a link that the browser won't copy is shown, to be copied by hand", async () => {
-  const { link, buttons } = await site.run(async () => {
-    navigator.clipboard.writeText = navigator.clipboard.write = () => Promise.reject(new Error("no"))
-    document.execCommand = () => false
-    await studio.countIn("Play")
-    await studio.expectFlash()
-    await studio.skipTo(141_000)
-    await studio.click("Copy a link")
-    const link = (await studio.find(".actions input")).value
-    return { link, buttons: (await studio.find(".actions")).textContent }
-  })
-  assert.match(link, /\/\?duet=[0-9a-f]{8}_shower\.\d+$/)
-  assert.doesNotMatch(buttons, /Link copied/)
 })

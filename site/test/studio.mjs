@@ -69,6 +69,8 @@ export function buildStudio() {
       await settle()
     },
 
+    leaveWindow() { window.dispatchEvent(new Event("blur")) },
+
     // Starts a count-in, with this button if there is one, and times all from its end. That's half a
     // second and four beats after its first frame.
     async countIn(button) {
@@ -121,6 +123,15 @@ export function buildStudio() {
       Object.defineProperty(event, "timeStamp", { value: flash + time })
       document.querySelector(selector).dispatchEvent(event)
       await settle()
+    },
+
+    // The red, green, blue and opacity of each pixel in each box of a picture, after a CSS filter.
+    async pixelsIn(picture, boxes, filter = "none") {
+      const bitmap = await createImageBitmap(new Blob([Uint8Array.from(atob(picture), it => it.charCodeAt(0))]))
+      const pen = new OffscreenCanvas(bitmap.width, bitmap.height).getContext("2d", { willReadFrequently: true })
+      pen.filter = filter
+      pen.drawImage(bitmap, 0, 0)
+      return boxes.map(({ x, y, width, height }) => pen.getImageData(x, y, width, height).data)
     },
 
     // The highest level that reaches the ear in each millisecond, from `start` until `end`. The

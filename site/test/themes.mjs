@@ -2,9 +2,10 @@
 // Measures in Chromium's pixels whether the built page can be read, in high-contrast themes.
 import assert from "node:assert/strict"
 import { after, test } from "node:test"
+import { boxesOf } from "./boxes.mjs"
 import { openSite } from "./chromium.mjs"
-import { boxesOf, contrasts, expectReadable, findWords, stillPicture } from "./pixels.mjs"
-import { click, countIn, drum, leaveWindow, setTheme, skipTo } from "./steps.mjs"
+import { contrasts, expectReadable, findWords, stillPicture } from "./pixels.mjs"
+import { click, countIn, drum, find, leaveWindow, setTheme, skipTo } from "./steps.mjs"
 import { buildStudio } from "./studio.mjs"
 
 const site = await openSite(process.env.SITE, buildStudio)
@@ -59,7 +60,7 @@ const inTheme = (theme, use) => site.visit({ width: 1280, height: 800 }, async p
 for (const theme of ["dark", "light"]) {
   test(`in a ${theme} theme, the chosen storm, sight and speed can be read, and stand out`, async () => {
     await inTheme(theme, async page => {
-      await page.run(() => studio.find(".storms"))
+      await find(page, ".storms")
       await expectChosen(page, "Storm", "Summer shower")
       await click(page, "Practice")
       await expectChosen(page, "Sight", "Sound in sight")
@@ -143,7 +144,7 @@ test("on every screen, a theme loses no button's name, and nothing of the map or
     await expectNothingLost(page, "dialog")
     await click(page, "Finish")
     await expectNothingLost(page, ".report")
-    for (const button of ["Back", "Listen back"]) await click(page, button)
+    await click(page, "Back", "Listen back")
     await leaveWindow(page)
     await expectNothingLost(page, "dialog")
     await click(page, "Go inside")
@@ -160,7 +161,7 @@ test("on every screen, a theme loses no button's name, and nothing of the map or
 
 test("by the flash alone, a theme leaves the coming forks as dim as they usually are", async () => {
   await inTheme(undefined, async page => {
-    for (const button of ["Practice", "By the flash alone"]) await click(page, button)
+    await click(page, "Practice", "By the flash alone")
     await countIn(page, "Start")
     await skipTo(page, 1400)
     const usual = await visibility(page, ".fork .core")

@@ -2,9 +2,10 @@
 // Fills the built page's storage in Chromium, and looks at the warning that nothing can be saved.
 import assert from "node:assert/strict"
 import { after, test } from "node:test"
+import { boxesOf, isInside, overlaps } from "./boxes.mjs"
 import { openSite } from "./chromium.mjs"
-import { boxesOf, expectReadable } from "./pixels.mjs"
-import { click, countIn, drum, leaveWindow, setTheme, skipTo } from "./steps.mjs"
+import { expectReadable } from "./pixels.mjs"
+import { click, countIn, drum, find, leaveWindow, pressKey, pressMouse, setTheme, skipTo, texts } from "./steps.mjs"
 import { buildStudio } from "./studio.mjs"
 
 const site = await openSite(process.env.SITE, buildStudio)
@@ -21,28 +22,28 @@ function fillStorage() {
 // Starts at practice's choices, where one has just failed to be saved.
 const withWarning = (width, height, use) => site.visit({ width, height }, async page => {
   await page.run(fillStorage)
-  for (const button of ["Practice", "Half speed"]) await click(page, button)
-  await page.run(it => studio.find(it, "Your changes couldn't be saved on this device"), warning)
+  await click(page, "Practice", "Half speed")
+  await find(page, warning, "Your changes couldn't be saved on this device")
   await use(page)
 })
+
+const windowBox = page => page.run(() => ({ left: 0, top: 0, right: innerWidth, bottom: innerHeight }))
 
 // Each match is wholly in the window, and no part of it is under the warning.
 async function expectClear(page, selector) {
   await page.run(() => Promise.all(document.querySelector("dialog")?.getAnimations().map(it => it.finished) ?? []))
   const [[cover], boxes] = [await boxesOf(page, warning), await boxesOf(page, selector)]
-  const [width, height] = await page.run(() => [innerWidth, innerHeight])
+  const whole = await windowBox(page)
   assert.ok(boxes.length > 0, `There's no ${selector}`)
-  for (const { left, right, top, bottom } of boxes) {
-    assert.ok(left >= 0 && top >= 0 && right <= width && bottom <= height, `${selector} is out of view`)
-    assert.ok(right <= cover.left || cover.right <= left || bottom <= cover.top || cover.bottom <= top, `${selector} is covered`)
+  for (const box of boxes) {
+    assert.ok(isInside(box, whole), `${selector} is out of view`)
+    assert.ok(!overlaps(box, cover), `${selector} is covered`)
   }
 }
 
 async function dismiss(page) {
   const [{ x, y, width, height }] = await boxesOf(page, `${warning} button`)
-  for (const type of ["mousePressed", "mouseReleased"]) {
-    await page.tell("Input.dispatchMouseEvent", { type, x: x + width / 2, y: y + height / 2, button: "left", clickCount: 1 })
-  }
+  await pressMouse(page, { x: x + width / 2, y: y + height / 2 })
   await page.run(() => studio.frame())
 }
 
@@ -69,7 +70,7 @@ for (const [width, height] of [[375, 553], [320, 480], [1280, 800]]) {
       assert.deepEqual(await boxesOf(page, warning), [])
       assert.equal((await boxesOf(page, "main"))[0].height, height)
       await drum(page, [1500])
-      assert.equal(await page.run(() => document.querySelector(".total").textContent), "100")
+      assert.deepEqual(await texts(page, ".total"), ["100"])
     })
   })
 }
@@ -83,23 +84,31 @@ test("dismissing it over a dialog leaves the dialog open, and in a night leaves 
   await withWarning(375, 553, async page => {
     await countIn(page, "Start")
     await dismiss(page)
-    await page.tell("Input.dispatchKeyEvent", { type: "keyDown", key: " ", code: "Space", text: " " })
+    await pressKey(page, "Space")
     assert.equal((await boxesOf(page, ".struck")).length, 1)
   })
 })
 
-// Scrolls each control or staff of this screen just into view, from above and from below. Names those
-// that are then under the warning, or out of the window.
-function obstructed(screen, warning) {
-  const cover = document.querySelector(warning).getBoundingClientRect()
-  const parts = [...document.querySelectorAll(`${screen} :is(button, input, .staff, h1, h2)`)]
-  const found = parts.filter(part => !part.closest(warning) && ["start", "end"].some(block => {
-    part.scrollIntoView({ block })
-    const { left, right, top, bottom } = part.getBoundingClientRect()
-    const isCovered = left < cover.right && cover.left < right && top + 1 < cover.bottom && cover.top < bottom - 1
-    return isCovered || top < -1 || bottom > innerHeight + 1
-  }))
-  return parts.length === 0 ? [`There's nothing in ${screen}`] : found.map(part => part.ariaLabel ?? part.textContent)
+// Scrolls each control or staff of this screen just into view, from above and from below, and gives
+// its name and its box each time.
+function scrollToEach(screen, warning) {
+  return [...document.querySelectorAll(`${screen} :is(button, input, .staff, h1, h2)`)]
+    .filter(part => !part.closest(warning))
+    .flatMap(part => ["start", "end"].map(block => {
+      part.scrollIntoView({ block })
+      return { name: part.ariaLabel ?? part.textContent, ...part.getBoundingClientRect().toJSON() }
+    }))
+}
+
+// Names those that are then under the warning, or out of the window. A scroll may be a pixel off.
+async function obstructed(page, screen) {
+  const [[cover], whole] = [await boxesOf(page, warning), await windowBox(page)]
+  const parts = await page.run(scrollToEach, screen, warning)
+  assert.ok(parts.length > 0, `There's nothing in ${screen}`)
+  return parts
+    .map(part => ({ ...part, top: part.top + 1, bottom: part.bottom - 1 }))
+    .filter(part => overlaps(part, cover) || part.top < whole.top || part.bottom > whole.bottom)
+    .map(part => part.name)
 }
 
 const windows = [[320, 480], [375, 553], [420, 700], [568, 260], [740, 340], [1280, 800]]
@@ -110,7 +119,7 @@ for (const [i, [width, height]] of windows.entries()) {
     await withWarning(width, height, async page => {
       async function expectOutOfTheWay(screen) {
         await expectReadable(page, warning)
-        assert.deepEqual(await page.run(obstructed, screen, warning), [], `On ${screen}`)
+        assert.deepEqual(await obstructed(page, screen), [], `On ${screen}`)
         assert.ok(await page.run(it => {
           const list = document.querySelector(it).parentElement
           return list.scrollHeight <= list.clientHeight && list.scrollWidth <= list.clientWidth
