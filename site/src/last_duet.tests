@@ -1,5 +1,8 @@
 import test_tabs { BrowserTab, css, open_blank_tab, open_tab, wait }
-import ./helpers { Silent, drum, figures, finish, fork_rings, heard, link, pause_and, skip_through, start_night, stat, store_last_duet }
+import ./helpers {
+  Silent, drum, figures, finish, fork_rings, heard, link, pause_and, skip_through, start_night,
+  stat, store_last_duet,
+}
 import ./speaker { Speaker }
 
 with test_tabs, Speaker = Silent {}

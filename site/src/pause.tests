@@ -1,5 +1,8 @@
 import test_tabs { css, open_tab, role, wait }
-import ./helpers { Silent, WayToPause, drum, fork_rings, heard, pause_and, pause_by, places, practice_storm, report, start_night, stat }
+import ./helpers {
+  Silent, WayToPause, drum, fork_rings, heard, pause_and, pause_by, places, practice_storm, report,
+  start_night, stat,
+}
 import ./speaker { Speaker }
 
 with test_tabs, Speaker = Silent {}

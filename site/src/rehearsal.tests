@@ -1,5 +1,9 @@
 import test_tabs { BrowserTab, css, open_blank_tab, open_tab, role, wait }
-import ./helpers { Silent, WayToPause, clean_opening, drum, fork_rings, front_rings, full_speed, half_speed, heading, heard, pause_and, pause_by, places, practice_storm, prompt, quarter_faster, report, squall, start_practice, storms, tempest, two_thirds }
+import ./helpers {
+  Silent, WayToPause, clean_opening, drum, fork_rings, front_rings, full_speed, half_speed, heading,
+  heard, pause_and, pause_by, places, practice_storm, prompt, quarter_faster, report, squall,
+  start_practice, storms, tempest, two_thirds,
+}
 import ./speaker { Speaker }
 
 with test_tabs, Speaker = Silent {}

@@ -1,5 +1,9 @@
 import test_tabs { css, open_tab, wait }
-import ./helpers { Silent, card_button, clean_opening, drum, figures, finish, fork_rings, heading, heard, link, number_in, pause_and, places, prompt, report, set_slider, skip_through, skip_through_link, start_night, start_practice, stat }
+import ./helpers {
+  Silent, card_button, clean_opening, drum, figures, finish, fork_rings, heading, heard, link,
+  number_in, pause_and, places, prompt, report, set_slider, skip_through, skip_through_link,
+  start_night, start_practice, stat,
+}
 import ./speaker { Speaker }
 
 with test_tabs, Speaker = Silent {}

@@ -1,5 +1,8 @@
 import test_tabs { BrowserTab, css, wait }
-import ./helpers { Silent, card_button, drum, finish, pause_and, skip_through, squall, start_night, start_practice, stat, tempest }
+import ./helpers {
+  Silent, card_button, drum, finish, pause_and, skip_through, squall, start_night, start_practice,
+  stat, tempest,
+}
 import ./speaker { Speaker }
 
 with test_tabs, Speaker = Silent {}
